@@ -1,0 +1,43 @@
+// Places on the cloth. Every length in the rules is a whole number of tenths of a millimeter, so
+// that they are exact and can be proved.
+
+pub const millimeter = 10
+
+// The needle can reach any point that is this near the middle of the hoop.
+pub const sewing_radius = 680
+
+// A sketch may wander off the cloth, as far as this.
+pub const max_coordinate = 1000
+
+pub type Coordinate = Int where -max_coordinate <= it <= max_coordinate
+
+// A point as it's seen from the front, with the origin in the middle and y pointing down.
+pub data Point { x: Coordinate, y: Coordinate }
+
+pub fn Point.is_on_cloth(self) -> Bool { @x * @x + @y * @y <= sewing_radius * sewing_radius }
+
+pub fn squared_distance(a: Point, b: Point) -> Int {
+  (a.x - b.x) * (a.x - b.x) + (a.y - b.y) * (a.y - b.y)
+}
+
+// This rounds up, so that no length of thread is ever given as less than it is.
+pub fn distance(a: Point, b: Point) -> Int {
+  claim 0 <= result <= 3 * max_coordinate
+  claim result * result >= squared_distance(a, b)
+  claim result == 0 or (result - 1) * (result - 1) < squared_distance(a, b)
+
+  squared = squared_distance(a, b)
+  root = squared.isqrt()
+  if root * root == squared { root } else { root + 1 }
+}
+
+// An upright rectangle, which includes its edges.
+pub data Bounds { left: Int, top: Int, right: Int, bottom: Int }
+
+pub fn Bounds.has(self, point: Point) -> Bool {
+  @left <= point.x <= @right and @top <= point.y <= @bottom
+}
+
+expect distance(Point { x: -10, y: 5 }, Point { x: 20, y: 45 }) == 50
+expect distance(Point { x: 0, y: 0 }, Point { x: 1, y: 1 }) == 2
+expect Point { x: 0, y: -680 }.is_on_cloth() and not Point { x: 481, y: 481 }.is_on_cloth()

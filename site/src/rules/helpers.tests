@@ -1,0 +1,10 @@
+// Short ways to write the points and stitches that tests use.
+import ./cloth { Coordinate, Point }
+import ./floss { Floss }
+import ./stitch { Kind, Stitch }
+
+pub fn at(x: Coordinate, y: Coordinate) -> Point { Point { x, y } }
+
+pub fn sewn(up: Point, down: Point, floss: Floss = :ink, kind: Kind = :stem) -> Stitch {
+  Stitch { floss, kind, up, down }
+}

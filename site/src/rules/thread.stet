@@ -1,0 +1,64 @@
+// One unbroken length of thread, from the tail where it starts to the tail where it's cut.
+import ./cloth { Point, distance, millimeter }
+import ./stitch { Stitch }
+
+// This much is left on the back at each end of a thread, to fasten it.
+pub const tail_length = 15 * millimeter
+
+// Thread that runs across the back, from the hole where one stitch went down to the hole where the
+// next comes up. A needle that came up through the same hole would pull the stitch out.
+pub data Carry { from: Point, to: Point } where from != to
+
+pub fn Carry.length(self) -> Int { distance(@from, @to) }
+
+// The thread between one needle hole and the next.
+pub type Leg = front(Stitch) | back(Carry)
+
+pub fn Leg.start(self) -> Point {
+  match self {
+    :front(stitch) => stitch.up
+    :back(carry) => carry.from
+  }
+}
+
+pub fn Leg.end(self) -> Point {
+  match self {
+    :front(stitch) => stitch.down
+    :back(carry) => carry.to
+  }
+}
+
+pub fn Leg.stitch(self) -> Stitch? {
+  if self is :front(stitch) { stitch } else { none }
+}
+
+pub fn Leg.carry(self) -> Carry? {
+  if self is :back(carry) { carry } else { none }
+}
+
+pub type Thread { pub readonly legs: List<Leg> }
+  // At every hole, the thread passes through the cloth and goes on from there on the other side.
+  claim every i in 1..@legs.size {
+    @legs[i].start() == @legs[i - 1].end()
+      and (@legs[i] is :front(_)) != (@legs[i - 1] is :front(_))
+  }
+  // It begins and ends with a stitch, so both of its tails hang on the back.
+  claim @legs.size > 0 and @legs[0] is :front(_) and @legs[@legs.size - 1] is :front(_)
+
+pub fn Thread.new(first: Stitch) -> Thread { Thread { legs: [:front(first)] } }
+
+pub fn Thread.first_hole(self) -> Point { @legs[0].start() }
+pub fn Thread.last_hole(self) -> Point { @legs[@legs.size - 1].end() }
+pub fn Thread.stitches(self) -> List<Stitch> { @legs.filter_map(leg => leg.stitch()) }
+pub fn Thread.carries(self) -> List<Carry> { @legs.filter_map(leg => leg.carry()) }
+
+// Carries the thread across the back to the stitch, and sews it.
+pub fn Thread.carry_to(edit self, stitch: Stitch) {
+  proved require stitch.up != @last_hole()
+
+  @legs.extend([:back(Carry { from: @last_hole(), to: stitch.up }), :front(stitch)])
+}
+
+pub fn Thread.front_length(self) -> Int { @stitches().sum(stitch => stitch.length()) }
+
+pub fn Thread.back_length(self) -> Int { @carries().sum(carry => carry.length()) + 2 * tail_length }
