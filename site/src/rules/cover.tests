@@ -13,7 +13,7 @@ test "a carry along the back of a stitch is hidden" {
 
 test "the bare stretches of a carry are added up, whatever color hides the rest" {
   cover = Cover([sewn(at(5, 0), at(96, 0)), sewn(at(205, 0), at(296, 0), floss: :ivory)])
-  expect cover.bare_length(at(0, 0), at(400, 0)) == 196
+  expect cover.bare_length(at(0, 0), at(400, 0)) == 200
 }
 
 test "the corners of the grid can be filed and probed" {

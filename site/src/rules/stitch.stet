@@ -24,17 +24,18 @@ pub fn Stitch.bounds(self) -> Bounds {
   }
 }
 
-// Whether the stitch hides this point of the cloth.
+// Whether the stitch hides this point of the cloth. Its very edge doesn't count, so that a doubtful
+// point is taken to be bare.
 pub fn Stitch.covers(self, point: Point) -> Bool {
   @bounds().has(point) and is_within(@kind.reach, point, @up, @down)
 }
 
-// Whether the point is within `reach` of the line that runs from `start` to `end`.
+// Whether the point is nearer than `reach` to the line that runs from `start` to `end`.
 fn is_within(reach: Int, point: Point, start: Point, end: Point) -> Bool {
   along = (point.x - start.x) * (end.x - start.x) + (point.y - start.y) * (end.y - start.y)
-  if along <= 0 { return squared_distance(point, start) <= reach * reach }
+  if along <= 0 { return squared_distance(point, start) < reach * reach }
   squared_length = squared_distance(start, end)
-  if along >= squared_length { return squared_distance(point, end) <= reach * reach }
+  if along >= squared_length { return squared_distance(point, end) < reach * reach }
   across = (point.x - start.x) * (end.y - start.y) - (point.y - start.y) * (end.x - start.x)
-  across * across <= reach * reach * squared_length
+  across * across < reach * reach * squared_length
 }

@@ -55,6 +55,9 @@ pub fn Thread.carries(self) -> List<Carry> { @legs.filter_map(leg => leg.carry()
 // Carries the thread across the back to the stitch, and sews it.
 pub fn Thread.carry_to(edit self, stitch: Stitch) {
   proved require stitch.up != @last_hole()
+  claim @stitches() == old @stitches() + [stitch]
+  claim @carries() == old @carries() + [Carry { from: old @last_hole(), to: stitch.up }]
+  claim @first_hole() == old @first_hole()
 
   @legs.extend([:back(Carry { from: @last_hole(), to: stitch.up }), :front(stitch)])
 }
