@@ -38,6 +38,19 @@ pub fn Bounds.has(self, point: Point) -> Bool {
   @left <= point.x <= @right and @top <= point.y <= @bottom
 }
 
+pub fn Bounds.meets(self, other: Bounds) -> Bool {
+  @left <= other.right and other.left <= @right and @top <= other.bottom and other.top <= @bottom
+}
+
+pub fn Bounds.joined(self, other: Bounds) -> Bounds {
+  Bounds {
+    left: min(@left, other.left),
+    top: min(@top, other.top),
+    right: max(@right, other.right),
+    bottom: max(@bottom, other.bottom),
+  }
+}
+
 expect distance(Point { x: -10, y: 5 }, Point { x: 20, y: 45 }) == 50
 expect distance(Point { x: 0, y: 0 }, Point { x: 1, y: 1 }) == 2
 expect Point { x: 0, y: -680 }.is_on_cloth() and not Point { x: 481, y: 481 }.is_on_cloth()

@@ -1,0 +1,42 @@
+// Stitches that are sewn one after another, such as a stem, a leaf or a single knot.
+import ./cloth { Bounds, Point }
+import ./stitch { Stitch }
+
+pub type Run { pub readonly stitches: List<Stitch>, bounds: Bounds }
+  claim @stitches.size > 0
+  claim every stitch in @stitches { @bounds.joined(stitch.bounds()) == @bounds }
+
+pub fn Run.new(first: Stitch) -> Run { Run { stitches: [first], bounds: first.bounds() } }
+
+pub fn Run.add(edit self, stitch: Stitch) {
+  @bounds = @bounds.joined(stitch.bounds())
+  @stitches.push(stitch)
+}
+
+pub fn Run.first(self) -> Stitch { @stitches[0] }
+pub fn Run.last(self) -> Stitch { @stitches[@stitches.size - 1] }
+
+// Satin threads lie side by side, so they can be sewn from either end. Each stem stitch lies over
+// the one before it.
+pub fn Run.is_reversible(self) -> Bool { @stitches.all(stitch => stitch.kind == :satin) }
+
+pub spec fn overlap(a: Run, b: Run) -> Bool {
+  any point: Point {
+    a.stitches.any(stitch => stitch.covers(point))
+      and b.stitches.any(stitch => stitch.covers(point))
+  }
+}
+
+// This is quick, and errs on the side of yes.
+pub fn Run.may_overlap(self, other: Run) -> Bool {
+  claim if overlap(self, other) { result }
+
+  @bounds.meets(other.bounds) and @stitches.any(stitch => other.is_near(stitch.bounds()))
+}
+
+fn Run.is_near(self, area: Bounds) -> Bool {
+  @bounds.meets(area) and @stitches.any(stitch => stitch.bounds().meets(area))
+}
+
+// All the stitches, from the one that lies lowest to the one on top.
+pub fn front_of(runs: [Run]) -> List<Stitch> { runs.flat_map(run => run.stitches) }
