@@ -1,0 +1,72 @@
+// The whole route of every color across both sides of the cloth.
+import ./cover { Cover, bare_between }
+import ./floss { Floss }
+import ./order { Turn, drawn_order, keeps_layers, sewing_order, sews_all }
+import ./route { Habits, is_well_cut, route }
+import ./run { Run, front_of }
+import ./stitch { Stitch }
+import ./thread { Thread }
+import ./tidy { nearest_first }
+
+// The threads that are cut from one color. A color that isn't used has none.
+pub data Skein { floss: Floss, threads: List<Thread> }
+
+pub fn Skein.front_length(self) -> Int { @threads.sum(thread => thread.front_length()) }
+pub fn Skein.back_length(self) -> Int { @threads.sum(thread => thread.back_length()) }
+pub fn Skein.length(self) -> Int { @front_length() + @back_length() }
+
+// `stitches` has those of every color, in the order in which they're sewn.
+pub data Plan { turns: List<Turn>, stitches: List<Stitch>, skeins: List<Skein> }
+
+pub fn Plan.length(self) -> Int { @skeins.sum(skein => skein.length()) }
+
+// The threads make exactly the stitches that were drawn, each in its own color and layer.
+spec fn leaves_front_alone(plan: Plan, runs: [Run]) -> Bool {
+  sews_all(plan.turns, runs)
+    and keeps_layers(plan.turns, runs)
+    and plan.stitches == sewing_order(plan.turns, runs)
+    and is_permutation(plan.stitches, front_of(runs))
+    and plan.skeins.map(skein => skein.floss) == Floss.all
+    and every skein in plan.skeins {
+      skein.threads.flat_map(thread => thread.stitches())
+        == plan.stitches.filter(stitch => stitch.floss == skein.floss)
+    }
+}
+
+pub fn Plan.new(runs: [Run], habits: Habits) -> Plan {
+  claim leaves_front_alone(result, runs)
+  claim every skein in result.skeins {
+    is_well_cut(skein.threads, skein.floss, front_of(runs), habits)
+  }
+
+  // Whatever the reasons for cutting are, nobody finds more dark thread behind bare cloth than they
+  // allowed.
+  claim every skein in result.skeins {
+    every thread in skein.threads {
+      every carry in thread.carries() {
+        not skein.floss.is_dark()
+          or bare_between(front_of(runs), carry.from, carry.to) <= habits.allowance
+      }
+    }
+  }
+
+  cover = Cover(front_of(runs))
+  as_drawn = follow(drawn_order(runs), runs, cover, habits)
+  if not habits.is_tidy { return as_drawn }
+
+  // Going to the nearest run can strand a needle, so it's now and then the longer way.
+  reordered = follow(nearest_first(runs), runs, cover, habits)
+  if reordered.length() < as_drawn.length() { reordered } else { as_drawn }
+}
+
+fn follow(turns: [Turn], runs: [Run], cover: Cover, habits: Habits) -> Plan {
+  proved require sews_all(turns, runs) and keeps_layers(turns, runs)
+  claim leaves_front_alone(result, runs)
+  claim every skein in result.skeins {
+    is_well_cut(skein.threads, skein.floss, cover.front, habits)
+  }
+
+  stitches = sewing_order(turns, runs)
+  skeins = Floss.all.map(floss => Skein { floss, threads: route(floss, stitches, cover, habits) })
+  Plan { turns, stitches, skeins }
+}

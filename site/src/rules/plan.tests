@@ -1,0 +1,37 @@
+import ./helpers { at, sewn }
+import ./route { Allowance }
+
+fn dash(x: Int, floss: Floss) -> Run { Run(sewn(at(x, 0), at(x + 20, 0), floss: floss)) }
+
+fn skein_of(plan: Plan, floss: Floss) -> Skein { plan.skeins[Int(floss)] }
+
+test "each color's length is its stitches, its carries and two tails for each thread" {
+  runs = [dash(0, :sky), dash(-300, :ink), dash(100, :sky), dash(-500, :ink)]
+  plan = Plan(runs, Habits { allowance: 50, is_tidy: false })
+  expect skein_of(plan, :sky).front_length() == 40
+    and skein_of(plan, :sky).back_length() == 80 + 300
+  expect skein_of(plan, :ink).front_length() == 40 and skein_of(plan, :ink).back_length() == 600
+  expect skein_of(plan, :wine).length() == 0
+  expect plan.length() == 420 + 640
+}
+
+test "tidying saves thread by sewing neighbors together" {
+  runs = [0, 400, 100, 300, 200].map(x => dash(x, :sky))
+  expect Plan(runs, Habits { allowance: 0, is_tidy: false }).length()
+    == 100 + 300 + 380 + 320 + 180 + 120
+  expect Plan(runs, Habits { allowance: 0, is_tidy: true }).length() == 100 + 300 + 4 * 80
+}
+
+test "tidying keeps the drawn order where the nearest run leads the wrong way" {
+  runs = [0, -70, 60, 120, 180].map(x => dash(x, :sky))
+  plan = Plan(runs, Habits { allowance: 0, is_tidy: true })
+  expect plan.turns == drawn_order(runs) and nearest_first(runs) != drawn_order(runs)
+}
+
+type Place = Int where -9 <= it <= 9
+
+test "tidying never takes more thread" (dashes: List<(Place, Bool)>, allowance: Allowance) {
+  runs = dashes.map(((place, is_dark)) => dash(place * 60, if is_dark { :ink } else { :sky }))
+  tidy = Plan(runs, Habits { allowance, is_tidy: true })
+  expect tidy.length() <= Plan(runs, Habits { allowance, is_tidy: false }).length()
+}
