@@ -1,0 +1,44 @@
+import ../rules/cloth { Point }
+import ../rules/helpers { at }
+import ../rules/run { front_of }
+
+fn line(points: List<Point>) -> Stroke { Stroke { floss: :fern, nib: :line, points } }
+
+test "a tap makes one knot, even if the hand shakes" {
+  [knot] =
+    front_of(runs_of(line([at(100, 0), at(110, 5), at(95, -12)]))) else panic("not one stitch")
+  expect knot.kind == :knot and knot.floss == :fern and knot.covers(at(100, 0))
+}
+
+test "a tap makes a knot anywhere on the cloth, and nowhere else" (point: Point) {
+  expect runs_of(line([point])).size == if point.is_on_cloth() { 1 } else { 0 }
+}
+
+test "a tap on the very rim makes a knot" {
+  for point in [at(680, 0), at(0, -680), at(408, 544), at(-480, 481)] {
+    expect runs_of(line([point])).size == 1
+  }
+}
+
+test "a thin line becomes short stitches, each of which overlaps half of the last" {
+  stitches = front_of(runs_of(line([at(0, 0), at(95, 0)])))
+  expect stitches.map(stitch => (stitch.up, stitch.down))
+    == [0, 19, 38, 57].map(x => (at(x, 3), at(x + 38, -3)))
+  expect stitches.all(stitch => stitch.kind == :stem)
+}
+
+test "the shortest line is a single stitch" {
+  expect front_of(runs_of(line([at(0, 0), at(0, 20)]))).map(stitch => stitch.kind) == [:stem]
+}
+
+test "a line that leaves the cloth stops at the rim, and goes on where it comes back" {
+  runs = runs_of(line([at(500, -100), at(900, -100), at(900, 100), at(500, 100)]))
+  expect runs.size == 2
+  expect runs[0].last().down.x > 640 and runs[1].first().up.x > 640
+}
+
+test "any stroke is sewn on the cloth, in its own color" (stroke: Stroke) {
+  for stitch in front_of(runs_of(stroke)) {
+    expect stitch.up.is_on_cloth() and stitch.down.is_on_cloth() and stitch.floss == stroke.floss
+  }
+}

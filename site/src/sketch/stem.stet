@@ -1,0 +1,31 @@
+// Stem stitch. The needle goes two steps forward on the front and one step back behind, so each
+// stitch overlaps half of the one before it.
+import ../rules/floss { Floss }
+import ../rules/run { Run }
+import ./curve { Curve }
+import ./needle { stitch_between }
+
+const step = 19.0
+
+// Each stitch starts a little to one side of the line and ends a little to the other, which gives a
+// stem its look of twisted rope.
+const slant = 3.0
+
+// A line that leaves the cloth and comes back makes more than one run.
+pub fn stem_runs(curve: Curve, floss: Floss) -> List<Run> {
+  places = curve.places(step)
+  stride = min(2, places.size - 1)
+  var runs = List<Run>(), is_unbroken = false
+  for i in stride..places.size {
+    (from, to) = (places[i - stride], places[i])
+    aside = (to - from).unit().turned() * slant
+    found = stitch_between(from + aside, to - aside, floss, :stem)
+    if found is some(stitch) {
+      if is_unbroken { runs[runs.size - 1].add(stitch) } else { runs.push(Run(stitch)) }
+    }
+
+    is_unbroken = found is not none
+  }
+
+  runs
+}
