@@ -3,6 +3,7 @@ import ../rules/cloth { distance, millimeter }
 import ../rules/run { Run }
 import ./curve { Curve }
 import ./needle { stitch_between }
+import ./satin { satin_runs }
 import ./stem { stem_runs }
 import ./stroke { Stroke }
 import ./vector { Vector }
@@ -15,7 +16,11 @@ pub fn runs_of(stroke: Stroke) -> List<Run> {
     return knot_runs(stroke)
   }
 
-  stem_runs(Curve(stroke.points), stroke.floss)
+  if stroke.nib == :line {
+    stem_runs(Curve(stroke.points), stroke.floss)
+  } else {
+    satin_runs(stroke)
+  }
 }
 
 // A French knot goes down just beside the hole that it came up through. The holes lie a little

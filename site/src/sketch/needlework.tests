@@ -1,6 +1,7 @@
 import ../rules/cloth { Point }
 import ../rules/helpers { at }
 import ../rules/run { front_of }
+import ./stroke { Nib }
 
 fn line(points: List<Point>) -> Stroke { Stroke { floss: :fern, nib: :line, points } }
 
@@ -40,5 +41,13 @@ test "a line that leaves the cloth stops at the rim, and goes on where it comes 
 test "any stroke is sewn on the cloth, in its own color" (stroke: Stroke) {
   for stitch in front_of(runs_of(stroke)) {
     expect stitch.up.is_on_cloth() and stitch.down.is_on_cloth() and stitch.floss == stroke.floss
+  }
+}
+
+test "a broad stroke becomes satin, but a tap with a broad nib is still a knot" {
+  for nib in [Nib.leaf, :petal, :band] {
+    stitches = front_of(runs_of(Stroke { floss: :sky, nib, points: [at(0, 0), at(20, 0)] }))
+    expect stitches.size > 0 and stitches.all(stitch => stitch.kind == :satin)
+    expect runs_of(Stroke { floss: :sky, nib, points: [at(0, 0)] })[0].first().kind == :knot
   }
 }

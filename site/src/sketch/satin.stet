@@ -1,0 +1,83 @@
+// Satin stitch, which fills a shape with a row of parallel threads.
+import ../rules/run { Run }
+import ./curve { Curve }
+import ./needle { stitch_between }
+import ./outline { discs_along }
+import ./rows { Span, spans_inside }
+import ./stroke { Nib, Stroke }
+import ./vector { Vector }
+
+const shortest_stitch = 5.0
+
+// A longer thread would sag, so a wide shape is filled with long and short stitches instead. Their
+// joins are staggered from row to row, like bricks.
+const longest_stitch = 190.0
+const brick_length = 120.0
+const stagger = 22.0
+const join_gap = 2.5
+
+// The angle between the stroke and its threads.
+table slant_degrees(nib: Nib) -> F64 {
+  :leaf          => 42.0
+  :petal         => 0.0
+  :band or :line => 65.0
+}
+
+// Each run is a patch of threads that lie side by side. A ring or a fork needs several.
+pub fn satin_runs(stroke: Stroke) -> List<Run> {
+  grain = Vector.heading(bearing(stroke) + slant_degrees(stroke.nib))
+  discs = discs_along(Curve(stroke.points), stroke.nib, stroke.width)
+  var runs = List<Run>(), edges = List<Span>()
+  for span in spans_inside(discs, grain).flat_map(span => bricks(span)) {
+    if span.length() < shortest_stitch { continue }
+    (up, down) = span.ends(grain)
+    stitch = stitch_between(up, down, stroke.floss, :satin) else continue
+    if patch_beside(span, edges) is some(patch) {
+      runs[patch].add(stitch)
+      edges[patch] = span
+    } else {
+      runs.push(Run(stitch))
+      edges.push(span)
+    }
+  }
+
+  runs
+}
+
+// The way from the stroke's start to its farthest point, which makes sense even for a loop.
+fn bearing(stroke: Stroke) -> F64 {
+  start = Vector.at(stroke.points[0])
+  var farthest = Vector {}
+  for point in stroke.points {
+    if (Vector.at(point) - start).length() > farthest.length() {
+      farthest = Vector.at(point) - start
+    }
+  }
+
+  farthest.degrees()
+}
+
+fn bricks(span: Span) -> List<Span> {
+  if span.length() <= longest_stitch { return [span] }
+  shift = if span.row % 2 == 0 { stagger } else { -stagger }
+  var pieces = List<Span>(), start = span.start
+  var join = ((start + stagger - shift) / brick_length).ceil() * brick_length + shift
+  while join < span.end - stagger {
+    pieces.push(Span { ..span, start, end: join - join_gap })
+    (start, join) = (join, join + brick_length)
+  }
+
+  pieces + [Span { ..span, start }]
+}
+
+// `edges` has the latest span of each patch. This finds the one that lies most beside a new span.
+fn patch_beside(span: Span, edges: [Span]) -> Size? {
+  var best: Size? = none, most = 0.0
+  for patch, edge in edges {
+    if edge.row == span.row - 1 and edge.overlap(span) > most {
+      (best, most) = (patch, edge.overlap(span))
+    }
+  }
+
+  best
+}
