@@ -1,8 +1,13 @@
-import ./hoop { Hoop }
+import ./views/hoop { Hoop }
 
 view Page() {
-  <main>
-    <h1>"Both Sides of the Stitching"</h1>
-    <Hoop/>
+  <main class="workroom">
+    <header>
+      <h1>"Both Sides " <em>"of the"</em> " Stitching"</h1>
+      <p>
+        "Sketch on the linen and watch it fill with thread. Then flip the hoop, to see where the thread really went."
+      </p>
+    </header>
+    <section class="stage" aria-label="The hoop"><Hoop/></section>
   </main>
 }

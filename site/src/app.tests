@@ -1,8 +1,27 @@
-import test_tabs { open_tab, role }
+import test_tabs { css, open_tab, wait }
+import ./helpers { is_blue, is_clear, is_red, open_with, thread_at }
+import ./sketch/motifs { at, line }
 
-test "the hoop shows a sprig on linen" with test_tabs {
+with test_tabs
+
+test "a first visit shows a sprig on linen" {
   tab = open_tab("/")
-  hoop = role(:img, "The front of the hoop")
-  expect tab.color_at(hoop, 5.0, 5.0).a == 0
-  expect tab.color_at(hoop, 300.0, 300.0).a == 255
+  wait(50ms)
+  expect is_red(thread_at(tab, "front", 145, -290))
+  expect is_clear(thread_at(tab, "front", 200, 550))
+  expect tab.color_at(css(".front .frame"), 200.0, 200.0).a == 255
+}
+
+test "a saved design is shown, with its later strokes on top, at any size" {
+  tab = open_with([
+    line(:poppy, [at(0, -300), at(400, -300)]),
+    line(:indigo, [at(200, -400), at(200, 0)]),
+  ])
+  for width in [1280, 700] {
+    tab.resize(width, 900)
+    wait(50ms)
+    expect is_red(thread_at(tab, "front", 100, -300))
+      and is_blue(thread_at(tab, "front", 200, -300))
+    expect is_clear(thread_at(tab, "front", -100, -300))
+  }
 }

@@ -1,5 +1,6 @@
 // Places on the cloth. Every length in the rules is a whole number of tenths of a millimeter, so
 // that they are exact and can be proved.
+import json { Json }
 
 pub const millimeter = 10
 
@@ -13,6 +14,7 @@ pub type Coordinate = Int where -max_coordinate <= it <= max_coordinate
 
 // A point as it's seen from the front, with the origin in the middle and y pointing down.
 pub data Point { x: Coordinate, y: Coordinate }
+pub Point is Json
 
 pub fn Point.is_on_cloth(self) -> Bool { @x * @x + @y * @y <= sewing_radius * sewing_radius }
 

@@ -1,4 +1,5 @@
 // The colors of thread in the workbox.
+import json { Json }
 
 pub table Floss | title: Str | red: Int | green: Int | blue: Int {
   pine          | "Pine"     | 30       | 84         | 62
@@ -20,6 +21,8 @@ pub table Floss | title: Str | red: Int | green: Int | blue: Int {
   plum          | "Plum"     | 104      | 56         | 138
   ivory         | "Ivory"    | 252      | 248        | 236
 }
+
+pub Floss is Json
 
 // A dark thread would show through the linen from behind. That's one which is less than half as
 // bright as white, with red, green and blue weighted as the eye weighs them.

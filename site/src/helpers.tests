@@ -1,0 +1,36 @@
+// Ways for page tests to use the hoop, in the cloth's own coordinates.
+import json
+import test_tabs { BrowserTab, TestColor, css, open_blank_tab, wait }
+import ./paint/pen { view_radius }
+import ./sketch/design { Design }
+import ./sketch/stroke { Stroke }
+
+// Opens the page with these strokes already sewn.
+pub fn open_with(strokes: List<Stroke>) -> BrowserTab {
+  tab = open_blank_tab()
+  tab.set_reduced_motion(true)
+  tab.store(:local, "design", json.encode(Design { strokes }))
+  tab.visit("/")
+  wait(50ms)
+  tab
+}
+
+// How many pixels from the hoop's edge a coordinate is shown.
+pub fn on_screen(tab: BrowserTab, coordinate: Int) -> F64 {
+  (F64(coordinate) + view_radius) / (2.0 * view_radius) * tab.bounding_box(css(".hoop")).width
+}
+
+// The thread that's seen at this place on the "front" or the "back". It's clear if there is none.
+pub fn thread_at(tab: BrowserTab, side: Str, x: Int, y: Int) -> TestColor {
+  tab.color_at(css(".{side} .threads"), on_screen(tab, x), on_screen(tab, y))
+}
+
+pub fn is_red(color: TestColor) -> Bool {
+  color.a == 255 and color.r > color.g + 60 and color.r > color.b + 60
+}
+
+pub fn is_blue(color: TestColor) -> Bool {
+  color.a == 255 and color.b > color.r + 30 and color.b > color.g
+}
+
+pub fn is_clear(color: TestColor) -> Bool { color.a == 0 }

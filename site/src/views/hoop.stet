@@ -1,0 +1,29 @@
+// The hoop on the table.
+import browser
+import ../paint/marks { Mark }
+import ../state/work
+import ./layer { Layer }
+
+// How many pixels there are across each canvas. It's none until the hoop has been measured.
+var pixels: Int? = none
+
+// Threads are only a few pixels wide, so a coarse screen gets more pixels than it can show.
+fn watch_size(element: HTMLElement) {
+  ResizeObserver(_ => {
+    wanted = F64(element.client_width) * max(window.device_pixel_ratio, 1.5)
+    @pixels = wanted.to_int_clamped(200, 2000)
+  }).observe(element)
+}
+
+pub view Hoop() {
+  <div class="hoop" on.mount={watch_size(element)}>
+    if @pixels is some(pixels) { <Front pixels={pixels}/> }
+  </div>
+}
+
+view Front(pixels: Int) {
+  <div class="face front" role="img" aria-label="The front of the hoop">
+    <Layer class="frame" pixels={pixels} marks={[:front_frame]}/>
+    <Layer class="threads" pixels={pixels} marks={work.front.map(stitch => Mark.stitch(stitch))}/>
+  </div>
+}
