@@ -6,22 +6,22 @@
   --font-heading: "Iowan Old Style", "Palatino Linotype", Palatino, Georgia, "Liberation Serif", serif;
   --felt: #1c3034;
   --chalk: #f4ecd9;
+  --paper: #fbf6ea;
+  --rule: #ddd0b5;
   --brass: #e6c474;
 }
 
-body {
-  background: radial-gradient(ellipse at 40% 35%, #2f4c4f, var(--felt) 65%, #142326) fixed var(--felt);
-}
+body { background: var(--felt) }
 
 /* The hoop is on the left, and everything else is in a column beside it. */
 .workroom {
   display: grid;
   grid-template: "stage title" auto "stage panel" 1fr / minmax(0, 1fr) 23.5rem;
   gap: 1rem 2rem;
-  max-width: 100rem;
   min-height: 100dvh;
-  margin-inline: auto;
-  padding: 1.25rem 2rem;
+  padding: 1.25rem max(2rem, 50vw - 48rem);
+  overflow-x: clip;
+  background: radial-gradient(ellipse at 38% 40%, #325053, var(--felt) 70%);
 }
 
 .workroom > header {
@@ -53,11 +53,45 @@ h1 em { color: var(--brass) }
   container-type: size;
 }
 
+/* A card with a running stitch round its edge. */
+.panel {
+  grid-area: panel;
+  align-self: start;
+  display: grid;
+  grid-template-columns: minmax(0, 1fr);
+  gap: 1.1rem;
+  padding: 1.35rem 1.4rem;
+  border-radius: 0.8rem;
+  outline: 1.5px dashed #d2bf98;
+  outline-offset: -0.5rem;
+  background: var(--paper);
+  box-shadow: 0.3rem 0.6rem 1.6rem rgb(0 0 0 / 0.35);
+}
+
+.panel section {
+  display: grid;
+  grid-template-columns: minmax(0, 1fr);
+  gap: 0.55rem;
+}
+
+.panel h2 {
+  display: flex;
+  align-items: baseline;
+  justify-content: space-between;
+  font: 1.25rem var(--font-heading);
+}
+
+.panel h2 small {
+  color: var(--muted-foreground);
+  font: 0.82rem var(--font-sans);
+}
+
+.panel p { font-size: 0.82rem }
+
 @media (max-width: 56rem) {
   .workroom {
     grid-template: "title" auto "stage" auto "panel" 1fr / minmax(0, 1fr);
-    max-width: 42rem;
-    padding: 1rem 0.75rem;
+    padding: 1rem max(0.75rem, 50vw - 20rem);
   }
 
   h1 { font-size: 1.55rem }

@@ -1,7 +1,9 @@
+import widgets/tooltips
 import ./views/hoop { Hoop }
+import ./views/workbox { Workbox }
 
 view Page() {
-  <main class="workroom">
+  <main class="workroom light">
     <header>
       <h1>"Both Sides " <em>"of the"</em> " Stitching"</h1>
       <p>
@@ -9,5 +11,7 @@ view Page() {
       </p>
     </header>
     <section class="stage" aria-label="The hoop"><Hoop/></section>
+    <aside class="panel"><Workbox/></aside>
+    <tooltips.Tooltips/>
   </main>
 }

@@ -34,3 +34,19 @@ pub fn is_blue(color: TestColor) -> Bool {
 }
 
 pub fn is_clear(color: TestColor) -> Bool { color.a == 0 }
+
+pub fn move_to(tab: BrowserTab, x: Int, y: Int) {
+  tab.point_at(css(".hoop"), on_screen(tab, x), on_screen(tab, y))
+}
+
+pub fn drag(tab: BrowserTab, places: [(Int, Int)]) {
+  move_to(tab, places[0].0, places[0].1)
+  tab.pointer_down()
+  for (x, y) in places[1..] { move_to(tab, x, y) }
+  tab.pointer_up()
+  wait(50ms)
+}
+
+pub fn saved_strokes(tab: BrowserTab) -> List<Stroke> {
+  json.decode<Design>(tab.stored(:local, "design") else panic("nothing is saved")).strokes
+}

@@ -20,3 +20,9 @@
   border-radius: 50%;
   box-shadow: 0.6rem 1.1rem 2.2rem rgb(0 0 0 / 0.5), 0.15rem 0.3rem 0.4rem rgb(0 0 0 / 0.4);
 }
+
+.front {
+  cursor: crosshair;
+  touch-action: none;
+  user-select: none;
+}

@@ -1,6 +1,9 @@
 // The hoop on the table.
 import browser
 import ../paint/marks { Mark }
+import ../rules/run { front_of }
+import ../sketch/needlework { runs_of }
+import ../state/hand
 import ../state/work
 import ./layer { Layer }
 
@@ -22,8 +25,19 @@ pub view Hoop() {
 }
 
 view Front(pixels: Int) {
-  <div class="face front" role="img" aria-label="The front of the hoop">
+  live sketch = if hand.gesture is some(gesture) { front_of(runs_of(gesture.stroke)) } else { [] }
+
+  <div
+    class="face front"
+    role="img"
+    aria-label="The front of the hoop"
+    on.pointerdown={hand.press(event)}
+    on.pointermove={hand.move(event)}
+    on.pointerup={hand.lift(event)}
+    on.pointercancel={hand.lose(event)}
+  >
     <Layer class="frame" pixels={pixels} marks={[:front_frame]}/>
     <Layer class="threads" pixels={pixels} marks={work.front.map(stitch => Mark.stitch(stitch))}/>
+    <Layer class="guides" pixels={pixels} marks={[:sketch(@sketch)]}/>
   </div>
 }

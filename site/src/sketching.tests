@@ -1,0 +1,80 @@
+import test_tabs { css, wait }
+import ./helpers {
+  drag, is_blue, is_clear, is_red, move_to, on_screen, open_with, saved_strokes, thread_at,
+}
+
+with test_tabs
+
+test "a line is sewn thin, in the chosen color, and is still there after a reload" {
+  tab = open_with([])
+  tab.click("Poppy")
+  tab.click("Line")
+  expect tab.is_disabled("Width") and tab.is_visible("Poppy, a dark thread")
+  drag(tab, [(-300, 100), (0, 100), (300, 100)])
+  tab.reload()
+  wait(50ms)
+  expect is_red(thread_at(tab, "front", 200, 100)) and is_clear(thread_at(tab, "front", 200, 125))
+}
+
+test "a band is sewn as wide as the slider says" {
+  tab = open_with([])
+  tab.click("Sky")
+  tab.click("Band")
+  tab.type("Width", "14")
+  expect tab.is_visible("14 mm") and tab.is_visible("Sky, a pale thread")
+  drag(tab, [(-300, 0), (300, 0)])
+  expect is_blue(thread_at(tab, "front", 0, 60)) and is_blue(thread_at(tab, "front", 0, -60))
+  expect is_clear(thread_at(tab, "front", 0, 85))
+}
+
+test "a tap makes a knot, and one beside the cloth makes nothing" {
+  tab = open_with([])
+  tab.click("Poppy")
+  drag(tab, [(100, -200)])
+  drag(tab, [(-700, -700), (0, 0)])
+  expect is_red(thread_at(tab, "front", 100, -200)) and is_clear(thread_at(tab, "front", 100, -170))
+  expect saved_strokes(tab).size == 1
+}
+
+test "a stroke is sketched while it's drawn, and sewn even if it ends off the hoop" {
+  tab = open_with([])
+  tab.click("Line")
+  move_to(tab, 0, 0)
+  tab.pointer_down()
+  move_to(tab, 0, 400)
+  wait(50ms)
+  expect not is_clear(tab.color_at(css(".front .guides"), on_screen(tab, 0), on_screen(tab, 210)))
+  expect is_clear(thread_at(tab, "front", 0, 210))
+  move_to(tab, 0, 840)
+  tab.pointer_up()
+  wait(50ms)
+  expect is_clear(tab.color_at(css(".front .guides"), on_screen(tab, 0), on_screen(tab, 210)))
+  expect not is_clear(thread_at(tab, "front", 0, 650)) and is_clear(thread_at(tab, "front", 0, 700))
+}
+
+test "a second finger doesn't disturb the first, and a canceled touch sews nothing" {
+  tab = open_with([])
+  hoop = css(".front")
+  tab.finger_down(hoop, 200.0, 200.0)
+  tab.finger_down(hoop, 400.0, 400.0, finger: 2)
+  tab.finger_move(hoop, 420.0, 300.0, finger: 2)
+  tab.finger_up(finger: 2)
+  expect saved_strokes(tab).is_empty()
+  tab.finger_move(hoop, 300.0, 200.0)
+  tab.finger_up()
+  [stroke] = saved_strokes(tab) else panic("there should be one stroke")
+  expect stroke.points.size > 1 and stroke.points.all(point => point.y == stroke.points[0].y)
+
+  tab.finger_down(hoop, 200.0, 300.0)
+  tab.finger_move(hoop, 300.0, 300.0)
+  tab.cancel_touch()
+  expect saved_strokes(tab).size == 1
+  drag(tab, [(0, 0)])
+  expect saved_strokes(tab).size == 2
+}
+
+test "the right button doesn't draw" {
+  tab = open_with([])
+  tab.right_click(css(".front"))
+  expect saved_strokes(tab).is_empty()
+}

@@ -1,0 +1,61 @@
+.nibs {
+  display: grid;
+  grid-auto-columns: 1fr;
+  grid-auto-flow: column;
+  gap: 0.35rem;
+}
+
+.nibs button {
+  display: grid;
+  justify-items: center;
+  gap: 0.15rem;
+  padding: 0.5rem 0 0.4rem;
+  border: 1px solid var(--rule);
+  border-radius: 0.5rem;
+  font-size: 0.82rem;
+}
+
+.nibs button:hover { background: #f1e8d4 }
+
+.nibs button[aria-pressed="true"] {
+  border-color: var(--felt);
+  background: var(--felt);
+  color: var(--chalk);
+}
+
+.nibs :global(svg) {
+  width: 2.4rem;
+  height: 1.7rem;
+}
+
+.nibs path {
+  fill: none;
+  stroke: currentColor;
+  stroke-linecap: round;
+  stroke-width: 2.3;
+}
+
+.width {
+  display: grid;
+  grid-template-columns: auto 1fr 3.2rem;
+  align-items: center;
+  gap: 0.75rem;
+}
+
+.width output { text-align: end }
+
+.bobbins {
+  display: grid;
+  grid-template-columns: repeat(6, 1fr);
+  gap: 0.15rem 0.4rem;
+}
+
+.bobbins button {
+  display: block;
+  padding: 0.35rem 0.45rem;
+  border-radius: 0.5rem;
+}
+
+.bobbins button:hover { background: #f1e8d4 }
+
+.bobbins button[aria-pressed="true"] { background: var(--felt) }
