@@ -1,4 +1,7 @@
+import icons { Icon }
+import widgets/toasts
 import widgets/tooltips
+import ./state/back
 import ./views/hoop { Hoop }
 import ./views/workbox { Workbox }
 
@@ -10,8 +13,15 @@ view Page() {
         "Sketch on the linen and watch it fill with thread. Then flip the hoop, to see where the thread really went."
       </p>
     </header>
-    <section class="stage" aria-label="The hoop"><Hoop/></section>
+    <section class="stage" aria-label="The hoop">
+      <Hoop/>
+      <button class="flip" on.click={back.flip()}>
+        <Icon name={icons.flip_horizontal_2}/>
+        if back.is_up { "Flip to the front" } else { "Flip to the back" }
+      </button>
+    </section>
     <aside class="panel"><Workbox/></aside>
+    <toasts.ToastList/>
     <tooltips.Tooltips/>
   </main>
 }

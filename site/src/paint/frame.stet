@@ -10,12 +10,39 @@ const inner_radius = 692.0
 const seam_radius = 724.0
 const outer_radius = 762.0
 const weave_gap = 5.5
+const pinked_teeth = 150
 
 pub fn paint_front(pen: Pen) {
   paint_linen(pen, "#e4d9c2")
   paint_shade(pen, seam_radius, 34.0, 0.34)
   paint_clasp(pen, 1.0)
   paint_ring(pen, seam_radius, outer_radius)
+}
+
+pub fn paint_back(pen: Pen) {
+  paint_linen(pen, "#dccfb4")
+  paint_shade(pen, inner_radius, 70.0, 0.5)
+  paint_clasp(pen, -1.0)
+  paint_ring(pen, seam_radius, outer_radius)
+  paint_ring(pen, inner_radius, seam_radius)
+  paint_pinked_edge(pen)
+}
+
+// The edge of the linen sticks out between the rings, and was trimmed with pinking shears.
+fn paint_pinked_edge(pen: Pen) {
+  pen.begin_path()
+  for corner in 0..=2 * pinked_teeth {
+    degrees = 180.0 * F64(corner) / F64(pinked_teeth)
+    ripple = 4.0 * (7.0 * degrees.to_radians()).sin() + 3.0 * (3.0 * degrees.to_radians()).cos()
+    place = Vector.heading(degrees) * (seam_radius + 13.0 + ripple + 13.0 * F64(corner % 2))
+    pen.line_to(place.x, place.y)
+  }
+
+  trace_circle(pen, Vector {}, seam_radius - 2.0)
+  pen.fill_style = "#e6dcc6"
+  pen.fill(fill_rule: :evenodd)
+  stroke_with(pen, "rgb(90 60 24 / 0.4)", 1.6)
+  paint_edge(pen, seam_radius - 1.0, "rgb(70 40 14 / 0.45)")
 }
 
 fn paint_linen(pen: Pen, color: Str) {

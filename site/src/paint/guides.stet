@@ -1,5 +1,6 @@
-// What's shown over the cloth for a moment, and isn't thread.
+// What's shown on the cloth to guide the eye, and isn't thread.
 import browser
+import ../rules/floss { Floss }
 import ../rules/stitch { Stitch }
 import ../sketch/vector { Vector }
 import ./pen { Pen, shade, stroke_with, trace_circle, trace_line }
@@ -20,4 +21,11 @@ fn trace_stitch(pen: Pen, stitch: Stitch) {
   } else {
     trace_line(pen, up, down)
   }
+}
+
+// The flat shape of a stitch.
+pub fn paint_silhouette(pen: Pen, floss: Floss, from: Vector, to: Vector, width: F64) {
+  pen.begin_path()
+  trace_line(pen, from, to)
+  stroke_with(pen, shade(floss, -0.3), width)
 }

@@ -5,8 +5,8 @@ import ../rules/stitch { Stitch }
 import ../sketch/vector { Vector }
 import ./pen { Pen, fill_with, shade, stroke_with, trace_circle, trace_line }
 
-const shadow_color = "rgb(52 34 12 / 0.2)"
-const shadow_offset = Vector { x: 1.6, y: 2.6 }
+pub const shadow_color = "rgb(52 34 12 / 0.2)"
+pub const shadow_offset = Vector { x: 1.6, y: 2.6 }
 const toward_light = Vector { x: -0.6, y: -0.8 }
 const twist_gap = 9.0
 

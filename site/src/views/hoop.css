@@ -2,27 +2,27 @@
   position: relative;
   width: min(100cqw, 100cqh);
   aspect-ratio: 1;
+  perspective: 2240px;
 }
 
-.face,
-.face :global(canvas) {
+.turntable {
   position: absolute;
   inset: 0;
-  width: 100%;
-  height: 100%;
+  transform-style: preserve-3d;
+  transition: rotate cubic-bezier(0.5, 0, 0.2, 1);
+  rotate: y 0deg;
 }
 
-/* The hoop's shadow on the table. */
-.face::before {
-  content: "";
+.turntable.flipped { rotate: y 180deg }
+
+.rim {
   position: absolute;
-  inset: 4.4%;
+  inset: 4.3%;
+  border: 0.6rem solid #a9773f;
   border-radius: 50%;
-  box-shadow: 0.6rem 1.1rem 2.2rem rgb(0 0 0 / 0.5), 0.15rem 0.3rem 0.4rem rgb(0 0 0 / 0.4);
+  pointer-events: none;
 }
 
-.front {
-  cursor: crosshair;
-  touch-action: none;
-  user-select: none;
+@media (prefers-reduced-motion: reduce) {
+  .turntable { transition-property: none }
 }

@@ -1,14 +1,22 @@
-// The hoop on the table.
+// The hoop on the table, which turns over in three dimensions.
 import browser
-import ../paint/marks { Mark }
-import ../rules/run { front_of }
-import ../sketch/needlework { runs_of }
-import ../state/hand
-import ../state/work
-import ./layer { Layer }
+import ../state/back
+import ./faces { Back, Front }
+
+const turn_time = 900ms
 
 // How many pixels there are across each canvas. It's none until the hoop has been measured.
 var pixels: Int? = none
+
+// Routing takes time, so the back is only kept up to date while some of it can be seen.
+var shows_back = false
+
+task follow_turn {
+  restart on back.is_up
+
+  if not back.is_up { await sleep(turn_time) }
+  @shows_back = back.is_up
+}
 
 // Threads are only a few pixels wide, so a coarse screen gets more pixels than it can show.
 fn watch_size(element: HTMLElement) {
@@ -20,24 +28,17 @@ fn watch_size(element: HTMLElement) {
 
 pub view Hoop() {
   <div class="hoop" on.mount={watch_size(element)}>
-    if @pixels is some(pixels) { <Front pixels={pixels}/> }
-  </div>
-}
-
-view Front(pixels: Int) {
-  live sketch = if hand.gesture is some(gesture) { front_of(runs_of(gesture.stroke)) } else { [] }
-
-  <div
-    class="face front"
-    role="img"
-    aria-label="The front of the hoop"
-    on.pointerdown={hand.press(event)}
-    on.pointermove={hand.move(event)}
-    on.pointerup={hand.lift(event)}
-    on.pointercancel={hand.lose(event)}
-  >
-    <Layer class="frame" pixels={pixels} marks={[:front_frame]}/>
-    <Layer class="threads" pixels={pixels} marks={work.front.map(stitch => Mark.stitch(stitch))}/>
-    <Layer class="guides" pixels={pixels} marks={[:sketch(@sketch)]}/>
+    <div
+      class="turntable"
+      class.flipped={back.is_up}
+      style.transition-duration="{turn_time.ms()}ms"
+    >
+      // A stack of rings gives the hoop a thickness, which is seen as it turns.
+      for depth in -6..=6 { <div class="rim" style.translate="0 0 {depth * 2}px"></div> }
+      if @pixels is some(pixels) {
+        <Front pixels={pixels}/>
+        if back.is_up or @shows_back { <Back pixels={pixels}/> }
+      }
+    </div>
   </div>
 }

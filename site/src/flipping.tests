@@ -1,0 +1,54 @@
+import test_tabs { css, role, wait }
+import ./helpers { drag, is_blue, is_clear, is_red, move_to, open_with, saved_strokes, thread_at }
+import ./sketch/motifs { at, knot, line }
+
+with test_tabs
+
+test "the back is a mirror image, where a pale thread is carried and a dark one is cut" {
+  tab = open_with([
+    knot(:sky, at(0, -300)),
+    knot(:sky, at(500, -300)),
+    line(:poppy, [at(-100, 300), at(0, 300)]),
+    line(:poppy, [at(400, 300), at(500, 300)]),
+  ])
+  tab.click("Flip to the back")
+  wait(50ms)
+  expect is_blue(thread_at(tab, "back", -250, -299)) and is_clear(thread_at(tab, "back", 250, -299))
+  expect is_red(thread_at(tab, "back", -450, 300)) and is_clear(thread_at(tab, "back", -200, 300))
+  expect is_clear(thread_at(tab, "front", 250, -299))
+}
+
+test "the back can't be drawn on, and says so" {
+  tab = open_with([])
+  tab.click("Flip to the back")
+  drag(tab, [(0, 0), (100, 100)])
+  expect saved_strokes(tab).is_empty()
+  expect tab.has_text(css(".toast"), "Flip the hoop to sketch on the front.")
+  tab.click("Flip to the front")
+  drag(tab, [(0, 0), (100, 100)])
+  expect saved_strokes(tab).size == 1
+}
+
+test "flipping in the middle of a stroke drops it" {
+  tab = open_with([])
+  move_to(tab, 0, 0)
+  tab.pointer_down()
+  move_to(tab, 200, 0)
+  tab.press_in("Flip to the back", "enter")
+  tab.pointer_up()
+  expect saved_strokes(tab).is_empty()
+}
+
+test "the back stays until it has turned out of sight, however often it's flipped" {
+  tab = open_with([])
+  for _ in 0..2 {
+    tab.click("Flip to the back")
+    wait(300ms)
+    tab.click("Flip to the front")
+    wait(800ms)
+    expect tab.count(css(".back")) == 1
+  }
+
+  wait(200ms)
+  expect tab.count(css(".back")) == 0 and tab.is_visible(role(:img, "The front of the hoop"))
+}

@@ -1,0 +1,25 @@
+import ../rules/helpers { at, sewn }
+import ../rules/route { Habits }
+import ../rules/run { Run }
+
+test "the back is a mirror image, with a tail at each cut, in the order of sewing" {
+  runs = [
+    Run(sewn(at(10, 5), at(30, 5), floss: :sky)),
+    Run(sewn(at(0, 100), at(20, 100), floss: :ink)),
+    Run(sewn(at(200, 5), at(220, 5), floss: :sky)),
+    Run(sewn(at(300, 100), at(320, 100), floss: :ink)),
+  ]
+  plan = Plan(runs, Habits { allowance: 50, is_tidy: false })
+  expect marks_by_stitch(plan, false) == [
+    [:tail(:sky, Vector { x: -10, y: 5 }, false)],
+    [:tail(:ink, Vector { x: 0, y: 100 }, false), :tail(:ink, Vector { x: -20, y: 100 }, false)],
+    [
+      :carry(:sky, Vector { x: -30, y: 5 }, Vector { x: -200, y: 5 }),
+      :tail(:sky, Vector { x: -220, y: 5 }, false),
+    ],
+    [
+      :tail(:ink, Vector { x: -300, y: 100 }, false),
+      :tail(:ink, Vector { x: -320, y: 100 }, false),
+    ],
+  ]
+}
