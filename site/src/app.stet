@@ -3,6 +3,7 @@ import widgets/toasts
 import widgets/tooltips
 import ./state/back
 import ./views/hoop { Hoop }
+import ./views/ledger { Ledger }
 import ./views/workbox { Workbox }
 
 view Page() {
@@ -20,7 +21,9 @@ view Page() {
         if back.is_up { "Flip to the front" } else { "Flip to the back" }
       </button>
     </section>
-    <aside class="panel"><Workbox/></aside>
+    <aside class="panel">
+      if back.is_up { <Ledger/> } else { <Workbox/> }
+    </aside>
     <toasts.ToastList/>
     <tooltips.Tooltips/>
   </main>

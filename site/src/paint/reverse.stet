@@ -9,8 +9,9 @@ import ./marks { Mark }
 // The hoop turns like a page, so left and right change places.
 pub fn from_behind(point: Point) -> Vector { Vector { x: F64(-point.x), y: F64(point.y) } }
 
-// For each stitch in the order of sewing, the marks that making it leaves on the back.
-pub fn marks_by_stitch(plan: Plan, is_tidy: Bool) -> List<List<Mark>> {
+// For each stitch in the order of sewing, the marks that making it leaves on the back. With a
+// `followed` color, the other colors leave none.
+pub fn marks_by_stitch(plan: Plan, is_tidy: Bool, followed: Floss? = none) -> List<List<Mark>> {
   var waiting = Map<Floss, List<List<Mark>>>()
   for skein in plan.skeins {
     marks = skein.threads.flat_map(thread => thread_marks(thread, skein.floss, is_tidy))
@@ -19,7 +20,8 @@ pub fn marks_by_stitch(plan: Plan, is_tidy: Bool) -> List<List<Mark>> {
 
   var all = List<List<Mark>>()
   for stitch in plan.stitches {
-    all.push(waiting[stitch.floss].pop() else panic("a plan's threads have all of its stitches"))
+    marks = waiting[stitch.floss].pop() else panic("a plan's threads have all of its stitches")
+    all.push(if followed is none or followed == stitch.floss { marks } else { [] })
   }
 
   all

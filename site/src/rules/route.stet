@@ -1,4 +1,5 @@
 // Takes one color from stitch to stitch, and chooses at each gap between carrying and cutting.
+import json { Json }
 import ./cloth { Point, distance, millimeter }
 import ./cover { Cover, bare_between }
 import ./floss { Floss }
@@ -12,6 +13,7 @@ pub type Allowance = Int where 0 <= it <= max_allowance
 
 // A tidy embroiderer also cuts a thread of any color, if two new tails take less than the carry.
 pub data Habits { allowance: Allowance, is_tidy: Bool }
+pub Habits is Json
 
 pub spec fn would_show(
   floss: Floss,

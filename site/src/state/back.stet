@@ -1,15 +1,42 @@
 // Which side is up, and how the thread is routed across the back.
+import storage
+import ../rules/cloth { millimeter }
+import ../rules/floss { Floss }
 import ../rules/plan { Plan }
-import ../rules/route { Habits }
+import ../rules/route { Allowance, Habits }
 import ./hand
 import ./work
 
 pub var is_up = false
 
-pub live habits = Habits { allowance: 100, is_tidy: false }
+live saved_habits = storage.slot("habits", Habits { allowance: 10 * millimeter, is_tidy: false })
+pub live habits = @saved_habits.value
 pub live plan = Plan(work.runs, @habits)
+
+// What the plan would be if the back hadn't been tidied.
+pub live untidy_plan = if @habits.is_tidy {
+  Plan(work.runs, Habits { ..@habits, is_tidy: false })
+} else {
+  @plan
+}
+
+var picked: Floss? = none
+
+// The one color that the back is showing, if any. It's forgotten while the design has none of it.
+pub live followed = if work.front.any(stitch => stitch.floss == @picked) { @picked } else { none }
 
 pub fn flip() {
   hand.drop_stroke()
   @is_up = not @is_up
+  if @is_up { @picked = none }
+}
+
+pub fn set_allowance(allowance: Allowance) {
+  @saved_habits.change(habits => habits.allowance = allowance)
+}
+
+pub fn set_tidy(is_tidy: Bool) { @saved_habits.change(habits => habits.is_tidy = is_tidy) }
+
+pub fn toggle_following(floss: Floss) {
+  @picked = if @picked == floss { none } else { floss }
 }

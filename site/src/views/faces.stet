@@ -40,7 +40,7 @@ fn silhouette(stitch: Stitch) -> Mark {
 }
 
 pub view Back(pixels: Int) {
-  live threads = marks_by_stitch(back.plan, back.habits.is_tidy).flatten()
+  live threads = marks_by_stitch(back.plan, back.habits.is_tidy, followed: back.followed).flatten()
 
   <div
     class="face back"

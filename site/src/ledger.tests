@@ -1,0 +1,97 @@
+import test_tabs { BrowserTab, TestColor, css, wait }
+import ./helpers { is_blue, is_clear, is_red, open_with, thread_at }
+import ./sketch/motifs { at, knot, line }
+import ./sketch/patterns { sprig }
+import ./sketch/stroke { Stroke }
+
+with test_tabs
+
+fn open_back(strokes: List<Stroke>) -> BrowserTab {
+  tab = open_with(strokes)
+  tab.click("Flip to the back")
+  wait(50ms)
+  tab
+}
+
+fn cells(tab: BrowserTab) -> List<Text> { tab.texts(css(".lengths td")) }
+
+// Each knot takes 12.4 mm. Along this row, it comes up 0.1 mm short of its place, and goes down
+// 0.5 mm short of it.
+fn sky_knots() -> List<Stroke> { [100.0, 600.0, 200.0].map(x => knot(:sky, at(x, 0))) }
+
+// Two stitches of 3.9 mm, whose holes are 20 mm apart. They hide about 0.5 mm each of that.
+fn poppy_dashes() -> List<Stroke> {
+  [line(:poppy, [at(62, 300), at(100, 300)]), line(:poppy, [at(300, 300), at(338, 300)])]
+}
+
+test "the table gives each color's lengths, with the longest first" {
+  tab = open_back(poppy_dashes() + sky_knots())
+  expect tab.texts(css(".lengths th")) == ["Color", "Cuts", "Front", "Back", "Needed"]
+
+  // Sky has carries of 50.4 and 39.6 mm, and two tails. Poppy has four tails.
+  expect cells(tab) == ["Sky", "1", "3.8", "12.0", "15.8", "Poppy", "2", "0.8", "6.0", "6.8"]
+  expect tab.texts(css(".total")) == ["22.6 cm in all"]
+  expect tab.texts(css(".dark-thread")) == ["Poppy"]
+}
+
+test "a dark thread is carried once the allowance covers the gap, which is remembered" {
+  tab = open_back(poppy_dashes())
+  tab.type("Bare cloth a dark thread may cross", "19")
+  expect tab.is_visible("19 mm") and cells(tab)[1] == "2"
+  tab.type("Bare cloth a dark thread may cross", "20")
+  wait(50ms)
+  expect cells(tab) == ["Poppy", "1", "0.8", "5.0", "5.8"]
+  expect is_red(thread_at(tab, "back", -200, 300))
+  tab.reload()
+  tab.click("Flip to the back")
+  expect tab.value("Bare cloth a dark thread may cross") == "20"
+}
+
+test "tidying changes the back and says what it saves, and can be taken back" {
+  tab = open_back(sky_knots())
+  expect is_blue(thread_at(tab, "back", -400, 0))
+  tab.click("Tidy the back")
+  wait(50ms)
+
+  // That leaves one carry of 10.4 mm, and four tails.
+  expect cells(tab) == ["Sky", "2", "3.8", "7.0", "10.8"]
+  expect tab.texts(css(".saving")) == ["That saves 5.0 cm. The front is just the same."]
+  expect is_blue(thread_at(tab, "back", -150, 0)) and is_clear(thread_at(tab, "back", -400, 0))
+  tab.click("Tidy the back")
+  expect tab.texts(css(".total")) == ["15.8 cm in all"]
+}
+
+test "following a color hides the others until it's picked again" {
+  tab = open_back([line(:poppy, [at(0, 300), at(400, 300)])] + sky_knots())
+  tab.click("Follow Sky")
+  wait(50ms)
+  expect is_blue(thread_at(tab, "back", -400, 0)) and is_clear(thread_at(tab, "back", -200, 300))
+  tab.click("Follow Sky")
+  wait(50ms)
+  expect is_blue(thread_at(tab, "back", -400, 0)) and is_red(thread_at(tab, "back", -200, 300))
+}
+
+test "an empty hoop needs no thread, and says what to do" {
+  tab = open_back([])
+  tab.click("Tidy the back")
+  expect tab.is_visible("Nothing is sewn yet. Flip to the front, and sketch something.")
+  expect tab.texts(css(".total")) == ["0.0 cm in all"]
+  expect tab.has_text(css(".saving"), "There's no thread to save here.")
+}
+
+test "no choice about the back changes a pixel of the front" {
+  tab = open_with(sprig())
+  before = front_sample(tab)
+  expect before.count(color => not is_clear(color)) > 15
+  tab.click("Flip to the back")
+  tab.click("Tidy the back")
+  tab.type("Bare cloth a dark thread may cross", "0")
+  tab.click("Flip to the front")
+  wait(1s)
+  expect front_sample(tab) == before
+}
+
+// This cuts through the rose, where three colors lie on one another.
+fn front_sample(tab: BrowserTab) -> List<TestColor> {
+  List.filled_by(25, i => thread_at(tab, "front", -200 + 15 * i, -330))
+}

@@ -1,0 +1,34 @@
+// How much of each color a plan takes, in the whole millimeters that the page shows.
+import fields
+import ./cloth { millimeter }
+import ./floss { Floss }
+import ./plan { Plan, Skein }
+
+// Every thread ends in one cut.
+pub data Usage { floss: Floss, front: Int, back: Int, needed: Int, cuts: Int }
+pub Usage is fields.Fields
+
+fn usage_of(skein: Skein) -> Usage {
+  // Someone who measures out this much doesn't run short, and has less than a millimeter over.
+  claim 0 <= result.needed * millimeter - skein.length() < millimeter
+  claim result.front + result.back == result.needed
+
+  needed = skein.length().ceil_div(millimeter)
+  front = skein.front_length().ceil_div(millimeter)
+  Usage { floss: skein.floss, front, back: needed - front, needed, cuts: skein.threads.size }
+}
+
+pub fn usages(plan: Plan) -> List<Usage> {
+  plan.skeins.filter(skein => not skein.threads.is_empty()).map(skein => usage_of(skein))
+}
+
+pub fn total_needed(plan: Plan) -> Int { usages(plan).sum(usage => usage.needed) }
+
+pub fn in_centimeters(millimeters: Int) -> Text {
+  require millimeters >= 0
+
+  "{(millimeters / 10).with_commas()}.{millimeters % 10}"
+}
+
+expect [0, 7, 120, 12_345].map(length => in_centimeters(length))
+  == ["0.0", "0.7", "12.0", "1,234.5"]

@@ -1,0 +1,107 @@
+// The choices about the back, and the thread that they take.
+import extra/data_table
+import ../rules/cloth { millimeter }
+import ../rules/route { Allowance, max_allowance }
+import ../rules/usage { Usage, in_centimeters, total_needed, usages }
+import ../state/back
+import ./bobbin { Bobbin }
+
+pub view Ledger() {
+  <Choices/>
+  <Lengths/>
+}
+
+fn set_allowance(millimeters: Int) {
+  back.set_allowance(Allowance.of(millimeters * millimeter) else return)
+}
+
+view Choices() {
+  live allowance = back.habits.allowance / millimeter
+  live saving = total_needed(back.untidy_plan) - total_needed(back.plan)
+
+  <section>
+    <div class="choice">
+      <label for="allowance">"Bare cloth a dark thread may cross"</label>
+      <output for="allowance">"{@allowance} mm"</output>
+    </div>
+    <input
+      id="allowance"
+      type="range"
+      min="0"
+      max={max_allowance / millimeter}
+      value={@allowance}
+      on.input={set_allowance(value)}
+    />
+    <p class="muted">"Any more would show through, so it's cut instead."</p>
+  </section>
+  <section>
+    <div class="choice">
+      <label for="tidy">"Tidy the back"</label>
+      <input
+        id="tidy"
+        type="checkbox"
+        role="switch"
+        checked={back.habits.is_tidy}
+        on.change={back.set_tidy(checked)}
+      />
+    </div>
+    <p class="muted saving" role="status">
+      if not back.habits.is_tidy {
+        "Sew neighbors together, and cut long carries."
+      } else if @saving > 0 {
+        "That saves {in_centimeters(@saving)} cm. The front is just the same."
+      } else {
+        "There's no thread to save here. The front is just the same."
+      }
+    </p>
+  </section>
+}
+
+view Lengths() {
+  live rows = usages(back.plan)
+  live columns = [
+    data_table.column("floss", "Color", sortable: false),
+    data_table.column("cuts", "Cuts", sortable: false),
+    data_table.column("front", "Front", sortable: false),
+    data_table.column("back", "Back", sortable: false),
+    data_table.column("needed", "Needed"),
+  ]
+  live table = data_table.table(@rows, row => row.floss.name, @columns, default_sort: "-needed")
+
+  <section>
+    <h2>
+      "Thread needed"
+      <small class="total">"{in_centimeters(total_needed(back.plan))} cm in all"</small>
+    </h2>
+    if @rows.is_empty() {
+      <p class="muted">"Nothing is sewn yet. Flip to the front, and sketch something."</p>
+    } else {
+      <p class="muted">"In cm. Pick a color to follow it. Dark ones have a ●."</p>
+      <data_table.Table
+        table={@table}
+        label="Thread needed, in centimeters"
+        cards={false}
+        cell={UsageCell}
+        class="lengths"
+      />
+    }
+  </section>
+}
+
+view UsageCell(usage: Usage, field: Text) {
+  match field {
+    "floss" => <button
+      class="plain color"
+      aria-label="Follow {usage.floss.title}"
+      aria-pressed={back.followed == usage.floss}
+      on.click={back.toggle_following(usage.floss)}
+    >
+      <Bobbin floss={usage.floss}/>
+      <span class.dark-thread={usage.floss.is_dark()}>{usage.floss.title}</span>
+    </button>
+    "cuts" => "{usage.cuts}"
+    "front" => "{in_centimeters(usage.front)}"
+    "back" => "{in_centimeters(usage.back)}"
+    else => <strong>{in_centimeters(usage.needed)}</strong>
+  }
+}
