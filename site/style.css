@@ -43,34 +43,6 @@ h1 em { color: var(--brass) }
   font-size: 0.9rem;
 }
 
-.stage {
-  grid-area: stage;
-  position: sticky;
-  top: 1.25rem;
-  display: grid;
-  place-items: center;
-  height: calc(100dvh - 2.5rem);
-  container-type: size;
-}
-
-/* The hoop is round, which leaves its corners free for buttons. */
-.flip {
-  position: absolute;
-  right: 0;
-  bottom: 0;
-  height: 3rem;
-  padding-inline: 1.2rem;
-  border: 0;
-  border-radius: 2rem;
-  background: var(--brass);
-  color: #2b2008;
-  font-size: 1rem;
-  font-weight: 600;
-  box-shadow: 0 0.25rem 0.8rem rgb(0 0 0 / 0.35);
-}
-
-.flip:hover { background: #f3d78f }
-
 /* A card with a running stitch round its edge. */
 .panel {
   grid-area: panel;
@@ -113,11 +85,4 @@ h1 em { color: var(--brass) }
   }
 
   h1 { font-size: 1.55rem }
-
-  .stage {
-    position: relative;
-    top: 0;
-    height: auto;
-    container-type: inline-size;
-  }
 }

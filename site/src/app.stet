@@ -1,26 +1,26 @@
-import icons { Icon }
+import widgets/shortcuts
 import widgets/toasts
 import widgets/tooltips
+import ./commands { commands, perform }
 import ./state/back
-import ./views/hoop { Hoop }
 import ./views/ledger { Ledger }
+import ./views/stage { Stage }
 import ./views/workbox { Workbox }
 
 view Page() {
-  <main class="workroom light">
+  var keys = shortcuts.Listener()
+
+  <main
+    class="workroom light"
+    on.keydown={if @keys.press(event, commands) is some(chosen) { perform(chosen) }}
+  >
     <header>
       <h1>"Both Sides " <em>"of the"</em> " Stitching"</h1>
       <p>
         "Sketch on the linen and watch it fill with thread. Then flip the hoop, to see where the thread really went."
       </p>
     </header>
-    <section class="stage" aria-label="The hoop">
-      <Hoop/>
-      <button class="flip" on.click={back.flip()}>
-        <Icon name={icons.flip_horizontal_2}/>
-        if back.is_up { "Flip to the front" } else { "Flip to the back" }
-      </button>
-    </section>
+    <Stage/>
     <aside class="panel">
       if back.is_up { <Ledger/> } else { <Workbox/> }
     </aside>

@@ -1,6 +1,7 @@
 // Designs to start from. They're made of ordinary strokes, so they can be added to and unpicked.
 import ./motifs { at, blade, daisy, floret, frond, knot, knots, line, rose, spokes }
 import ./stroke { Stroke }
+import ./vector { Vector }
 
 pub fn sprig() -> List<Stroke> {
   [
@@ -48,4 +49,27 @@ fn forget_me_nots() -> List<Stroke> {
       at(-250, -500), at(560, 150), at(-440, -340), at(130, -590), at(-570, 220), at(520, -220),
       at(-120, -590),
     ].map(place => knot(:marigold, place))
+}
+
+pub fn wreath() -> List<Stroke> {
+  var strokes = List<Stroke>()
+  for (from, to) in [(112.0, 256.0), (68.0, -76.0)] {
+    strokes += [line(:bark, arc(470.0, from, to))]
+      + frond(:pine, :leaf, arc(470.0, from, to), 135, 165, 7)
+    strokes += frond(:sage, :leaf, arc(470.0, from + (to - from) / 18.0, to), 135, 105, 5)
+  }
+
+  strokes
+    + [150.0, 30.0, 205.0, -25.0].flat_map(degrees => floret(Vector.heading(degrees) * 470.0, :sky))
+    + rose(at(0, 440), 175, :wine, :blush)
+    + daisy(at(-235, 420), 95, :ivory)
+    + daisy(at(235, 420), 95, :ivory)
+    + knots(:poppy, at(0, 0), spokes(14, 335.0).filter(place => place.y < 200.0))
+}
+
+fn arc(radius: F64, from_degrees: F64, to_degrees: F64) -> List<Vector> {
+  List.filled_by(
+    13,
+    i => Vector.heading(from_degrees + (to_degrees - from_degrees) * F64(i) / 12.0) * radius,
+  )
 }

@@ -4,7 +4,6 @@ import ../rules/cloth { millimeter }
 import ../rules/floss { Floss }
 import ../rules/plan { Plan }
 import ../rules/route { Allowance, Habits }
-import ./hand
 import ./work
 
 pub var is_up = false
@@ -26,7 +25,6 @@ var picked: Floss? = none
 pub live followed = if work.front.any(stitch => stitch.floss == @picked) { @picked } else { none }
 
 pub fn flip() {
-  hand.drop_stroke()
   @is_up = not @is_up
   if @is_up { @picked = none }
 }

@@ -47,7 +47,7 @@ pub view Back(pixels: Int) {
     role="img"
     aria-label="The back of the hoop"
     inert={not back.is_up}
-    on.click={toasts.show("This is the back. Flip the hoop to sketch on the front.")}
+    on.pointerdown={toasts.show("This is the back. Flip the hoop to sketch on the front.")}
   >
     <Layer class="frame" pixels={pixels} marks={[:back_frame]}/>
     <Layer

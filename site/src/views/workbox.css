@@ -59,3 +59,16 @@
 .bobbins button:hover { background: #f1e8d4 }
 
 .bobbins button[aria-pressed="true"] { background: var(--felt) }
+
+.patterns {
+  display: grid;
+  grid-template-columns: repeat(3, 1fr);
+  gap: 0.35rem;
+}
+
+.patterns button {
+  border: 1px solid var(--rule);
+  background: none;
+}
+
+.patterns button:hover { background: #f1e8d4 }

@@ -1,7 +1,10 @@
 // The tools and threads for working on the front.
 import ../rules/floss { Floss }
-import ../sketch/stroke { Nib }
+import ../sketch/design { Design }
+import ../sketch/patterns
+import ../sketch/stroke { Nib, Stroke }
 import ../state/tools
+import ../state/work
 import ./bobbin { Bobbin }
 
 table label(nib: Nib) -> Str {
@@ -67,7 +70,17 @@ pub view Workbox() {
       }
     </div>
   </section>
+  <section>
+    <h2>"Start over" <small>"Undo brings your piece back"</small></h2>
+    <div class="patterns">
+      <button on.click={start_over([])}>"Bare linen"</button>
+      <button on.click={start_over(patterns.sprig())}>"Sprig"</button>
+      <button on.click={start_over(patterns.wreath())}>"Wreath"</button>
+    </div>
+  </section>
 }
+
+fn start_over(strokes: List<Stroke>) { work.replace_with(Design { strokes }) }
 
 view NibPicture(nib: Nib) {
   <svg viewBox="0 0 40 28" aria-hidden="true">

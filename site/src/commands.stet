@@ -1,0 +1,26 @@
+// What the buttons round the hoop do, and the keys that do the same.
+import widgets/shortcuts { Command }
+import ./state/back
+import ./state/hand
+import ./state/work
+
+pub type Action = flip | undo | redo | stop
+
+pub const commands: List<Command<Action>> = [
+  Command { id: :flip, label: "Flip the hoop", keys: "f" },
+  Command { id: :undo, label: "Undo", keys: "mod+z" },
+  Command { id: :redo, label: "Redo", keys: "mod+shift+z" },
+  Command { id: :redo, label: "Redo", keys: "mod+y" },
+  Command { id: :stop, label: "Drop the stroke", keys: "escape" },
+]
+
+// Every command drops a stroke that's half drawn.
+pub fn perform(chosen: Action) {
+  hand.drop_stroke()
+  match chosen {
+    :flip => back.flip()
+    :undo => work.undo()
+    :redo => work.redo()
+    :stop => {}
+  }
+}
