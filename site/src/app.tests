@@ -4,9 +4,12 @@ import ./sketch/motifs { at, line }
 
 with test_tabs
 
-test "a first visit shows a sprig on linen" {
+test "on a first visit, a sprig is sewn on the linen" {
   tab = open_tab("/")
+  tab.set_frame_rate(5)
   wait(50ms)
+  expect is_clear(thread_at(tab, "front", 145, -290))
+  wait(5s)
   expect is_red(thread_at(tab, "front", 145, -290))
   expect is_clear(thread_at(tab, "front", 200, 550))
   expect tab.color_at(css(".front .frame"), 200.0, 200.0).a == 255

@@ -2,25 +2,30 @@
 import widgets/shortcuts { Command }
 import ./state/back
 import ./state/hand
+import ./state/sewing
 import ./state/work
 
-pub type Action = flip | undo | redo | stop
+pub type Action = flip | undo | redo | replay | stop
 
 pub const commands: List<Command<Action>> = [
   Command { id: :flip, label: "Flip the hoop", keys: "f" },
   Command { id: :undo, label: "Undo", keys: "mod+z" },
   Command { id: :redo, label: "Redo", keys: "mod+shift+z" },
   Command { id: :redo, label: "Redo", keys: "mod+y" },
-  Command { id: :stop, label: "Drop the stroke", keys: "escape" },
+  Command { id: :stop, label: "Stop", keys: "escape" },
 ]
 
 // Every command drops a stroke that's half drawn.
 pub fn perform(chosen: Action) {
   hand.drop_stroke()
+
+  // A replay can be watched from either side, and the needle skips to the end of anything else.
+  if not (sewing.is_replaying and chosen is :flip | :replay) { sewing.finish() }
   match chosen {
     :flip => back.flip()
     :undo => work.undo()
     :redo => work.redo()
+    :replay => sewing.toggle_replay()
     :stop => {}
   }
 }

@@ -11,11 +11,11 @@ test "the back is a mirror image, where a pale thread is carried and a dark one 
     line(:poppy, [at(-100, 300), at(0, 300)]),
     line(:poppy, [at(400, 300), at(500, 300)]),
   ])
+  expect is_clear(thread_at(tab, "front", 250, -299))
   tab.click("Flip to the back")
   wait(50ms)
   expect is_blue(thread_at(tab, "back", -250, -299)) and is_clear(thread_at(tab, "back", 250, -299))
   expect is_red(thread_at(tab, "back", -450, 300)) and is_clear(thread_at(tab, "back", -200, 300))
-  expect is_clear(thread_at(tab, "front", 250, -299))
 }
 
 test "the back can't be drawn on, and says so" {

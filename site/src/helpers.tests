@@ -21,6 +21,7 @@ pub fn on_screen(tab: BrowserTab, coordinate: Int) -> F64 {
 }
 
 // The thread that's seen at this place on the "front" or the "back". It's clear if there is none.
+// That side has to be up, since perspective shrinks the other.
 pub fn thread_at(tab: BrowserTab, side: Str, x: Int, y: Int) -> TestColor {
   tab.color_at(css(".{side} .threads"), on_screen(tab, x), on_screen(tab, y))
 }

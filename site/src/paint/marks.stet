@@ -5,6 +5,7 @@ import ../rules/stitch { Stitch }
 import ../sketch/vector { Vector }
 import ./frame
 import ./guides
+import ./needle { paint_needle }
 import ./pen { Pen }
 import ./silk
 import ./tails
@@ -15,6 +16,7 @@ pub type Mark =
   | front_frame
   | stitch(Stitch)
   | sketch(List<Stitch>)
+  | needle(floss: Floss, tip: Vector)
   | back_frame
   | silhouette(floss: Floss, from: Vector, to: Vector, width: F64)
   | carry(floss: Floss, from: Vector, to: Vector)
@@ -25,6 +27,7 @@ pub fn Mark.paint(self, pen: Pen) {
     :front_frame => frame.paint_front(pen)
     :stitch(stitch) => silk.paint_stitch(pen, stitch)
     :sketch(stitches) => guides.paint_sketch(pen, stitches)
+    :needle(floss, tip) => paint_needle(pen, floss, tip)
     :back_frame => frame.paint_back(pen)
     :silhouette(floss, from, to, width) => guides.paint_silhouette(pen, floss, from, to, width)
     :carry(floss, from, to) => silk.paint_strand(pen, floss, from, to, carry_width)

@@ -3,8 +3,8 @@ import ../paint/pen { view_radius }
 import ../rules/cloth { Point }
 import ../sketch/gesture { Gesture }
 import ../sketch/vector { Vector }
+import ./sewing
 import ./tools
-import ./work
 
 // A finger that taps slides by a few pixels, which is a long way on a small screen.
 const slop_pixels = 6.0
@@ -23,6 +23,7 @@ pub fn press(event: PointerEvent) {
   if event.button != 0 or (@gesture is some(gesture) and gesture.pointer != event.id) { return }
   point = point_of(event)
   if not point.is_on_cloth() { return }
+  sewing.stop_replay()
   slop = (slop_pixels * units_per_pixel(event)).to_int_clamped()
   @gesture = Gesture { pointer: event.id, slop, stroke: tools.stroke_from(point) }
 }
@@ -34,7 +35,7 @@ pub fn move(event: PointerEvent) {
 
   // A very long scribble is sewn in parts, so that none of it is lost.
   if moved.is_full() {
-    work.add(moved.stroke)
+    sewing.add(moved.stroke)
     moved.stroke.points = [point_of(event)]
   }
 
@@ -44,7 +45,7 @@ pub fn move(event: PointerEvent) {
 pub fn lift(event: PointerEvent) {
   if not is_drawing(event) { return }
   move(event)
-  if @gesture.take() is some(finished) { work.add(finished.stroke) }
+  if @gesture.take() is some(finished) { sewing.add(finished.stroke) }
 }
 
 // The browser has taken the pointer away, as for a scroll or a call.

@@ -1,17 +1,19 @@
 // The two sides of the hoop.
 import widgets/toasts
 import ../paint/marks { Mark }
-import ../paint/reverse { from_behind, marks_by_stitch }
+import ../paint/reverse { marks_by_stitch }
+import ../paint/scenes
 import ../rules/run { front_of }
-import ../rules/stitch { Stitch }
 import ../sketch/needlework { runs_of }
 import ../state/back
 import ../state/hand
-import ../state/work
+import ../state/sewing
 import ./layer { Layer }
 
 pub view Front(pixels: Int) {
-  live sketch = if hand.gesture is some(gesture) { front_of(runs_of(gesture.stroke)) } else { [] }
+  live threads = scenes.stitch_marks(sewing.stitches[..sewing.sewn_count])
+  live in_hand = if hand.gesture is some(gesture) { front_of(runs_of(gesture.stroke)) } else { [] }
+  live sketch = Mark.sketch(sewing.stitches[sewing.sewn_count..] + @in_hand)
 
   <div
     class="face front"
@@ -24,23 +26,19 @@ pub view Front(pixels: Int) {
     on.pointercancel={hand.lose(event)}
   >
     <Layer class="frame" pixels={pixels} marks={[:front_frame]}/>
-    <Layer class="threads" pixels={pixels} marks={work.front.map(stitch => Mark.stitch(stitch))}/>
-    <Layer class="guides" pixels={pixels} marks={[:sketch(@sketch)]}/>
+    <Layer class="threads" pixels={pixels} marks={@threads}/>
+    <Layer
+      class="guides"
+      pixels={pixels}
+      marks={[@sketch] + scenes.needle_in_front(sewing.under_needle)}
+    />
   </div>
 }
 
-// The front shows faintly through the linen, which makes it plain where the cloth is bare.
-fn silhouette(stitch: Stitch) -> Mark {
-  :silhouette(
-    stitch.floss,
-    from_behind(stitch.up),
-    from_behind(stitch.down),
-    F64(2 * stitch.kind.reach),
-  )
-}
-
 pub view Back(pixels: Int) {
-  live threads = marks_by_stitch(back.plan, back.habits.is_tidy, followed: back.followed).flatten()
+  live by_stitch = marks_by_stitch(back.plan, back.habits.is_tidy, followed: back.followed)
+  live threads = @by_stitch[..sewing.sewn_count].flatten()
+  live silhouettes = scenes.silhouettes(sewing.stitches[..sewing.sewn_count])
 
   <div
     class="face back"
@@ -50,11 +48,8 @@ pub view Back(pixels: Int) {
     on.pointerdown={toasts.show("This is the back. Flip the hoop to sketch on the front.")}
   >
     <Layer class="frame" pixels={pixels} marks={[:back_frame]}/>
-    <Layer
-      class="silhouettes"
-      pixels={pixels}
-      marks={work.front.map(stitch => silhouette(stitch))}
-    />
+    <Layer class="silhouettes" pixels={pixels} marks={@silhouettes}/>
     <Layer class="threads" pixels={pixels} marks={@threads}/>
+    <Layer class="guides" pixels={pixels} marks={scenes.needle_behind(sewing.under_needle)}/>
   </div>
 }

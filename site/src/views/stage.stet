@@ -2,6 +2,7 @@
 import icons { Icon }
 import ../commands { perform }
 import ../state/back
+import ../state/sewing
 import ../state/work
 import ./hoop { Hoop }
 
@@ -26,6 +27,17 @@ pub view Stage() {
         on.click={perform(:redo)}
       >
         <Icon name={icons.redo_2}/>
+      </button>
+    </div>
+    <div class="corner bottom left">
+      <button disabled={work.front.is_empty()} on.click={perform(:replay)}>
+        if sewing.is_replaying {
+          <Icon name={icons.skip_forward}/>
+          "Skip to the end"
+        } else {
+          <Icon name={icons.play}/>
+          "Watch it sewn"
+        }
       </button>
     </div>
     <div class="corner bottom right">

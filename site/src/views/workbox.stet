@@ -3,8 +3,8 @@ import ../rules/floss { Floss }
 import ../sketch/design { Design }
 import ../sketch/patterns
 import ../sketch/stroke { Nib, Stroke }
+import ../state/sewing
 import ../state/tools
-import ../state/work
 import ./bobbin { Bobbin }
 
 table label(nib: Nib) -> Str {
@@ -80,7 +80,7 @@ pub view Workbox() {
   </section>
 }
 
-fn start_over(strokes: List<Stroke>) { work.replace_with(Design { strokes }) }
+fn start_over(strokes: List<Stroke>) { sewing.start_over(Design { strokes }) }
 
 view NibPicture(nib: Nib) {
   <svg viewBox="0 0 40 28" aria-hidden="true">
