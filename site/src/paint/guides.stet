@@ -14,6 +14,14 @@ pub fn paint_sketch(pen: Pen, stitches: [Stitch]) {
   }
 }
 
+// A pale veil with a dark edge, which stands out on thread of any color.
+pub fn paint_highlight(pen: Pen, stitches: [Stitch]) {
+  pen.begin_path()
+  for stitch in stitches { trace_stitch(pen, stitch) }
+  stroke_with(pen, "rgb(28 48 52 / 0.55)", 20.0)
+  stroke_with(pen, "rgb(255 255 255 / 0.7)", 13.0)
+}
+
 fn trace_stitch(pen: Pen, stitch: Stitch) {
   (up, down) = (Vector.at(stitch.up), Vector.at(stitch.down))
   if stitch.kind == :knot {

@@ -16,6 +16,7 @@ pub type Mark =
   | front_frame
   | stitch(Stitch)
   | sketch(List<Stitch>)
+  | highlight(List<Stitch>)
   | needle(floss: Floss, tip: Vector)
   | back_frame
   | silhouette(floss: Floss, from: Vector, to: Vector, width: F64)
@@ -27,6 +28,7 @@ pub fn Mark.paint(self, pen: Pen) {
     :front_frame => frame.paint_front(pen)
     :stitch(stitch) => silk.paint_stitch(pen, stitch)
     :sketch(stitches) => guides.paint_sketch(pen, stitches)
+    :highlight(stitches) => guides.paint_highlight(pen, stitches)
     :needle(floss, tip) => paint_needle(pen, floss, tip)
     :back_frame => frame.paint_back(pen)
     :silhouette(floss, from, to, width) => guides.paint_silhouette(pen, floss, from, to, width)

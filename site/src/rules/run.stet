@@ -20,6 +20,10 @@ pub fn Run.last(self) -> Stitch { @stitches[@stitches.size - 1] }
 // the one before it.
 pub fn Run.is_reversible(self) -> Bool { @stitches.all(stitch => stitch.kind == :satin) }
 
+pub fn Run.covers(self, point: Point) -> Bool {
+  @bounds.has(point) and @stitches.any(stitch => stitch.covers(point))
+}
+
 pub spec fn overlap(a: Run, b: Run) -> Bool {
   any point: Point {
     a.stitches.any(stitch => stitch.covers(point))

@@ -8,4 +8,4 @@ import ./stroke { Stroke }
 pub data Design { strokes: List<Stroke> = [] }
 pub Design is Json
 
-pub fn Design.runs(self) -> List<Run> { @strokes.flat_map(stroke => runs_of(stroke)) }
+pub fn Design.runs_by_stroke(self) -> List<List<Run>> { @strokes.map(stroke => runs_of(stroke)) }

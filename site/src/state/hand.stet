@@ -2,14 +2,26 @@
 import ../paint/pen { view_radius }
 import ../rules/cloth { Point }
 import ../sketch/gesture { Gesture }
+import ../sketch/picking { stroke_at }
 import ../sketch/vector { Vector }
 import ./sewing
 import ./tools
+import ./work
 
 // A finger that taps slides by a few pixels, which is a long way on a small screen.
 const slop_pixels = 6.0
 
 pub var gesture: Gesture? = none
+
+// Where the unpicker is, and how far from there it reaches.
+var unpicker: (Point, F64)? = none
+
+// The position of the stroke that a press would unpick.
+pub live aimed_at = if tools.is_unpicking and @unpicker is some((point, reach)) {
+  stroke_at(point, reach, work.runs_by_stroke)
+} else {
+  none
+}
 
 fn units_per_pixel(event: PointerEvent) -> F64 { 2.0 * view_radius / max(event.width, 1.0) }
 
@@ -21,6 +33,7 @@ fn point_of(event: PointerEvent) -> Point {
 // A second finger, or a palm, is ignored while the first is drawing.
 pub fn press(event: PointerEvent) {
   if event.button != 0 or (@gesture is some(gesture) and gesture.pointer != event.id) { return }
+  if tools.is_unpicking { return unpick(event) }
   point = point_of(event)
   if not point.is_on_cloth() { return }
   sewing.stop_replay()
@@ -28,7 +41,20 @@ pub fn press(event: PointerEvent) {
   @gesture = Gesture { pointer: event.id, slop, stroke: tools.stroke_from(point) }
 }
 
+fn aim(event: PointerEvent) {
+  @unpicker = (point_of(event), slop_pixels * units_per_pixel(event))
+}
+
+fn unpick(event: PointerEvent) {
+  aim(event)
+  sewing.finish()
+  if @aimed_at is some(position) { work.unpick(position) }
+}
+
+pub fn leave() { @unpicker = none }
+
 pub fn move(event: PointerEvent) {
+  if tools.is_unpicking { aim(event) }
   if not is_drawing(event) { return }
   var moved = @gesture else return
   moved.move_to(point_of(event))

@@ -14,7 +14,8 @@ live saved =
   storage.slot("design", Design { strokes: patterns.sprig() }, on.outside_change: @history.clear())
 
 pub live design = @saved.value
-pub live runs = @design.runs()
+pub live runs_by_stroke = @design.runs_by_stroke()
+pub live runs = @runs_by_stroke.flatten()
 pub live front = front_of(@runs)
 pub live can_undo = @history.can_undo()
 pub live can_redo = @history.can_redo()
@@ -23,6 +24,10 @@ pub fn add(stroke: Stroke) {
   if runs_of(stroke).is_empty() { return }
   @saved.read_again()
   replace_with(Design { strokes: @design.strokes + [stroke] })
+}
+
+pub fn unpick(position: Size) {
+  replace_with(Design { strokes: @design.strokes[..position] + @design.strokes[position + 1..] })
 }
 
 pub fn replace_with(next: Design) {

@@ -8,12 +8,22 @@ import ../sketch/needlework { runs_of }
 import ../state/back
 import ../state/hand
 import ../state/sewing
+import ../state/work
 import ./layer { Layer }
 
 pub view Front(pixels: Int) {
   live threads = scenes.stitch_marks(sewing.stitches[..sewing.sewn_count])
   live in_hand = if hand.gesture is some(gesture) { front_of(runs_of(gesture.stroke)) } else { [] }
-  live sketch = Mark.sketch(sewing.stitches[sewing.sewn_count..] + @in_hand)
+  live aimed_at = if hand.aimed_at is some(stroke) {
+    front_of(work.runs_by_stroke[stroke])
+  } else {
+    []
+  }
+
+  live guides = [
+    Mark.sketch(sewing.stitches[sewing.sewn_count..] + @in_hand),
+    :highlight(@aimed_at),
+  ] + scenes.needle_in_front(sewing.under_needle)
 
   <div
     class="face front"
@@ -24,14 +34,11 @@ pub view Front(pixels: Int) {
     on.pointermove={hand.move(event)}
     on.pointerup={hand.lift(event)}
     on.pointercancel={hand.lose(event)}
+    on.pointerleave={hand.leave()}
   >
     <Layer class="frame" pixels={pixels} marks={[:front_frame]}/>
     <Layer class="threads" pixels={pixels} marks={@threads}/>
-    <Layer
-      class="guides"
-      pixels={pixels}
-      marks={[@sketch] + scenes.needle_in_front(sewing.under_needle)}
-    />
+    <Layer class="guides" pixels={pixels} marks={@guides}/>
   </div>
 }
 

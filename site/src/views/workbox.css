@@ -28,12 +28,17 @@
   height: 1.7rem;
 }
 
-.nibs path {
+.nibs :global(svg:not(.stitches)) { padding-block: 0.15rem }
+
+.stitches {
   fill: none;
   stroke: currentColor;
   stroke-linecap: round;
   stroke-width: 2.3;
 }
+
+/* This keeps its height, so that nothing moves when another tool is picked. */
+.advice { min-height: 2lh }
 
 .width {
   display: grid;

@@ -1,4 +1,5 @@
 // The tools and threads for working on the front.
+import icons { Icon }
 import ../rules/floss { Floss }
 import ../sketch/design { Design }
 import ../sketch/patterns
@@ -22,17 +23,37 @@ table advice(nib: Nib) -> Str {
 }
 
 pub view Workbox() {
+  <Nibs/>
+  <Threads/>
+  <Patterns/>
+}
+
+view Nibs() {
   <section>
     <h2>"Stroke"</h2>
     <div class="nibs" role="group" aria-label="Stroke">
       for nib in Nib.all {
-        <button class="plain" aria-pressed={tools.nib == nib} on.click={tools.pick_nib(nib)}>
+        <button
+          class="plain"
+          aria-pressed={tools.nib == nib and not tools.is_unpicking}
+          on.click={tools.pick_nib(nib)}
+        >
           <NibPicture nib={nib}/>
           {label(nib)}
         </button>
       }
+      <button class="plain" aria-pressed={tools.is_unpicking} on.click={tools.pick_unpicker()}>
+        <Icon name={icons.scissors}/>
+        "Unpick"
+      </button>
     </div>
-    <p class="muted">"{advice(tools.nib)} A tap makes a knot."</p>
+    <p class="muted advice">
+      if tools.is_unpicking {
+        "Tap a stroke to take its thread out."
+      } else {
+        "{advice(tools.nib)}" <br/> "A tap makes a French knot."
+      }
+    </p>
     <div class="width">
       <label for="width">"Width"</label>
       <input
@@ -40,7 +61,7 @@ pub view Workbox() {
         type="range"
         min="3"
         max="16"
-        disabled={tools.nib == :line}
+        disabled={tools.nib == :line or tools.is_unpicking}
         value={tools.width}
         on.input={tools.set_width(value)}
       />
@@ -49,6 +70,9 @@ pub view Workbox() {
       </output>
     </div>
   </section>
+}
+
+view Threads() {
   <section>
     <h2>
       "Thread"
@@ -70,6 +94,9 @@ pub view Workbox() {
       }
     </div>
   </section>
+}
+
+view Patterns() {
   <section>
     <h2>"Start over" <small>"Undo brings your piece back"</small></h2>
     <div class="patterns">
@@ -83,7 +110,7 @@ pub view Workbox() {
 fn start_over(strokes: List<Stroke>) { sewing.start_over(Design { strokes }) }
 
 view NibPicture(nib: Nib) {
-  <svg viewBox="0 0 40 28" aria-hidden="true">
+  <svg class="stitches" viewBox="0 0 40 28" aria-hidden="true">
     match nib {
       :line => <path d="M3 24l9-7M9 21l10-8M16 17l11-6M24 14l12-9"/>
       :leaf => <path d="M4 23h7M6 19.5h15M9 16h18M13 12.5h18M19 9h15M28 5.5h8"/>
