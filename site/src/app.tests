@@ -1,5 +1,5 @@
 import test_tabs { css, open_tab, wait }
-import ./helpers { is_blue, is_clear, is_red, open_with, thread_at }
+import ./helpers { drag, is_blue, is_clear, is_red, open_with, thread_at }
 import ./sketch/motifs { at, line }
 
 with test_tabs
@@ -27,4 +27,23 @@ test "a saved design is shown, with its later strokes on top, at any size" {
       and is_blue(thread_at(tab, "front", 200, -300))
     expect is_clear(thread_at(tab, "front", -100, -300))
   }
+}
+
+test "a picture of both sides can be saved, once there's something to show" {
+  tab = open_with([])
+  expect tab.is_disabled("Save a picture")
+  drag(tab, [(0, 0), (200, 100)])
+  tab.click("Save a picture")
+
+  // The browser encodes it in real time, which one long wait would skip over.
+  for _ in 0..5000 {
+    if tab.downloads().is_empty() { wait(10ms) } else { break }
+  }
+
+  expect tab.downloads().size == 1
+  picture = tab.downloads()[0]
+  expect picture.name == "both-sides.png" and picture.body[1..4] == "PNG".bytes
+
+  // A PNG's header has its width and height, and this one has room for one row of threads.
+  expect picture.body.be32(16) == 2520 and picture.body.be32(20) == 1376
 }

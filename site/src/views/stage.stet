@@ -2,6 +2,7 @@
 import icons { Icon }
 import ../commands { perform }
 import ../state/back
+import ../state/saving
 import ../state/sewing
 import ../state/work
 import ./hoop { Hoop }
@@ -27,6 +28,17 @@ pub view Stage() {
         on.click={perform(:redo)}
       >
         <Icon name={icons.redo_2}/>
+      </button>
+    </div>
+    <div class="corner top right">
+      <button
+        class="round"
+        aria-label="Save a picture"
+        data-tip="Save a picture of both sides"
+        disabled={work.front.is_empty()}
+        on.click={saving.save_picture()}
+      >
+        <Icon name={icons.download}/>
       </button>
     </div>
     <div class="corner bottom left">
