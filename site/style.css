@@ -8,6 +8,7 @@
   --chalk: #f4ecd9;
   --paper: #fbf6ea;
   --rule: #ddd0b5;
+  --highlight: #f1e8d4;
   --brass: #e6c474;
 }
 
@@ -16,11 +17,12 @@ body { background: var(--felt) }
 /* The hoop is on the left, and everything else is in a column beside it. */
 .workroom {
   display: grid;
-  grid-template: "stage title" auto "stage panel" 1fr / minmax(0, 1fr) 23.5rem;
+  grid-template: "stage title" auto "stage panel" minmax(0, 1fr) / minmax(0, 1fr) 23.5rem;
   gap: 1rem 2rem;
-  min-height: 100dvh;
+  height: 100dvh;
+  min-height: 30rem;
   padding: 1.25rem max(2rem, 50vw - 48rem);
-  overflow-x: clip;
+  overflow: clip;
   background: radial-gradient(ellipse at 38% 40%, #325053, var(--felt) 70%);
 }
 
@@ -49,8 +51,13 @@ h1 em { color: var(--brass) }
   align-self: start;
   display: grid;
   grid-template-columns: minmax(0, 1fr);
-  gap: 1.1rem;
-  padding: 1.35rem 1.4rem;
+  grid-auto-rows: max-content;
+  gap: 1rem;
+  max-height: 100%;
+  padding: 1.25rem 1.4rem;
+  overflow-y: auto;
+  scrollbar-width: thin;
+  scrollbar-color: var(--rule) transparent;
   border-radius: 0.8rem;
   outline: 1.5px dashed #d2bf98;
   outline-offset: -0.5rem;
@@ -61,13 +68,14 @@ h1 em { color: var(--brass) }
 .panel section {
   display: grid;
   grid-template-columns: minmax(0, 1fr);
-  gap: 0.55rem;
+  gap: 0.45rem;
 }
 
 .panel h2 {
   display: flex;
   align-items: baseline;
   justify-content: space-between;
+  margin: 0;
   font: 1.25rem var(--font-heading);
 }
 
@@ -81,6 +89,8 @@ h1 em { color: var(--brass) }
 @media (max-width: 56rem) {
   .workroom {
     grid-template: "title" auto "stage" auto "panel" 1fr / minmax(0, 1fr);
+    height: auto;
+    min-height: 100dvh;
     padding: 1rem max(0.75rem, 50vw - 20rem);
   }
 

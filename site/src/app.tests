@@ -1,6 +1,7 @@
 import test_tabs { css, open_tab, wait }
-import ./helpers { drag, is_blue, is_clear, is_red, open_with, thread_at }
+import ./helpers { drag, is_blue, is_clear, is_red, open_with, saved_strokes, thread_at }
 import ./sketch/motifs { at, line }
+import ./sketch/patterns { sprig }
 
 with test_tabs
 
@@ -46,4 +47,27 @@ test "a picture of both sides can be saved, once there's something to show" {
 
   // A PNG's header has its width and height, and this one has room for one row of threads.
   expect picture.body.be32(16) == 2520 and picture.body.be32(20) == 1376
+}
+
+test "both sides fit a phone, and a finger can sketch there" {
+  tab = open_with(sprig())
+  tab.resize(360, 740)
+  wait(50ms)
+  tab.finger_down(css(".front"), 170.0, 170.0)
+  tab.finger_move(css(".front"), 174.0, 172.0)
+  tab.finger_up()
+  expect saved_strokes(tab).last()?.points.size == 1
+  for side in ["back", "front"] {
+    expect not tab.overflows_horizontally(css("html"))
+    expect not tab.bounding_box("Watch it sewn").overlaps(tab.bounding_box(css(".flip")))
+    tab.click("Flip to the {side}")
+    if side == "back" { expect not tab.overflows_horizontally(css(".lengths")) }
+  }
+}
+
+test "random use doesn't break the page" {
+  set_time_limit(120s)
+  tab = open_with([line(:poppy, [at(0, 0), at(200, 0)])])
+  tab.set_frame_rate(2)
+  tab.run_random_steps(60)
 }

@@ -18,11 +18,12 @@ test "the back is a mirror image, where a pale thread is carried and a dark one 
   expect is_red(thread_at(tab, "back", -450, 300)) and is_clear(thread_at(tab, "back", -200, 300))
 }
 
-test "the back can't be drawn on, and says so" {
+test "the back can't be drawn on, and says so once" {
   tab = open_with([])
   tab.click("Flip to the back")
   drag(tab, [(0, 0), (100, 100)])
-  expect saved_strokes(tab).is_empty()
+  drag(tab, [(0, 0)])
+  expect saved_strokes(tab).is_empty() and tab.count(css(".toast")) == 1
   expect tab.has_text(css(".toast"), "Flip the hoop to sketch on the front.")
   tab.click("Flip to the front")
   drag(tab, [(0, 0), (100, 100)])

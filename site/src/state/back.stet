@@ -6,6 +6,8 @@ import ../rules/plan { Plan }
 import ../rules/route { Allowance, Habits }
 import ./work
 
+pub const turn_time = 900ms
+
 pub var is_up = false
 
 live saved_habits = storage.slot("habits", Habits { allowance: 10 * millimeter, is_tidy: false })
@@ -24,9 +26,13 @@ var picked: Floss? = none
 // The one color that the back is showing, if any. It's forgotten while the design has none of it.
 pub live followed = if work.front.any(stitch => stitch.floss == @picked) { @picked } else { none }
 
-pub fn flip() {
+// This runs for as long as the hoop is turning.
+pub action flip() {
+  restart if running
+
   @is_up = not @is_up
   if @is_up { @picked = none }
+  await sleep(turn_time)
 }
 
 pub fn set_allowance(allowance: Allowance) {

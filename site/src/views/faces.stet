@@ -11,6 +11,8 @@ import ../state/sewing
 import ../state/work
 import ./layer { Layer }
 
+const notice_time = 5s
+
 pub view Front(pixels: Int) {
   live threads = scenes.stitch_marks(sewing.stitches[..sewing.sewn_count])
   live in_hand = if hand.gesture is some(gesture) { front_of(runs_of(gesture.stroke)) } else { [] }
@@ -42,6 +44,14 @@ pub view Front(pixels: Int) {
   </div>
 }
 
+// However often someone tries to draw here, there's only one notice at a time.
+action explain_back() {
+  skip if running
+
+  toasts.show("This is the back. Flip the hoop to sketch on the front.", duration: notice_time)
+  await sleep(notice_time)
+}
+
 pub view Back(pixels: Int) {
   live by_stitch = marks_by_stitch(back.plan, back.habits.is_tidy, followed: back.followed)
   live threads = @by_stitch[..sewing.sewn_count].flatten()
@@ -52,7 +62,7 @@ pub view Back(pixels: Int) {
     role="img"
     aria-label="The back of the hoop"
     inert={not back.is_up}
-    on.pointerdown={toasts.show("This is the back. Flip the hoop to sketch on the front.")}
+    on.pointerup={explain_back()}
   >
     <Layer class="frame" pixels={pixels} marks={[:back_frame]}/>
     <Layer class="silhouettes" pixels={pixels} marks={@silhouettes}/>

@@ -3,20 +3,8 @@ import browser
 import ../state/back
 import ./faces { Back, Front }
 
-const turn_time = 900ms
-
 // How many pixels there are across each canvas. It's none until the hoop has been measured.
 var pixels: Int? = none
-
-// Routing takes time, so the back is only kept up to date while some of it can be seen.
-var shows_back = false
-
-task follow_turn {
-  restart on back.is_up
-
-  if not back.is_up { await sleep(turn_time) }
-  @shows_back = back.is_up
-}
 
 // Threads are only a few pixels wide, so a coarse screen gets more pixels than it can show.
 fn watch_size(element: HTMLElement) {
@@ -31,13 +19,16 @@ pub view Hoop() {
     <div
       class="turntable"
       class.flipped={back.is_up}
-      style.transition-duration="{turn_time.ms()}ms"
+      style.transition-duration="{back.turn_time.ms()}ms"
     >
       // A stack of rings gives the hoop a thickness, which is seen as it turns.
-      for depth in -6..=6 { <div class="rim" style.translate="0 0 {depth * 2}px"></div> }
+      if back.flip.running {
+        for depth in -6..=6 { <div class="rim" style.translate="0 0 {depth * 2}px"></div> }
+      }
       if @pixels is some(pixels) {
         <Front pixels={pixels}/>
-        if back.is_up or @shows_back { <Back pixels={pixels}/> }
+        // Routing takes time, so the back is only kept up to date while it can be seen.
+        if back.is_up or back.flip.running { <Back pixels={pixels}/> }
       }
     </div>
   </div>

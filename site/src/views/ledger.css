@@ -11,18 +11,20 @@
 .choice output { white-space: nowrap }
 
 .lengths {
-  margin-top: -0.5rem;
+  margin-top: -0.25rem;
   border: 0;
   background: none;
   font-size: 0.82rem;
 }
 
 .lengths :global(:is(th, td)) {
-  height: 1.4rem;
+  height: 1.35rem;
   padding: 0 0.25rem;
   border-color: #ebe1cb;
   background: none;
 }
+
+.lengths :global(tr) { --row-background: transparent }
 
 .lengths :global(tr:has([aria-pressed="true"]) td) { background: #f3e2b3 }
 
@@ -33,7 +35,7 @@
   justify-content: start;
   gap: 0.45rem;
   width: 100%;
-  min-height: 1.4rem;
+  min-height: 1.35rem;
 }
 
 .color :global(.bobbin) { border-block-width: 0.15em }
@@ -45,4 +47,8 @@
   display: inline-block;
   margin-inline-start: 0.3em;
   color: var(--muted-foreground);
+}
+
+@media (pointer: coarse) {
+  .color { min-height: 2.25rem }
 }

@@ -1,10 +1,8 @@
 .stage {
   grid-area: stage;
-  position: sticky;
-  top: 1.25rem;
+  position: relative;
   display: grid;
   place-items: center;
-  height: calc(100dvh - 2.5rem);
   container-type: size;
 }
 
@@ -50,10 +48,7 @@
 
 @media (max-width: 56rem) {
   .stage {
-    position: relative;
-    top: 0;
-    height: auto;
-    padding-bottom: 2.5rem;
+    padding-block: 1.25rem 2.5rem;
     container-type: inline-size;
   }
 }

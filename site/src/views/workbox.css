@@ -15,7 +15,7 @@
   font-size: 0.82rem;
 }
 
-.nibs button:hover { background: #f1e8d4 }
+.nibs button:hover { background: var(--highlight) }
 
 .nibs button[aria-pressed="true"] {
   border-color: var(--felt);
@@ -61,7 +61,7 @@
   border-radius: 0.5rem;
 }
 
-.bobbins button:hover { background: #f1e8d4 }
+.bobbins button:hover { background: var(--highlight) }
 
 .bobbins button[aria-pressed="true"] { background: var(--felt) }
 
@@ -76,4 +76,4 @@
   background: none;
 }
 
-.patterns button:hover { background: #f1e8d4 }
+.patterns button:hover { background: var(--highlight) }
