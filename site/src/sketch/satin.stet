@@ -70,14 +70,11 @@ fn bricks(span: Span) -> List<Span> {
   pieces + [Span { ..span, start }]
 }
 
-// `edges` has the latest span of each patch. This finds the one that lies most beside a new span.
+// `edges` has the latest span of each patch. A span joins a patch if it lies mostly beside that
+// edge. If any overlap would do, a column of bricks could drift into the next.
 fn patch_beside(span: Span, edges: [Span]) -> Size? {
-  var best: Size? = none, most = 0.0
-  for patch, edge in edges {
-    if edge.row == span.row - 1 and edge.overlap(span) > most {
-      (best, most) = (patch, edge.overlap(span))
-    }
-  }
-
-  best
+  edges.find_where(
+    edge => edge.row == span.row - 1
+      and 2.0 * edge.overlap(span) > min(edge.length(), span.length())
+  )
 }

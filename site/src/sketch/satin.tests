@@ -1,6 +1,9 @@
 import ../rules/cloth { Point, distance }
 import ../rules/cover { Cover }
+import ../rules/floss { Floss }
 import ../rules/helpers { at }
+import ../rules/plan { Plan }
+import ../rules/route { Habits }
 import ../rules/run { front_of }
 import ../rules/stitch { Stitch }
 import ./stroke { Width }
@@ -67,4 +70,11 @@ test "a long petal is laid like bricks, with no bare cloth at the joins" {
 
 test "satin goes right up to the rim" {
   expect not Cover(sew(:band, [at(500, 0), at(900, 0)])).is_bare(at(675, 0))
+}
+
+test "a wide fill is sewn in columns, so its back takes little more thread than its front" {
+  points = List.filled_by(10, i => at(if i % 2 == 0 { -300 } else { 300 }, 30 * i))
+  runs = satin_runs(Stroke { floss: :sky, nib: :band, width: 12, points })
+  skein = Plan(runs, Habits { allowance: 0, is_tidy: false }).skeins[Int(Floss.sky)]
+  expect skein.back_length() < skein.front_length() * 115 / 100
 }
