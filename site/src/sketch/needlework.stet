@@ -1,5 +1,4 @@
 // Chooses the stitch that suits a stroke.
-import ../rules/cloth { distance, millimeter }
 import ../rules/run { Run }
 import ./curve { Curve }
 import ./needle { stitch_between }
@@ -8,14 +7,8 @@ import ./stem { stem_runs }
 import ./stroke { Stroke }
 import ./vector { Vector }
 
-// A stroke that never gets this far from where it began is a tap.
-const tap_radius = 2 * millimeter
-
 pub fn runs_of(stroke: Stroke) -> List<Run> {
-  if stroke.points.all(point => distance(point, stroke.points[0]) < tap_radius) {
-    return knot_runs(stroke)
-  }
-
+  if stroke.is_tap() { return knot_runs(stroke) }
   if stroke.nib == :line {
     stem_runs(Curve(stroke.points), stroke.floss)
   } else {

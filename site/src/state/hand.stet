@@ -57,21 +57,15 @@ pub fn move(event: PointerEvent) {
   if tools.is_unpicking { aim(event) }
   if not is_drawing(event) { return }
   var moved = @gesture else return
-  moved.move_to(point_of(event))
-
-  // A very long scribble is sewn in parts, so that none of it is lost.
-  if moved.is_full() {
-    sewing.add(moved.stroke)
-    moved.stroke.points = [point_of(event)]
-  }
-
+  full_part = moved.move_to(point_of(event))
   @gesture = moved
+  if full_part is some(stroke) { sewing.add(stroke) }
 }
 
 pub fn lift(event: PointerEvent) {
   if not is_drawing(event) { return }
   move(event)
-  if @gesture.take() is some(finished) { sewing.add(finished.stroke) }
+  if @gesture.take()?.remainder() is some(stroke) { sewing.add(stroke) }
 }
 
 // The browser has taken the pointer away, as for a scroll or a call.
