@@ -45,10 +45,6 @@ fn cells_under(bounds: Bounds) -> List<Int> {
 
   var cells = List<Int>()
   for row in band(bounds.top)..=band(bounds.bottom) {
-    invariant every point: Point {
-      if bounds.has(point) and band(point.y) < row { cells.has(cell_of(point)) }
-    }
-
     for column in band(bounds.left)..=band(bounds.right) {
       invariant every point: Point {
         if bounds.has(point) and cell_of(point) < row * cells_across + column {
@@ -89,9 +85,6 @@ fn Cover.add(edit self, stitch: Stitch) {
   cells = cells_under(stitch.bounds())
   for done, cell in cells {
     invariant every filed in cells[..done] { @cells[filed].has(@front.size) }
-    invariant every other in 0..cell_count {
-      every index in old @cells[other] { @cells[other].has(index) }
-    }
 
     @cells[cell].push(@front.size)
   }

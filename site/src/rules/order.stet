@@ -54,6 +54,8 @@ proof fn same_stitches(turns: [Turn], runs: [Run]) {
   } by {
     count_as_sewn(stitch, turns, runs)
     count_as_drawn(stitch, runs.size, runs)
+
+    // Those two sums have the same terms.
     permutation_sum(positions(turns), range_list(0, runs.size), run => count_in(stitch, run, runs))
   }
 }

@@ -13,6 +13,7 @@ pub fn nearest_first(runs: [Run]) -> List<Turn> {
   var needles = Map<Floss, Point>()
   var turns = List<Turn>()
   while next_turn(runs, beneath, is_sewn, needles) is some(turn) {
+    // The turns so far are the sewn runs, once each, and all that lies beneath those is sewn too.
     invariant every run: Int {
       positions(turns).count_of(run) == if 0 <= run < runs.size and is_sewn[run] { 1 } else { 0 }
     }
@@ -39,10 +40,7 @@ proof fn once_in_range(size: Int) {
     range_list(0, size).count_of(n) == if 0 <= n < size { 1 } else { 0 }
   }
 
-  if size > 0 {
-    once_in_range(size - 1)
-    prove range_list(0, size) == range_list(0, size - 1) + [size - 1]
-  }
+  if size > 0 { once_in_range(size - 1) }
 }
 
 fn runs_beneath(top: Size, runs: [Run]) -> List<Size> {
