@@ -1,5 +1,7 @@
 import test_tabs { css, role, wait }
-import ./helpers { drag, is_blue, is_clear, is_red, move_to, open_with, saved_strokes, thread_at }
+import ./helpers {
+  drag, is_blue, is_clear, is_red, move_to, on_screen, open_with, saved_strokes, thread_at,
+}
 import ./sketch/motifs { at, knot, line }
 
 with test_tabs
@@ -52,4 +54,12 @@ test "the back stays until it has turned out of sight, however often it's flippe
 
   wait(200ms)
   expect tab.count(css(".back")) == 0 and tab.is_visible(role(:img, "The front of the hoop"))
+}
+
+test "the front shows through the linen, behind where it's sewn" {
+  tab = open_with([line(:poppy, [at(100, 0), at(400, 0)])])
+  tab.click("Flip to the back")
+  wait(50ms)
+  expect is_red(tab.color_at(css(".silhouettes"), on_screen(tab, -250), on_screen(tab, 0)))
+  expect is_clear(tab.color_at(css(".silhouettes"), on_screen(tab, 250), on_screen(tab, 0)))
 }

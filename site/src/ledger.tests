@@ -1,6 +1,6 @@
 import test_tabs { BrowserTab, TestColor, css, wait }
 import ./helpers { is_blue, is_clear, is_red, open_with, thread_at }
-import ./sketch/motifs { at, knot, line }
+import ./sketch/motifs { at, knot, line, spokes }
 import ./sketch/patterns { sprig }
 import ./sketch/stroke { Stroke }
 
@@ -94,4 +94,28 @@ test "no choice about the back changes a pixel of the front" {
 // This cuts through the rose, where three colors lie on one another.
 fn front_sample(tab: BrowserTab) -> List<TestColor> {
   List.filled_by(25, i => thread_at(tab, "front", -200 + 15 * i, -330))
+}
+
+test "loose tails are tucked in when the back is tidied" {
+  tab = open_back([knot(:sky, at(0, 0))])
+  expect has_loose_tail(tab)
+  tab.click("Tidy the back")
+  wait(50ms)
+  expect not has_loose_tail(tab) and is_blue(thread_at(tab, "back", 3, 0))
+}
+
+// Whether any thread crosses a circle that's 4 mm from the middle of the hoop.
+fn has_loose_tail(tab: BrowserTab) -> Bool {
+  circle = spokes(40, 40.0).map(place => place.nearest_point())
+  circle.any(point => not is_clear(thread_at(tab, "back", point.x, point.y)))
+}
+
+test "a followed color is let go when the hoop is next flipped" {
+  tab = open_back(poppy_dashes() + sky_knots())
+  tab.click("Follow Poppy")
+  expect tab.attribute("Follow Poppy", "aria-pressed") == "true"
+  tab.click("Flip to the front")
+  tab.click("Flip to the back")
+  wait(50ms)
+  expect is_blue(thread_at(tab, "back", -400, 0))
 }
