@@ -31,9 +31,17 @@ test "a tap makes a knot, and one beside the cloth makes nothing" {
   tab = open_with([])
   tab.click("Poppy")
   drag(tab, [(100, -200)])
-  drag(tab, [(-700, -700), (0, 0)])
+  drag(tab, [(-600, -600)])
   expect is_red(thread_at(tab, "front", 100, -200)) and is_clear(thread_at(tab, "front", 100, -170))
   expect saved_strokes(tab).size == 1
+}
+
+test "a stroke that begins on the rim is sewn from where it reaches the cloth" {
+  tab = open_with([])
+  tab.click("Poppy")
+  tab.click("Line")
+  drag(tab, [(-710, 0), (-300, 0)])
+  expect is_red(thread_at(tab, "front", -640, 0)) and is_clear(thread_at(tab, "front", -700, 0))
 }
 
 test "a stroke is sketched while it's drawn, and sewn even if it ends off the hoop" {

@@ -34,11 +34,9 @@ fn point_of(event: PointerEvent) -> Point {
 pub fn press(event: PointerEvent) {
   if event.button != 0 or (@gesture is some(gesture) and gesture.pointer != event.id) { return }
   if tools.is_unpicking { return unpick(event) }
-  point = point_of(event)
-  if not point.is_on_cloth() { return }
   sewing.stop_replay()
   slop = (slop_pixels * units_per_pixel(event)).to_int_clamped()
-  @gesture = Gesture { pointer: event.id, slop, stroke: tools.stroke_from(point) }
+  @gesture = Gesture { pointer: event.id, slop, stroke: tools.stroke_from(point_of(event)) }
 }
 
 fn aim(event: PointerEvent) {
