@@ -30,7 +30,7 @@ It's also proved that the length given for a color is its threads' length, round
 These are **only tested:**
 
 - Which stitches a stroke becomes, and which colors count as dark.
-- That tidying never takes more thread in all. A single color may take a little more.
+- That tidying never takes more thread in all. A single color may take more.
 - All that the page shows and does. Page tests read back the table's figures and the canvases' pixels. The front is painted from the strokes and not from the route, except in a replay. Only the format and size of a saved picture are tested.
 
 site/src/promises.tests also tries the rules on generated sketches, against plain geometry of its own.
@@ -45,7 +45,7 @@ site/src/promises.tests also tries the rules on generated sketches, against plai
 
 ## Limits
 
-Drawing needs a pointer, though every other control works by keyboard. There's no limit on a piece's size. Without a GPU, a change to the sprig's back takes about a tenth of a second, and one to a hoop that's crammed with 700 strokes takes about a second.
+Drawing and unpicking need a pointer, though every other control works by keyboard. There's no limit on a piece's size. Without a GPU, a change to the sprig's back takes about a tenth of a second, and one to a hoop that's crammed with 700 strokes takes about a second.
 
 ## The code
 
