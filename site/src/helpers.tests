@@ -15,6 +15,13 @@ pub fn open_with(strokes: List<Stroke>) -> BrowserTab {
   tab
 }
 
+pub fn open_back(strokes: List<Stroke>) -> BrowserTab {
+  tab = open_with(strokes)
+  tab.click("Flip to the back")
+  wait(50ms)
+  tab
+}
+
 // How many pixels from the hoop's edge a coordinate is shown.
 pub fn on_screen(tab: BrowserTab, coordinate: Int) -> F64 {
   (F64(coordinate) + view_radius) / (2.0 * view_radius) * tab.bounding_box(css(".hoop")).width

@@ -1,17 +1,10 @@
 import test_tabs { BrowserTab, TestColor, css, wait }
-import ./helpers { is_blue, is_clear, is_red, open_with, thread_at }
+import ./helpers { is_blue, is_clear, is_red, open_back, open_with, thread_at }
 import ./sketch/motifs { at, knot, line, spokes }
 import ./sketch/patterns { sprig }
 import ./sketch/stroke { Stroke }
 
 with test_tabs
-
-fn open_back(strokes: List<Stroke>) -> BrowserTab {
-  tab = open_with(strokes)
-  tab.click("Flip to the back")
-  wait(50ms)
-  tab
-}
 
 fn cells(tab: BrowserTab) -> List<Text> { tab.texts(css(".lengths td")) }
 
