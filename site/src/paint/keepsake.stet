@@ -15,7 +15,7 @@ const margin = 60.0
 const columns = 6
 const row_height = 56.0
 
-pub fn paint_keepsake(canvas: HTMLCanvasElement, front: [Stitch], plan: Plan, is_tidy: Bool) {
+pub fn paint_keepsake(canvas: HTMLCanvasElement, front: [Stitch], plan: Plan) {
   list = usages(plan).sorted_by(usage => -usage.needed)
   canvas.width = 2.0 * (hoop_size + margin)
   canvas.height = hoop_size + 2.0 * margin + row_height * F64(list.size.ceil_div(columns))
@@ -23,7 +23,7 @@ pub fn paint_keepsake(canvas: HTMLCanvasElement, front: [Stitch], plan: Plan, is
   pen.fill_style = "#22393c"
   pen.fill_rect(0, 0, canvas.width, canvas.height)
   paint_side(pen, margin, [Mark.front_frame] + scenes.stitch_marks(front))
-  paint_side(pen, margin + hoop_size, [Mark.back_frame] + marks_by_stitch(plan, is_tidy).flatten())
+  paint_side(pen, margin + hoop_size, [Mark.back_frame] + marks_by_stitch(plan).flatten())
   pen.reset_transform()
   for i, usage in list {
     x = 2.0 * margin + F64(i % columns) * 2.0 * hoop_size / F64(columns)

@@ -11,10 +11,10 @@ pub fn from_behind(point: Point) -> Vector { Vector { x: F64(-point.x), y: F64(p
 
 // For each stitch in the order of sewing, the marks that making it leaves on the back. With a
 // `followed` color, the other colors leave none.
-pub fn marks_by_stitch(plan: Plan, is_tidy: Bool, followed: Floss? = none) -> List<List<Mark>> {
+pub fn marks_by_stitch(plan: Plan, followed: Floss? = none) -> List<List<Mark>> {
   var waiting = Map<Floss, List<List<Mark>>>()
   for skein in plan.skeins {
-    marks = skein.threads.flat_map(thread => thread_marks(thread, skein.floss, is_tidy))
+    marks = skein.threads.flat_map(thread => thread_marks(thread, skein.floss, plan.habits.is_tidy))
     waiting[skein.floss] = marks.reversed()
   }
 

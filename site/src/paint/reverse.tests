@@ -10,7 +10,7 @@ test "the back is a mirror image, with a tail at each cut, in the order of sewin
     Run(sewn(at(300, 100), at(320, 100), floss: :ink)),
   ]
   plan = Plan(runs, Habits { allowance: 50, is_tidy: false })
-  expect marks_by_stitch(plan, false) == [
+  expect marks_by_stitch(plan) == [
     [:tail(:sky, Vector { x: -10, y: 5 }, false)],
     [:tail(:ink, Vector { x: 0, y: 100 }, false), :tail(:ink, Vector { x: -20, y: 100 }, false)],
     [

@@ -15,25 +15,33 @@ pub fn Skein.front_length(self) -> Int { @threads.sum(thread => thread.front_len
 pub fn Skein.back_length(self) -> Int { @threads.sum(thread => thread.back_length()) }
 pub fn Skein.length(self) -> Int { @front_length() + @back_length() }
 
-// `stitches` has those of every color, in the order in which they're sewn.
-pub data Plan { turns: List<Turn>, stitches: List<Stitch>, skeins: List<Skein> }
+// `stitches` has those of every color, in the order in which they're sewn. Only this file can make
+// or change a plan, so whatever shows one is showing a route that keeps the rules for its `habits`.
+pub type Plan {
+  pub readonly habits: Habits,
+  pub readonly turns: List<Turn>,
+  pub readonly stitches: List<Stitch>,
+  pub readonly skeins: List<Skein>,
+}
+  // Each color has a skein, whose threads make just that color's stitches.
+  claim @skeins.map(skein => skein.floss) == Floss.all
+  claim every skein in @skeins {
+    skein.threads.flat_map(thread => thread.stitches())
+      == @stitches.filter(stitch => stitch.floss == skein.floss)
+  }
 
 pub fn Plan.length(self) -> Int { @skeins.sum(skein => skein.length()) }
 
-// The threads make exactly the stitches that were drawn, each in its own color and layer.
+// The plan has exactly the stitches that were drawn, each in its own layer.
 spec fn leaves_front_alone(plan: Plan, runs: [Run]) -> Bool {
   sews_all(plan.turns, runs)
     and keeps_layers(plan.turns, runs)
     and plan.stitches == sewing_order(plan.turns, runs)
     and is_permutation(plan.stitches, front_of(runs))
-    and plan.skeins.map(skein => skein.floss) == Floss.all
-    and every skein in plan.skeins {
-      skein.threads.flat_map(thread => thread.stitches())
-        == plan.stitches.filter(stitch => stitch.floss == skein.floss)
-    }
 }
 
 pub fn Plan.new(runs: [Run], habits: Habits) -> Plan {
+  claim result.habits == habits
   claim leaves_front_alone(result, runs)
   claim every skein in result.skeins {
     is_well_cut(skein.threads, skein.floss, front_of(runs), habits)
@@ -61,6 +69,7 @@ pub fn Plan.new(runs: [Run], habits: Habits) -> Plan {
 
 fn follow(turns: [Turn], runs: [Run], cover: Cover, habits: Habits) -> Plan {
   proved require sews_all(turns, runs) and keeps_layers(turns, runs)
+  claim result.habits == habits
   claim leaves_front_alone(result, runs)
   claim every skein in result.skeins {
     is_well_cut(skein.threads, skein.floss, cover.front, habits)
@@ -68,5 +77,5 @@ fn follow(turns: [Turn], runs: [Run], cover: Cover, habits: Habits) -> Plan {
 
   stitches = sewing_order(turns, runs)
   skeins = Floss.all.map(floss => Skein { floss, threads: route(floss, stitches, cover, habits) })
-  Plan { turns, stitches, skeins }
+  Plan { habits, turns, stitches, skeins }
 }

@@ -44,6 +44,13 @@ pub type Thread { pub readonly legs: List<Leg> }
   }
   // It begins and ends with a stitch, so both of its tails hang on the back.
   claim @legs.size > 0 and @legs[0] is :front(_) and @legs[@legs.size - 1] is :front(_)
+  // So just one carry joins each stitch to the next, from where that went down to where this came
+  // up.
+  claim @stitches().size == @carries().size + 1
+  claim every i, carry in @carries() {
+    carry.from == @stitches()[i].down and carry.to == @stitches()[i + 1].up
+  }
+  claim @first_hole() == @stitches()[0].up and @last_hole() == @stitches()[@carries().size].down
 
 pub fn Thread.new(first: Stitch) -> Thread { Thread { legs: [:front(first)] } }
 

@@ -14,6 +14,9 @@ live saved_habits = storage.slot("habits", Habits { allowance: 10 * millimeter, 
 pub live habits = @saved_habits.value
 pub live plan = Plan(work.runs, @habits)
 
+// Every page test checks this after each event.
+tested claim @plan.habits == @habits
+
 // What the plan would be if the back hadn't been tidied.
 pub live untidy_plan = if @habits.is_tidy {
   Plan(work.runs, Habits { ..@habits, is_tidy: false })

@@ -8,7 +8,7 @@ pub action save_picture() {
   skip if running
 
   canvas = document.create_element("canvas")
-  paint_keepsake(canvas, work.front, back.plan, back.habits.is_tidy)
+  paint_keepsake(canvas, work.front, back.plan)
   if await canvas.blob("image/png") is some(picture) {
     Files.download(File([picture], "both-sides.png", type: "image/png"))
   } else {

@@ -53,7 +53,7 @@ action explain_back() {
 }
 
 pub view Back(pixels: Int) {
-  live by_stitch = marks_by_stitch(back.plan, back.habits.is_tidy, followed: back.followed)
+  live by_stitch = marks_by_stitch(back.plan, followed: back.followed)
   live threads = @by_stitch[..sewing.sewn_count].flatten()
   live silhouettes = scenes.silhouettes(sewing.stitches[..sewing.sewn_count])
 
