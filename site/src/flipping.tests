@@ -1,6 +1,7 @@
 import test_tabs { css, role, wait }
 import ./helpers {
-  drag, is_blue, is_clear, is_red, move_to, on_screen, open_with, saved_strokes, thread_at,
+  drag, is_blue, is_clear, is_red, move_to, on_screen, open_back, open_with, saved_strokes,
+  thread_at, zoom_in,
 }
 import ./sketch/motifs { at, knot, line }
 
@@ -62,4 +63,19 @@ test "the front shows through the linen, behind where it's sewn" {
   wait(50ms)
   expect is_red(tab.color_at(css(".silhouettes"), on_screen(tab, -250), on_screen(tab, 0)))
   expect is_clear(tab.color_at(css(".silhouettes"), on_screen(tab, 250), on_screen(tab, 0)))
+}
+
+test "the thread is seen to go on from each hole, however short its carry" {
+  // A column of knots, whose carries zigzag down between x = 29.5 and 29.9 mm. The first and the
+  // last are far from the rest, to keep the tails out of the way.
+  ys = [-250.0, 0.0, 8.0, 18.0, 32.0, 52.0, 300.0]
+  tab = open_back(ys.map(y => knot(:sky, at(300, y))))
+  zoom_in(tab)
+  for is_tidy in [false, true] {
+    if is_tidy { tab.click("Tidy the back") }
+    wait(50ms)
+    for y in [4, 13, 25, 42] {
+      expect is_blue(thread_at(tab, "back", -297, y)) and is_clear(thread_at(tab, "back", -315, y))
+    }
+  }
 }

@@ -22,6 +22,12 @@ pub fn open_back(strokes: List<Stroke>) -> BrowserTab {
   tab
 }
 
+// Gives the canvases as many pixels as they ever have, which is 12 to a millimeter.
+pub fn zoom_in(tab: BrowserTab) {
+  tab.resize(1280, 900, pixel_ratio: 3.0)
+  wait(50ms)
+}
+
 // How many pixels from the hoop's edge a coordinate is shown.
 pub fn on_screen(tab: BrowserTab, coordinate: Int) -> F64 {
   (F64(coordinate) + view_radius) / (2.0 * view_radius) * tab.bounding_box(css(".hoop")).width

@@ -23,3 +23,19 @@ test "the back is a mirror image, with a tail at each cut, in the order of sewin
     ],
   ]
 }
+
+test "the shortest carry has its mark, and following a color leaves out only the others" {
+  runs = [
+    Run(sewn(at(10, 5), at(30, 5), floss: :sky)),
+    Run(sewn(at(0, 100), at(20, 100), floss: :ink)),
+    Run(sewn(at(31, 5), at(50, 5), floss: :sky)),
+  ]
+  expect marks_by_stitch(Plan(runs, Habits { allowance: 0, is_tidy: true }), followed: :sky) == [
+    [:tail(:sky, Vector { x: -10, y: 5 }, true)],
+    [],
+    [
+      :carry(:sky, Vector { x: -30, y: 5 }, Vector { x: -31, y: 5 }),
+      :tail(:sky, Vector { x: -50, y: 5 }, true),
+    ],
+  ]
+}
