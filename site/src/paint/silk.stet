@@ -7,6 +7,7 @@ import ./pen { Pen, fill_with, shade, stroke_with, trace_circle, trace_line }
 
 pub const shadow_color = "rgb(52 34 12 / 0.2)"
 pub const shadow_offset = Vector { x: 1.6, y: 2.6 }
+const knot_shadow_color = "rgb(52 34 12 / 0.3)"
 const toward_light = Vector { x: -0.6, y: -0.8 }
 const twist_gap = 9.0
 
@@ -14,7 +15,7 @@ pub fn paint_stitch(pen: Pen, stitch: Stitch) {
   (up, down) = (Vector.at(stitch.up), Vector.at(stitch.down))
   reach = F64(stitch.kind.reach)
   if stitch.kind == :knot {
-    paint_knot(pen, stitch.floss, up.toward(down, 0.5), reach)
+    paint_french_knot(pen, stitch.floss, up, down, reach)
   } else {
     paint_strand(pen, stitch.floss, up, down, 2.0 * reach)
   }
@@ -62,14 +63,31 @@ fn paint_twist(pen: Pen, floss: Floss, from: Vector, to: Vector, width: F64) {
   stroke_with(pen, shade(floss, -0.5, alpha: 0.22), 1.1)
 }
 
-// A French knot is a ring of coils that were wound round the needle, each lying over the last.
+// A French knot lies over both of its holes. It has to fill all the cloth that it counts as hiding,
+// or a dark thread could be carried behind cloth that looks bare.
+fn paint_french_knot(pen: Pen, floss: Floss, up: Vector, down: Vector, reach: F64) {
+  pen.begin_path()
+  trace_line(pen, up + shadow_offset * 1.5, down + shadow_offset * 1.5)
+  stroke_with(pen, knot_shadow_color, 2.0 * reach)
+  pen.begin_path()
+  trace_line(pen, up, down)
+  stroke_with(pen, shade(floss, -0.32), 2.0 * reach)
+  paint_coils(pen, floss, up.toward(down, 0.5), reach)
+}
+
+// The round knot that fastens a tail.
 pub fn paint_knot(pen: Pen, floss: Floss, center: Vector, radius: F64) {
   pen.begin_path()
   trace_circle(pen, center + shadow_offset * 1.5, radius + 0.5)
-  fill_with(pen, "rgb(52 34 12 / 0.3)")
+  fill_with(pen, knot_shadow_color)
   pen.begin_path()
   trace_circle(pen, center, radius * 0.95)
   fill_with(pen, shade(floss, -0.32))
+  paint_coils(pen, floss, center, radius)
+}
+
+// A ring of coils that were wound round the needle, each lying over the last.
+fn paint_coils(pen: Pen, floss: Floss, center: Vector, radius: F64) {
   for coil in 0..4 {
     outward = Vector.heading(360.0 * wobble(center) + 90.0 * F64(coil))
     paint_coil(pen, floss, center + outward * (radius * 0.3), outward.degrees(), radius)
