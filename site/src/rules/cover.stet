@@ -17,7 +17,11 @@ pub spec fn bare_between(front: [Stitch], from: Point, to: Point) -> Int {
 
 // Divides the line into equal parts, and gives the middle of each.
 fn probes(from: Point, to: Point) -> List<Point> {
-  claim result.size * probe_gap >= distance(from, to)
+  claim 0 <= result.size * probe_gap - distance(from, to) < probe_gap
+  claim every part, probe in result {
+    is_middle(probe.x, part, result.size, from.x, to.x)
+      and is_middle(probe.y, part, result.size, from.y, to.y)
+  }
 
   parts = distance(from, to).ceil_div(probe_gap)
   List.filled_by(parts, part => Point {
@@ -26,7 +30,16 @@ fn probes(from: Point, to: Point) -> List<Point> {
   })
 }
 
+// No whole number is nearer to the true middle of that part. Both are multiplied by twice `parts`
+// here, to do without fractions.
+spec fn is_middle(found: Int, part: Int, parts: Int, from: Int, to: Int) -> Bool {
+  (start, end) = (from * (parts - part) + to * part, from * (parts - part - 1) + to * (part + 1))
+  -parts <= 2 * parts * found - (start + end) <= parts
+}
+
 fn middle_of(part: Int, parts: Int, from: Int, to: Int) -> Int {
+  claim if parts > 0 { is_middle(result, part, parts, from, to) }
+
   from + ((to - from) * (2 * part + 1) + parts).floor_div(2 * parts)
 }
 
