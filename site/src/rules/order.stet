@@ -1,7 +1,11 @@
 // The order in which runs are sewn. Tidying may change it, but only in ways that can't be seen from
 // the front. Each color has a needle of its own, which waits on the back while another is in use.
+import ./cloth { Point }
+import ./floss { Floss }
 import ./run { Run, front_of, overlap }
 import ./stitch { Stitch }
+
+part proofs/order
 
 // `run` is a position in the list of runs, which is in the order that they were drawn.
 pub data Turn { run: Size, is_backward: Bool = false }
@@ -24,8 +28,32 @@ pub spec fn keeps_layers(turns: [Turn], runs: [Run]) -> Bool {
   }
 }
 
+// A run is sewn whole, from its first stitch to its last or straight back the other way.
+pub spec fn run_by_run(turns: [Turn], runs: [Run]) -> [Stitch] {
+  turns.flat_map(turn => as_sewn(turn, runs))
+}
+
+spec fn as_sewn(turn: Turn, runs: [Run]) -> [Stitch] {
+  run = runs.get(turn.run) else return []
+  if turn.is_backward { run.stitches.reversed() } else { run.stitches }
+}
+
+// A stitch as it's seen at one point. A satin thread laps a little over its neighbor, and all that
+// counts there is its color.
+pub type Layer = satin(Floss) | other(Stitch)
+
+spec fn layer_of(stitch: Stitch) -> Layer {
+  if stitch.kind == :satin { Layer.satin(stitch.floss) } else { Layer.other(stitch) }
+}
+
+// All that lies over a point once the stitches are sewn in this order, from the cloth up.
+pub spec fn pile_at(point: Point, stitches: [Stitch]) -> [Layer] {
+  stitches.filter(stitch => stitch.covers(point)).map(stitch => layer_of(stitch))
+}
+
 pub fn drawn_order(runs: [Run]) -> List<Turn> {
   claim sews_all(result, runs) and keeps_layers(result, runs)
+  claim run_by_run(result, runs) == front_of(runs)
 
   List.filled_by(runs.size, run => Turn { run })
 }
@@ -33,49 +61,20 @@ pub fn drawn_order(runs: [Run]) -> List<Turn> {
 // The stitches, in the order that the needles make them.
 pub fn sewing_order(turns: [Turn], runs: [Run]) -> List<Stitch> {
   proved require sews_all(turns, runs) and keeps_layers(turns, runs)
+  claim result == run_by_run(turns, runs)
   claim is_permutation(result, front_of(runs))
+  claim every point: Point { pile_at(point, result) == pile_at(point, front_of(runs)) }
 
   proof same_stitches(turns, runs)
+  prove every point: Point {
+    pile_at(point, run_by_run(turns, runs)) == pile_at(point, front_of(runs))
+  } by {
+    same_pile(point, turns, runs)
+  }
+
   turns.flat_map(turn => stitches_of(turn, runs))
 }
 
 fn stitches_of(turn: Turn, runs: [Run]) -> List<Stitch> {
   if turn.is_backward { runs[turn.run].stitches.reversed() } else { runs[turn.run].stitches }
-}
-
-// A stitch is counted run by run, and the total doesn't depend on the order of the runs.
-proof fn same_stitches(turns: [Turn], runs: [Run]) {
-  require sews_all(turns, runs) and keeps_layers(turns, runs)
-  claim is_permutation(turns.flat_map(turn => stitches_of(turn, runs)), front_of(runs))
-
-  prove every stitch: Stitch {
-    turns.flat_map(turn => stitches_of(turn, runs)).count_of(stitch)
-      == front_of(runs).count_of(stitch)
-  } by {
-    count_as_sewn(stitch, turns, runs)
-    count_as_drawn(stitch, runs.size, runs)
-
-    // Those two sums have the same terms.
-    permutation_sum(positions(turns), range_list(0, runs.size), run => count_in(stitch, run, runs))
-  }
-}
-
-spec fn count_in(stitch: Stitch, run: Int, runs: [Run]) -> Int {
-  if 0 <= run < runs.size { runs[run].stitches.count_of(stitch) } else { 0 }
-}
-
-proof fn count_as_sewn(stitch: Stitch, turns: [Turn], runs: [Run]) {
-  require every turn in turns { turn.run < runs.size }
-  claim turns.flat_map(turn => stitches_of(turn, runs)).count_of(stitch)
-    == positions(turns).sum(run => count_in(stitch, run, runs))
-
-  if turns.size > 0 { count_as_sewn(stitch, turns[..turns.size - 1], runs) }
-}
-
-proof fn count_as_drawn(stitch: Stitch, size: Int, runs: [Run]) {
-  require 0 <= size <= runs.size
-  claim runs[..size].flat_map(run => run.stitches).count_of(stitch)
-    == range_list(0, size).sum(run => count_in(stitch, run, runs))
-
-  if size > 0 { count_as_drawn(stitch, size - 1, runs) }
 }

@@ -1,7 +1,8 @@
 // The whole route of every color across both sides of the cloth.
+import ./cloth { Point }
 import ./cover { Cover, bare_between }
 import ./floss { Floss }
-import ./order { Turn, drawn_order, keeps_layers, sewing_order, sews_all }
+import ./order { Turn, drawn_order, keeps_layers, pile_at, run_by_run, sewing_order, sews_all }
 import ./route { Habits, is_well_cut, route }
 import ./run { Run, front_of }
 import ./stitch { Stitch }
@@ -32,17 +33,22 @@ pub type Plan {
 
 pub fn Plan.length(self) -> Int { @skeins.sum(skein => skein.length()) }
 
-// The plan has exactly the stitches that were drawn, each in its own layer.
+// The plan has exactly the stitches that were drawn, and they lie on one another as they were
+// drawn.
 spec fn leaves_front_alone(plan: Plan, runs: [Run]) -> Bool {
   sews_all(plan.turns, runs)
     and keeps_layers(plan.turns, runs)
-    and plan.stitches == sewing_order(plan.turns, runs)
+    and plan.stitches == run_by_run(plan.turns, runs)
     and is_permutation(plan.stitches, front_of(runs))
+    and every point: Point {
+      pile_at(point, plan.stitches) == pile_at(point, front_of(runs))
+    }
 }
 
 pub fn Plan.new(runs: [Run], habits: Habits) -> Plan {
   claim result.habits == habits
   claim leaves_front_alone(result, runs)
+  claim habits.is_tidy or result.stitches == front_of(runs)
   claim every skein in result.skeins {
     is_well_cut(skein.threads, skein.floss, front_of(runs), habits)
   }
@@ -69,7 +75,7 @@ pub fn Plan.new(runs: [Run], habits: Habits) -> Plan {
 
 fn follow(turns: [Turn], runs: [Run], cover: Cover, habits: Habits) -> Plan {
   proved require sews_all(turns, runs) and keeps_layers(turns, runs)
-  claim result.habits == habits
+  claim result.habits == habits and result.turns == turns
   claim leaves_front_alone(result, runs)
   claim every skein in result.skeins {
     is_well_cut(skein.threads, skein.floss, cover.front, habits)

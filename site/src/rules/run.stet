@@ -5,10 +5,13 @@ import ./stitch { Stitch }
 pub type Run { pub readonly stitches: List<Stitch>, bounds: Bounds }
   claim @stitches.size > 0
   claim every stitch in @stitches { @bounds.joined(stitch.bounds()) == @bounds }
+  claim every stitch in @stitches { stitch.floss == @stitches[0].floss }
 
 pub fn Run.new(first: Stitch) -> Run { Run { stitches: [first], bounds: first.bounds() } }
 
 pub fn Run.add(edit self, stitch: Stitch) {
+  proved require stitch.floss == @first().floss
+
   @bounds = @bounds.joined(stitch.bounds())
   @stitches.push(stitch)
 }

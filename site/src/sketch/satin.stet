@@ -29,6 +29,8 @@ pub fn satin_runs(stroke: Stroke) -> List<Run> {
   discs = discs_along(Curve(stroke.points), stroke.nib, stroke.width)
   var runs = List<Run>(), edges = List<Span>()
   for span in spans_inside(discs, grain).flat_map(span => bricks(span)) {
+    invariant every run in runs { run.first().floss == stroke.floss }
+
     if span.length() < shortest_stitch { continue }
     (up, down) = span.ends(grain)
     stitch = stitch_between(up, down, stroke.floss, :satin) else continue
