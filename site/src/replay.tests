@@ -1,0 +1,86 @@
+// A finished front is painted from the strokes. These tests look at the one that the route makes,
+// which is seen as a replay nears its end.
+import test_tabs { BrowserTab, TestColor, css, wait }
+import ./helpers { is_blue, is_clear, is_red, on_screen, open_with, thread_at }
+import ./rules/order { Turn }
+import ./rules/plan { Plan }
+import ./rules/route { Habits }
+import ./sketch/motifs { at, knot, line }
+import ./sketch/needlework { runs_of }
+import ./sketch/stroke { Stroke }
+
+with test_tabs
+
+fn band(from: F64, to: F64) -> Stroke {
+  Stroke { ..line(:poppy, [at(from, 100), at(to, 100)]), nib: :band, width: 4 }
+}
+
+// The long line is far from the rest, so it's sewn last once the back is tidied. The others lie on
+// one another, and not in the order of their colors.
+fn sampler(satin: Stroke) -> List<Stroke> {
+  [
+    knot(:sky, at(0, 0)),
+    line(:sky, [at(-400, -450), at(400, -450)]),
+    line(:poppy, [at(100, -50), at(100, 50)]),
+    line(:sky, [at(50, 0), at(150, 0)]),
+    satin,
+    line(:indigo, [at(130, -30), at(130, 140)]),
+  ]
+}
+
+fn tidy_turns(strokes: [Stroke]) -> List<Turn> {
+  Plan(strokes.flat_map(stroke => runs_of(stroke)), Habits { allowance: 0, is_tidy: true }).turns
+}
+
+// The pixels along the short sky line, and then those along the band.
+fn sample(tab: BrowserTab) -> List<TestColor> {
+  (middle, scale) = (on_screen(tab, 0), (on_screen(tab, 100) - on_screen(tab, 0)) / 100.0)
+  [0.0, 100.0].flat_map(
+    y => List.filled_by(
+      65,
+      i => tab.color_at(
+        css(".front .threads"),
+        middle + scale * F64(3 * i - 15),
+        middle + scale * y,
+      ),
+    )
+  )
+}
+
+// The front as it was drawn, and as it stands when a replay of the tidy route has only the long
+// line left to finish.
+fn drawn_and_replayed(strokes: List<Stroke>) -> (List<TestColor>, List<TestColor>) {
+  tab = open_with(strokes)
+  tab.set_frame_rate(5)
+  drawn = sample(tab)
+  expect drawn.any(is_red) and drawn.any(is_blue) and drawn.any(is_clear)
+  tab.click("Flip to the back")
+  tab.click("Tidy the back")
+  tab.type("Bare cloth a dark thread may cross", "0")
+  tab.click("Flip to the front")
+  tab.click("Watch it sewn")
+  wait(500ms)
+  expect is_clear(thread_at(tab, "front", 100, 100))
+  wait(4s)
+  expect is_blue(thread_at(tab, "front", -380, -450))
+  replayed = sample(tab)
+  expect tab.is_visible("Skip to the end") and is_clear(thread_at(tab, "front", 380, -450))
+  (drawn, replayed)
+}
+
+test "the tidy route makes the same pixels as the strokes" {
+  strokes = sampler(band(160, 80))
+  expect tidy_turns(strokes) == [0, 2, 3, 4, 5, 1].map(run => Turn { run })
+  (drawn, replayed) = drawn_and_replayed(strokes)
+  expect replayed == drawn
+}
+
+// Its threads then lap over each other the other way, which moves their shadows.
+test "satin that's sewn from its other end leaves the same colors in the same places" {
+  strokes = sampler(band(80, 160))
+  expect tidy_turns(strokes) == [0, 2, 3, 4, 5, 1].map(run => Turn { run, is_backward: run == 4 })
+  (drawn, replayed) = drawn_and_replayed(strokes)
+  expect replayed[..65] == drawn[..65]
+  expect replayed.map(is_red) == drawn.map(is_red) and replayed.map(is_blue) == drawn.map(is_blue)
+  expect replayed.map(is_clear) == drawn.map(is_clear)
+}
