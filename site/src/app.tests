@@ -1,5 +1,7 @@
 import test_tabs { css, open_tab, wait }
-import ./helpers { drag, is_blue, is_clear, is_red, open_with, saved_strokes, thread_at }
+import ./helpers {
+  drag, is_blue, is_clear, is_red, open_with, save_picture, saved_strokes, thread_at,
+}
 import ./sketch/motifs { at, line }
 import ./sketch/patterns { sprig }
 
@@ -34,15 +36,8 @@ test "a picture of both sides can be saved, once there's something to show" {
   tab = open_with([])
   expect tab.is_disabled("Save a picture")
   drag(tab, [(0, 0), (200, 100)])
-  tab.click("Save a picture")
-
-  // The browser encodes it in real time, which one long wait would skip over.
-  for _ in 0..5000 {
-    if tab.downloads().is_empty() { wait(10ms) } else { break }
-  }
-
+  picture = save_picture(tab)
   expect tab.downloads().size == 1
-  picture = tab.downloads()[0]
   expect picture.name == "both-sides.png" and picture.body[1..4] == "PNG".bytes
 
   // A PNG's header has its width and height, and this one has room for one row of threads.

@@ -1,6 +1,6 @@
 // Ways for page tests to use the hoop, in the cloth's own coordinates.
 import json
-import test_tabs { BrowserTab, TestColor, css, open_blank_tab, wait }
+import test_tabs { BrowserTab, TestColor, TestFile, css, open_blank_tab, wait }
 import ./paint/pen { view_radius }
 import ./sketch/design { Design }
 import ./sketch/stroke { Stroke }
@@ -63,4 +63,17 @@ pub fn drag(tab: BrowserTab, places: [(Int, Int)]) {
 
 pub fn saved_strokes(tab: BrowserTab) -> List<Stroke> {
   json.decode<Design>(tab.stored(:local, "design") else panic("nothing is saved")).strokes
+}
+
+pub fn save_picture(tab: BrowserTab) -> TestFile {
+  earlier = tab.downloads().size
+  tab.click("Save a picture")
+
+  // The browser encodes it in real time, which one long wait would skip over.
+  for _ in 0..5000 {
+    if tab.downloads().get(earlier) is some(picture) { return picture }
+    wait(10ms)
+  }
+
+  panic("no picture was saved")
 }

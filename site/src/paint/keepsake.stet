@@ -1,8 +1,9 @@
 // A picture of both sides and the thread that they need, to keep or to send to someone.
 import browser
+import ../rules/floss { Floss }
 import ../rules/plan { Plan }
 import ../rules/stitch { Stitch }
-import ../rules/usage { Usage, in_centimeters, usages }
+import ../rules/usage { in_centimeters, usages }
 import ../sketch/vector { Vector }
 import ./marks { Mark }
 import ./pen { Pen, fit }
@@ -16,7 +17,7 @@ const columns = 6
 const row_height = 56.0
 
 pub fn paint_keepsake(canvas: HTMLCanvasElement, front: [Stitch], plan: Plan) {
-  list = usages(plan).sorted_by(usage => -usage.needed)
+  list = captions(plan)
   canvas.width = 2.0 * (hoop_size + margin)
   canvas.height = hoop_size + 2.0 * margin + row_height * F64(list.size.ceil_div(columns))
   pen = canvas.get_context("2d") else return
@@ -25,9 +26,9 @@ pub fn paint_keepsake(canvas: HTMLCanvasElement, front: [Stitch], plan: Plan) {
   paint_side(pen, margin, [Mark.front_frame] + scenes.stitch_marks(front))
   paint_side(pen, margin + hoop_size, [Mark.back_frame] + marks_by_stitch(plan).flatten())
   pen.reset_transform()
-  for i, usage in list {
+  for i, (floss, words) in list {
     x = 2.0 * margin + F64(i % columns) * 2.0 * hoop_size / F64(columns)
-    paint_usage(pen, usage, Vector {
+    paint_caption(pen, floss, words, Vector {
       x,
       y: hoop_size + 1.5 * margin + F64(i / columns) * row_height,
     })
@@ -39,10 +40,17 @@ fn paint_side(pen: Pen, left: F64, marks: [Mark]) {
   for mark in marks { mark.paint(pen) }
 }
 
-fn paint_usage(pen: Pen, usage: Usage, place: Vector) {
-  paint_strand(pen, usage.floss, place, place + Vector { x: 44.0 }, 18.0)
+fn captions(plan: Plan) -> List<(Floss, Text)> {
+  longest_first = usages(plan).sorted_by(usage => -usage.needed)
+  longest_first.map(
+    usage => (usage.floss, "{usage.floss.title}, {in_centimeters(usage.needed)} cm")
+  )
+}
+
+fn paint_caption(pen: Pen, floss: Floss, words: Str, place: Vector) {
+  paint_strand(pen, floss, place, place + Vector { x: 44.0 }, 18.0)
   pen.font = "30px Georgia, serif"
   pen.text_baseline = :middle
   pen.fill_style = "#f4ecd9"
-  pen.fill_text("{usage.floss.title}, {in_centimeters(usage.needed)} cm", place.x + 70.0, place.y)
+  pen.fill_text(words, place.x + 70.0, place.y)
 }

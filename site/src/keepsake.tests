@@ -1,0 +1,72 @@
+// What's in the saved picture, read back from the file that the page offers.
+import test_tabs { BrowserTab, TestColor, css }
+import ./decoding/png { Picture }
+import ./helpers { is_blue, is_red, open_back, save_picture }
+import ./sketch/motifs { at, knot, line }
+import ./sketch/stroke { Stroke }
+
+with test_tabs
+
+fn saved(tab: BrowserTab) -> Picture { Picture(save_picture(tab).body) }
+
+// Each hoop is 1200 pixels across, inside a margin of 60.
+fn on_front(picture: Picture, x: Int, y: Int) -> TestColor {
+  picture.color_at(60 + (x + 830) * 1200 / 1660, 60 + (y + 830) * 1200 / 1660)
+}
+
+fn on_back(picture: Picture, x: Int, y: Int) -> TestColor { on_front(picture, x + 1660, y) }
+
+fn is_linen(color: TestColor) -> Bool { color.r > color.g > color.b > 130 }
+
+// The pixels of the first color's name and length.
+fn caption(picture: Picture) -> List<TestColor> {
+  List.filled_by(300 * 40, i => picture.color_at(180 + i % 300, 1270 + i / 300))
+}
+
+fn sky_knots(xs: [F64]) -> List<Stroke> { xs.map(x => knot(:sky, at(x, 0))) }
+
+// Two dashes, with 19 mm of bare cloth between them.
+fn poppy_dashes() -> List<Stroke> {
+  [line(:poppy, [at(62, 300), at(100, 300)]), line(:poppy, [at(300, 300), at(338, 300)])]
+}
+
+test "the picture has the route that was chosen, whole, even in a replay of one color" {
+  set_time_limit(120s)
+  tab = open_back(sky_knots([100.0, 600.0, 200.0]) + poppy_dashes())
+  tab.type("Bare cloth a dark thread may cross", "20")
+  as_drawn = saved(tab)
+  expect is_blue(on_back(as_drawn, -400, 0)) and is_red(on_back(as_drawn, -200, 300))
+  expect is_blue(on_front(as_drawn, 597, 0)) and is_red(on_front(as_drawn, 320, 300))
+  expect is_linen(on_front(as_drawn, 400, 0)) and is_linen(on_front(as_drawn, 200, 300))
+
+  tab.click("Tidy the back")
+  tab.type("Bare cloth a dark thread may cross", "18")
+  tab.click("Follow Poppy")
+  tab.set_frame_rate(1)
+  tab.click("Watch it sewn")
+  tidied = saved(tab)
+  expect is_blue(on_back(tidied, -150, 0)) and is_linen(on_back(tidied, -400, 0))
+  expect is_red(on_back(tidied, -300, 300)) and is_linen(on_back(tidied, -200, 300))
+
+  // Not a pixel of the front has changed, down to the foot of the dashes.
+  expect every x in 700..1120 {
+    every y in 640..900 { tidied.color_at(x, y) == as_drawn.color_at(x, y) }
+  }
+}
+
+// A test can't read letters, but it can tell whether two captions are the same.
+test "a caption follows the length needed, and not the length on either side" {
+  set_time_limit(120s)
+  three = open_back(sky_knots([100.0, 600.0, 200.0]))
+  expect three.texts(css(".lengths td")) == ["Sky", "1", "3.8", "12.0", "15.8"]
+  as_drawn = caption(saved(three))
+  three.click("Tidy the back")
+  expect three.texts(css(".lengths td")) == ["Sky", "2", "3.8", "7.0", "10.8"]
+  expect caption(saved(three)) != as_drawn
+  three.click("Tidy the back")
+  three.close()
+
+  two = open_back(sky_knots([-500.0, 537.0]))
+  expect two.texts(css(".lengths td")) == ["Sky", "1", "2.5", "13.3", "15.8"]
+  expect caption(saved(two)) == as_drawn
+}

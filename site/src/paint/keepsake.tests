@@ -1,0 +1,15 @@
+import ../rules/helpers { at, sewn }
+import ../rules/route { Habits }
+import ../rules/run { Run }
+
+test "the captions give the length that's needed of each color, with the longest first" {
+  runs = [
+    Run(sewn(at(0, 0), at(90, 0), floss: :sky)),
+    Run(sewn(at(0, 100), at(20, 100), floss: :ink)),
+    Run(sewn(at(300, 100), at(321, 100), floss: :ink)),
+  ]
+
+  // Sky has more on the front, but ink is cut, and has four tails.
+  expect captions(Plan(runs, Habits { allowance: 0, is_tidy: false }))
+    == [(:ink, "Ink, 6.5 cm"), (:sky, "Sky, 3.9 cm")]
+}
