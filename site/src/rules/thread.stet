@@ -28,6 +28,13 @@ pub fn Leg.end(self) -> Point {
   }
 }
 
+pub spec fn Leg.length(self) -> Int {
+  match self {
+    :front(stitch) => stitch.length()
+    :back(carry) => carry.length()
+  }
+}
+
 pub fn Leg.stitch(self) -> Stitch? {
   if self is :front(stitch) { stitch } else { none }
 }
@@ -69,6 +76,25 @@ pub fn Thread.carry_to(edit self, stitch: Stitch) {
   @legs.extend([:back(Carry { from: @last_hole(), to: stitch.up }), :front(stitch)])
 }
 
-pub fn Thread.front_length(self) -> Int { @stitches().sum(stitch => stitch.length()) }
+pub fn Thread.front_length(self) -> Int {
+  claim result == @legs.sum(leg => if leg is :front(_) { leg.length() } else { 0 })
 
-pub fn Thread.back_length(self) -> Int { @carries().sum(carry => carry.length()) + 2 * tail_length }
+  proof sides_add_up(@legs)
+  @stitches().sum(stitch => stitch.length())
+}
+
+pub fn Thread.back_length(self) -> Int {
+  claim result == @legs.sum(leg => if leg is :back(_) { leg.length() } else { 0 }) + 2 * tail_length
+
+  proof sides_add_up(@legs)
+  @carries().sum(carry => carry.length()) + 2 * tail_length
+}
+
+proof fn sides_add_up(legs: [Leg]) {
+  claim legs.filter_map(leg => leg.stitch()).sum(stitch => stitch.length())
+    == legs.sum(leg => if leg is :front(_) { leg.length() } else { 0 })
+  claim legs.filter_map(leg => leg.carry()).sum(carry => carry.length())
+    == legs.sum(leg => if leg is :back(_) { leg.length() } else { 0 })
+
+  if legs.size > 0 { sides_add_up(legs[..legs.size - 1]) }
+}

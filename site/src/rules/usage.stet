@@ -3,15 +3,22 @@ import fields
 import ./cloth { millimeter }
 import ./floss { Floss }
 import ./plan { Plan, Skein }
+import ./thread { tail_length }
 
 // Every thread ends in one cut.
 pub data Usage { floss: Floss, front: Int, back: Int, needed: Int, cuts: Int }
 pub Usage is fields.Fields
 
+// What's measured by following each thread from hole to hole, and adding its two tails.
+spec fn walked_length(skein: Skein) -> Int {
+  skein.threads.sum(thread => thread.legs.sum(leg => leg.length()) + 2 * tail_length)
+}
+
 fn usage_of(skein: Skein) -> Usage {
   // Someone who measures out this much doesn't run short, and has less than a millimeter over.
-  claim 0 <= result.needed * millimeter - skein.length() < millimeter
+  claim 0 <= result.needed * millimeter - walked_length(skein) < millimeter
   claim result.front + result.back == result.needed
+  claim result.floss == skein.floss and result.cuts == skein.threads.size
 
   needed = skein.length().ceil_div(millimeter)
   front = skein.front_length().ceil_div(millimeter)
@@ -19,6 +26,14 @@ fn usage_of(skein: Skein) -> Usage {
 }
 
 pub fn usages(plan: Plan) -> List<Usage> {
+  // There's one row for each color that has any thread, and none for another.
+  spec used = plan.skeins.filter(skein => skein.threads.size > 0)
+  claim result.size == used.size
+  claim every i, usage in result {
+    usage.floss == used[i].floss
+      and 0 <= usage.needed * millimeter - walked_length(used[i]) < millimeter
+  }
+
   plan.skeins.filter(skein => not skein.threads.is_empty()).map(skein => usage_of(skein))
 }
 
