@@ -1,106 +1,235 @@
 // The brief's three rules, tried from sketch to plan against plain geometry that shares no code
 // with the rules. This covers the helpers that the proofs take as their definitions.
+import ./geometry { depth_in }
 import ./rules/cloth { Point }
 import ./rules/floss { Floss }
 import ./rules/plan { Plan }
 import ./rules/route { Habits }
 import ./rules/run { Run, front_of }
 import ./rules/stitch { Stitch }
-import ./rules/thread { tail_length }
+import ./sketch/motifs { at, line, spokes }
 import ./sketch/needlework { runs_of }
-import ./sketch/stroke { Nib, Stroke }
+import ./sketch/patterns { sprig, wreath }
+import ./sketch/stroke { Nib, Stroke, Width }
 import ./sketch/vector { Vector }
 
-// Strokes are crowded into a small square, so that they often cross.
+// Fern is the palest of the dark threads, and coral is the darkest of the pale ones.
+table Dye | floss: Floss {
+  ink     | :ink
+  sky     | :sky
+  fern    | :fern
+  coral   | :coral
+}
+
+const dark_threads: List<Floss> = [:pine, :fern, :teal, :wine, :poppy, :indigo, :ink, :bark, :plum]
+const two_tails = 300.0
+
+// Crowded strokes often cross. Spread ones have long carries, and those at the rim are cut off.
+table Patch | middle: F64 | step: F64 {
+  crowded   | 0.0         | 17.0
+  spread    | 0.0         | 40.0
+  at_rim    | 620.0       | 25.0
+}
+
 type Place = Int where -6 <= it <= 6
-type Millimeters = Int where 0 <= it <= 8
-data Dab { is_dark: Bool, nib: Nib, from: (Place, Place), to: (Place, Place) }
+type Shape = straight | curve | ring | scribble | tap
+
+data Dab {
+  dye: Dye,
+  nib: Nib,
+  width: Width,
+  shape: Shape,
+  from: (Place, Place),
+  to: (Place, Place),
+}
+
 type Dabs = List<Dab> where it.size <= 6
+type Millimeters = Int where 0 <= it <= 40
 
-fn sew(dabs: [Dab]) -> List<Run> {
-  dabs.flat_map(dab => {
-    points = [dab.from, dab.to].map(((x, y)) => Point { x: 17 * x, y: 17 * y })
-    runs_of(Stroke {
-      floss: if dab.is_dark { Floss.ink } else { :sky },
-      nib: dab.nib,
-      width: 3,
-      points,
-    })
-  })
+fn stroke_of(dab: Dab, patch: Patch) -> Stroke {
+  [from, to] = [dab.from, dab.to].map(
+    ((x, y)) => at(patch.middle + patch.step * F64(x), patch.step * F64(y))
+  ) else panic("a dab has two ends")
+  (middle, half) = (from.toward(to, 0.5), (to - from) / 2.0)
+  places: List<Vector> = match dab.shape {
+    :straight => [from, to]
+    :curve => [from, middle + half.turned(), to]
+    :ring => (spokes(10, half.length()) + spokes(1, half.length())).map(spoke => middle + spoke)
+    :scribble =>
+      List.filled_by(6, i => (if i % 2 == 0 { from } else { to }) + half.turned() * (0.2 * F64(i)))
+    :tap => [from]
+  }
+
+  Stroke { ..line(dab.dye.floss, places), nib: dab.nib, width: dab.width }
 }
 
-// Whether the stitch would hide the place if its thread spread further by `margin`.
-fn hides(stitch: Stitch, place: Vector, margin: F64) -> Bool {
-  (up, down) = (Vector.at(stitch.up), Vector.at(stitch.down))
-  share = ((place - up).dot(down - up) / (down - up).dot(down - up)).clamp(0.0, 1.0)
-  (place - up.toward(down, share)).length() < F64(stitch.kind.reach) + margin
+fn sew(strokes: [Stroke]) -> List<Run> { strokes.flat_map(stroke => runs_of(stroke)) }
+
+fn sketch(dabs: [Dab], patch: Patch) -> List<Run> { sew(dabs.map(dab => stroke_of(dab, patch))) }
+
+// Leaves out the stitches that are plainly too far from a line to matter, to save time.
+fn stitches_near(from: Point, to: Point, stitches: [Stitch]) -> List<Stitch> {
+  (left, right) = (min(from.x, to.x) - 20, max(from.x, to.x) + 20)
+  (top, bottom) = (min(from.y, to.y) - 20, max(from.y, to.y) + 20)
+  stitches.filter(
+    it => (it.up.x >= left or it.down.x >= left)
+      and (it.up.x <= right or it.down.x <= right)
+      and (it.up.y >= top or it.down.y >= top)
+      and (it.up.y <= bottom or it.down.y <= bottom)
+  )
 }
 
+fn length_between(from: Point, to: Point) -> F64 { (Vector.at(to) - Vector.at(from)).length() }
+
+// How much of the line would be bare if every thread spread further by `margin`.
 fn measure_bare(from: Point, to: Point, front: [Stitch], margin: F64) -> F64 {
   (start, end) = (Vector.at(from), Vector.at(to))
-  steps = (end - start).length().ceil().to_int_clamped(1, 10_000)
+  steps = length_between(from, to).ceil().to_int_clamped(1, 10_000)
   places = List.filled_by(steps, i => start.toward(end, (F64(i) + 0.5) / F64(steps)))
-  bare = places.count(place => not front.any(stitch => hides(stitch, place, margin)))
-  (end - start).length() * F64(bare) / F64(steps)
+  near = stitches_near(from, to, front)
+  bare = places.count(place => not near.any(stitch => depth_in(stitch, place) + margin > 0.0))
+  length_between(from, to) * F64(bare) / F64(steps)
 }
 
 // Probes are 0.2 mm apart and are rounded to 0.1 mm, which can misplace a thread's edge by this
 // much.
 const blur = 1.75
 
-test "a dark thread is cut just when it would cross too much bare cloth" (
-  dabs: Dabs,
-  allowed: Millimeters,
-) {
-  set_time_limit(120s)
-  front = front_of(sew(dabs))
-  threads = Plan(sew(dabs), Habits { allowance: 10 * allowed, is_tidy: false }).skeins[Int(
-    Floss.ink
-  )].threads
-  for i, thread in threads {
-    for carry in thread.carries() {
-      expect measure_bare(carry.from, carry.to, front, blur) <= F64(10 * allowed) + 1.0
-    }
+fn expect_well_cut(runs: [Run], habits: Habits) {
+  (front, allowed) = (front_of(runs), F64(habits.allowance))
+  for skein in Plan(runs, habits).skeins {
+    is_dark = dark_threads.has(skein.floss)
+    for i, thread in skein.threads {
+      for carry in thread.carries() {
+        if is_dark {
+          expect measure_bare(carry.from, carry.to, front, blur) <= allowed + 1.0
+        }
 
-    if i > 0 and threads[i - 1].last_hole() != thread.first_hole() {
-      expect measure_bare(threads[i - 1].last_hole(), thread.first_hole(), front, -blur)
-        > F64(10 * allowed) - 3.0
-    }
-  }
-}
+        if habits.is_tidy { expect length_between(carry.from, carry.to) <= two_tails }
+      }
 
-fn top_color(stitches: [Stitch], place: Vector) -> Floss? {
-  stitches.last_where(stitch => hides(stitch, place, -0.01))?.floss
-}
-
-test "sewing in the tidy order leaves the same color on top everywhere" (dabs: Dabs) {
-  set_time_limit(120s)
-  front = front_of(sew(dabs))
-  tidied = Plan(sew(dabs), Habits { allowance: 0, is_tidy: true }).stitches
-  for stitch in front {
-    for hole in [Vector.at(stitch.up), Vector.at(stitch.down)] {
-      expect top_color(tidied, hole) == top_color(front, hole)
+      if i == 0 { continue }
+      (from, to) = (skein.threads[i - 1].last_hole(), thread.first_hole())
+      if from == to or (habits.is_tidy and length_between(from, to) > two_tails) { continue }
+      expect is_dark and measure_bare(from, to, front, -blur) > allowed - 3.0
     }
   }
 }
 
-test "a color's length is that of walking each thread from hole to hole" (
-  dabs: Dabs,
-  is_tidy: Bool,
-) {
-  for skein in Plan(sew(dabs), Habits { allowance: 30, is_tidy }).skeins {
-    var walked = 0.0, legs = 0
+// The stitches that lie over a place, from the cloth up.
+fn pile(stitches: [Stitch], place: Point) -> List<Stitch> {
+  stitches_near(place, place, stitches).filter(stitch => depth_in(stitch, Vector.at(place)) > 0.01)
+}
+
+// This looks at each stitch's holes and its middle, and at where it meets its
+// neighbors on either side.
+fn expect_same_front(runs: [Run], habits: Habits) {
+  (front, tidied) = (front_of(runs), Plan(runs, habits).stitches)
+  expect tidied.size == front.size
+  for i in 0..front.size {
+    (up, down) = (Vector.at(front[i].up), Vector.at(front[i].down))
+    (middle, aside) = (up.toward(down, 0.5), (down - up).unit().turned() * 3.0)
+    for place in [up, down, middle, middle + aside, middle - aside] {
+      (drawn, sewn) = (pile(front, place.nearest_point()), pile(tidied, place.nearest_point()))
+      expect sewn.map(stitch => (stitch.floss, stitch.kind))
+        == drawn.map(stitch => (stitch.floss, stitch.kind))
+      expect sewn.filter(stitch => stitch.kind != :satin)
+        == drawn.filter(stitch => stitch.kind != :satin)
+    }
+  }
+}
+
+fn expect_alternating(runs: [Run], habits: Habits) {
+  for skein in Plan(runs, habits).skeins {
+    var walked = 0.0, legs = 0, stitches = 0
     for thread in skein.threads {
-      walked += F64(2 * tail_length)
+      walked += two_tails
+      var needle = thread.first_hole()
       for i, leg in thread.legs {
-        expect (leg is :front(_)) == (i % 2 == 0)
-        walked += (Vector.at(leg.end()) - Vector.at(leg.start())).length()
+        (from, to) = match leg {
+          :front(stitch) => (stitch.up, stitch.down)
+          :back(carry) => (carry.from, carry.to)
+        }
+
+        expect (leg is :front(_)) == (i % 2 == 0) and from == needle and to != needle
+        needle = to
+        walked += length_between(from, to)
         if leg.stitch()?.kind == :knot { walked += 120.0 }
+        if leg is :front(_) { stitches += 1 }
         legs += 1
       }
+
+      expect thread.legs.size % 2 == 1
     }
+
+    expect stitches == front_of(runs).count(stitch => stitch.floss == skein.floss)
 
     // Each leg is rounded up, by less than a tenth of a millimeter.
     expect walked <= F64(skein.length()) <= walked + F64(legs)
   }
+}
+
+test "a dark thread is cut just when it would cross too much bare cloth" (
+  dabs: Dabs,
+  patch: Patch,
+  allowed: Millimeters,
+) {
+  set_time_limit(120s)
+  for is_tidy in [false, true] {
+    expect_well_cut(sketch(dabs, patch), Habits { allowance: 10 * allowed, is_tidy })
+  }
+}
+
+test "sewing in the tidy order leaves the same threads on one another everywhere" (
+  dabs: Dabs,
+  patch: Patch,
+  allowed: Millimeters,
+) {
+  set_time_limit(120s)
+  expect_same_front(sketch(dabs, patch), Habits { allowance: 10 * allowed, is_tidy: true })
+}
+
+test "each thread alternates, and a color's length is that of walking it from hole to hole" (
+  dabs: Dabs,
+  patch: Patch,
+  allowed: Millimeters,
+  is_tidy: Bool,
+) {
+  set_time_limit(120s)
+  expect_alternating(sketch(dabs, patch), Habits { allowance: 10 * allowed, is_tidy })
+}
+
+test "tidying a sketch never takes more thread" (dabs: Dabs, patch: Patch, allowed: Millimeters) {
+  set_time_limit(120s)
+  (runs, allowance) = (sketch(dabs, patch), 10 * allowed)
+  expect Plan(runs, Habits { allowance, is_tidy: true }).length()
+    <= Plan(runs, Habits { allowance, is_tidy: false }).length()
+}
+
+// A dark ring with a bare middle, a fill that's laid like bricks, and stems that curl over both.
+fn tangle() -> List<Stroke> {
+  [
+    Dab { dye: :ink, nib: :band, width: 8, shape: :ring, from: (-6, 0), to: (6, 0) },
+    Dab { dye: :coral, nib: :band, width: 16, shape: :scribble, from: (-4, 3), to: (5, 4) },
+    Dab { dye: :fern, nib: :line, width: 3, shape: :ring, from: (-6, -6), to: (2, 2) },
+    Dab { dye: :ink, nib: :leaf, width: 16, shape: :curve, from: (6, -6), to: (-6, -5) },
+    Dab { dye: :fern, nib: :line, width: 3, shape: :curve, from: (6, 6), to: (-3, -6) },
+    Dab { dye: :ink, nib: :line, width: 3, shape: :tap, from: (0, 0), to: (0, 0) },
+  ].map(dab => stroke_of(dab, :spread))
+}
+
+test "the rules hold for the patterns and for a tangle, at both ends of the slider" {
+  set_time_limit(120s)
+  runs = sew(each(sprig(), wreath(), tangle()))
+  for allowance in [0, 100, 1000] {
+    for is_tidy in [false, true] {
+      expect_well_cut(runs, Habits { allowance, is_tidy })
+      expect_alternating(runs, Habits { allowance, is_tidy })
+    }
+  }
+
+  // Tidying does have something to change in each of them.
+  habits = Habits { allowance: 100, is_tidy: true }
+  expect Plan(runs, habits).stitches != front_of(runs)
+  expect_same_front(runs, habits)
 }
