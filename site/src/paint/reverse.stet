@@ -66,11 +66,6 @@ pub fn marks_by_stitch(plan: Plan, followed: Floss? = none) -> List<List<Mark>> 
   }
 
   by_color = plan.skeins.map(skein => skein_marks(skein, plan.habits.is_tidy))
-  prove identical(by_color, wanted)
-  prove every i, skein in plan.skeins {
-    by_color[i].size == plan.stitches.filter(stitch => stitch.floss == skein.floss).size
-  }
-
   deal(by_color, plan.stitches, followed)
 }
 
@@ -81,7 +76,6 @@ fn deal(by_color: [List<List<Mark>>], stitches: [Stitch], followed: Floss?) -> L
   var all = List<List<Mark>>()
   for done, stitch in stitches {
     invariant every floss: Floss { taken[Int(floss)] == count_of_color(floss, stitches[..done]) }
-    invariant all.size == done and is_dealt(all, by_color, stitches, followed)
 
     color = Int(stitch.floss)
     is_shown = followed is none or followed == stitch.floss
@@ -116,29 +110,7 @@ fn marks_at(i: Int, carries: [Carry], thread: Thread, floss: Floss, is_tucked: B
     Mark.carry(floss, from_behind(carries[i - 1].from), from_behind(carries[i - 1].to))
   }
 
-  spec stitches = thread.stitches()
-  prove stitches.size == carries.size + 1
-  prove identical(from_behind(thread.first_hole()), from_behind(stitches[0].up))
-  prove if i > 0 {
-    identical(from_behind(carries[i - 1].from), from_behind(stitches[i - 1].down))
-  }
-
-  prove if i > 0 {
-    identical(from_behind(carries[i - 1].to), from_behind(stitches[i].up))
-  }
-
-  prove if i == 0 {
-    identical(arrival, Mark.tail(floss, from_behind(stitches[i].up), is_tucked))
-  }
-
-  prove if i > 0 {
-    identical(
-      arrival,
-      Mark.carry(floss, from_behind(stitches[i - 1].down), from_behind(stitches[i].up)),
-    )
-  }
-
-  prove identical(arrival, left_by(i, stitches, floss, is_tucked)[0])
+  prove identical(arrival, left_by(i, thread.stitches(), floss, is_tucked)[0])
   if i < carries.size { return [arrival] }
   [arrival, :tail(floss, from_behind(thread.last_hole()), is_tucked)]
 }

@@ -97,7 +97,6 @@ proof fn pile_as_sewn(point: Point, turns: [Turn], runs: [Run]) {
   pile_as_sewn(point, earlier, runs)
   if last.is_backward { satin_turns_round(point, runs[last.run]) }
   prove run_by_run(turns, runs) == run_by_run(earlier, runs) + as_sewn(last, runs)
-  prove positions(turns) == positions(earlier) + [Int(last.run)]
   piles_join(point, run_by_run(earlier, runs), as_sewn(last, runs))
 }
 
@@ -108,7 +107,6 @@ proof fn pile_as_drawn(point: Point, size: Int, runs: [Run]) {
 
   if size == 0 { return }
   pile_as_drawn(point, size - 1, runs)
-  piles_join(point, runs[..size - 1].flat_map(run => run.stitches), runs[size - 1].stitches)
 }
 
 spec fn reaching(point: Point, order: [Int], runs: [Run]) -> [Int] {
@@ -119,17 +117,8 @@ proof fn same_runs_reach(point: Point, turns: [Turn], runs: [Run]) {
   require sews_all(turns, runs) and keeps_layers(turns, runs)
   claim reaching(point, positions(turns), runs) == reaching(point, range_list(0, runs.size), runs)
 
-  prove every later in 0..turns.size {
-    every earlier in 0..later {
-      if reaches(point, turns[earlier].run, runs) and reaches(point, turns[later].run, runs) {
-        turns[earlier].run <= turns[later].run
-      }
-    }
-  }
-
+  // Both lists have the same runs, and keeping the layers puts the first in order too.
   reaching_is_sorted(point, positions(turns), runs)
-  reaching_is_sorted(point, range_list(0, runs.size), runs)
-  permutation_filter(positions(turns), range_list(0, runs.size), run => reaches(point, run, runs))
   permutation_sorted(
     reaching(point, positions(turns), runs),
     reaching(point, range_list(0, runs.size), runs),

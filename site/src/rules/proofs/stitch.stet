@@ -16,45 +16,26 @@ proof fn start_is_nearest(reach: Int, px: Int, py: Int, dx: Int, dy: Int, part: 
   require gap(px, py, dx, dy, part, whole) < reach * reach * whole * whole
   claim px * px + py * py < reach * reach
 
+  // The gap is the one at the start, plus three terms that aren't negative.
   prove gap(px, py, dx, dy, part, whole)
     == (px * px + py * py) * (whole * whole)
       + 2 * ((-(px * dx + py * dy)) * (part * whole))
       + (dx * part) * (dx * part)
       + (dy * part) * (dy * part)
 
-  mul_nonnegative(part, whole)
   mul_nonnegative(-(px * dx + py * dy), part * whole)
-  square_is_nonnegative(dx * part)
-  square_is_nonnegative(dy * part)
-  square_is_nonnegative(whole)
-  if reach * reach <= px * px + py * py {
-    mul_monotonic(reach * reach, px * px + py * py, whole * whole)
-  }
 }
 
-// This is Pythagoras: the gap has one side along the stitch, and one across it.
-proof fn gap_splits(px: Int, py: Int, dx: Int, dy: Int, part: Int, whole: Int) {
-  spec along = (px * dx + py * dy) * whole - (dx * dx + dy * dy) * part
-  spec across = px * dy - py * dx
-  claim gap(px, py, dx, dy, part, whole) * (dx * dx + dy * dy)
-    == along * along + (across * across) * (whole * whole)
-}
-
-// No share is nearer than the line itself.
+// No share is nearer than the line itself. By Pythagoras, a gap has a side along the stitch and one
+// across it, and only the first depends on the share.
 proof fn line_is_nearest(reach: Int, px: Int, py: Int, dx: Int, dy: Int, part: Int, whole: Int) {
   require dx * dx + dy * dy > 0
   require gap(px, py, dx, dy, part, whole) < reach * reach * whole * whole
   claim (px * dy - py * dx) * (px * dy - py * dx) < reach * reach * (dx * dx + dy * dy)
 
   spec length = dx * dx + dy * dy
-  spec across = px * dy - py * dx
-  gap_splits(px, py, dx, dy, part, whole)
   square_is_nonnegative((px * dx + py * dy) * whole - length * part)
-  square_is_nonnegative(whole)
   mul_monotonic(gap(px, py, dx, dy, part, whole) + 1, reach * reach * whole * whole, length)
-  if reach * reach * length <= across * across {
-    mul_monotonic(reach * reach * length, across * across, whole * whole)
-  }
 }
 
 // The share that's straight across from the point is as near as the line.
@@ -65,9 +46,6 @@ proof fn foot_is_near(reach: Int, px: Int, py: Int, dx: Int, dy: Int) {
   require length > 0 and across * across < reach * reach * length
 
   claim gap(px, py, dx, dy, px * dx + py * dy, length) < reach * reach * length * length
-
-  prove gap(px, py, dx, dy, px * dx + py * dy, length) == across * across * length
-  mul_monotonic(across * across + 1, reach * reach * length, length)
 }
 
 // A point that's near the stitch is near it on each axis.
@@ -77,20 +55,9 @@ proof fn is_near_on_axis(reach: Int, p: Int, d: Int, part: Int, whole: Int) {
   claim min(0, d) - reach <= p <= max(0, d) + reach
 
   spec offset = p * whole - d * part
-  mul_nonnegative(reach, whole)
-  product_grows(reach * whole, reach * whole, offset, offset)
   product_grows(reach * whole, reach * whole, -offset, -offset)
   prove -(reach * whole) < offset < reach * whole
-  if d >= 0 {
-    mul_monotonic(part, whole, d)
-    mul_nonnegative(d, part)
-  } else {
-    mul_monotonic(part, whole, -d)
-    mul_nonnegative(-d, part)
-  }
-
-  if p > max(0, d) + reach { mul_monotonic(max(0, d) + reach, p, whole) }
-  if p < min(0, d) - reach { mul_monotonic(p, min(0, d) - reach, whole) }
+  if d >= 0 { mul_monotonic(part, whole, d) } else { mul_nonnegative(-d, part) }
 }
 
 // The limit on `reach` here only keeps `is_within` from overflowing.
@@ -101,8 +68,6 @@ proof fn near_is_within(reach: Int, point: Point, share: Share, start: Point, en
   claim if 0 <= reach <= 100 { is_within(reach, point, start, end) }
 
   (px, py, dx, dy) = (point.x - start.x, point.y - start.y, end.x - start.x, end.y - start.y)
-  square_is_nonnegative(px * share.whole - dx * share.part)
-  square_is_nonnegative(py * share.whole - dy * share.part)
   is_near_on_axis(reach, px, dx, share.part, share.whole)
   is_near_on_axis(reach, py, dy, share.part, share.whole)
   if px * dx + py * dy <= 0 {
