@@ -19,25 +19,37 @@ It's a web page written in Stet, whose pages are experimental. It has only been 
 
 ## The rules, and what's proved
 
-These are proved for any stitches and any settings. The claims are in site/src/rules.
+The proofs hold for any stitches and any settings. They're about the plan, which is the route of every color, and they say nothing of a call that panics. Their claims are in site/src/rules, apart from those in paint/reverse.stet.
 
-1. **Every thread alternates between front and back at each needle hole.** Each leg starts at the hole where the last one ended, and is on the other side. A thread begins and ends with a stitch, so both tails hang on the back. (thread.stet)
-2. **A dark thread is cut whenever carrying it would cross more bare cloth than you allow.** A thread is cut between stitches for only two other reasons: the needle would come up through the hole that it just went down, or the back is being tidied and the carry is longer than two new tails. Bare cloth is measured by probing every 0.2 mm. That the probes lie along the carry, and that a stitch hides the cloth within its width, is only tested. (route.stet, cover.stet, plan.stet)
-3. **Tidying the back never changes the front.** Tidy or not, the threads make exactly the stitches that were drawn, through the same holes and in the same colors. Where two runs of stitches overlap, such as a leaf and a stem, the one that was drawn later is sewn later. Only satin may be sewn from its other end. That a run's own stitches then come in the right order is only tested. (order.stet, tidy.stet, plan.stet)
+1. **Every thread alternates between front and back at each needle hole.**
+   - *Proved:* Each leg starts at the hole where the last one ended, and is on the other side. A thread begins and ends with a stitch, so both tails hang on the back. The list of marks for the back has every carry, however short, and both tails of every thread, each with the stitch that makes it. Following a color leaves out only the others. (thread.stet, paint/reverse.stet)
+   - *Only tested:* That the marks are mirrored, and are painted where they say.
+2. **A dark thread is cut whenever carrying it would cross more bare cloth than you allow.**
+   - *Proved:* That holds whether or not the back is tidied. A thread is cut between stitches for only two other reasons: the needle would come up through the hole that it just went down, or the back is being tidied and the carry is longer than two new tails. Bare cloth is measured by dividing the carry into equal parts of up to 0.2 mm, and probing the middle of each, to the nearest 0.1 mm. A probe is hidden just when it's within some stitch's width. (route.stet, cover.stet, stitch.stet, plan.stet)
+   - *Where it stops:* The proof is about those probes. They can misplace each edge of a stitch by up to 0.175 mm, so they can miss a thinner sliver of cloth. They follow the middle of the carry, and not its edges.
+   - *Only tested:* Which colors are dark. That the page plans with your allowance and your choice about tidying, which every page test checks after each event. That each kind of stitch has the width given below, and is painted over all the cloth that it counts as hiding, to within a pixel.
+3. **Tidying the back never changes the front.**
+   - *Proved:* Tidy or not, the threads make exactly the stitches that were drawn, through the same holes and in the same colors. Over every point, on a grid of 0.1 mm, the same colors and kinds of stitch lie in the same order. A run of stitches, such as a leaf or a stem, is sewn whole and in its own order, and after any earlier run that it overlaps. Only satin may be sewn from its other end. An untidied piece is sewn just as it was drawn. (order.stet, tidy.stet, plan.stet)
+   - *Where it stops:* Neighboring satin threads lap by 0.2 mm, and they lap the other way when they're sewn from the other end. Shadows aren't covered either. Those show only in a replay, since a finished front is painted from the strokes.
+   - *Only tested:* That a replay of a tidy route makes the finished front's pixels, or for such satin, its colors.
 
-It's also proved that the length given for a color is its threads' length, rounded up to a millimeter, and that its front and back add up to that. Adding up those threads is only tested.
+It's also proved that each color that has any thread gets one row of lengths. What's needed is the sum of its threads' legs and tails, rounded up to a millimeter, and its front and back add up to that. How that's split between the two, and a knot's extra thread, are only tested. (usage.stet)
 
-These are **only tested:**
+These are **only tested** too:
 
-- Which stitches a stroke becomes, and which colors count as dark.
+- Which stitches a stroke becomes.
 - That tidying never takes more thread in all. A single color may take more.
-- All that the page shows and does. Page tests read back the table's figures and the canvases' pixels. The front is painted from the strokes and not from the route, except in a replay. Only the format and size of a saved picture are tested.
+- All else that the page shows and does. Page tests read back the table's figures and the canvases' pixels.
+- The saved picture. Tests decode it, and look at both sides. They can't read its captions, so they check the words before they're painted, and that the painted ones follow the length needed.
 
-site/src/promises.tests also tries the rules on generated sketches, against plain geometry of its own.
+site/src/promises.tests also tries the three rules against plain geometry of its own, tidy or not. It uses both patterns, and generated sketches of lines, curves, rings, scribbles and knots of every width.
+
+None of the three rules is checked at run time. A saved design or allowance is checked against its limits as it's read.
 
 ## Where the brief was silent
 
 - The cloth that can be sewn is 13.6 cm across. A tail takes 15 mm, and a knot's coils take 12 mm. A thread never runs out, and nothing is added for waste, so buy a little more.
+- A stem stitch is 1 mm wide, a satin thread is 0.8 mm, and a knot is 2.4 mm.
 - A color is dark if it's less than half as bright as white. Cloth is bare if no stitch of any color is in front of it in the finished piece.
 - The allowance is for each carry, and its bare stretches are added together. A tail isn't a carry, so a loose one may lie over bare cloth.
 - Each color has its own needle, which waits on the back while another is in use. An untidied piece is sewn in the order that it was drawn.
@@ -51,10 +63,11 @@ Drawing and unpicking need a pointer, though every other control works by keyboa
 
 | In site/src | What it has |
 |-|-|
-| rules/ | Stitches, threads, routing and tidying, in whole numbers, with their claims |
+| rules/ | Stitches, threads, routing and tidying, in whole numbers, with their claims. The longer proofs are in proofs/ |
 | sketch/ | Strokes, the stitches that they become, and the two patterns |
 | paint/ | Pictures as lists of marks, and how each mark is painted on a canvas |
 | state/ | The page's vars: the piece, the tools, the pointer and the needle |
 | views/ | The markup and its styles |
+| decoding/ | A PNG reader for the tests, since this copy of Stet has none |
 
 The page uses Stet's look, icons, data table, undo, shortcuts, toasts and tooltips. It leaves out extra/zoomable, which pans on a drag where this page draws. It has no dialog, since starting over can be undone, and no menu, since every choice fits in view.
