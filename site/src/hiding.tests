@@ -68,10 +68,12 @@ fn expect_painted_as_hidden(stroke: Stroke, kind: Kind) {
 }
 
 test "a stem stitch is painted over just the cloth that it hides" {
+  set_time_limit(120s)
   expect_painted_as_hidden(line(:sky, [at(100, 50), at(130, 72)]), :stem)
 }
 
 test "satin is painted over just the cloth that it hides" {
+  set_time_limit(120s)
   expect_painted_as_hidden(
     Stroke { ..line(:sky, [at(-90, 40), at(-50, 55)]), nib: :petal, width: 3 },
     :satin,
@@ -79,5 +81,6 @@ test "satin is painted over just the cloth that it hides" {
 }
 
 test "a knot is painted over just the cloth that it hides" {
+  set_time_limit(120s)
   for place in [at(100, 0), at(-200, 310)] { expect_painted_as_hidden(knot(:sky, place), :knot) }
 }

@@ -31,6 +31,7 @@ pub fn usages(plan: Plan) -> List<Usage> {
   claim result.size == used.size
   claim every i, usage in result {
     usage.floss == used[i].floss
+      and usage.front + usage.back == usage.needed
       and 0 <= usage.needed * millimeter - walked_length(used[i]) < millimeter
   }
 
