@@ -65,6 +65,12 @@ pub fn saved_strokes(tab: BrowserTab) -> List<Stroke> {
   json.decode<Design>(tab.stored(:local, "design") else panic("nothing is saved")).strokes
 }
 
+// Another tab adds a stroke while this one is frozen, or in the back/forward cache.
+pub fn add_unheard(tab: BrowserTab, stroke: Stroke) {
+  design = Design { strokes: saved_strokes(tab) + [stroke] }
+  tab.store(:local, "design", json.encode(design), is_heard: false)
+}
+
 pub fn save_picture(tab: BrowserTab) -> TestFile {
   earlier = tab.downloads().size
   tab.click("Save a picture")

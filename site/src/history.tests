@@ -1,5 +1,7 @@
 import test_tabs { css, open_tab, wait }
-import ./helpers { drag, is_clear, is_red, move_to, open_with, saved_strokes, thread_at }
+import ./helpers {
+  add_unheard, drag, is_clear, is_red, move_to, open_with, saved_strokes, thread_at,
+}
 import ./sketch/motifs { at, knot }
 import ./sketch/patterns { sprig, wreath }
 
@@ -69,6 +71,15 @@ test "two tabs add to the same hoop, and neither can undo the other's work" {
   expect saved_strokes(first).size == 2 and first.is_disabled("Undo")
   second.click("Undo")
   expect saved_strokes(first).size == 1 and second.is_disabled("Undo")
+}
+
+test "undo keeps a stroke that another tab made while this one was asleep" {
+  tab = open_with([])
+  drag(tab, [(0, 0)])
+  theirs = knot(:sky, at(200, 0))
+  add_unheard(tab, theirs)
+  tab.click("Undo")
+  expect saved_strokes(tab).has(theirs)
 }
 
 test "sketching goes on when the browser's storage is full" {
