@@ -88,6 +88,9 @@ test "sketching goes on when the browser's storage is full" {
   tab.click("Poppy")
   drag(tab, [(0, 0)])
   drag(tab, [(200, 0)])
+  tab.click("Undo")
+  tab.click("Redo")
+  wait(50ms)
   expect is_red(thread_at(tab, "front", 0, 0)) and is_red(thread_at(tab, "front", 200, 0))
   expect saved_strokes(tab).is_empty()
   tab.set_storage_full(false)

@@ -46,7 +46,7 @@ fn aim(event: PointerEvent) {
 fn unpick(event: PointerEvent) {
   aim(event)
   sewing.finish()
-  if @aimed_at is some(position) { work.unpick(position) }
+  if @aimed_at is some(position) { work.unpick(work.design.strokes[position]) }
 }
 
 pub fn leave() { @unpicker = none }

@@ -22,26 +22,35 @@ pub live can_redo = @history.can_redo()
 
 pub fn add(stroke: Stroke) {
   if runs_of(stroke).is_empty() { return }
+  take_step(design => design.strokes.push(stroke))
+}
+
+// This takes the stroke and not its position, which another tab may have changed.
+pub fn unpick(stroke: Stroke) {
+  take_step(design => {
+    if design.strokes.find_last_where(it => it == stroke) is some(position) {
+      _ = design.strokes.remove(position)
+    }
+  })
+}
+
+pub fn replace_with(next: Design) { take_step(design => design = copy next) }
+
+pub fn undo() { revise(design => { @history.undo(edit design) }) }
+pub fn redo() { revise(design => { @history.redo(edit design) }) }
+
+fn take_step(make_change: fn(edit Design)) {
+  revise(design => {
+    make_change(edit design)
+    if design != @design { @history.record(@design) }
+  })
+}
+
+// Every change is saved by this. A tab that was frozen hasn't heard of other tabs' changes, so it
+// reads the piece again first.
+fn revise(make_change: fn(edit Design)) {
   @saved.read_again()
-  replace_with(Design { strokes: @design.strokes + [stroke] })
-}
-
-pub fn unpick(position: Size) {
-  replace_with(Design { strokes: @design.strokes[..position] + @design.strokes[position + 1..] })
-}
-
-pub fn replace_with(next: Design) {
-  if next == @design { return }
-  @history.record(@design)
-  @saved.set(next)
-}
-
-pub fn undo() {
-  var earlier = copy @design
-  if @history.undo(edit earlier) { @saved.set(earlier) }
-}
-
-pub fn redo() {
-  var later = copy @design
-  if @history.redo(edit later) { @saved.set(later) }
+  var next = copy @design
+  make_change(edit next)
+  if next != @design { @saved.set(next) }
 }
