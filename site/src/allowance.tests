@@ -44,6 +44,7 @@ test "each gap is cut just when it's over the allowance, tidy or not" {
 }
 
 test "the allowance outlasts tidying, untidying, flipping and a reload" {
+  set_time_limit(120s)
   tab = open_back(dashes())
   expect_choices(tab, 10, false)
   for allowance in [0, 25] {

@@ -9,8 +9,9 @@ import ./sketch/stroke { Stroke }
 pub fn open_with(strokes: List<Stroke>) -> BrowserTab {
   tab = open_blank_tab()
   tab.set_reduced_motion(true)
-  tab.store(:local, "design", json.encode(Design { strokes }))
   tab.visit("/")
+  tab.store(:unsent, "design", json.encode(Design { strokes }))
+  tab.reload()
   wait(50ms)
   tab
 }
@@ -62,13 +63,13 @@ pub fn drag(tab: BrowserTab, places: [(Int, Int)]) {
 }
 
 pub fn saved_strokes(tab: BrowserTab) -> List<Stroke> {
-  json.decode<Design>(tab.stored(:local, "design") else panic("nothing is saved")).strokes
+  json.decode<Design>(tab.stored(:unsent, "design") else panic("nothing is saved")).strokes
 }
 
 // Another tab adds a stroke while this one is frozen, or in the back/forward cache.
 pub fn add_unheard(tab: BrowserTab, stroke: Stroke) {
   design = Design { strokes: saved_strokes(tab) + [stroke] }
-  tab.store(:local, "design", json.encode(design), is_heard: false)
+  tab.store(:unsent, "design", json.encode(design), is_heard: false)
 }
 
 pub fn save_picture(tab: BrowserTab) -> TestFile {

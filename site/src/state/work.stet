@@ -9,9 +9,12 @@ import ../sketch/stroke { Stroke }
 
 var history = History<Design>.new(max_steps: 200)
 
+// Earlier versions of the page kept the piece in :local, where a crash can take a minute of work.
+live saved_earlier = storage.slot("design", Design { strokes: patterns.sprig() })
+
 // Undoing past another tab's change would erase that too.
 live saved =
-  storage.slot("design", Design { strokes: patterns.sprig() }, on.outside_change: @history.clear())
+  storage.slot("design", @saved_earlier.value, area: :unsent, on.outside_change: @history.clear())
 
 pub live design = @saved.value
 pub live runs_by_stroke = @design.runs_by_stroke()
@@ -36,8 +39,13 @@ pub fn unpick(stroke: Stroke) {
 
 pub fn replace_with(next: Design) { take_step(design => design = copy next) }
 
-pub fn undo() { revise(design => { @history.undo(edit design) }) }
-pub fn redo() { revise(design => { @history.redo(edit design) }) }
+pub fn undo() {
+  revise(design => { @history.undo(edit design) })
+}
+
+pub fn redo() {
+  revise(design => { @history.redo(edit design) })
+}
 
 fn take_step(make_change: fn(edit Design)) {
   revise(design => {
