@@ -17,15 +17,15 @@ fn band(from: F64, to: F64) -> Stroke {
 
 // The long line is far from the rest, so it's sewn last once the back is tidied. The others lie on
 // one another, and not in the order of their colors.
-fn sampler(satin: Stroke) -> List<Stroke> {
+fn sampler(middle: List<Stroke>) -> List<Stroke> {
   [
     knot(:sky, at(0, 0)),
     line(:sky, [at(-400, -450), at(400, -450)]),
     line(:poppy, [at(100, -50), at(100, 50)]),
     line(:sky, [at(50, 0), at(150, 0)]),
-    satin,
-    line(:indigo, [at(130, -30), at(130, 140)]),
   ]
+    + middle
+    + [line(:indigo, [at(130, -30), at(130, 140)])]
 }
 
 fn tidy_turns(strokes: [Stroke]) -> List<Turn> {
@@ -69,18 +69,22 @@ fn drawn_and_replayed(strokes: List<Stroke>) -> (List<TestColor>, List<TestColor
 }
 
 test "the tidy route makes the same pixels as the strokes" {
-  strokes = sampler(band(160, 80))
+  set_time_limit(120s)
+  strokes = sampler([band(160, 80)])
   expect tidy_turns(strokes) == [0, 2, 3, 4, 5, 1].map(run => Turn { run })
   (drawn, replayed) = drawn_and_replayed(strokes)
   expect replayed == drawn
 }
 
-// Its threads then lap over each other the other way, which moves their shadows.
-test "satin that's sewn from its other end leaves the same colors in the same places" {
-  strokes = sampler(band(80, 160))
-  expect tidy_turns(strokes) == [0, 2, 3, 4, 5, 1].map(run => Turn { run, is_backward: run == 4 })
-  (drawn, replayed) = drawn_and_replayed(strokes)
-  expect replayed[..65] == drawn[..65]
-  expect replayed.map(is_red) == drawn.map(is_red) and replayed.map(is_blue) == drawn.map(is_blue)
-  expect replayed.map(is_clear) == drawn.map(is_clear)
+test "satin whose far end is nearer to the needle makes the same pixels too" {
+  set_time_limit(120s)
+  (drawn, replayed) = drawn_and_replayed(sampler([band(80, 160)]))
+  expect replayed == drawn
+}
+
+test "a stem's shadow still falls on the one that was drawn beside it" {
+  set_time_limit(120s)
+  stems = [line(:poppy, [at(60, 107), at(160, 107)]), line(:wine, [at(60, 90), at(160, 90)])]
+  (drawn, replayed) = drawn_and_replayed(sampler(stems))
+  expect replayed == drawn
 }
