@@ -1,7 +1,8 @@
-// The cloth that the rule about dark thread counts as hidden is the cloth that's painted over.
+// The cloth that the rule about dark thread counts as hidden is the cloth that's painted over, and
+// no paint falls outside the footprint that the rule about tidying goes by.
 import test_tabs { css, wait }
 import ./geometry { depth_in }
-import ./helpers { on_screen, open_with, zoom_in }
+import ./helpers { is_clear, on_screen, open_with, thread_at, zoom_in }
 import ./rules/cloth { Point }
 import ./rules/run { front_of }
 import ./rules/stitch { Kind, Stitch }
@@ -83,4 +84,26 @@ test "satin is painted over just the cloth that it hides" {
 test "a knot is painted over just the cloth that it hides" {
   set_time_limit(120s)
   for place in [at(100, 0), at(-200, 310)] { expect_painted_as_hidden(knot(:sky, place), :knot) }
+}
+
+test "a stitch and its shadow are painted within its footprint" {
+  set_time_limit(120s)
+  stroke = each(knot(:sky, at(100, 0)), line(:sky, [at(100, 50), at(130, 72)]), Stroke {
+    ..line(:sky, [at(-90, 40), at(-50, 55)]),
+    nib: :petal,
+    width: 3,
+  })
+
+  stitches = front_of(runs_of(stroke))
+  var area = stitches[0].footprint()
+  for stitch in stitches { area = area.joined(stitch.footprint()) }
+  tab = open_with([stroke])
+  zoom_in(tab)
+  for x in area.left..=area.right by 2 {
+    for y in [area.top, area.bottom] { expect is_clear(thread_at(tab, "front", x, y)) }
+  }
+
+  for y in area.top..=area.bottom by 2 {
+    for x in [area.left, area.right] { expect is_clear(thread_at(tab, "front", x, y)) }
+  }
 }

@@ -116,9 +116,9 @@ fn expect_well_cut(runs: [Run], habits: Habits) {
   }
 }
 
-// The stitches that lie over a place, from the cloth up.
+// The stitches that lie over a place, or near enough to shade it, from the cloth up.
 fn pile(stitches: [Stitch], place: Point) -> List<Stitch> {
-  stitches_near(place, place, stitches).filter(stitch => depth_in(stitch, Vector.at(place)) > 0.01)
+  stitches_near(place, place, stitches).filter(stitch => depth_in(stitch, Vector.at(place)) > -5.0)
 }
 
 // This looks at each stitch's holes and its middle, and at where it meets its
@@ -130,11 +130,7 @@ fn expect_same_front(runs: [Run], habits: Habits) {
     (up, down) = (Vector.at(front[i].up), Vector.at(front[i].down))
     (middle, aside) = (up.toward(down, 0.5), (down - up).unit().turned() * 3.0)
     for place in [up, down, middle, middle + aside, middle - aside] {
-      (drawn, sewn) = (pile(front, place.nearest_point()), pile(tidied, place.nearest_point()))
-      expect sewn.map(stitch => (stitch.floss, stitch.kind))
-        == drawn.map(stitch => (stitch.floss, stitch.kind))
-      expect sewn.filter(stitch => stitch.kind != :satin)
-        == drawn.filter(stitch => stitch.kind != :satin)
+      expect pile(tidied, place.nearest_point()) == pile(front, place.nearest_point())
     }
   }
 }

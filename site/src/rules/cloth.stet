@@ -44,6 +44,10 @@ pub fn Bounds.meets(self, other: Bounds) -> Bool {
   @left <= other.right and other.left <= @right and @top <= other.bottom and other.top <= @bottom
 }
 
+pub fn Bounds.widened(self, margin: Int) -> Bounds {
+  Bounds { left: @left - margin, top: @top - margin, right: @right + margin, bottom: @bottom + margin }
+}
+
 pub fn Bounds.joined(self, other: Bounds) -> Bounds {
   Bounds {
     left: min(@left, other.left),

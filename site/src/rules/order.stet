@@ -1,7 +1,6 @@
 // The order in which runs are sewn. Tidying may change it, but only in ways that can't be seen from
 // the front. Each color has a needle of its own, which waits on the back while another is in use.
 import ./cloth { Point }
-import ./floss { Floss }
 import ./run { Run, front_of, overlap }
 import ./stitch { Stitch }
 
@@ -38,17 +37,10 @@ spec fn as_sewn(turn: Turn, runs: [Run]) -> [Stitch] {
   if turn.is_backward { run.stitches.reversed() } else { run.stitches }
 }
 
-// A stitch as it's seen at one point. A satin thread laps a little over its neighbor, and all that
-// counts there is its color.
-pub type Layer = satin(Floss) | other(Stitch)
-
-spec fn layer_of(stitch: Stitch) -> Layer {
-  if stitch.kind == :satin { Layer.satin(stitch.floss) } else { Layer.other(stitch) }
-}
-
-// All that lies over a point once the stitches are sewn in this order, from the cloth up.
-pub spec fn pile_at(point: Point, stitches: [Stitch]) -> [Layer] {
-  stitches.filter(stitch => stitch.covers(point)).map(stitch => layer_of(stitch))
+// Every stitch whose thread or shadow may lie over a point once they're sewn in this order, from
+// the cloth up.
+pub spec fn pile_at(point: Point, stitches: [Stitch]) -> [Stitch] {
+  stitches.filter(stitch => stitch.footprint().has(point))
 }
 
 pub fn drawn_order(runs: [Run]) -> List<Turn> {

@@ -26,6 +26,12 @@ pub fn Stitch.bounds(self) -> Bounds {
   }
 }
 
+// A stitch's shadow falls no further than this from its thread.
+const shadow_reach = 5
+
+// All of the front whose look depends on this stitch.
+pub fn Stitch.footprint(self) -> Bounds { @bounds().widened(shadow_reach) }
+
 // A fraction of the way from one hole to the other.
 spec data Share { part: Int, whole: Int }
 

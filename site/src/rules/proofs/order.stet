@@ -60,10 +60,10 @@ proof fn same_pile(point: Point, turns: [Turn], runs: [Run]) {
 }
 
 spec fn reaches(point: Point, run: Int, runs: [Run]) -> Bool {
-  0 <= run < runs.size and runs[run].stitches.any(stitch => stitch.covers(point))
+  0 <= run < runs.size and runs[run].stitches.any(stitch => stitch.footprint().has(point))
 }
 
-spec fn pile_in(point: Point, run: Int, runs: [Run]) -> List<Layer> {
+spec fn pile_in(point: Point, run: Int, runs: [Run]) -> List<Stitch> {
   claim reaches(point, run, runs) or result.size == 0
 
   if 0 <= run < runs.size { pile_at(point, runs[run].stitches) } else { [] }
@@ -76,12 +76,6 @@ proof fn piles_join(point: Point, lower: [Stitch], upper: [Stitch]) {
 proof fn satin_turns_round(point: Point, run: Run) {
   require run.is_reversible()
   claim pile_at(point, run.stitches.reversed()) == pile_at(point, run.stitches)
-
-  prove pile_at(point, run.stitches.reversed()).size == pile_at(point, run.stitches).size
-  prove every layer in pile_at(point, run.stitches) { layer == :satin(run.first().floss) }
-  prove every layer in pile_at(point, run.stitches.reversed()) {
-    layer == :satin(run.first().floss)
-  }
 }
 
 proof fn pile_as_sewn(point: Point, turns: [Turn], runs: [Run]) {
