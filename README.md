@@ -29,9 +29,8 @@ The proofs hold for any stitches and any settings. They're about the plan, which
    - *Where it stops:* The proof is about those probes. They can misplace each edge of a stitch by up to 0.175 mm, so they can miss a thinner sliver of cloth. They follow the middle of the carry, and not its edges.
    - *Only tested:* Which colors are dark. That the page plans with your allowance and your choice about tidying, which every page test checks after each event. That each kind of stitch has the width given below, and is painted over all the cloth that it counts as hiding, to within a pixel.
 3. **Tidying the back never changes the front.**
-   - *Proved:* Tidy or not, the threads make exactly the stitches that were drawn, through the same holes and in the same colors. Over every point, on a grid of 0.1 mm, the same colors and kinds of stitch lie in the same order. A run of stitches, such as a leaf or a stem, is sewn whole and in its own order, and after any earlier run that it overlaps. Only satin may be sewn from its other end. An untidied piece is sewn just as it was drawn. (order.stet, tidy.stet, plan.stet)
-   - *Where it stops:* Neighboring satin threads lap by 0.2 mm, and they lap the other way when they're sewn from the other end. Shadows aren't covered either. Those show only in a replay, since a finished front is painted from the strokes.
-   - *Only tested:* That a replay of a tidy route makes the finished front's pixels, or for such satin, its colors.
+   - *Proved:* Tidy or not, the threads make exactly the stitches that were drawn, through the same holes and in the same colors. At every point, on a grid of 0.1 mm, the stitches that lie over it or within 0.5 mm of it are sewn in the order that they were drawn. A run of stitches, such as a leaf or a stem, is sewn whole, from its first stitch to its last. An untidied piece is sewn just as it was drawn. (order.stet, tidy.stet, plan.stet)
+   - *Only tested:* That a stitch's paint and shadow stay within that 0.5 mm, and that a replay of a tidy route makes the finished front's pixels.
 
 It's also proved that each color that has any thread gets one row of lengths. What's needed is the sum of its threads' legs and tails, rounded up to a millimeter, and its front and back add up to that. How that's split between the two, and a knot's extra thread, are only tested. (usage.stet)
 

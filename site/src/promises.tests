@@ -3,10 +3,12 @@
 import ./geometry { depth_in }
 import ./rules/cloth { Point }
 import ./rules/floss { Floss }
+import ./rules/order { sewing_order }
 import ./rules/plan { Plan }
 import ./rules/route { Habits }
 import ./rules/run { Run, front_of }
 import ./rules/stitch { Stitch }
+import ./rules/tidy { nearest_first }
 import ./sketch/motifs { at, line, spokes }
 import ./sketch/needlework { runs_of }
 import ./sketch/patterns { sprig, wreath }
@@ -123,8 +125,8 @@ fn pile(stitches: [Stitch], place: Point) -> List<Stitch> {
 
 // This looks at each stitch's holes and its middle, and at where it meets its
 // neighbors on either side.
-fn expect_same_front(runs: [Run], habits: Habits) {
-  (front, tidied) = (front_of(runs), Plan(runs, habits).stitches)
+fn expect_same_front(runs: [Run], tidied: [Stitch]) {
+  front = front_of(runs)
   expect tidied.size == front.size
   for i in 0..front.size {
     (up, down) = (Vector.at(front[i].up), Vector.at(front[i].down))
@@ -182,7 +184,8 @@ test "sewing in the tidy order leaves the same threads on one another everywhere
   allowed: Millimeters,
 ) {
   set_time_limit(120s)
-  expect_same_front(sketch(dabs, patch), Habits { allowance: 10 * allowed, is_tidy: true })
+  runs = sketch(dabs, patch)
+  expect_same_front(runs, Plan(runs, Habits { allowance: 10 * allowed, is_tidy: true }).stitches)
 }
 
 test "each thread alternates, and a color's length is that of walking it from hole to hole" (
@@ -224,8 +227,10 @@ test "the rules hold for the patterns and for a tangle, at both ends of the slid
     }
   }
 
-  // Tidying does have something to change in each of them.
-  habits = Habits { allowance: 100, is_tidy: true }
-  expect Plan(runs, habits).stitches != front_of(runs)
-  expect_same_front(runs, habits)
+  expect_same_front(runs, Plan(runs, Habits { allowance: 100, is_tidy: true }).stitches)
+
+  // A plan keeps the drawn order where that's shorter, as it is for the sprig.
+  reordered = sewing_order(nearest_first(runs), runs)
+  expect reordered != front_of(runs)
+  expect_same_front(runs, reordered)
 }

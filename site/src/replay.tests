@@ -71,7 +71,7 @@ fn drawn_and_replayed(strokes: List<Stroke>) -> (List<TestColor>, List<TestColor
 test "the tidy route makes the same pixels as the strokes" {
   set_time_limit(120s)
   strokes = sampler([band(160, 80)])
-  expect tidy_turns(strokes) == [0, 2, 3, 4, 5, 1].map(run => Turn { run })
+  expect tidy_turns(strokes) == [0, 2, 3, 4, 5, 1]
   (drawn, replayed) = drawn_and_replayed(strokes)
   expect replayed == drawn
 }

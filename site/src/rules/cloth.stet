@@ -45,7 +45,12 @@ pub fn Bounds.meets(self, other: Bounds) -> Bool {
 }
 
 pub fn Bounds.widened(self, margin: Int) -> Bounds {
-  Bounds { left: @left - margin, top: @top - margin, right: @right + margin, bottom: @bottom + margin }
+  Bounds {
+    left: @left - margin,
+    top: @top - margin,
+    right: @right + margin,
+    bottom: @bottom + margin,
+  }
 }
 
 pub fn Bounds.joined(self, other: Bounds) -> Bounds {

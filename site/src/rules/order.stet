@@ -6,35 +6,31 @@ import ./stitch { Stitch }
 
 part proofs/order
 
-// `run` is a position in the list of runs, which is in the order that they were drawn.
-pub data Turn { run: Size, is_backward: Bool = false }
+// A run's position in the list of runs, which is in the order that they were drawn.
+pub type Turn = Int
 
 // Every run is sewn just once.
 pub spec fn sews_all(turns: [Turn], runs: [Run]) -> Bool {
-  is_permutation(positions(turns), range_list(0, runs.size))
+  is_permutation(turns, range_list(0, runs.size))
 }
-
-pub spec fn positions(turns: [Turn]) -> [Int] { turns.map(turn => Int(turn.run)) }
 
 // Whatever was drawn on top is sewn on top.
 pub spec fn keeps_layers(turns: [Turn], runs: [Run]) -> Bool {
   every later, turn in turns {
-    turn.run < runs.size
-      and (if turn.is_backward { runs[turn.run].is_reversible() })
-      and (every earlier in turns[..later] {
-        if turn.run < earlier.run < runs.size { not overlap(runs[earlier.run], runs[turn.run]) }
-      })
+    0 <= turn < runs.size and every earlier in turns[..later] {
+      if turn < earlier < runs.size { not overlap(runs[earlier], runs[turn]) }
+    }
   }
 }
 
-// A run is sewn whole, from its first stitch to its last or straight back the other way.
+// A run is sewn whole, from its first stitch to its last. Even satin can't be sewn from its other
+// end, since each of its threads laps over the one before.
 pub spec fn run_by_run(turns: [Turn], runs: [Run]) -> [Stitch] {
   turns.flat_map(turn => as_sewn(turn, runs))
 }
 
 spec fn as_sewn(turn: Turn, runs: [Run]) -> [Stitch] {
-  run = runs.get(turn.run) else return []
-  if turn.is_backward { run.stitches.reversed() } else { run.stitches }
+  if 0 <= turn < runs.size { runs[turn].stitches } else { [] }
 }
 
 // Every stitch whose thread or shadow may lie over a point once they're sewn in this order, from
@@ -47,7 +43,7 @@ pub fn drawn_order(runs: [Run]) -> List<Turn> {
   claim sews_all(result, runs) and keeps_layers(result, runs)
   claim run_by_run(result, runs) == front_of(runs)
 
-  List.filled_by(runs.size, run => Turn { run })
+  List.filled_by(runs.size, run => run)
 }
 
 // The stitches, in the order that the needles make them.
@@ -64,9 +60,5 @@ pub fn sewing_order(turns: [Turn], runs: [Run]) -> List<Stitch> {
     same_pile(point, turns, runs)
   }
 
-  turns.flat_map(turn => stitches_of(turn, runs))
-}
-
-fn stitches_of(turn: Turn, runs: [Run]) -> List<Stitch> {
-  if turn.is_backward { runs[turn.run].stitches.reversed() } else { runs[turn.run].stitches }
+  turns.flat_map(turn => runs[turn].stitches)
 }

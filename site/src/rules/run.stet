@@ -4,33 +4,30 @@ import ./stitch { Stitch }
 
 pub type Run { pub readonly stitches: List<Stitch>, bounds: Bounds }
   claim @stitches.size > 0
-  claim every stitch in @stitches { @bounds.joined(stitch.bounds()) == @bounds }
+  claim every stitch in @stitches { @bounds.joined(stitch.footprint()) == @bounds }
   claim every stitch in @stitches { stitch.floss == @stitches[0].floss }
 
-pub fn Run.new(first: Stitch) -> Run { Run { stitches: [first], bounds: first.bounds() } }
+pub fn Run.new(first: Stitch) -> Run { Run { stitches: [first], bounds: first.footprint() } }
 
 pub fn Run.add(edit self, stitch: Stitch) {
   proved require stitch.floss == @first().floss
 
-  @bounds = @bounds.joined(stitch.bounds())
+  @bounds = @bounds.joined(stitch.footprint())
   @stitches.push(stitch)
 }
 
 pub fn Run.first(self) -> Stitch { @stitches[0] }
 pub fn Run.last(self) -> Stitch { @stitches[@stitches.size - 1] }
 
-// Satin threads lie side by side, so they can be sewn from either end. Each stem stitch lies over
-// the one before it.
-pub fn Run.is_reversible(self) -> Bool { @stitches.all(stitch => stitch.kind == :satin) }
-
 pub fn Run.covers(self, point: Point) -> Bool {
   @bounds.has(point) and @stitches.any(stitch => stitch.covers(point))
 }
 
+// Whether it could be seen anywhere which of the two was sewn first.
 pub spec fn overlap(a: Run, b: Run) -> Bool {
   any point: Point {
-    a.stitches.any(stitch => stitch.covers(point))
-      and b.stitches.any(stitch => stitch.covers(point))
+    a.stitches.any(stitch => stitch.footprint().has(point))
+      and b.stitches.any(stitch => stitch.footprint().has(point))
   }
 }
 
@@ -38,11 +35,11 @@ pub spec fn overlap(a: Run, b: Run) -> Bool {
 pub fn Run.may_overlap(self, other: Run) -> Bool {
   claim if overlap(self, other) { result }
 
-  @bounds.meets(other.bounds) and @stitches.any(stitch => other.is_near(stitch.bounds()))
+  @bounds.meets(other.bounds) and @stitches.any(stitch => other.is_near(stitch.footprint()))
 }
 
 fn Run.is_near(self, area: Bounds) -> Bool {
-  @bounds.meets(area) and @stitches.any(stitch => stitch.bounds().meets(area))
+  @bounds.meets(area) and @stitches.any(stitch => stitch.footprint().meets(area))
 }
 
 // All the stitches, from the one that lies lowest to the one on top.

@@ -1,7 +1,7 @@
 // Finds an order of sewing that keeps each needle's trips across the back short.
 import ./cloth { Point, squared_distance }
 import ./floss { Floss }
-import ./order { Turn, keeps_layers, positions, sews_all }
+import ./order { Turn, keeps_layers, sews_all }
 import ./run { Run, overlap }
 
 // Always goes on to the nearest run that has nothing left to be sewn beneath it.
@@ -15,18 +15,17 @@ pub fn nearest_first(runs: [Run]) -> List<Turn> {
   while next_turn(runs, beneath, is_sewn, needles) is some(turn) {
     // The turns so far are the sewn runs, once each, and all that lies beneath those is sewn too.
     invariant every run: Int {
-      positions(turns).count_of(run) == if 0 <= run < runs.size and is_sewn[run] { 1 } else { 0 }
+      turns.count_of(run) == if 0 <= run < runs.size and is_sewn[run] { 1 } else { 0 }
     }
 
     invariant every earlier in turns {
-      is_sewn[earlier.run] and beneath[earlier.run].all(lower => is_sewn[lower])
+      is_sewn[earlier] and beneath[earlier].all(lower => is_sewn[lower])
     }
 
     invariant keeps_layers(turns, runs)
 
-    run = runs[turn.run]
-    needles[run.first().floss] = if turn.is_backward { run.first().down } else { run.last().down }
-    is_sewn[turn.run] = true
+    needles[runs[turn].first().floss] = runs[turn].last().down
+    is_sewn[turn] = true
     turns.push(turn)
   }
 
@@ -70,35 +69,28 @@ fn next_turn(
   }
 
   claim (result is none) == is_sewn.all(it => it)
-  claim if result is some(turn) {
-    is_ready(turn.run, beneath, is_sewn)
-      and (if turn.is_backward { runs[turn.run].is_reversible() })
-  }
+  claim if result is some(turn) { is_ready(turn, beneath, is_sewn) }
 
   // Nothing can be left beneath the first run that isn't sewn, so there is always one to take.
   first = try is_sewn.find(false)
-  var best = Turn { run: first }, best_gap = Int.max_value()
+  var best = first, best_gap = Int.max_value()
   for run in first..runs.size {
     if not is_ready(run, beneath, is_sewn) { continue }
-    (is_backward, gap) = nearer_end(runs[run], needles)
-    if gap < best_gap { (best, best_gap) = (Turn { run, is_backward }, gap) }
+    gap = squared_gap_to(runs[run], needles)
+    if gap < best_gap { (best, best_gap) = (run, gap) }
   }
 
   best
 }
 
-fn is_ready(run: Size, beneath: [List<Size>], is_sewn: [Bool]) -> Bool {
+fn is_ready(run: Turn, beneath: [List<Size>], is_sewn: [Bool]) -> Bool {
   is_sewn.get(run) == false
     and beneath.get(run) is some(below)
     and below.all(lower => is_sewn.get(lower) == true)
 }
 
-// Whether to sew the run backward, and the square of how far its needle then has to go.
-fn nearer_end(run: Run, needles: Map<Floss, Point>) -> (Bool, Int) {
-  claim if result.0 { run.is_reversible() }
-
-  needle = needles.get(run.first().floss) else return (false, 0)
-  to_first = squared_distance(needle, run.first().up)
-  to_last = squared_distance(needle, run.last().up)
-  if to_last < to_first and run.is_reversible() { (true, to_last) } else { (false, to_first) }
+// The square of how far the run's needle has to go to begin it.
+fn squared_gap_to(run: Run, needles: Map<Floss, Point>) -> Int {
+  needle = needles.get(run.first().floss) else return 0
+  squared_distance(needle, run.first().up)
 }

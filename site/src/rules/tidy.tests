@@ -4,27 +4,25 @@ import ./stitch { Kind }
 
 fn dash(x: Int, floss: Floss = :ink) -> Run { Run(sewn(at(x, 0), at(x + 20, 0), floss: floss)) }
 
-fn runs_in(turns: [Turn]) -> List<Int> { turns.map(turn => Int(turn.run)) }
-
 test "runs that were drawn all over the hoop are sewn from each to its neighbor" {
   runs = [dash(0), dash(300), dash(100), dash(400), dash(200)]
-  expect runs_in(drawn_order(runs)) == [0, 1, 2, 3, 4]
-  expect runs_in(nearest_first(runs)) == [0, 2, 4, 1, 3]
+  expect drawn_order(runs) == [0, 1, 2, 3, 4]
+  expect nearest_first(runs) == [0, 2, 4, 1, 3]
 }
 
 test "a near run waits for one that it lies on, even of another color" {
   long = Run(sewn(at(600, 0), at(100, 0), floss: :sky))
   runs = [dash(0), dash(-300), dash(-600, floss: :sky), long, dash(100)]
-  expect runs_in(nearest_first(runs)) == [0, 2, 1, 3, 4]
+  expect nearest_first(runs) == [0, 2, 1, 3, 4]
 }
 
-test "satin is sewn from its nearer end, but a stem never is" {
+test "a run is sewn from its first stitch, even if its last is nearer" {
   for kind in [Kind.satin, :stem] {
     far_to_near =
       run_of([sewn(at(200, 0), at(200, 30), kind: kind), sewn(at(100, 0), at(100, 30), kind: kind)])
     runs = [dash(0), far_to_near]
     xs = sewing_order(nearest_first(runs), runs).map(stitch => Int(stitch.up.x))
-    expect xs == if kind == :satin { [0, 100, 200] } else { [0, 200, 100] }
+    expect xs == [0, 200, 100]
   }
 }
 

@@ -4,17 +4,16 @@ part of order
 // A stitch is counted run by run, and the total doesn't depend on the order of the runs.
 proof fn same_stitches(turns: [Turn], runs: [Run]) {
   require sews_all(turns, runs) and keeps_layers(turns, runs)
-  claim is_permutation(turns.flat_map(turn => stitches_of(turn, runs)), front_of(runs))
+  claim is_permutation(run_by_run(turns, runs), front_of(runs))
 
   prove every stitch: Stitch {
-    turns.flat_map(turn => stitches_of(turn, runs)).count_of(stitch)
-      == front_of(runs).count_of(stitch)
+    run_by_run(turns, runs).count_of(stitch) == front_of(runs).count_of(stitch)
   } by {
     count_as_sewn(stitch, turns, runs)
     count_as_drawn(stitch, runs.size, runs)
 
     // Those two sums have the same terms.
-    permutation_sum(positions(turns), range_list(0, runs.size), run => count_in(stitch, run, runs))
+    permutation_sum(turns, range_list(0, runs.size), run => count_in(stitch, run, runs))
   }
 }
 
@@ -23,9 +22,7 @@ spec fn count_in(stitch: Stitch, run: Int, runs: [Run]) -> Int {
 }
 
 proof fn count_as_sewn(stitch: Stitch, turns: [Turn], runs: [Run]) {
-  require every turn in turns { turn.run < runs.size }
-  claim turns.flat_map(turn => stitches_of(turn, runs)).count_of(stitch)
-    == positions(turns).sum(run => count_in(stitch, run, runs))
+  claim run_by_run(turns, runs).count_of(stitch) == turns.sum(run => count_in(stitch, run, runs))
 
   if turns.size > 0 { count_as_sewn(stitch, turns[..turns.size - 1], runs) }
 }
@@ -47,11 +44,7 @@ proof fn same_pile(point: Point, turns: [Turn], runs: [Run]) {
   pile_as_sewn(point, turns, runs)
   pile_as_drawn(point, runs.size, runs)
   same_runs_reach(point, turns, runs)
-  filter_flat_map(
-    positions(turns),
-    run => reaches(point, run, runs),
-    run => pile_in(point, run, runs),
-  )
+  filter_flat_map(turns, run => reaches(point, run, runs), run => pile_in(point, run, runs))
   filter_flat_map(
     range_list(0, runs.size),
     run => reaches(point, run, runs),
@@ -73,23 +66,12 @@ proof fn piles_join(point: Point, lower: [Stitch], upper: [Stitch]) {
   claim pile_at(point, lower + upper) == pile_at(point, lower) + pile_at(point, upper)
 }
 
-proof fn satin_turns_round(point: Point, run: Run) {
-  require run.is_reversible()
-  claim pile_at(point, run.stitches.reversed()) == pile_at(point, run.stitches)
-}
-
 proof fn pile_as_sewn(point: Point, turns: [Turn], runs: [Run]) {
-  require every turn in turns {
-    turn.run < runs.size and (if turn.is_backward { runs[turn.run].is_reversible() })
-  }
-
-  claim pile_at(point, run_by_run(turns, runs))
-    == positions(turns).flat_map(run => pile_in(point, run, runs))
+  claim pile_at(point, run_by_run(turns, runs)) == turns.flat_map(run => pile_in(point, run, runs))
 
   last = turns.last() else return
   earlier = turns[..turns.size - 1]
   pile_as_sewn(point, earlier, runs)
-  if last.is_backward { satin_turns_round(point, runs[last.run]) }
   prove run_by_run(turns, runs) == run_by_run(earlier, runs) + as_sewn(last, runs)
   piles_join(point, run_by_run(earlier, runs), as_sewn(last, runs))
 }
@@ -109,12 +91,12 @@ spec fn reaching(point: Point, order: [Int], runs: [Run]) -> [Int] {
 
 proof fn same_runs_reach(point: Point, turns: [Turn], runs: [Run]) {
   require sews_all(turns, runs) and keeps_layers(turns, runs)
-  claim reaching(point, positions(turns), runs) == reaching(point, range_list(0, runs.size), runs)
+  claim reaching(point, turns, runs) == reaching(point, range_list(0, runs.size), runs)
 
   // Both lists have the same runs, and keeping the layers puts the first in order too.
-  reaching_is_sorted(point, positions(turns), runs)
+  reaching_is_sorted(point, turns, runs)
   permutation_sorted(
-    reaching(point, positions(turns), runs),
+    reaching(point, turns, runs),
     reaching(point, range_list(0, runs.size), runs),
     (a, b) => a < b,
   )
