@@ -9,7 +9,7 @@ import ./rules/route { Habits }
 import ./rules/run { Run, front_of }
 import ./rules/stitch { Stitch }
 import ./rules/tidy { nearest_first }
-import ./sketch/motifs { at, line, spokes }
+import ./sketch/motifs { at, knot, line, spokes }
 import ./sketch/needlework { runs_of }
 import ./sketch/patterns { sprig, wreath }
 import ./sketch/stroke { Nib, Stroke, Width }
@@ -233,4 +233,18 @@ test "the rules hold for the patterns and for a tangle, at both ends of the slid
   reordered = sewing_order(nearest_first(runs), runs)
   expect reordered != front_of(runs)
   expect_same_front(runs, reordered)
+}
+
+// Two dark knots, at the ends of a pale stroke and a little to one side of it.
+fn knots_beside(stroke: Stroke, aside: Vector) -> List<Run> {
+  sew([stroke] + stroke.points.map(point => knot(:ink, Vector.at(point) + aside)))
+}
+
+test "a dark thread that would run just outside the edge of a petal is cut" {
+  petal = Stroke { ..line(:sky, [at(-260, 40), at(116, 14)]), nib: :petal, width: 4 }
+  runs = knots_beside(petal, at(1, 18))
+  (from, to) = (runs[runs.size - 2].last().down, runs[runs.size - 1].first().up)
+  expect measure_bare(from, to, front_of(runs), 0.0) > 340.0
+  expect Plan(runs, Habits { allowance: 290, is_tidy: false }).skeins[Int(Floss.ink)].threads.size
+    == 2
 }
