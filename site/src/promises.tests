@@ -1,7 +1,8 @@
 // The brief's three rules, tried from sketch to plan against plain geometry that shares no code
 // with the rules. This covers the helpers that the proofs take as their definitions.
-import ./geometry { depth_in }
+import ./geometry { bare_along, depth_in }
 import ./rules/cloth { Point }
+import ./rules/cover { Cover }
 import ./rules/floss { Floss }
 import ./rules/order { sewing_order }
 import ./rules/plan { Plan }
@@ -83,19 +84,15 @@ fn stitches_near(from: Point, to: Point, stitches: [Stitch]) -> List<Stitch> {
 
 fn length_between(from: Point, to: Point) -> F64 { (Vector.at(to) - Vector.at(from)).length() }
 
-// How much of the line would be bare if every thread spread further by `margin`.
 fn measure_bare(from: Point, to: Point, front: [Stitch], margin: F64) -> F64 {
-  (start, end) = (Vector.at(from), Vector.at(to))
-  steps = length_between(from, to).ceil().to_int_clamped(1, 10_000)
-  places = List.filled_by(steps, i => start.toward(end, (F64(i) + 0.5) / F64(steps)))
-  near = stitches_near(from, to, front)
-  bare = places.count(place => not near.any(stitch => depth_in(stitch, place) + margin > 0.0))
-  length_between(from, to) * F64(bare) / F64(steps)
+  bare_along(Vector.at(from), Vector.at(to), stitches_near(from, to, front), margin)
 }
 
-// Probes are 0.2 mm apart and are rounded to 0.1 mm, which can misplace a thread's edge by this
-// much.
-const blur = 1.75
+// This allows only for the test's own floating point.
+const noise = 0.000_001
+
+// Cloth that's this near to a thread's edge may be taken for bare.
+const doubt = 0.5
 
 fn expect_well_cut(runs: [Run], habits: Habits) {
   (front, allowed) = (front_of(runs), F64(habits.allowance))
@@ -104,7 +101,7 @@ fn expect_well_cut(runs: [Run], habits: Habits) {
     for i, thread in skein.threads {
       for carry in thread.carries() {
         if is_dark {
-          expect measure_bare(carry.from, carry.to, front, blur) <= allowed + 1.0
+          expect measure_bare(carry.from, carry.to, front, noise) <= allowed + noise
         }
 
         if habits.is_tidy { expect length_between(carry.from, carry.to) <= two_tails }
@@ -113,7 +110,7 @@ fn expect_well_cut(runs: [Run], habits: Habits) {
       if i == 0 { continue }
       (from, to) = (skein.threads[i - 1].last_hole(), thread.first_hole())
       if from == to or (habits.is_tidy and length_between(from, to) > two_tails) { continue }
-      expect is_dark and measure_bare(from, to, front, -blur) > allowed - 3.0
+      expect is_dark and measure_bare(from, to, front, -doubt) > allowed - 1.0
     }
   }
 }
@@ -247,4 +244,24 @@ test "a dark thread that would run just outside the edge of a petal is cut" {
   expect measure_bare(from, to, front_of(runs), 0.0) > 340.0
   expect Plan(runs, Habits { allowance: 290, is_tidy: false }).skeins[Int(Floss.ink)].threads.size
     == 2
+}
+
+type Lean = Int where -40 <= it <= 40
+type Aside = Int where 0 <= it <= 25
+
+// A carry that grazes an edge is the hardest to measure. It's tried at the least allowance that
+// lets it be carried, and at the next below.
+test "a dark thread that runs along the edge of a stroke is cut just when it should be" (
+  nib: Nib,
+  lean: Lean,
+  aside: Aside,
+) {
+  set_time_limit(120s)
+  stroke = Stroke { ..line(:sky, [at(-200, 0), at(200, F64(lean))]), nib, width: 4 }
+  runs = knots_beside(stroke, at(0, F64(aside)))
+  (from, to) = (runs[runs.size - 2].last().down, runs[runs.size - 1].first().up)
+  least = Cover(front_of(runs)).bare_length(from, to)
+  for allowance in [least, max(least - 1, 0)] {
+    expect_well_cut(runs, Habits { allowance, is_tidy: false })
+  }
 }
