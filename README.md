@@ -25,8 +25,8 @@ The proofs hold for any stitches and any settings. They're about the plan, which
    - *Proved:* Each leg starts at the hole where the last one ended, and is on the other side. A thread begins and ends with a stitch, so both tails hang on the back. The list of marks for the back has every carry, however short, and both tails of every thread, each with the stitch that makes it. Following a color leaves out only the others. (thread.stet, paint/reverse.stet)
    - *Only tested:* That the marks are mirrored, and are painted where they say.
 2. **A dark thread is cut whenever carrying it would cross more bare cloth than you allow.**
-   - *Proved:* That holds whether or not the back is tidied. A thread is cut between stitches for only two other reasons: the needle would come up through the hole that it just went down, or the back is being tidied and the carry is longer than two new tails. Bare cloth is measured by dividing the carry into equal parts of up to 0.2 mm, and probing the middle of each, to the nearest 0.1 mm. A probe is hidden just when it's within some stitch's width. (route.stet, cover.stet, stitch.stet, plan.stet)
-   - *Where it stops:* The proof is about those probes. They can misplace each edge of a stitch by up to 0.175 mm, so they can miss a thinner sliver of cloth. They follow the middle of the carry, and not its edges.
+   - *Proved:* That holds whether or not the back is tidied. A thread is cut between stitches for only two other reasons: the needle would come up through the hole that it just went down, or the back is being tidied and the carry is longer than two new tails. No bare cloth along the middle of a carry is missed. The carry is divided into equal parts of up to 0.05 mm, and a part counts as bare unless one stitch hides all of it. A place is hidden just when it's within some stitch's width. (route.stet, cover.stet, stitch.stet, plan.stet)
+   - *Where it stops:* That measure errs on the side of cutting, by up to 0.05 mm at each edge that's crossed, and is then rounded up to 0.1 mm. It follows the middle of the carry, and not its edges.
    - *Only tested:* Which colors are dark. That the page plans with your allowance and your choice about tidying, which every page test checks after each event. That each kind of stitch has the width given below, and is painted over all the cloth that it counts as hiding, to within a pixel.
 3. **Tidying the back never changes the front.**
    - *Proved:* Tidy or not, the threads make exactly the stitches that were drawn, through the same holes and in the same colors. At every point, on a grid of 0.1 mm, the stitches that lie over it or within 0.5 mm of it are sewn in the order that they were drawn. A run of stitches, such as a leaf or a stem, is sewn whole, from its first stitch to its last. An untidied piece is sewn just as it was drawn. (order.stet, tidy.stet, plan.stet)

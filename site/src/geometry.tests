@@ -25,6 +25,7 @@ pub fn bare_along(start: Vector, end: Vector, stitches: [Stitch], margin: F64) -
       offset = Vector.at(hole) - start
       Vector { x: offset.dot(heading), y: offset.dot(heading.turned()) }
     }) else panic("a stitch has two holes")
+
     crossings = crossings_of_axis(up, down, half_width(stitch.kind) + margin)
     (try crossings.min(), try crossings.max())
   })

@@ -33,6 +33,20 @@ pub fn distance(a: Point, b: Point) -> Int {
   if root * root == squared { root } else { root + 1 }
 }
 
+pub const max_scale = 6 * max_coordinate
+
+// A place that may lie between the points, at (x / scale, y / scale).
+pub data Spot { x: Int, y: Int, scale: Int }
+  where 1 <= scale <= max_scale
+    and -max_coordinate * scale <= x <= max_coordinate * scale
+    and -max_coordinate * scale <= y <= max_coordinate * scale
+
+pub fn Spot.at(point: Point) -> Spot { Spot { x: point.x, y: point.y, scale: 1 } }
+
+pub fn Spot.rounded_down(self) -> Point {
+  Point { x: @x.floor_div(@scale), y: @y.floor_div(@scale) }
+}
+
 // An upright rectangle, which includes its edges.
 pub data Bounds { left: Int, top: Int, right: Int, bottom: Int }
 

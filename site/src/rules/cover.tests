@@ -2,7 +2,7 @@ import ./helpers { at, sewn }
 
 test "with nothing on the front, the whole carry is bare" {
   expect Cover([]).bare_length(at(0, 0), at(300, 400)) == 500
-  expect Cover([]).bare_length(at(0, 0), at(0, 1)) == 2
+  expect Cover([]).bare_length(at(0, 0), at(0, 1)) == 1
 }
 
 test "a carry along the back of a stitch is hidden" {
@@ -22,8 +22,13 @@ test "the corners of the grid can be filed and probed" {
   expect cover.is_bare(at(1000, -1000))
 }
 
-test "probes lie along the carry, from end to end, and leave no gap" (from: Point, to: Point) {
-  path = [from] + probes(from, to) + [to]
-  expect every i in 1..path.size { distance(path[i - 1], path[i]) <= probe_gap + 2 }
-  expect path.all(probe => distance(from, probe) + distance(probe, to) <= distance(from, to) + 3)
+test "a sliver between two stitches is bare, however thin" {
+  cover = Cover([sewn(at(-50, 0), at(0, 0)), sewn(at(10, 0), at(60, 0))])
+  expect cover.bare_length(at(0, 0), at(10, 0)) == 1
+}
+
+test "the longest carry can be measured behind the longest stitch" {
+  cover = Cover([sewn(at(-1000, -1000), at(1000, 1000), kind: :knot)])
+  expect cover.bare_length(at(-1000, -1000), at(1000, 1000)) == 0
+  expect cover.bare_length(at(1000, -1000), at(-1000, 1000)) == 2829 - 24
 }

@@ -1,6 +1,7 @@
 import ./helpers { at, sewn }
 
-// Two stitches in a line, with `gap` between the holes. Each hides the nearest 4 of that.
+// Two stitches in a line, with `gap` between the holes. Each hides the nearest 5 of that, but
+// for its very edge, which adds 1 to what's bare.
 fn pair(floss: Floss, gap: Int) -> List<Stitch> {
   [sewn(at(-40, 0), at(0, 0), floss: floss), sewn(at(gap, 0), at(gap + 40, 0), floss: floss)]
 }
@@ -10,8 +11,8 @@ fn count_threads(front: [Stitch], allowance: Allowance, is_tidy: Bool = false) -
 }
 
 test "a dark thread is carried over just what's allowed, and cut at any more" {
-  expect count_threads(pair(:ink, 108), 100) == 1
-  expect count_threads(pair(:ink, 108), 99) == 2
+  expect count_threads(pair(:ink, 109), 100) == 1
+  expect count_threads(pair(:ink, 109), 99) == 2
 }
 
 test "a pale thread is carried over any amount of bare cloth" {
