@@ -112,3 +112,13 @@ test "a followed color is let go when the hoop is next flipped" {
   wait(50ms)
   expect is_blue(thread_at(tab, "back", -400, 0))
 }
+
+// Sewing neighbors together saves under a millimeter here, and each color is then rounded up.
+test "tidying doesn't raise the total by rounding" {
+  sky = [at(180, 120), at(90, 150), at(90, 90), at(60, 0)].map(place => knot(:sky, place))
+  coral = [at(120, 150), at(150, 30), at(120, 120), at(60, 120)].map(place => knot(:coral, place))
+  tab = open_back(sky + coral)
+  expect tab.texts(css(".total")) == ["21.1 cm in all"]
+  tab.click("Tidy the back")
+  expect tab.texts(css(".total")) == ["21.1 cm in all"]
+}
