@@ -6,11 +6,12 @@ import ./rules/cover { Cover }
 import ./rules/floss { Floss }
 import ./rules/order { sewing_order }
 import ./rules/plan { Plan }
-import ./rules/route { Habits }
+import ./rules/route { Allowance, Habits }
 import ./rules/run { Run, front_of }
 import ./rules/stitch { Stitch }
 import ./rules/tidy { nearest_first }
-import ./sketch/motifs { at, knot, line, spokes }
+import ./rules/usage { total_needed }
+import ./sketch/motifs { at, knot, knots, line, spokes }
 import ./sketch/needlework { runs_of }
 import ./sketch/patterns { sprig, wreath }
 import ./sketch/stroke { Nib, Stroke, Width }
@@ -198,8 +199,30 @@ test "each thread alternates, and a color's length is that of walking it from ho
 test "tidying a sketch never takes more thread" (dabs: Dabs, patch: Patch, allowed: Millimeters) {
   set_time_limit(120s)
   (runs, allowance) = (sketch(dabs, patch), 10 * allowed)
-  expect Plan(runs, Habits { allowance, is_tidy: true }).length()
-    <= Plan(runs, Habits { allowance, is_tidy: false }).length()
+  expect_no_more_thread(runs, allowance)
+}
+
+fn expect_no_more_thread(runs: [Run], allowance: Allowance) {
+  tidy = Plan(runs, Habits { allowance, is_tidy: true })
+  untidy = Plan(runs, Habits { allowance, is_tidy: false })
+  expect tidy.length() <= untidy.length() and total_needed(tidy) <= total_needed(untidy)
+}
+
+type Nudge = Int where -9 <= it <= 9
+
+// Each color has a row of knots that's begun in the middle, and takes nearly as much thread
+// whichever way it goes first.
+test "tidying never raises the total that's shown, even where it's a close call" (
+  nudges: (Nudge, Nudge, Nudge, Nudge),
+) {
+  set_time_limit(120s)
+  var strokes = List<Stroke>()
+  for row, nudge in [nudges.0, nudges.1, nudges.2, nudges.3] {
+    places = [0.0, 80.0 + F64(nudge), -40.0, -80.0].map(x => at(x, 0))
+    strokes += knots(Dye.all[row].floss, at(200, 60.0 * F64(row)), places)
+  }
+
+  expect_no_more_thread(sew(strokes), 1000)
 }
 
 // A dark ring with a bare middle, a fill that's laid like bricks, and stems that curl over both.
