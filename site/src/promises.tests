@@ -10,7 +10,6 @@ import ./rules/route { Allowance, Habits }
 import ./rules/run { Run, front_of }
 import ./rules/stitch { Stitch }
 import ./rules/tidy { nearest_first }
-import ./rules/usage { total_needed }
 import ./sketch/motifs { at, knot, knots, line, spokes }
 import ./sketch/needlework { runs_of }
 import ./sketch/patterns { sprig, wreath }
@@ -205,7 +204,7 @@ test "tidying a sketch never takes more thread" (dabs: Dabs, patch: Patch, allow
 fn expect_no_more_thread(runs: [Run], allowance: Allowance) {
   tidy = Plan(runs, Habits { allowance, is_tidy: true })
   untidy = Plan(runs, Habits { allowance, is_tidy: false })
-  expect tidy.length() <= untidy.length() and total_needed(tidy) <= total_needed(untidy)
+  expect tidy.length() <= untidy.length() and tidy.needed() <= untidy.needed()
 }
 
 type Nudge = Int where -9 <= it <= 9

@@ -1,5 +1,5 @@
 // The whole route of every color across both sides of the cloth.
-import ./cloth { Point }
+import ./cloth { Point, millimeter }
 import ./cover { Cover, bare_between }
 import ./floss { Floss }
 import ./order { Turn, drawn_order, keeps_layers, pile_at, run_by_run, sewing_order, sews_all }
@@ -15,6 +15,9 @@ pub data Skein { floss: Floss, threads: List<Thread> }
 pub fn Skein.front_length(self) -> Int { @threads.sum(thread => thread.front_length()) }
 pub fn Skein.back_length(self) -> Int { @threads.sum(thread => thread.back_length()) }
 pub fn Skein.length(self) -> Int { @front_length() + @back_length() }
+
+// In whole millimeters, as it's measured out.
+pub fn Skein.needed(self) -> Int { @length().ceil_div(millimeter) }
 
 // `stitches` has those of every color, in the order in which they're sewn. Only this file can make
 // or change a plan, so whatever shows one is showing a route that keeps the rules for its `habits`.
@@ -32,6 +35,7 @@ pub type Plan {
   }
 
 pub fn Plan.length(self) -> Int { @skeins.sum(skein => skein.length()) }
+pub fn Plan.needed(self) -> Int { @skeins.sum(skein => skein.needed()) }
 
 // The plan has exactly the stitches that were drawn, and they lie on one another as they were
 // drawn.
@@ -68,9 +72,11 @@ pub fn Plan.new(runs: [Run], habits: Habits) -> Plan {
   as_drawn = follow(drawn_order(runs), runs, cover, habits)
   if not habits.is_tidy { return as_drawn }
 
-  // Going to the nearest run can strand a needle, so it's now and then the longer way.
+  // Going to the nearest run can strand a needle, so it's now and then the longer way. A way that's
+  // only just shorter may also need more, once each color is rounded up.
   reordered = follow(nearest_first(runs), runs, cover, habits)
-  if reordered.length() < as_drawn.length() { reordered } else { as_drawn }
+  is_better = reordered.length() < as_drawn.length() and reordered.needed() <= as_drawn.needed()
+  if is_better { reordered } else { as_drawn }
 }
 
 fn follow(turns: [Turn], runs: [Run], cover: Cover, habits: Habits) -> Plan {

@@ -17,10 +17,10 @@ spec fn walked_length(skein: Skein) -> Int {
 fn usage_of(skein: Skein) -> Usage {
   // Someone who measures out this much doesn't run short, and has less than a millimeter over.
   claim 0 <= result.needed * millimeter - walked_length(skein) < millimeter
-  claim result.front + result.back == result.needed
+  claim result.front + result.back == result.needed == skein.needed()
   claim result.floss == skein.floss and result.cuts == skein.threads.size
 
-  needed = skein.length().ceil_div(millimeter)
+  needed = skein.needed()
   front = skein.front_length().ceil_div(millimeter)
   Usage { floss: skein.floss, front, back: needed - front, needed, cuts: skein.threads.size }
 }
@@ -35,10 +35,19 @@ pub fn usages(plan: Plan) -> List<Usage> {
       and 0 <= usage.needed * millimeter - walked_length(used[i]) < millimeter
   }
 
+  // The rows add up to the total.
+  claim result.sum(usage => usage.needed) == plan.needed()
+
+  proof unused_need_none(plan.skeins)
   plan.skeins.filter(skein => not skein.threads.is_empty()).map(skein => usage_of(skein))
 }
 
-pub fn total_needed(plan: Plan) -> Int { usages(plan).sum(usage => usage.needed) }
+proof fn unused_need_none(skeins: [Skein]) {
+  claim skeins.filter(skein => not skein.threads.is_empty()).sum(skein => skein.needed())
+    == skeins.sum(skein => skein.needed())
+
+  if skeins.size > 0 { unused_need_none(skeins[..skeins.size - 1]) }
+}
 
 pub fn in_centimeters(millimeters: Int) -> Text {
   require millimeters >= 0

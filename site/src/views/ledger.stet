@@ -2,7 +2,7 @@
 import extra/data_table
 import ../rules/cloth { millimeter }
 import ../rules/route { Allowance, max_allowance }
-import ../rules/usage { Usage, in_centimeters, total_needed, usages }
+import ../rules/usage { Usage, in_centimeters, usages }
 import ../state/back
 import ./bobbin { Bobbin }
 
@@ -17,7 +17,7 @@ fn set_allowance(millimeters: Int) {
 
 view Choices() {
   live allowance = back.habits.allowance / millimeter
-  live saving = total_needed(back.untidy_plan) - total_needed(back.plan)
+  live saving = back.untidy_plan.needed() - back.plan.needed()
 
   <section>
     <div class="choice">
@@ -48,10 +48,10 @@ view Choices() {
     <p class="muted saving" role="status">
       if not back.habits.is_tidy {
         "Sew neighbors together, and cut long carries."
-      } else if @saving > 0 {
-        "That saves {in_centimeters(@saving)} cm. The front is just the same."
-      } else {
+      } else if @saving == 0 {
         "There's no thread to save here. The front is just the same."
+      } else {
+        "That saves {in_centimeters(@saving)} cm. The front is just the same."
       }
     </p>
   </section>
@@ -71,7 +71,7 @@ view Lengths() {
   <section>
     <h2>
       "Thread needed"
-      <small class="total">"{in_centimeters(total_needed(back.plan))} cm in all"</small>
+      <small class="total">"{in_centimeters(back.plan.needed())} cm in all"</small>
     </h2>
     if @rows.is_empty() {
       <p class="muted">"Nothing is sewn yet. Flip to the front, and sketch something."</p>
