@@ -36,6 +36,13 @@ test "a tap makes a knot, and one beside the cloth makes nothing" {
   expect saved_strokes(tab).size == 1
 }
 
+test "a short line that comes straight back to its start is sewn" {
+  tab = open_with([])
+  tab.click("Line")
+  drag(tab, [(0, 0), (26, 0), (0, 0)])
+  expect saved_strokes(tab).size == 1 and not is_clear(thread_at(tab, "front", 10, 0))
+}
+
 test "a stroke that begins on the rim is sewn from where it reaches the cloth" {
   tab = open_with([])
   tab.click("Poppy")
