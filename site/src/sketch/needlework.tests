@@ -1,7 +1,7 @@
 import ../rules/cloth { Point }
 import ../rules/helpers { at }
 import ../rules/run { front_of }
-import ./stroke { Nib }
+import ./stroke { Nib, Width }
 
 fn line(points: List<Point>) -> Stroke { Stroke { floss: :fern, nib: :line, points } }
 
@@ -42,6 +42,26 @@ test "any stroke is sewn on the cloth, in its own color" (stroke: Stroke) {
   for stitch in front_of(runs_of(stroke)) {
     expect stitch.up.is_on_cloth() and stitch.down.is_on_cloth() and stitch.floss == stroke.floss
   }
+}
+
+type Step = Int where -5 <= it <= 5
+type Steps = List<(Step, Step)> where it.size <= 3
+
+// Small strokes are the likeliest to come to nothing, and most of all those that retrace
+// themselves.
+test "every stroke on the cloth gets some thread" (
+  nib: Nib,
+  width: Width,
+  steps: Steps,
+  legs: Step,
+) {
+  out = [at(0, 0)] + steps.map(((x, y)) => at(7 * x, 7 * y))
+  var points = copy out
+  for leg in 0..legs.abs() {
+    points += if leg % 2 == 0 { out.reversed()[1..] } else { out[1..] }
+  }
+
+  expect not runs_of(Stroke { floss: :fern, nib, width, points }).is_empty()
 }
 
 test "a broad stroke becomes satin, but a tap with a broad nib is still a knot" {
