@@ -17,7 +17,9 @@ pub fn stem_runs(curve: Curve, floss: Floss) -> List<Run> {
   stride = min(2, places.size - 1)
   var runs = List<Run>(), is_unbroken = false
   for i in stride..places.size {
-    (from, to) = (places[i - stride], places[i])
+    // Where the line doubles straight back, the stitch goes only as far as the turn.
+    from = places[i - stride]
+    to = if places[i] == from { places[i - 1] } else { places[i] }
     aside = (to - from).unit().turned() * slant
     found = stitch_between(from + aside, to - aside, floss, :stem)
     if found is some(stitch) {
