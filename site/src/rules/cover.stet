@@ -165,6 +165,7 @@ pub fn Cover.bare_length(self, from: Point, to: Point) -> Int {
   parts = parts_per_unit * distance(from, to)
   var bare = 0, latest: Stitch? = none
   for part in 0..parts {
+    // The count so far is the plain one, and `latest` hid the part before.
     invariant bare == bare_parts(@front, from, to, part, parts)
     invariant if latest is some(stitch) {
       @front.has(stitch) and hides_part(stitch, from, to, part - 1, parts)

@@ -22,8 +22,6 @@ proof fn start_is_nearest(reach: Int, px: Int, py: Int, dx: Int, dy: Int, part: 
       + 2 * ((-(px * dx + py * dy)) * (part * whole))
       + (dx * part) * (dx * part)
       + (dy * part) * (dy * part)
-
-  mul_nonnegative(-(px * dx + py * dy), part * whole)
 }
 
 // No share is nearer than the line itself. By Pythagoras, a gap has a side along the stitch and one
@@ -55,7 +53,6 @@ proof fn is_near_on_axis(reach: Int, p: Int, d: Int, part: Int, whole: Int) {
   claim min(0, d) - reach <= p <= max(0, d) + reach
 
   spec offset = p * whole - d * part
-  product_grows(reach * whole, reach * whole, -offset, -offset)
   prove -(reach * whole) < offset < reach * whole
   if d >= 0 { mul_monotonic(part, whole, d) } else { mul_nonnegative(-d, part) }
 }
@@ -72,15 +69,6 @@ proof fn scale_cancels(reach: Int, px: Int, py: Int, dx: Int, dy: Int, scale: In
     == (px * dx + py * dy >= (dx * dx + dy * dy) * scale)
   claim ((px * sy - py * sx) * (px * sy - py * sx) < reach * reach * (sx * sx + sy * sy))
     == (across * across < reach * reach * (dx * dx + dy * dy))
-
-  order_scales(px * dx + py * dy, 0, scale)
-  order_scales((dx * dx + dy * dy) * scale, px * dx + py * dy, scale)
-  order_scales(reach * reach * (dx * dx + dy * dy), across * across, scale * scale)
-}
-
-proof fn order_scales(a: Int, b: Int, factor: Int) {
-  require factor > 0
-  claim (a * factor <= b * factor) == (a <= b)
 }
 
 proof fn near_is_hidden(stitch: Stitch, share: Share, spot: Spot) {
@@ -113,8 +101,6 @@ proof fn line_is_within(reach: Int, px: Int, py: Int, dx: Int, dy: Int, scale: I
   require 0 < px * dx + py * dy < (dx * dx + dy * dy) * scale
   require (px * dy - py * dx) * (px * dy - py * dx) < reach * reach * (dx * dx + dy * dy)
   claim is_within(reach, px, py, dx, dy, scale)
-
-  prove reach * reach * (dx * dx + dy * dy) <= 100_000 * 100_000 * 8_000_000
 
   square_is_nonnegative(px * dy - py * dx)
 }
@@ -166,22 +152,14 @@ proof fn disc_is_convex(radius: Int, ax: Int, ay: Int, bx: Int, by: Int, a: Int,
   claim (a * ax + b * bx) * (a * ax + b * bx) + (a * ay + b * by) * (a * ay + b * by)
     < (a + b) * (a + b) * (radius * radius)
 
-  spec (first, second) = (ax * ax + ay * ay, bx * bx + by * by)
   square_is_nonnegative(ax - bx)
   square_is_nonnegative(ay - by)
-  mul_nonnegative(a, b)
-  mul_nonnegative(a * b, (ax - bx) * (ax - bx) + (ay - by) * (ay - by))
-  mul_monotonic(first + 1, radius * radius, a)
-  mul_monotonic(second + 1, radius * radius, b)
-  mul_monotonic(a * first + b * second + 1, (a + b) * (radius * radius), a + b)
 }
 
 proof fn disc_scales(radius: Int, x: Int, y: Int, factor: Int) {
   require factor > 0 and x * x + y * y < radius * radius
   claim (x * factor) * (x * factor) + (y * factor) * (y * factor)
     < (radius * factor) * (radius * factor)
-
-  order_scales(radius * radius, x * x + y * y, factor * factor)
 }
 
 // The average of two spots is near the same average of the shares that they're near.
@@ -258,10 +236,6 @@ proof fn average_gap(
   spec (vx, vy) = (bx * b_whole - dx * b_part, by * b_whole - dy * b_part)
   spec radius = reach * a_whole * b_whole
   prove a_whole > 0 and b_whole > 0
-  mul_monotonic(a_part, a_whole, a * b_whole)
-  mul_monotonic(b_part, b_whole, b * a_whole)
-  disc_scales(reach * a_whole, ux, uy, b_whole)
-  disc_scales(reach * b_whole, vx, vy, a_whole)
   disc_is_convex(radius, ux * b_whole, uy * b_whole, vx * a_whole, vy * a_whole, a, b)
   disc_scales(
     radius * (a + b),
