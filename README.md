@@ -9,13 +9,24 @@ It's a web page written in Stet, whose pages are experimental. It has only been 
     stet prove          # proves the claims
     stet release        # writes the site to site/dist
 
+## Questions for the owner
+
+The brief doesn't settle these, so each is as it was first built.
+
+1. **Should starting over keep the old piece?** One click replaces it, with no question. Undo brings it back, but not after a reload or a change in another tab, and then it's gone for good. The page could ask first, or keep earlier pieces to pick from.
+2. **Should a loose tail count as crossing bare cloth?** Only carries do. So even with 0 mm allowed, an untidied dark tail can lie over 15 mm of bare cloth, and so can the edge of a carry whose middle is hidden. Dark tails could always be tucked in.
+3. **Should a keyboard be able to sew?** Drawing, placing a knot and unpicking a chosen stroke all need a pointer. The arrow keys could move a needle.
+4. **Should an interrupted stroke be sewn?** One that's half drawn is dropped if the window loses the focus, the browser cancels the touch, or the hoop is flipped. It could be sewn as far as it got.
+5. **May tidying take more of one color?** It may, if the total goes down. Each color could be held to its untidied length, which would save less in all.
+6. **Should the page say when a saved piece can't be read?** It shows the sprig, and keeps the unread text in the browser's storage. Only another version of the page, or a hand, could save such a piece.
+
 ## Using it
 
 **On the front,** pick a thread and draw with a mouse, a pen or a finger. A *line* becomes stem stitch. A *leaf*, a *petal* or a *band* becomes satin stitch, and a tap makes a French knot. *Unpick* takes out the stroke that you tap.
 
 **On the back,** set how much bare cloth a dark thread may cross, and see it carried or cut. *Tidy the back* sews neighbors together, cuts long carries and tucks in the tails. The table has the length of each color. Pick a color there to follow it by itself.
 
-*Watch it sewn* replays the piece in the order of its route, and you can flip the hoop while it plays. The button at the top right saves a picture of both sides. F flips, Ctrl+Z and Ctrl+Shift+Z undo and redo, and Escape drops a stroke. The piece is kept in your browser, but the steps to undo last only until you reload.
+*Watch it sewn* replays the piece in the order of its route, and you can flip the hoop while it plays. The button at the top right saves a picture of both sides. F flips, Ctrl+Z and Ctrl+Shift+Z undo and redo, and Escape drops a stroke. The piece is kept in your browser, even through a crash, and is the same in every tab, but the steps to undo last only until you reload.
 
 ## The rules, and what's proved
 
@@ -32,31 +43,32 @@ The proofs hold for any stitches and any settings. They're about the plan, which
    - *Proved:* Tidy or not, the threads make exactly the stitches that were drawn, through the same holes and in the same colors. At every point, on a grid of 0.1 mm, the stitches that lie over it or within 0.5 mm of it are sewn in the order that they were drawn. A run of stitches, such as a leaf or a stem, is sewn whole, from its first stitch to its last. An untidied piece is sewn just as it was drawn. (order.stet, tidy.stet, plan.stet)
    - *Only tested:* That a stitch's paint and shadow stay within that 0.5 mm, and that a replay of a tidy route makes the finished front's pixels.
 
-It's also proved that each color that has any thread gets one row of lengths. What's needed is the sum of its threads' legs and tails, rounded up to a millimeter, and its front and back add up to that. How that's split between the two, and a knot's extra thread, are only tested. (usage.stet)
+It's also proved that each color that has any thread gets one row of lengths. What's needed is the sum of its threads' legs and tails, rounded up to a millimeter, and its front and back add up to that. The rows add up to the total. How that's split between the two, and a knot's extra thread, are only tested. (usage.stet)
 
 These are **only tested** too:
 
-- Which stitches a stroke becomes.
-- That tidying never takes more thread in all. A single color may take more.
+- Which stitches a stroke becomes, and that one that's well inside the rim always gets some.
+- That tidying never takes more thread in all, either exactly or as it's shown. A single color may take more.
+- That no change loses another tab's strokes, unless both tabs save within a few milliseconds. The tests can't crash a browser, so they check only that the piece is in the storage that outlasts one.
 - All else that the page shows and does. Page tests read back the table's figures and the canvases' pixels.
 - The saved picture. Tests decode it, and look at both sides. They can't read its captions, so they check the words before they're painted, and that the painted ones follow the length needed.
 
-site/src/promises.tests also tries the three rules against plain geometry of its own, tidy or not. It uses both patterns, and generated sketches of lines, curves, rings, scribbles and knots of every width.
+site/src/promises.tests also tries the three rules against plain geometry of its own, tidy or not. It uses both patterns, and generated sketches of lines, curves, rings, scribbles and knots of every width. It works out exactly where a carry crosses each edge, and allows no bare cloth over the allowance.
 
 None of the three rules is checked at run time. A saved design or allowance is checked against its limits as it's read.
 
 ## Where the brief was silent
 
-- The cloth that can be sewn is 13.6 cm across. A tail takes 15 mm, and a knot's coils take 12 mm. A thread never runs out, and nothing is added for waste, so buy a little more.
+- The cloth that can be sewn is 13.6 cm across, which leaves out the 4 mm of linen that's next to the wood. A tail takes 15 mm, and a knot's coils take 12 mm. A thread never runs out, and nothing is added for waste, so buy a little more.
 - A stem stitch is 1 mm wide, a satin thread is 0.8 mm, and a knot is 2.4 mm.
 - A color is dark if it's less than half as bright as white. Cloth is bare if no stitch of any color is in front of it in the finished piece.
 - The allowance is for each carry, and its bare stretches are added together. A tail isn't a carry, so a loose one may lie over bare cloth.
-- Each color has its own needle, which waits on the back while another is in use. An untidied piece is sewn in the order that it was drawn.
+- Each color has its own needle, which waits on the back while another is in use. An untidied piece is sewn in the order that it was drawn, and so is a tidied one where going to the nearest run would take more thread, as it would for the sprig.
 - A broad stroke's threads are all parallel. Where one would be longer than 19 mm, it's split into long and short stitches.
 
 ## Limits
 
-Drawing and unpicking need a pointer, though every other control works by keyboard. There's no limit on a piece's size. Without a GPU, a change to the sprig's back takes about a tenth of a second, and one to a hoop that's crammed with 700 strokes takes about a second.
+There's no limit on a piece's size. Without a GPU, a change to the sprig's back takes about a tenth of a second, and one to a hoop that's crammed with 700 strokes takes about a second.
 
 ## The code
 

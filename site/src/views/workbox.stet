@@ -98,7 +98,7 @@ view Threads() {
 
 view Patterns() {
   <section>
-    <h2>"Start over" <small>"Undo brings your piece back"</small></h2>
+    <h2>"Start over" <small>"Undo works until you reload"</small></h2>
     <div class="patterns">
       <button on.click={start_over([])}>"Bare linen"</button>
       <button on.click={start_over(patterns.sprig())}>"Sprig"</button>
