@@ -3,9 +3,15 @@ import widgets/toasts
 import widgets/tooltips
 import ./commands { commands, perform }
 import ./state/back
+import ./state/hand
+import ./state/work
 import ./views/ledger { Ledger }
 import ./views/stage { Stage }
 import ./views/workbox { Workbox }
+
+// Nothing that's drawn reaches the piece until the pointer is lifted, so there's nothing to take
+// back when a stroke is dropped.
+claim never uses work.add except [hand.lift]
 
 view Page() {
   var keys = shortcuts.Listener()

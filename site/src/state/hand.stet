@@ -52,6 +52,8 @@ fn unpick(event: PointerEvent) {
 pub fn leave() { @unpicker = none }
 
 pub fn move(event: PointerEvent) {
+  claim work.revise never called
+
   if tools.is_unpicking { aim(event) }
   if not is_drawing(event) { return }
   var moved = @gesture else return
@@ -61,6 +63,9 @@ pub fn move(event: PointerEvent) {
 }
 
 pub fn lift(event: PointerEvent) {
+  // All that was drawn is one change, and so one step to undo.
+  claim work.revise.calls.size <= 1
+
   if not is_drawing(event) { return }
   move(event)
   if @gesture.take()?.remainder() is some(stroke) { sewing.add(stroke) }
@@ -71,7 +76,11 @@ pub fn lose(event: PointerEvent) {
   if is_drawing(event) { drop_stroke() }
 }
 
-pub fn drop_stroke() { @gesture = none }
+pub fn drop_stroke() {
+  claim work.revise never called
+
+  @gesture = none
+}
 
 fn is_drawing(event: PointerEvent) -> Bool { @gesture?.pointer == event.id }
 
