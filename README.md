@@ -26,7 +26,7 @@ The brief doesn't settle these, so each is as it was first built.
 
 **On the back,** set how much bare cloth a dark thread may cross, and see it carried or cut. *Tidy the back* sews neighbors together, cuts long carries and tucks in the tails. The table has the length of each color. Pick a color there to follow it by itself.
 
-*Watch it sewn* replays the piece in the order of its route, and you can flip the hoop while it plays. The button at the top right saves a picture of both sides. F flips, Ctrl+Z and Ctrl+Shift+Z undo and redo, and Escape drops a stroke. The piece is kept in your browser, even through a crash, and is the same in every tab, but the steps to undo last only until you reload.
+*Watch it sewn* replays the piece in the order of its route, and you can flip the hoop while it plays. The button at the top right saves a picture of both sides. F flips, Ctrl+Z and Ctrl+Shift+Z undo and redo, and Escape drops a stroke. All that's drawn between a press and its lift is one step, however long it is, though Unpick takes out a scribble in parts of 1,000 points. The piece is kept in your browser, even through a crash, and is the same in every tab, but the steps to undo last only until you reload.
 
 ## The rules, and what's proved
 

@@ -72,7 +72,10 @@ test "a long scribble is one step to undo and redo, and is kept whole" {
   drag(tab, [(-200, 0)])
   knot = saved_strokes(tab)
   scribble(tab, 2500)
+  wait(50ms)
+  expect not is_clear(tab.color_at(css(".sketched"), on_screen(tab, 0), on_screen(tab, 300)))
   tab.finger_up()
+  expect tab.count(css(".sketched")) == 0
   whole = saved_strokes(tab)
   expect whole[1..].sum(stroke => stroke.points.size) >= 2500
 

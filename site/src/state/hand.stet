@@ -56,19 +56,13 @@ pub fn move(event: PointerEvent) {
 
   if tools.is_unpicking { aim(event) }
   if not is_drawing(event) { return }
-  var moved = @gesture else return
-  full_part = moved.move_to(point_of(event))
-  @gesture = moved
-  if full_part is some(stroke) { sewing.add(stroke) }
+  if edit @gesture is some(gesture) { gesture.move_to(point_of(event)) }
 }
 
 pub fn lift(event: PointerEvent) {
-  // All that was drawn is one change, and so one step to undo.
-  claim work.revise.calls.size <= 1
-
   if not is_drawing(event) { return }
   move(event)
-  if @gesture.take()?.remainder() is some(stroke) { sewing.add(stroke) }
+  if @gesture.take() is some(gesture) { sewing.add(gesture.strokes()) }
 }
 
 // The browser has taken the pointer away, as for a scroll or a call.

@@ -30,10 +30,10 @@ fn stitch_in_progress() -> (Stitch, F64)? {
   (try @stitches.get(@sewn_count), share)
 }
 
-pub fn add(stroke: Stroke) {
+pub fn add(strokes: [Stroke]) {
   stop_replay()
   already = @sewn_count
-  work.add(stroke)
+  work.add(strokes)
   catch_up_from(already)
 }
 

@@ -23,9 +23,10 @@ pub live front = front_of(@runs)
 pub live can_undo = @history.can_undo()
 pub live can_redo = @history.can_redo()
 
-pub fn add(stroke: Stroke) {
-  if runs_of(stroke).is_empty() { return }
-  take_step(design => design.strokes.push(stroke))
+pub fn add(strokes: [Stroke]) {
+  sewn = strokes.filter(stroke => not runs_of(stroke).is_empty())
+  if sewn.is_empty() { return }
+  take_step(design => design.strokes.extend(sewn))
 }
 
 // This takes the stroke and not its position, which another tab may have changed.

@@ -15,6 +15,8 @@ const notice_time = 5s
 
 pub view Front(pixels: Int) {
   live threads = scenes.stitch_marks(sewing.stitches[..sewing.sewn_count])
+  live full_parts = hand.gesture?.full_parts else []
+  live sketched = @full_parts.map(part => Mark.sketch(front_of(runs_of(part))))
   live in_hand = if hand.gesture is some(gesture) { front_of(runs_of(gesture.stroke)) } else { [] }
   live aimed_at = if hand.aimed_at is some(stroke) {
     front_of(work.runs_by_stroke[stroke])
@@ -40,6 +42,10 @@ pub view Front(pixels: Int) {
   >
     <Layer class="frame" pixels={pixels} marks={[:front_frame]}/>
     <Layer class="threads" pixels={pixels} marks={@threads}/>
+    // A long scribble's full parts have their own layer, so that a move doesn't paint them again.
+    if not @sketched.is_empty() {
+      <Layer class="sketched" pixels={pixels} marks={@sketched}/>
+    }
     <Layer class="guides" pixels={pixels} marks={@guides}/>
   </div>
 }
