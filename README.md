@@ -9,17 +9,6 @@ It's a web page written in Stet, whose pages are experimental. It has only been 
     stet prove          # proves the claims
     stet release        # writes the site to site/dist
 
-## Questions for the owner
-
-The brief doesn't settle these, so each is as it was first built.
-
-1. **Should starting over keep the old piece?** One click replaces it, with no question. Undo brings it back, but not after a reload or a change in another tab, and then it's gone for good. The page could ask first, or keep earlier pieces to pick from.
-2. **Should a loose tail count as crossing bare cloth?** Only carries do. So even with 0 mm allowed, an untidied dark tail can lie over 15 mm of bare cloth, and so can the edge of a carry whose middle is hidden. Dark tails could always be tucked in.
-3. **Should a keyboard be able to sew?** Drawing, placing a knot and unpicking a chosen stroke all need a pointer. The arrow keys could move a needle.
-4. **Should an interrupted stroke be sewn?** One that's half drawn is dropped if the window loses the focus, the browser cancels the touch, or the hoop is flipped. It could be sewn as far as it got.
-5. **May tidying take more of one color?** It may, if the total goes down. Each color could be held to its untidied length, which would save less in all.
-6. **Should the page say when a saved piece can't be read?** It shows the sprig, and keeps the unread text in the browser's storage. Only another version of the page, or a hand, could save such a piece.
-
 ## Using it
 
 **On the front,** pick a thread and draw with a mouse, a pen or a finger. A *line* becomes stem stitch. A *leaf*, a *petal* or a *band* becomes satin stitch, and a tap makes a French knot. *Unpick* takes out the stroke that you tap.
@@ -27,6 +16,14 @@ The brief doesn't settle these, so each is as it was first built.
 **On the back,** set how much bare cloth a dark thread may cross, and see it carried or cut. *Tidy the back* sews neighbors together, cuts long carries and tucks in the tails. The table has the length of each color. Pick a color there to follow it by itself.
 
 *Watch it sewn* replays the piece in the order of its route, and you can flip the hoop while it plays. The button at the top right saves a picture of both sides. F flips, Ctrl+Z and Ctrl+Shift+Z undo and redo, and Escape drops a stroke. All that's drawn between a press and its lift is one step, however long it is, though Unpick takes out a scribble in parts of 1,000 points. The piece is kept in your browser, even through a crash, and is the same in every tab, but the steps to undo last only until you reload.
+
+## Keeping your work
+
+- **Starting over sets the old piece aside,** with no question, unless it's empty, is an unchanged pattern, or has just the same strokes as one that's already there. If the browser can't store it, the page says so, and asks before replacing it.
+- **Earlier pieces,** under Start over, shows each one's front, newest first. Picking one is starting over too: it's one step to undo, and sets aside what was in the hoop. The picked piece stays in the list, in its place.
+- **A piece leaves the list only when you remove it,** and confirm that. Drawing, unpicking, Undo and Redo never change the list. It outlasts a reload and a crash, and is the same in every tab.
+- **If the saved piece can't be read,** the hoop has the sprig, and a notice says so until it's dismissed. The unread text is kept in the browser's storage. An earlier piece that can't be read is kept too, and the others can still be picked.
+- **An interrupted stroke is dropped,** all of it, and leaves the piece, Undo and Redo as they were. Escape, a flip, a lost focus and a canceled touch all do that.
 
 ## The rules, and what's proved
 
@@ -62,11 +59,15 @@ None of the three rules is checked at run time. A saved design or allowance is c
 - The cloth that can be sewn is 13.6 cm across, which leaves out the 4 mm of linen that's next to the wood. A tail takes 15 mm, and a knot's coils take 12 mm. A thread never runs out, and nothing is added for waste, so buy a little more.
 - A stem stitch is 1 mm wide, a satin thread is 0.8 mm, and a knot is 2.4 mm.
 - A color is dark if it's less than half as bright as white. Cloth is bare if no stitch of any color is in front of it in the finished piece.
-- The allowance is for each carry, and its bare stretches are added together. A tail isn't a carry, so a loose one may lie over bare cloth.
+- The allowance is for each carry, and its bare stretches are added together. Only the middle of a carry counts, and not its edges. A tail isn't a carry, so a loose one may lie over bare cloth. Loose tails belong on a messy back, and tidying tucks them in.
+- Tidying may take more of one color, but never more in all.
+- Satin is never sewn from its other end. Tidying saves less for that, which is the price of the same front.
 - Each color has its own needle, which waits on the back while another is in use. An untidied piece is sewn in the order that it was drawn, and so is a tidied one where going to the nearest run would take more thread, as it would for the sprig.
 - A broad stroke's threads are all parallel. Where one would be longer than 19 mm, it's split into long and short stitches.
 
 ## Limits
+
+Drawing, placing a knot and unpicking need a pointer. Everything else works by keyboard too.
 
 There's no limit on a piece's size. Without a GPU, a change to the sprig's back takes about a tenth of a second, and one to a hoop that's crammed with 700 strokes takes about a second.
 
