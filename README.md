@@ -22,7 +22,7 @@ It's a web page written in Stet, whose pages are experimental. It has only been 
 - **Starting over sets the old piece aside,** with no question, unless it's empty, is an unchanged pattern, or has just the same strokes as one that's already there. If the browser can't store it, the page says so, and asks before replacing it.
 - **Earlier pieces,** under Start over, shows each one's front, newest first. Picking one is starting over too: it's one step to undo, and sets aside what was in the hoop. The picked piece stays in the list, in its place.
 - **A piece leaves the list only when you remove it,** and confirm that. Drawing, unpicking, Undo and Redo never change the list. It outlasts a reload and a crash, and is the same in every tab.
-- **If the saved piece can't be read,** the hoop has the sprig, and a notice says so until it's dismissed. The unread text is kept in the browser's storage. An earlier piece that can't be read is kept too, and the others can still be picked.
+- **If the saved piece can't be read,** the hoop has the sprig, and a notice says so until it's dismissed. A tab that's already open keeps the piece that it had, in place of the sprig. The unread text is kept in the browser's storage, and each visit has the notice until a piece is saved. An earlier piece that can't be read is kept too, and the others can still be picked.
 - **An interrupted stroke is dropped,** all of it, and leaves the piece, Undo and Redo as they were. Escape, a flip, a lost focus and a canceled touch all do that.
 
 ## The rules, and what's proved

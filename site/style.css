@@ -45,6 +45,15 @@ h1 em { color: var(--brass) }
   font-size: 0.9rem;
 }
 
+.workroom > header .alert {
+  display: flex;
+  align-items: center;
+  justify-content: space-between;
+  margin-top: 0.75rem;
+  background: var(--paper);
+  color: var(--foreground);
+}
+
 /* A card with a running stitch round its edge. */
 .panel {
   grid-area: panel;

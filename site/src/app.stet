@@ -25,6 +25,12 @@ view Page() {
       <p>
         "Sketch on the linen and watch it fill with thread. Then flip the hoop, to see where the thread really went."
       </p>
+      if work.shows_unread_notice {
+        <div class="alert warning" role="alert">
+          <span>"Your saved piece couldn't be read."</span>
+          <button class="small" on.click={work.dismiss_unread_notice()}>"Dismiss"</button>
+        </div>
+      }
     </header>
     <Stage/>
     <aside class="panel">

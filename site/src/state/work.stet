@@ -10,18 +10,34 @@ import ../sketch/stroke { Stroke }
 var history = History<Design>.new(max_steps: 200)
 
 // Earlier versions of the page kept the piece in :local, where a crash can take a minute of work.
-live saved_earlier = storage.slot("design", Design { strokes: patterns.sprig() })
+live saved_locally = storage.slot("design", sprig())
 
 // Undoing past another tab's change would erase that too.
-live saved =
-  storage.slot("design", @saved_earlier.value, area: :unsent, on.outside_change: @history.clear())
+live saved = storage.slot("design", sprig(), area: :unsent, on.outside_change: @history.clear())
 
-pub live design = @saved.value
+// The copy in :local is out of date once anything has been saved since, even what can't be read.
+live has_saved = @saved.found is not none or @saved.is_unreadable
+live is_unreadable = if @has_saved { @saved.is_unreadable } else { @saved_locally.is_unreadable }
+
+// This outlasts the next save, which puts the unread text under another key.
+pub var shows_unread_notice = false
+
+pub live design = if @has_saved { @saved.value } else { @saved_locally.value }
 pub live runs_by_stroke = @design.runs_by_stroke()
 pub live runs = @runs_by_stroke.flatten()
 pub live front = front_of(@runs)
 pub live can_undo = @history.can_undo()
 pub live can_redo = @history.can_redo()
+
+fn sprig() -> Design { Design { strokes: patterns.sprig() } }
+
+task tell_of_unread {
+  run while @is_unreadable
+
+  @shows_unread_notice = true
+}
+
+pub fn dismiss_unread_notice() { @shows_unread_notice = false }
 
 pub fn add(strokes: [Stroke]) {
   sewn = strokes.filter(stroke => not runs_of(stroke).is_empty())
@@ -55,10 +71,17 @@ fn take_step(make_change: fn(edit Design)) {
   })
 }
 
-// Every change is saved by this. A tab that was frozen hasn't heard of other tabs' changes, so it
-// reads the piece again first.
-fn revise(make_change: fn(edit Design)) {
+// A tab that was frozen hasn't heard of other tabs' changes.
+fn read_again() {
   @saved.read_again()
+
+  // A save may follow at once, before the task has seen this.
+  if @is_unreadable { @shows_unread_notice = true }
+}
+
+// Every change is saved by this.
+fn revise(make_change: fn(edit Design)) {
+  read_again()
   var next = copy @design
   make_change(edit next)
   if next != @design { @saved.set(next) }
