@@ -72,6 +72,31 @@ pub fn add_unheard(tab: BrowserTab, stroke: Stroke) {
   tab.store(:unsent, "design", json.encode(design), is_heard: false)
 }
 
+// Where each earlier piece is stored, in the order that they're shown.
+pub fn listed_keys(tab: BrowserTab) -> List<Text> {
+  List.filled_by(tab.count(css(".pieces li")), i => {
+    tab.attribute(css(".pieces li:nth-child({i + 1})"), "data-key") else panic("it has no key")
+  })
+}
+
+// The strokes that are stored for each earlier piece, in the order that they're shown.
+pub fn listed(tab: BrowserTab) -> List<List<Stroke>> {
+  listed_keys(tab).map(key => {
+    json.decode<Design>(tab.stored_file(key)?.text() else panic("it isn't stored")).strokes
+  })
+}
+
+// Opens the page with bare linen in the hoop, and these earlier pieces, of which the first is newest.
+pub fn open_with_earlier(pieces: [List<Stroke>]) -> BrowserTab {
+  tab = open_with([])
+  for strokes in reverse pieces {
+    tab.store(:unsent, "design", json.encode(Design { strokes }))
+    tab.click("Bare linen")
+  }
+
+  tab
+}
+
 pub fn save_picture(tab: BrowserTab) -> TestFile {
   earlier = tab.downloads().size
   tab.click("Save a picture")

@@ -37,9 +37,10 @@ pub fn add(strokes: [Stroke]) {
   catch_up_from(already)
 }
 
-pub fn start_over(design: Design) {
-  work.replace_with(design)
-  catch_up_from(0)
+pub action start_over(design: Design) {
+  restart if running
+
+  if await work.start_over(design) { catch_up_from(0) }
 }
 
 fn catch_up_from(done: Int) {

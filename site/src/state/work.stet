@@ -1,11 +1,14 @@
 // The piece that's in the hoop, which is kept in the browser.
 import storage
+import widgets/dialog
 import extra/undo { History }
 import ../rules/run { front_of }
 import ../sketch/design { Design }
+import ../sketch/earlier { is_own_work }
 import ../sketch/needlework { runs_of }
 import ../sketch/patterns
 import ../sketch/stroke { Stroke }
+import ./shelf
 
 var history = History<Design>.new(max_steps: 200)
 
@@ -54,7 +57,38 @@ pub fn unpick(stroke: Stroke) {
   })
 }
 
-pub fn replace_with(next: Design) { take_step(design => design = copy next) }
+// Returns false if the old piece stays, because it couldn't be kept and mustn't be lost.
+pub fn start_over(next: Design) -> Bool {
+  // The piece may change during either wait, here or in another tab, and is then set aside afresh.
+  loop {
+    read_again()
+    outgoing = copy @design
+    if is_own_work(outgoing) and not await shelf.keep(outgoing) {
+      if not await agrees_to_lose() { return false }
+    }
+
+    if replace_if_unchanged(outgoing, next) { return true }
+  }
+}
+
+fn agrees_to_lose() -> Bool {
+  await dialog.confirm(
+    "This piece can't be kept",
+    detail: "The browser couldn't store it with your earlier pieces. Replace it anyway?",
+    accept: "Replace it",
+    is_destructive: true,
+  )
+}
+
+fn replace_if_unchanged(outgoing: Design, next: Design) -> Bool {
+  var is_unchanged = false
+  take_step(design => {
+    is_unchanged = design == outgoing
+    if is_unchanged { design = copy next }
+  })
+
+  is_unchanged
+}
 
 pub fn undo() {
   revise(design => { @history.undo(edit design) })

@@ -7,6 +7,7 @@ import ../sketch/stroke { Nib, Stroke }
 import ../state/sewing
 import ../state/tools
 import ./bobbin { Bobbin }
+import ./earlier { EarlierPieces }
 
 table label(nib: Nib) -> Str {
   :line  => "Line"
@@ -26,6 +27,7 @@ pub view Workbox() {
   <Nibs/>
   <Threads/>
   <Patterns/>
+  <EarlierPieces/>
 }
 
 view Nibs() {

@@ -1,0 +1,30 @@
+// Pieces that have been set aside. Each is stored by itself, under a key that gives its place.
+import codec
+import json
+import sha256 { sha256 }
+import ./design { Design }
+import ./patterns
+
+pub const key_prefix = "earlier/"
+const number_size = 10
+
+// `design` is none if what's stored can't be read.
+pub data Piece { key key: Text, design: Design? }
+
+// Bare linen and the patterns are only ever a click away.
+pub fn is_own_work(design: Design) -> Bool {
+  strokes = design.strokes
+  not strokes.is_empty() and strokes != patterns.sprig() and strokes != patterns.wreath()
+}
+
+// The key begins with a count, so that it sorts last whatever the clock says. It ends with a hash,
+// so that two tabs which count at the same moment share a key only if they have the same piece.
+pub fn key_for(design: Design, stored: [Piece]) -> Text {
+  newest = stored.filter_map(piece => number_in(piece.key)).max() else 0
+  hash = codec.hex(sha256(json.encode(design)))
+  "{key_prefix}{(newest + 1).zero_pad(number_size)}-{hash}"
+}
+
+fn number_in(key: Str) -> Int? {
+  (try key.strip_prefix(key_prefix)).first_bytes(number_size).parse_digits(10)
+}

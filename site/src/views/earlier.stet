@@ -1,0 +1,40 @@
+// The pieces that were set aside, each as a small picture of its front.
+import ../paint/marks { Mark }
+import ../paint/scenes
+import ../rules/run { front_of }
+import ../sketch/design { Design }
+import ../state/sewing
+import ../state/shelf
+import ./layer { Layer }
+
+const picture_pixels = 240
+
+pub view EarlierPieces() {
+  if shelf.pieces.is_empty() { return }
+  <section>
+    <h2 id="earlier">"Earlier pieces" <small>"Newest first"</small></h2>
+    <ul class="pieces" aria-labelledby="earlier">
+      for i, piece in shelf.pieces {
+        <li data-key={piece.key}>
+          if piece.design is some(design) {
+            <button
+              class="plain pick"
+              aria-label="Earlier piece {i + 1}"
+              on.click={sewing.start_over(design)}
+            >
+              <Picture design={design}/>
+            </button>
+          } else {
+            <p class="muted unread">"This piece couldn't be read."</p>
+          }
+        </li>
+      }
+    </ul>
+  </section>
+}
+
+view Picture(design: Design) {
+  live threads = scenes.stitch_marks(front_of(design.runs_by_stroke().flatten()))
+
+  <Layer pixels={picture_pixels} marks={[Mark.front_frame] + @threads}/>
+}
