@@ -181,3 +181,72 @@ test "an earlier piece that can't be read is kept, and the others go on working"
   expect listed_keys(tab).size == 3 and listed_keys(tab)[1] == spoiled
   expect tab.stored_file(spoiled)?.text() == "garbage"
 }
+
+test "a piece is removed only once that's confirmed, from every tab, and the hoop stays" {
+  (b, a) = (red_leaf(), blue_leaf())
+  tab = open_with_earlier([b, a])
+  other = open_tab("/")
+  tab.click("Earlier piece 1")
+  tab.click("Remove earlier piece 1")
+  tab.click("Cancel")
+  expect listed(tab) == [b, a]
+  tab.click("Remove earlier piece 1")
+  tab.click("Remove")
+  expect listed(tab) == [a] and listed(other) == [a]
+  tab.reload()
+  expect listed(tab) == [a] and saved_strokes(tab) == b
+
+  // What's in the hoop is no longer listed, so it's set aside again.
+  other.click("Sprig")
+  expect listed(tab) == [b, a]
+}
+
+test "the piece that's removed is the one that was asked about, though the list has moved" {
+  tab = open_with_earlier([red_leaf()])
+  other = open_tab("/")
+  tab.click("Remove earlier piece 1")
+  wait(50ms)
+  a = draw_a(other)
+  other.click("Sprig")
+  tab.click("Remove")
+  expect listed(tab) == [a]
+}
+
+test "the list works by keyboard, and is hidden once it's empty" {
+  tab = open_with_earlier([red_leaf(), blue_leaf()])
+  tab.focus("Wreath")
+  for _ in 0..3 { tab.press("tab") }
+  tab.press("enter")
+  expect saved_strokes(tab) == blue_leaf()
+  tab.press("tab")
+  tab.press("space")
+  tab.press("escape")
+  expect listed(tab).size == 2 and tab.is_focused("Remove earlier piece 2")
+  tab.press("enter")
+  tab.press_in("Remove", "enter")
+  expect listed(tab) == [red_leaf()] and tab.is_focused(css(".pieces"))
+  tab.press_in("Remove earlier piece 1", "enter")
+  tab.press_in("Remove", "enter")
+  expect not tab.has_text(css(".panel"), "Earlier pieces")
+}
+
+test "each of 30 pieces can be reached on a phone, which doesn't scroll sideways" {
+  set_time_limit(120s)
+  pieces = List.filled_by(30, i => red_leaf() + [knot(:sky, at(F64(10 * i), 0))])
+  tab = open_with_earlier(pieces)
+  tab.resize(360, 740)
+  expect listed(tab) == pieces
+  for i, strokes in pieces {
+    tab.tap("Earlier piece {i + 1}")
+    expect saved_strokes(tab) == strokes
+  }
+
+  expect is_red(pictured_at(tab, 30, 0, 200))
+  expect not tab.overflows_horizontally(css("html"))
+    and not tab.overflows_horizontally(css(".panel"))
+  tab.tap("Remove earlier piece 30")
+  asking = tab.bounding_box(css("dialog"))
+  expect asking.x >= 0.0 and asking.x + asking.width <= 360.0
+  tab.tap("Remove")
+  expect listed(tab) == pieces[..29]
+}

@@ -86,7 +86,8 @@ pub fn listed(tab: BrowserTab) -> List<List<Stroke>> {
   })
 }
 
-// Opens the page with bare linen in the hoop, and these earlier pieces, of which the first is newest.
+// Opens the page with bare linen in the hoop, and these earlier pieces, of which the first is
+// newest.
 pub fn open_with_earlier(pieces: [List<Stroke>]) -> BrowserTab {
   tab = open_with([])
   for strokes in reverse pieces {

@@ -3,6 +3,8 @@
 import browser
 import json
 import storage
+import widgets/dialog
+import widgets/toasts
 import ../sketch/design { Design }
 import ../sketch/earlier { Piece, key_for, key_prefix }
 
@@ -39,4 +41,24 @@ pub fn keep(design: Design) -> Bool {
     or await Storage.set_file(key_for(design, stored), File([json.encode(design)], "piece.json"))
   load()
   is_kept
+}
+
+pub action ask_to_remove(key: Text) {
+  overlap if running
+
+  is_confirmed = await dialog.confirm(
+    "Remove this earlier piece?",
+    detail: "That can't be undone.",
+    accept: "Remove",
+    is_destructive: true,
+  )
+  if is_confirmed { await erase(key) }
+}
+
+fn erase(key: Str) {
+  if not await Storage.set_file(key, none) {
+    toasts.show("The browser couldn't remove that piece.", kind: :error)
+  }
+
+  load()
 }

@@ -1,7 +1,7 @@
 // The piece that's in the hoop, which is kept in the browser.
 import storage
-import widgets/dialog
 import extra/undo { History }
+import widgets/dialog
 import ../rules/run { front_of }
 import ../sketch/design { Design }
 import ../sketch/earlier { is_own_work }

@@ -22,7 +22,21 @@
   border-radius: inherit;
 }
 
-.pick:hover { background: var(--highlight) }
+/* A round hoop leaves the corner free. */
+.remove {
+  position: absolute;
+  top: 0;
+  right: 0;
+  display: grid;
+  place-items: center;
+  width: 1.6rem;
+  height: 1.6rem;
+  border-radius: inherit;
+  color: var(--muted-foreground);
+}
+
+.pick:hover,
+.remove:hover { background: var(--highlight) }
 
 .pick :global(canvas) {
   display: block;

@@ -1,4 +1,5 @@
 // The pieces that were set aside, each as a small picture of its front.
+import icons { Icon }
 import ../paint/marks { Mark }
 import ../paint/scenes
 import ../rules/run { front_of }
@@ -13,7 +14,7 @@ pub view EarlierPieces() {
   if shelf.pieces.is_empty() { return }
   <section>
     <h2 id="earlier">"Earlier pieces" <small>"Newest first"</small></h2>
-    <ul class="pieces" aria-labelledby="earlier">
+    <ul class="pieces" aria-labelledby="earlier" tabindex="-1">
       for i, piece in shelf.pieces {
         <li data-key={piece.key}>
           if piece.design is some(design) {
@@ -27,6 +28,14 @@ pub view EarlierPieces() {
           } else {
             <p class="muted unread">"This piece couldn't be read."</p>
           }
+          <button
+            class="plain remove"
+            aria-label="Remove earlier piece {i + 1}"
+            data-tip="Remove"
+            on.click={shelf.ask_to_remove(piece.key)}
+          >
+            <Icon name={icons.x}/>
+          </button>
         </li>
       }
     </ul>
