@@ -80,6 +80,8 @@ h1 em { color: var(--brass) }
   gap: 0.45rem;
 }
 
+.panel section[hidden] { display: none }
+
 .panel h2 {
   display: flex;
   align-items: baseline;

@@ -6,6 +6,7 @@ import ./commands { commands, perform }
 import ./state/back
 import ./state/hand
 import ./state/work
+import ./views/earlier { EarlierPieces }
 import ./views/ledger { Ledger }
 import ./views/stage { Stage }
 import ./views/workbox { Workbox }
@@ -36,6 +37,7 @@ view Page() {
     <Stage/>
     <aside class="panel">
       if back.is_up { <Ledger/> } else { <Workbox/> }
+      <EarlierPieces/>
     </aside>
     <dialog.ConfirmDialog/>
     <toasts.ToastList/>

@@ -1,5 +1,5 @@
 // Starting over sets the old piece aside.
-import test_tabs { BrowserTab, TestColor, css, open_tab, wait }
+import test_tabs { BrowserTab, TestColor, becomes_true, css, open_tab, wait }
 import ./helpers {
   add_unheard, drag, is_blue, is_red, listed, listed_keys, open_with, open_with_earlier,
   saved_strokes, thread_at,
@@ -38,8 +38,8 @@ fn appearance(tab: BrowserTab) -> (List<TestColor>, List<Text>) {
 }
 
 fn pictured_at(tab: BrowserTab, number: Int, x: Int, y: Int) -> TestColor {
-  wait(50ms)
   picture = css(".pieces li:nth-child({number}) canvas")
+  expect becomes_true(5s, () => tab.is_visible(picture))
   scale = tab.bounding_box(picture).width / (2.0 * view_radius)
   tab.color_at(picture, (F64(x) + view_radius) * scale, (F64(y) + view_radius) * scale)
 }
@@ -99,6 +99,26 @@ test "each picture shows its own piece's front" {
   tab = open_with_earlier([red_leaf(), blue_leaf()])
   expect is_red(pictured_at(tab, 1, 0, 200)) and not is_blue(pictured_at(tab, 1, 0, -200))
   expect is_blue(pictured_at(tab, 2, 0, -200)) and not is_red(pictured_at(tab, 2, 0, 200))
+}
+
+test "the list is put away while the back is up" {
+  tab = open_with_earlier([red_leaf()])
+  tab.press("f")
+  expect not tab.is_visible("Earlier piece 1")
+  tab.press("f")
+  expect tab.is_visible("Earlier piece 1") and is_red(pictured_at(tab, 1, 0, 200))
+}
+
+test "a piece that was spoiled since it was listed is set aside again" {
+  tab = open_with_earlier([red_leaf()])
+  tab.click("Earlier piece 1")
+  spoiled = listed_keys(tab)[0]
+  size = tab.stored_file(spoiled)?.body.size else panic("it isn't stored")
+  tab.store_file(spoiled, "?".repeat(size))
+  tab.click("Wreath")
+  tab.reload()
+  tab.click("Earlier piece 1")
+  expect saved_strokes(tab) == red_leaf()
 }
 
 test "a tab that was frozen sets aside the piece as the other tab left it, and both list it" {
@@ -235,7 +255,9 @@ test "each of 30 pieces can be reached on a phone, which doesn't scroll sideways
   pieces = List.filled_by(30, i => red_leaf() + [knot(:sky, at(F64(10 * i), 0))])
   tab = open_with_earlier(pieces)
   tab.resize(360, 740)
-  expect listed(tab) == pieces
+  tab.reload()
+  wait(2s)
+  expect listed(tab) == pieces and tab.count(css(".pieces canvas")) < 10
   for i, strokes in pieces {
     tab.tap("Earlier piece {i + 1}")
     expect saved_strokes(tab) == strokes

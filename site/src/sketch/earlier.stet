@@ -1,6 +1,5 @@
 // Pieces that have been set aside. Each is stored by itself, under a key that gives its place.
 import codec
-import json
 import sha256 { sha256 }
 import ./design { Design }
 import ./patterns
@@ -19,10 +18,9 @@ pub fn is_own_work(design: Design) -> Bool {
 
 // The key begins with a count, so that it sorts last whatever the clock says. It ends with a hash,
 // so that two tabs which count at the same moment share a key only if they have the same piece.
-pub fn key_for(design: Design, stored: [Piece]) -> Text {
-  newest = stored.filter_map(piece => number_in(piece.key)).max() else 0
-  hash = codec.hex(sha256(json.encode(design)))
-  "{key_prefix}{(newest + 1).zero_pad(number_size)}-{hash}"
+pub fn key_for(text: Str, keys: [Text]) -> Text {
+  newest = keys.filter_map(key => number_in(key)).max() else 0
+  "{key_prefix}{(newest + 1).zero_pad(number_size)}-{codec.hex(sha256(text))}"
 }
 
 fn number_in(key: Str) -> Int? {

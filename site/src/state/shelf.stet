@@ -18,17 +18,15 @@ task load_on_arrival { load() }
 action load() {
   restart if running
 
-  if await read_stored() is some(stored) { @pieces = stored.reversed() }
-}
-
-// This is none if the browser refuses.
-fn read_stored() -> List<Piece>? {
-  var stored = List<Piece>()
-  for (key, file) in try await Storage.files(key_prefix) {
-    stored.push(Piece { key, design: await read_design(file) })
+  stored = await Storage.files(key_prefix) else return
+  var found = List<Piece>()
+  for (key, file) in stored {
+    // A key names its contents, so a piece that has been read once needn't be read again.
+    known = @pieces.first_where(piece => piece.key == key)?.design
+    found.push(Piece { key, design: known else await read_design(file) })
   }
 
-  stored
+  @pieces = found.reversed()
 }
 
 fn read_design(file: File) -> Design? { json.try_decode<Design>(try await Files.read_text(file)) }
@@ -36,11 +34,20 @@ fn read_design(file: File) -> Design? { json.try_decode<Design>(try await Files.
 // Returns true once the piece is on disk. It doesn't go by `pieces`, since a tab that was frozen
 // may not have heard what the others added or removed.
 pub fn keep(design: Design) -> Bool {
-  stored = await read_stored() else return false
-  is_kept = stored.any(piece => piece.design == design)
-    or await Storage.set_file(key_for(design, stored), File([json.encode(design)], "piece.json"))
+  stored = await Storage.files(key_prefix) else return false
+  text = json.encode(design)
+  key = key_for(text, stored.map(entry => entry.0))
+  is_kept = await any_holds(stored, text) or await Storage.set_file(key, File([text], "piece.json"))
   load()
   is_kept
+}
+
+fn any_holds(stored: [(Text, File)], text: Str) -> Bool {
+  for (_, file) in stored {
+    if Files.size(file) == text.size and await Files.read_text(file) == text { return true }
+  }
+
+  false
 }
 
 pub action ask_to_remove(key: Text) {

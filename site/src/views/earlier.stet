@@ -1,29 +1,51 @@
 // The pieces that were set aside, each as a small picture of its front.
+import browser
 import icons { Icon }
 import ../paint/marks { Mark }
 import ../paint/scenes
 import ../rules/run { front_of }
 import ../sketch/design { Design }
+import ../state/back
 import ../state/sewing
 import ../state/shelf
 import ./layer { Layer }
 
 const picture_pixels = 240
 
+// A picture takes as long to paint as the hoop does. So each waits until it's nearly in view, and
+// then has a frame to itself.
+var pictured = Set<Text>()
+
+action picture_in_turn(key: Text) {
+  queue if running
+
+  _ = await Window.next_frame()
+  @pictured.add(key)
+}
+
+fn picture_when_near(element: HTMLElement, key: Text) {
+  IntersectionObserver(
+    entries => if entries.any(entry => entry.is_intersecting) { picture_in_turn(key) },
+    root_margin: "100px",
+    scroll_margin: "100px",
+  ).observe(element)
+}
+
+// It's only hidden while the back is up, so that a flip doesn't paint every picture again.
 pub view EarlierPieces() {
   if shelf.pieces.is_empty() { return }
-  <section>
+  <section hidden={back.is_up}>
     <h2 id="earlier">"Earlier pieces" <small>"Newest first"</small></h2>
     <ul class="pieces" aria-labelledby="earlier" tabindex="-1">
       for i, piece in shelf.pieces {
-        <li data-key={piece.key}>
+        <li data-key={piece.key} on.mount={picture_when_near(element, piece.key)}>
           if piece.design is some(design) {
             <button
               class="plain pick"
               aria-label="Earlier piece {i + 1}"
               on.click={sewing.start_over(design)}
             >
-              <Picture design={design}/>
+              if @pictured.has(piece.key) { <Picture design={design}/> }
             </button>
           } else {
             <p class="muted unread">"This piece couldn't be read."</p>

@@ -7,7 +7,6 @@ import ../sketch/stroke { Nib, Stroke }
 import ../state/sewing
 import ../state/tools
 import ./bobbin { Bobbin }
-import ./earlier { EarlierPieces }
 
 table label(nib: Nib) -> Str {
   :line  => "Line"
@@ -27,7 +26,6 @@ pub view Workbox() {
   <Nibs/>
   <Threads/>
   <Patterns/>
-  <EarlierPieces/>
 }
 
 view Nibs() {
