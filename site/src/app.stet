@@ -2,9 +2,10 @@ import widgets/dialog
 import widgets/shortcuts
 import widgets/toasts
 import widgets/tooltips
-import ./commands { commands, perform }
+import ./commands { perform }
 import ./state/back
 import ./state/hand
+import ./state/shelf
 import ./state/work
 import ./views/earlier { EarlierPieces }
 import ./views/ledger { Ledger }
@@ -15,12 +16,31 @@ import ./views/workbox { Workbox }
 // back when a stroke is dropped.
 claim never uses work.add except [hand.lift]
 
+// Starting over replaces only the very piece that it has kept, unless the user has said yes.
+claim before work.replace_if_unchanged(outgoing, _) {
+  shelf.keep(outgoing) returned true or dialog.confirm returned true
+}
+
+// There's no other way to change the piece.
+claim never uses work.revise except [
+  work.add,
+  work.unpick,
+  work.undo,
+  work.redo,
+  work.replace_if_unchanged,
+]
+
+// Only starting over adds an earlier piece, and only a yes removes one.
+claim never uses Storage.set_file except [shelf.keep, shelf.erase]
+claim never uses shelf.keep except [work.start_over]
+claim before shelf.erase(_) { dialog.confirm returned true }
+
 view Page() {
   var keys = shortcuts.Listener()
 
   <main
     class="workroom light"
-    on.keydown={if @keys.press(event, commands) is some(chosen) { perform(chosen) }}
+    on.keydown={if @keys.press(event, commands.commands) is some(chosen) { perform(chosen) }}
   >
     <header>
       <h1>"Both Sides " <em>"of the"</em> " Stitching"</h1>

@@ -7,7 +7,8 @@ import ./state/work
 
 pub type Action = flip | undo | redo | replay | stop
 
-pub const commands: List<Command<Action>> = [
+// This is live, since the claims in app.stet would have to prove that a constant's keys are valid.
+pub live commands: List<Command<Action>> = [
   Command { id: :flip, label: "Flip the hoop", keys: "f" },
   Command { id: :undo, label: "Undo", keys: "mod+z" },
   Command { id: :redo, label: "Redo", keys: "mod+shift+z" },

@@ -6,7 +6,7 @@ import storage
 import widgets/dialog
 import widgets/toasts
 import ../sketch/design { Design }
-import ../sketch/earlier { Piece, key_for, key_prefix }
+import ../sketch/earlier { Piece, is_own_work, key_for, key_prefix }
 
 // The newest is first.
 pub var pieces = List<Piece>()
@@ -31,9 +31,14 @@ action load() {
 
 fn read_design(file: File) -> Design? { json.try_decode<Design>(try await Files.read_text(file)) }
 
-// Returns true once the piece is on disk. It doesn't go by `pieces`, since a tab that was frozen
-// may not have heard what the others added or removed.
+// Returns true once the piece is on disk, or at once if it needn't be. It doesn't go by `pieces`,
+// since a tab that was frozen may not have heard what the others added or removed.
 pub fn keep(design: Design) -> Bool {
+  claim if result and is_own_work(design) {
+    any_holds returned true or Storage.set_file returned true
+  }
+
+  if not is_own_work(design) { return true }
   stored = await Storage.files(key_prefix) else return false
   text = json.encode(design)
   key = key_for(text, stored.map(entry => entry.0))

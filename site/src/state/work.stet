@@ -4,7 +4,6 @@ import extra/undo { History }
 import widgets/dialog
 import ../rules/run { front_of }
 import ../sketch/design { Design }
-import ../sketch/earlier { is_own_work }
 import ../sketch/needlework { runs_of }
 import ../sketch/patterns
 import ../sketch/stroke { Stroke }
@@ -63,10 +62,7 @@ pub fn start_over(next: Design) -> Bool {
   loop {
     read_again()
     outgoing = copy @design
-    if is_own_work(outgoing) and not await shelf.keep(outgoing) {
-      if not await agrees_to_lose() { return false }
-    }
-
+    if not await shelf.keep(outgoing) and not await agrees_to_lose() { return false }
     if replace_if_unchanged(outgoing, next) { return true }
   }
 }
