@@ -168,6 +168,18 @@ test "agreeing to lose a piece doesn't cover what another tab has added since" {
   expect saved_strokes(tab) == wreath() and listed(tab) == [red_leaf() + [theirs]]
 }
 
+test "it asks again if the piece changed while it was asking, and still can't be stored" {
+  tab = open_with(red_leaf())
+  tab.set_storage_full(true)
+  tab.click("Wreath")
+  add_unheard(tab, knot(:sky, at(200, 0)))
+  tab.click("Replace it")
+  expect tab.is_visible(question)
+  tab.click("Cancel")
+  wait(50ms)
+  expect is_red(thread_at(tab, "front", 0, 200)) and is_blue(thread_at(tab, "front", 197, 0))
+}
+
 test "full storage raises no question for a piece that's already kept" {
   tab = open_with_earlier([red_leaf()])
   tab.click("Earlier piece 1")
