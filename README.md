@@ -19,15 +19,15 @@ It's a web page written in Stet, whose pages are experimental. It has only been 
 
 ## Keeping your work
 
-- **Starting over sets the old piece aside,** with no question, unless it's empty, is an unchanged pattern, or has just the same strokes as one that's already there. If the browser can't store it, the page says so, and asks before replacing it.
+- **Starting over sets the old piece aside,** with no question, unless it's empty, is an unchanged pattern, or has just the same strokes as one that's already there. If the browser can't store it, the page says so, and asks before replacing it. If another tab changes the piece meanwhile, your answer doesn't cover that, and the page tries again to set it aside.
 - **Earlier pieces,** under Start over, shows each one's front, newest first. Picking one is starting over too: it's one step to undo, and sets aside what was in the hoop. The picked piece stays in the list, in its place.
 - **A piece leaves the list only when you remove it,** and confirm that. Drawing, unpicking, Undo and Redo never change the list. It outlasts a reload and a crash, and is the same in every tab.
-- **If the saved piece can't be read,** the hoop has the sprig, and a notice says so until it's dismissed. A tab that's already open keeps the piece that it had, in place of the sprig. The unread text is kept in the browser's storage, and each visit has the notice until a piece is saved. An earlier piece that can't be read is kept too, and the others can still be picked.
+- **If the saved piece can't be read,** the hoop has the sprig, and a notice says so until it's dismissed. A tab that's already open keeps the piece that it had, in place of the sprig. The unread text is kept in the browser's storage, and each visit has the notice until a piece is saved. An earlier piece that can't be read is kept too, with words in place of its picture, and the others can still be picked.
 - **An interrupted stroke is dropped,** all of it, and leaves the piece, Undo and Redo as they were. Escape, a flip, a lost focus and a canceled touch all do that.
 
 ## The rules, and what's proved
 
-The proofs hold for any stitches and any settings. They're about the plan, which is the route of every color, and they say nothing of a call that panics. Their claims are in site/src/rules, apart from those in paint/reverse.stet.
+The first three rules' proofs hold for any stitches and any settings. They're about the plan, which is the route of every color, and they say nothing of a call that panics. Their claims are in site/src/rules, apart from those in paint/reverse.stet.
 
 1. **Every thread alternates between front and back at each needle hole.**
    - *Proved:* Each leg starts at the hole where the last one ended, and is on the other side. A thread begins and ends with a stitch, so both tails hang on the back. The list of marks for the back has every carry, however short, and both tails of every thread, each with the stitch that makes it. Following a color leaves out only the others. (thread.stet, paint/reverse.stet)
@@ -42,17 +42,27 @@ The proofs hold for any stitches and any settings. They're about the plan, which
 
 It's also proved that each color that has any thread gets one row of lengths. What's needed is the sum of its threads' legs and tails, rounded up to a millimeter, and its front and back add up to that. The rows add up to the total. How that's split between the two, and a knot's extra thread, are only tested. (usage.stet)
 
+Three more rules keep your work. Their claims are in site/src/app.stet and site/src/state, and rest on Stet's experimental model of a page.
+
+4. **Starting over never loses a piece that you made, unless you've agreed to lose it.**
+   - *Proved:* Starting over goes on to replace a piece only after that very piece was reported kept, or you said yes to a question. Your own work is reported kept only once a file has been written, or the search for a copy has found one. Only starting over adds an earlier piece, and one is removed only after a yes.
+   - *Only tested:* Which pieces are your own work, the search for a copy, and what the file holds. That the question is the right one. That the piece is still the one in the hoop when it's replaced, even in a tab that was frozen. Two tabs are also used at random, and their lists compared with a plain model.
+5. **An earlier piece comes back with exactly the strokes that it had, in their order.** This is only tested.
+6. **A stroke that's dropped leaves the piece exactly as it was.**
+   - *Proved:* Only lifting the pointer adds strokes. Neither moving it nor dropping a stroke changes the piece or its steps to undo.
+   - *Only tested:* That each kind of interruption drops the stroke, and that a lift sews all of it as one step.
+
 These are **only tested** too:
 
 - Which stitches a stroke becomes, and that one that's well inside the rim always gets some.
 - That tidying never takes more thread in all, either exactly or as it's shown. A single color may take more.
-- That no change loses another tab's strokes, unless both tabs save within a few milliseconds. The tests can't crash a browser, so they check only that the piece is in the storage that outlasts one.
+- That no change loses another tab's strokes, unless both tabs save within a few milliseconds. The tests can't crash a browser, so they check only that the piece and the earlier ones are in storage that outlasts one.
 - All else that the page shows and does. Page tests read back the table's figures and the canvases' pixels.
 - The saved picture. Tests decode it, and look at both sides. They can't read its captions, so they check the words before they're painted, and that the painted ones follow the length needed.
 
-site/src/promises.tests also tries the three rules against plain geometry of its own, tidy or not. It uses both patterns, and generated sketches of lines, curves, rings, scribbles and knots of every width. It works out exactly where a carry crosses each edge, and allows no bare cloth over the allowance.
+site/src/promises.tests also tries the first three rules against plain geometry of its own, tidy or not. It uses both patterns, and generated sketches of lines, curves, rings, scribbles and knots of every width. It works out exactly where a carry crosses each edge, and allows no bare cloth over the allowance.
 
-None of the three rules is checked at run time. A saved design or allowance is checked against its limits as it's read.
+None of the first three rules is checked at run time. A saved design or allowance is checked against its limits as it's read.
 
 ## Where the brief was silent
 
@@ -71,15 +81,19 @@ Drawing, placing a knot and unpicking need a pointer. Everything else works by k
 
 There's no limit on a piece's size. Without a GPU, a change to the sprig's back takes about a tenth of a second, and one to a hoop that's crammed with 700 strokes takes about a second.
 
+There's no limit on the number of earlier pieces, other than the room that the browser gives. Each picture is painted as it comes into view, which takes about a third of a second for 700 strokes.
+
+If the browser can't save the hoop's piece, the page says so, and the unsaved strokes are only in that tab. Starting over there sets them aside or asks, but they're lost at a reload, or when another tab changes the piece or starts over.
+
 ## The code
 
 | In site/src | What it has |
 |-|-|
 | rules/ | Stitches, threads, routing and tidying, in whole numbers, with their claims. The longer proofs are in proofs/ |
-| sketch/ | Strokes, the stitches that they become, and the two patterns |
+| sketch/ | Strokes, the stitches that they become, the two patterns, and which pieces are set aside |
 | paint/ | Pictures as lists of marks, and how each mark is painted on a canvas |
-| state/ | The page's vars: the piece, the tools, the pointer and the needle |
+| state/ | The page's vars: the piece, the earlier pieces, the tools, the pointer and the needle |
 | views/ | The markup and its styles |
 | decoding/ | A PNG reader for the tests, since this copy of Stet has none |
 
-The page uses Stet's look, icons, data table, undo, shortcuts, toasts and tooltips. It leaves out extra/zoomable, which pans on a drag where this page draws. It has no dialog, since starting over can be undone, and no menu, since every choice fits in view.
+The page uses Stet's look, icons, data table, dialog, undo, shortcuts, toasts and tooltips. It leaves out extra/zoomable, which pans on a drag where this page draws. It has no menu, since every choice fits in view. The notice of an unreadable piece is the look's alert, since a toast that stayed would cover the earlier pieces. Those are stored as files and not with `storage.records`, which a tab that was frozen can't ask to read again.
