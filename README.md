@@ -13,9 +13,25 @@ It's a web page written in Stet, whose pages are experimental. It has only been 
 
 **On the front,** pick a thread and draw with a mouse, a pen or a finger. A *line* becomes stem stitch. A *leaf*, a *petal* or a *band* becomes satin stitch, and a tap makes a French knot. *Unpick* takes out the stroke that you tap.
 
-**On the back,** set how much bare cloth a dark thread may cross, and see it carried or cut. *Tidy the back* sews neighbors together, cuts long carries and tucks in the tails. The table has the length of each color. Pick a color there to follow it by itself.
+**On the back,** set how much bare cloth a dark thread may cross, and see it carried or cut. Set the *longest thread* that your needle takes. *Tidy the back* sews neighbors together, cuts long carries and tucks in the tails. The table has the length of each color. Pick a color there to follow it by itself.
 
 *Watch it sewn* replays the piece in the order of its route, and you can flip the hoop while it plays. The button at the top right saves a picture of both sides. F flips, Ctrl+Z and Ctrl+Shift+Z undo and redo, and Escape drops a stroke. All that's drawn between a press and its lift is one step, however long it is, though Unpick takes out a scribble in parts of 1,000 points. The piece is kept in your browser, even through a crash, and is the same in every tab, but the steps to undo last only until you reload.
+
+## Sewing it on real cloth
+
+**Threads run out.** The longest thread is from 20 to 100 cm, starts at 50, and is kept as the allowance is.
+
+- A thread's length is its stitches, coils, carries and both tails, and may be exactly the longest. Nothing is added for holding the needle.
+- A run, such as a leaf, a stem or a knot, is kept whole. If the next won't fit on what's left of the thread, but would on a new one, the thread is cut before it. One that's too long even for that begins on what's left, and is cut before each stitch that wouldn't fit. Where a run is cut for another reason, each part counts as a run.
+- Where tidying would take more thread in all, either exactly or as it's shown, the route stays as it was untidied, with its tails tucked in.
+
+**Sew it step by step** lists the route in its order of sewing. A step is as many stitches in a row as one thread makes. It starts a new thread or picks up the one left waiting, and it fastens off or leaves the needle waiting.
+
+- Pick a step from the list, or by Next and Previous. The hoop shows the piece as it stands after that step, on either side, with the step's stitches picked out and its first hole marked. It takes no strokes or unpicking meanwhile.
+- Opening the steps ends a replay, or the following of a color. Done, Escape or a replay closes them.
+- Your step outlasts a reload, and is the same in every tab. If the route is no longer the one that you were following, you're at step 1, and the page says why.
+
+**Print the pattern,** which is with the steps, prints on A4 or Letter. The first sheet has only the front at true size, with the cloth's 136 mm circle and a 50 mm bar. Then come the table of lengths, your three choices, and every step with a small map.
 
 ## Keeping your work
 
@@ -66,7 +82,7 @@ None of the first three rules is checked at run time. A saved design or allowanc
 
 ## Where the brief was silent
 
-- The cloth that can be sewn is 13.6 cm across, which leaves out the 4 mm of linen that's next to the wood. A tail takes 15 mm, and a knot's coils take 12 mm. A thread never runs out, and nothing is added for waste, so buy a little more.
+- The cloth that can be sewn is 13.6 cm across, which leaves out the 4 mm of linen that's next to the wood. A tail takes 15 mm, and a knot's coils take 12 mm. Nothing is added for waste, so buy a little more.
 - A stem stitch is 1 mm wide, a satin thread is 0.8 mm, and a knot is 2.4 mm.
 - A color is dark if it's less than half as bright as white. Cloth is bare if no stitch of any color is in front of it in the finished piece.
 - The allowance is for each carry, and its bare stretches are added together. Only the middle of a carry counts, and not its edges. A tail isn't a carry, so a loose one may lie over bare cloth. Loose tails belong on a messy back, and tidying tucks them in.
