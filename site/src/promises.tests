@@ -6,9 +6,10 @@ import ./rules/cover { Cover }
 import ./rules/floss { Floss }
 import ./rules/order { sewing_order }
 import ./rules/plan { Plan }
-import ./rules/route { Allowance, Habits }
+import ./rules/route { Allowance, Habits, Longest }
 import ./rules/run { Run, front_of }
 import ./rules/stitch { Stitch }
+import ./rules/thread { Thread }
 import ./rules/tidy { nearest_first }
 import ./sketch/motifs { at, knot, knots, line, spokes }
 import ./sketch/needlework { runs_of }
@@ -94,6 +95,15 @@ const noise = 0.000_001
 // Cloth that's this near to a thread's edge may be taken for bare.
 const doubt = 0.5
 
+// Whether one thread would be too long if it made the stitches of both. Each leg is rounded up.
+fn runs_out(first: Thread, second: Thread, habits: Habits) -> Bool {
+  stitches = first.stitches() + second.stitches()
+  holes = stitches.flat_map(stitch => [stitch.up, stitch.down])
+  var length = two_tails + 120.0 * F64(stitches.count(stitch => stitch.kind == :knot))
+  for i in 1..holes.size { length += length_between(holes[i - 1], holes[i]).ceil() }
+  length > 100.0 * F64(habits.longest_cm)
+}
+
 fn expect_well_cut(runs: [Run], habits: Habits) {
   (front, allowed) = (front_of(runs), F64(habits.allowance))
   for skein in Plan(runs, habits).skeins {
@@ -110,6 +120,7 @@ fn expect_well_cut(runs: [Run], habits: Habits) {
       if i == 0 { continue }
       (from, to) = (skein.threads[i - 1].last_hole(), thread.first_hole())
       if from == to or (habits.is_tidy and length_between(from, to) > two_tails) { continue }
+      if runs_out(skein.threads[i - 1], thread, habits) { continue }
       expect is_dark and measure_bare(from, to, front, -doubt) > allowed - 1.0
     }
   }
@@ -168,10 +179,11 @@ test "a dark thread is cut just when it would cross too much bare cloth" (
   dabs: Dabs,
   patch: Patch,
   allowed: Millimeters,
+  longest_cm: Longest,
 ) {
   set_time_limit(120s)
   for is_tidy in [false, true] {
-    expect_well_cut(sketch(dabs, patch), Habits { allowance: 10 * allowed, is_tidy })
+    expect_well_cut(sketch(dabs, patch), Habits { allowance: 10 * allowed, is_tidy, longest_cm })
   }
 }
 

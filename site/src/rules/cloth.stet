@@ -3,6 +3,7 @@
 import json { Json }
 
 pub const millimeter = 10
+pub const centimeter = 10 * millimeter
 
 // The needle can reach any point that is this near the middle of the hoop.
 pub const sewing_radius = 680

@@ -33,6 +33,10 @@ pub type Plan {
     skein.threads.flat_map(thread => thread.stitches())
       == @stitches.filter(stitch => stitch.floss == skein.floss)
   }
+  // No thread is longer than the needle takes.
+  claim every skein in @skeins {
+    every thread in skein.threads { thread.length <= @habits.longest() }
+  }
 
 pub fn Plan.length(self) -> Int { @skeins.sum(skein => skein.length()) }
 pub fn Plan.needed(self) -> Int { @skeins.sum(skein => skein.needed()) }
@@ -88,6 +92,7 @@ fn follow(turns: [Turn], runs: [Run], cover: Cover, habits: Habits) -> Plan {
   }
 
   stitches = sewing_order(turns, runs)
-  skeins = Floss.all.map(floss => Skein { floss, threads: route(floss, stitches, cover, habits) })
+  in_turn = turns.map(turn => runs[turn])
+  skeins = Floss.all.map(floss => Skein { floss, threads: route(floss, in_turn, cover, habits) })
   Plan { habits, turns, stitches, skeins }
 }

@@ -1,4 +1,4 @@
-import ./helpers { at, sewn }
+import ./helpers { at, run_of, sewn }
 
 // Two stitches in a line, with `gap` between the holes. Each hides the nearest 5 of that, but
 // for its very edge, which adds 1 to what's bare.
@@ -7,7 +7,10 @@ fn pair(floss: Floss, gap: Int) -> List<Stitch> {
 }
 
 fn count_threads(front: [Stitch], allowance: Allowance, is_tidy: Bool = false) -> Int {
-  route(front[0].floss, front, Cover(front), Habits { allowance, is_tidy }).size
+  route(front[0].floss, front.map(stitch => Run(stitch)), Cover(front), Habits {
+    allowance,
+    is_tidy,
+  }).size
 }
 
 test "a dark thread is carried over just what's allowed, and cut at any more" {
@@ -36,5 +39,47 @@ test "the needle never comes up through the hole that it has just gone down" {
 
 test "a color with no stitches has no threads" {
   front = pair(:ink, 50)
-  expect route(:sky, front, Cover(front), Habits { allowance: 0, is_tidy: false }).is_empty()
+  expect route(:sky, [run_of(front)], Cover(front), Habits { allowance: 0, is_tidy: false })
+    .is_empty()
+}
+
+// A run of stitches that go to and fro along this row, each 19 mm long and 1 mm on from the last.
+// So by itself it takes 29 mm, and 20 mm more for each stitch.
+fn row(count: Int, y: Int, floss: Floss = :sky) -> List<Stitch> {
+  List.filled_by(count, i => {
+    (left, right) = (at(0, y + 10 * i), at(190, y + 10 * i))
+    if i % 2 == 0 { sewn(left, right, floss: floss) } else { sewn(right, left, floss: floss) }
+  })
+}
+
+// How many stitches each thread makes and how long it is, when the longest is 20 cm.
+fn threads_for(runs: [List<Stitch>]) -> List<(Int, Int)> {
+  habits = Habits { allowance: 100, is_tidy: false, longest_cm: 20 }
+  threads = route(runs[0][0].floss, runs.map(run => run_of(run)), Cover(runs.flatten()), habits)
+  threads.map(thread => (thread.stitches().size, thread.length))
+}
+
+test "a thread may be exactly the longest, and no more" {
+  expect threads_for([row(4, 0), row(4, 150)]) == [(8, 2000)]
+  expect threads_for([row(4, 0), row(4, 151)]) == [(4, 1090), (4, 1090)]
+}
+
+test "a run that just fits a new thread is kept whole, and a longer one begins on what's left" {
+  ending_at = [110, 109].map(x => row(8, 20) + [sewn(at(10, 90), at(220 - x, 90), floss: :sky)])
+  expect threads_for([row(2, 0), ending_at[0]]) == [(2, 690), (9, 2000)]
+  expect threads_for([row(2, 0), ending_at[1]]) == [(8, 1890), (3, 801)]
+}
+
+test "a run that's too long for any thread begins on a new one if not a stitch of it fits" {
+  expect threads_for([row(8, 0), row(10, 80)]) == [(8, 1890), (8, 1890), (2, 690)]
+}
+
+test "each part of a run that's cut for bare cloth is kept whole by itself" {
+  run = row(6, 40, floss: :ink) + row(6, 400, floss: :ink)
+  expect threads_for([row(4, 0, floss: :ink), run]) == [(4, 1090), (6, 1490), (6, 1490)]
+}
+
+test "the longest stitch that the cloth has room for fits the shortest thread" {
+  across = [sewn(at(-680, 0), at(680, 0), kind: :knot), sewn(at(679, 0), at(-680, 0), kind: :knot)]
+  expect threads_for([across]) == [(1, 1780), (1, 1779)]
 }

@@ -17,6 +17,8 @@ pub data Stitch { floss: Floss, kind: Kind, up: Point, down: Point } where up !=
 
 pub fn Stitch.length(self) -> Int { distance(@up, @down) + @kind.wrapping }
 
+pub fn Stitch.is_on_cloth(self) -> Bool { @up.is_on_cloth() and @down.is_on_cloth() }
+
 pub fn Stitch.bounds(self) -> Bounds {
   Bounds {
     left: min(@up.x, @down.x) - @kind.reach,

@@ -43,7 +43,8 @@ pub fn Leg.carry(self) -> Carry? {
   if self is :back(carry) { carry } else { none }
 }
 
-pub type Thread { pub readonly legs: List<Leg> }
+pub type Thread { pub readonly legs: List<Leg>, pub readonly length: Int }
+  claim @length == @legs.sum(leg => leg.length()) + 2 * tail_length
   // At every hole, the thread passes through the cloth and goes on from there on the other side.
   claim every i in 1..@legs.size {
     @legs[i].start() == @legs[i - 1].end()
@@ -59,21 +60,33 @@ pub type Thread { pub readonly legs: List<Leg> }
   }
   claim @first_hole() == @stitches()[0].up and @last_hole() == @stitches()[@carries().size].down
 
-pub fn Thread.new(first: Stitch) -> Thread { Thread { legs: [:front(first)] } }
+pub fn Thread.new(first: Stitch) -> Thread {
+  Thread { legs: [:front(first)], length: first.length() + 2 * tail_length }
+}
 
 pub fn Thread.first_hole(self) -> Point { @legs[0].start() }
 pub fn Thread.last_hole(self) -> Point { @legs[@legs.size - 1].end() }
 pub fn Thread.stitches(self) -> List<Stitch> { @legs.filter_map(leg => leg.stitch()) }
 pub fn Thread.carries(self) -> List<Carry> { @legs.filter_map(leg => leg.carry()) }
 
-// Carries the thread across the back to the stitch, and sews it.
-pub fn Thread.carry_to(edit self, stitch: Stitch) {
-  proved require stitch.up != @last_hole()
-  claim @stitches() == old @stitches() + [stitch]
-  claim @carries() == old @carries() + [Carry { from: old @last_hole(), to: stitch.up }]
-  claim @first_hole() == old @first_hole()
+// One thread that did the work of both would have a carry in place of two of their tails.
+pub fn Thread.length_with(self, next: Thread) -> Int {
+  @length + distance(@last_hole(), next.first_hole()) + next.length - 2 * tail_length
+}
 
-  @legs.extend([:back(Carry { from: @last_hole(), to: stitch.up }), :front(stitch)])
+// Carries the thread across the back to where `next` begins, and sews that one's stitches too.
+pub fn Thread.join(edit self, next: Thread) {
+  proved require next.first_hole() != @last_hole()
+  claim @stitches() == old @stitches() + next.stitches()
+  claim @carries()
+    == old @carries() + [Carry { from: old @last_hole(), to: next.first_hole() }] + next.carries()
+  claim @first_hole() == old @first_hole() and @last_hole() == next.last_hole()
+  claim @length == old @length_with(next)
+
+  length = @length_with(next)
+  @legs.push(:back(Carry { from: @last_hole(), to: next.first_hole() }))
+  @legs.extend(next.legs)
+  @length = length
 }
 
 pub fn Thread.front_length(self) -> Int {
