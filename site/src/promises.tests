@@ -106,7 +106,11 @@ fn runs_out(first: Thread, second: Thread, habits: Habits) -> Bool {
 
 fn expect_well_cut(runs: [Run], habits: Habits) {
   (front, allowed) = (front_of(runs), F64(habits.allowance))
-  for skein in Plan(runs, habits).skeins {
+  plan = Plan(runs, habits)
+
+  // A route is left untidied where tidying would take more thread.
+  is_tidied = habits.is_tidy and plan.skeins != Plan(runs, habits.untidied()).skeins
+  for skein in plan.skeins {
     is_dark = dark_threads.has(skein.floss)
     for i, thread in skein.threads {
       for carry in thread.carries() {
@@ -114,12 +118,12 @@ fn expect_well_cut(runs: [Run], habits: Habits) {
           expect measure_bare(carry.from, carry.to, front, noise) <= allowed + noise
         }
 
-        if habits.is_tidy { expect length_between(carry.from, carry.to) <= two_tails }
+        if is_tidied { expect length_between(carry.from, carry.to) <= two_tails }
       }
 
       if i == 0 { continue }
       (from, to) = (skein.threads[i - 1].last_hole(), thread.first_hole())
-      if from == to or (habits.is_tidy and length_between(from, to) > two_tails) { continue }
+      if from == to or (is_tidied and length_between(from, to) > two_tails) { continue }
       if runs_out(skein.threads[i - 1], thread, habits) { continue }
       expect is_dark and measure_bare(from, to, front, -doubt) > allowed - 1.0
     }
@@ -207,15 +211,20 @@ test "each thread alternates, and a color's length is that of walking it from ho
   expect_alternating(sketch(dabs, patch), Habits { allowance: 10 * allowed, is_tidy })
 }
 
-test "tidying a sketch never takes more thread" (dabs: Dabs, patch: Patch, allowed: Millimeters) {
+test "tidying a sketch never takes more thread" (
+  dabs: Dabs,
+  patch: Patch,
+  allowed: Millimeters,
+  longest_cm: Longest,
+) {
   set_time_limit(120s)
   (runs, allowance) = (sketch(dabs, patch), 10 * allowed)
-  expect_no_more_thread(runs, allowance)
+  expect_no_more_thread(runs, allowance, longest_cm: longest_cm)
 }
 
-fn expect_no_more_thread(runs: [Run], allowance: Allowance) {
-  tidy = Plan(runs, Habits { allowance, is_tidy: true })
-  untidy = Plan(runs, Habits { allowance, is_tidy: false })
+fn expect_no_more_thread(runs: [Run], allowance: Allowance, longest_cm: Longest = 50) {
+  tidy = Plan(runs, Habits { allowance, is_tidy: true, longest_cm })
+  untidy = Plan(runs, Habits { allowance, is_tidy: false, longest_cm })
   expect tidy.length() <= untidy.length() and tidy.needed() <= untidy.needed()
 }
 

@@ -21,11 +21,13 @@ pub fn Skein.needed(self) -> Int { @length().ceil_div(millimeter) }
 
 // `stitches` has those of every color, in the order in which they're sewn. Only this file can make
 // or change a plan, so whatever shows one is showing a route that keeps the rules for its `habits`.
+// `saving` is how many millimeters less it needs than it would untidied.
 pub type Plan {
   pub readonly habits: Habits,
   pub readonly turns: List<Turn>,
   pub readonly stitches: List<Stitch>,
   pub readonly skeins: List<Skein>,
+  pub readonly saving: Int = 0,
 }
   // Each color has a skein, whose threads make just that color's stitches.
   claim @skeins.map(skein => skein.floss) == Floss.all
@@ -53,13 +55,18 @@ spec fn leaves_front_alone(plan: Plan, runs: [Run]) -> Bool {
     }
 }
 
+spec fn is_cut_for(plan: Plan, front: [Stitch], habits: Habits) -> Bool {
+  every skein in plan.skeins { is_well_cut(skein.threads, skein.floss, front, habits) }
+}
+
 pub fn Plan.new(runs: [Run], habits: Habits) -> Plan {
   claim result.habits == habits
   claim leaves_front_alone(result, runs)
   claim habits.is_tidy or result.stitches == front_of(runs)
-  claim every skein in result.skeins {
-    is_well_cut(skein.threads, skein.floss, front_of(runs), habits)
-  }
+
+  // It's cut as the habits call for, or else is left as it was drawn and cut as if untidied.
+  claim is_cut_for(result, front_of(runs), habits)
+    or (result.stitches == front_of(runs) and is_cut_for(result, front_of(runs), habits.untidied()))
 
   // Whatever the reasons for cutting are, nobody finds more dark thread behind bare cloth than they
   // allowed.
@@ -73,8 +80,18 @@ pub fn Plan.new(runs: [Run], habits: Habits) -> Plan {
   }
 
   cover = Cover(front_of(runs))
+  untidy = follow(drawn_order(runs), runs, cover, habits.untidied())
+  if not habits.is_tidy { return untidy }
+
+  // Cutting a carry can move every later cut, and so take a thread more.
+  tidy = shorter_way(runs, cover, habits)
+  saving = untidy.needed() - tidy.needed()
+  if saving < 0 or tidy.length() > untidy.length() { return Plan { ..untidy, habits } }
+  Plan { ..tidy, saving }
+}
+
+fn shorter_way(runs: [Run], cover: Cover, habits: Habits) -> Plan {
   as_drawn = follow(drawn_order(runs), runs, cover, habits)
-  if not habits.is_tidy { return as_drawn }
 
   // Going to the nearest run can strand a needle, so it's now and then the longer way. A way that's
   // only just shorter may also need more, once each color is rounded up.
@@ -87,9 +104,7 @@ fn follow(turns: [Turn], runs: [Run], cover: Cover, habits: Habits) -> Plan {
   proved require sews_all(turns, runs) and keeps_layers(turns, runs)
   claim result.habits == habits and result.turns == turns
   claim leaves_front_alone(result, runs)
-  claim every skein in result.skeins {
-    is_well_cut(skein.threads, skein.floss, cover.front, habits)
-  }
+  claim is_cut_for(result, cover.front, habits)
 
   stitches = sewing_order(turns, runs)
   in_turn = turns.map(turn => runs[turn])

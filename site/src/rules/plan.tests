@@ -1,5 +1,5 @@
 import ./helpers { at, sewn }
-import ./route { Allowance }
+import ./route { Allowance, Longest }
 
 fn dash(x: Int, floss: Floss) -> Run { Run(sewn(at(x, 0), at(x + 20, 0), floss: floss)) }
 
@@ -28,10 +28,28 @@ test "tidying keeps the drawn order where the nearest run leads the wrong way" {
   expect plan.turns == drawn_order(runs) and nearest_first(runs) != drawn_order(runs)
 }
 
+// Cutting the first carry leaves room for all but one of the knots, which then needs a third
+// thread.
+test "where tidying would take more thread, the route stays as it was untidied" {
+  runs = [-600, -280, -250, -220, -190, -160, -130, -100, 100, 130, 160, 190].map(
+    x => Run(sewn(at(x, 0), at(x, 4), floss: :sky, kind: :knot))
+  )
+  habits = Habits { allowance: 100, is_tidy: true, longest_cm: 20 }
+  (tidy, untidy) = (Plan(runs, habits), Plan(runs, habits.untidied()))
+  expect shorter_way(runs, Cover(front_of(runs)), habits).length() > untidy.length()
+  expect tidy.skeins == untidy.skeins and tidy.habits.is_tidy and tidy.saving == 0
+}
+
 type Place = Int where -9 <= it <= 9
 
-test "tidying never takes more thread" (dashes: List<(Place, Bool)>, allowance: Allowance) {
+test "tidying never takes more thread" (
+  dashes: List<(Place, Bool)>,
+  allowance: Allowance,
+  longest_cm: Longest,
+) {
   runs = dashes.map(((place, is_dark)) => dash(place * 60, if is_dark { :ink } else { :sky }))
-  tidy = Plan(runs, Habits { allowance, is_tidy: true })
-  expect tidy.length() <= Plan(runs, Habits { allowance, is_tidy: false }).length()
+  tidy = Plan(runs, Habits { allowance, is_tidy: true, longest_cm })
+  untidy = Plan(runs, Habits { allowance, is_tidy: false, longest_cm })
+  expect tidy.length() <= untidy.length()
+  expect tidy.saving == untidy.needed() - tidy.needed() and tidy.saving >= 0
 }

@@ -20,6 +20,7 @@ pub data Habits { allowance: Allowance, is_tidy: Bool, longest_cm: Longest = 50 
 pub Habits is Json
 
 pub fn Habits.longest(self) -> Int { @longest_cm * centimeter }
+pub fn Habits.untidied(self) -> Habits { Habits { ..self, is_tidy: false } }
 
 pub spec fn stitches_of(threads: [Thread]) -> [Stitch] {
   threads.flat_map(thread => thread.stitches())

@@ -17,13 +17,6 @@ pub live plan = Plan(work.runs, @habits)
 // Every page test checks this after each event.
 tested claim @plan.habits == @habits
 
-// What the plan would be if the back hadn't been tidied.
-pub live untidy_plan = if @habits.is_tidy {
-  Plan(work.runs, Habits { ..@habits, is_tidy: false })
-} else {
-  @plan
-}
-
 var picked: Floss? = none
 
 // The one color that the back is showing, if any. It's forgotten while the design has none of it.

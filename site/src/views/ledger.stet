@@ -17,7 +17,7 @@ fn set_allowance(millimeters: Int) {
 
 view Choices() {
   live allowance = back.habits.allowance / millimeter
-  live saving = back.untidy_plan.needed() - back.plan.needed()
+  live saving = back.plan.saving
 
   <section>
     <div class="choice">
