@@ -23,7 +23,8 @@ fn dashes() -> List<Stroke> {
 // The controls, the table and the picture all agree with what was chosen.
 fn expect_choices(tab: BrowserTab, allowance: Int, is_tidy: Bool) {
   wait(50ms)
-  expect tab.value(slider) == "{allowance}" and tab.texts(css("output")) == ["{allowance} mm"]
+  expect tab.value(slider) == "{allowance}"
+    and tab.texts(css("output[for=allowance]")) == ["{allowance} mm"]
   expect tab.is_checked("Tidy the back") == is_tidy
   expect tab.texts(css(".lengths td"))[1] == "{1 + gaps.count(gap => gap > allowance)}"
 

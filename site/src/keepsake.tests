@@ -54,6 +54,15 @@ test "the picture has the route that was chosen, whole, even in a replay of one 
   }
 }
 
+test "the picture has the cut where a thread ran out" {
+  set_time_limit(120s)
+  tab = open_back([knot(:sky, at(-600, -200)), knot(:sky, at(600, -200)), knot(:sky, at(0, 400))])
+  expect is_blue(on_back(saved(tab), -300, 97))
+  tab.type("Longest thread", "20")
+  cut = saved(tab)
+  expect is_blue(on_back(cut, 0, -199)) and is_linen(on_back(cut, -300, 97))
+}
+
 // A test can't read letters, but it can tell whether two captions are the same.
 test "a caption follows the length needed, and not the length on either side" {
   set_time_limit(120s)

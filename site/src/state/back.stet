@@ -3,7 +3,7 @@ import storage
 import ../rules/cloth { millimeter }
 import ../rules/floss { Floss }
 import ../rules/plan { Plan }
-import ../rules/route { Allowance, Habits }
+import ../rules/route { Allowance, Habits, Longest }
 import ./work
 
 pub const turn_time = 900ms
@@ -33,6 +33,10 @@ pub action flip() {
 
 pub fn set_allowance(allowance: Allowance) {
   @saved_habits.change(habits => habits.allowance = allowance)
+}
+
+pub fn set_longest(longest_cm: Longest) {
+  @saved_habits.change(habits => habits.longest_cm = longest_cm)
 }
 
 pub fn set_tidy(is_tidy: Bool) { @saved_habits.change(habits => habits.is_tidy = is_tidy) }

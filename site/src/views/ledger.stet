@@ -36,6 +36,21 @@ view Choices() {
   </section>
   <section>
     <div class="choice">
+      <label for="longest">"Longest thread"</label>
+      <output for="longest">"{back.habits.longest_cm} cm"</output>
+    </div>
+    <input
+      id="longest"
+      type="range"
+      min="20"
+      max="100"
+      value={back.habits.longest_cm}
+      on.input={back.set_longest(value)}
+    />
+    <p class="muted">"Nothing is added for holding the needle."</p>
+  </section>
+  <section>
+    <div class="choice">
       <label for="tidy">"Tidy the back"</label>
       <input
         id="tidy"

@@ -1,0 +1,22 @@
+// Small pieces whose threads and steps have been worked out by hand.
+import ./rules/floss { Floss }
+import ./sketch/motifs { at, knot, line }
+import ./sketch/stroke { Stroke }
+
+fn knots_along(floss: Floss, xs: [F64]) -> List<Stroke> { xs.map(x => knot(floss, at(x, 0))) }
+
+pub fn thirteen_knots() -> List<Stroke> {
+  knots_along(:butter, List.filled_by(13, i => 45.0 * F64(i + 1)))
+}
+
+pub fn two_lines() -> List<Stroke> {
+  [line(:sage, [at(-200, 0), at(200, 0)]), line(:sage, [at(200, 100), at(-200, 100)])]
+}
+
+pub fn knot_and_long_line() -> List<Stroke> {
+  [knot(:sage, at(-600, 100)), line(:sage, [at(-600, 0), at(600, 0)])]
+}
+
+pub fn knots_in_three_groups() -> List<Stroke> {
+  knots_along(:butter, [-600, -280, -250, -220, -190, -160, -130, -100, 100, 130, 160, 190])
+}
