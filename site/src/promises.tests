@@ -1,5 +1,7 @@
 // The brief's three rules, tried from sketch to plan against plain geometry that shares no code
 // with the rules. This covers the helpers that the proofs take as their definitions.
+import random
+import ./embroiderer { embroider }
 import ./geometry { bare_along, depth_in }
 import ./rules/cloth { Point }
 import ./rules/cover { Cover }
@@ -8,6 +10,7 @@ import ./rules/order { sewing_order }
 import ./rules/plan { Plan }
 import ./rules/route { Allowance, Habits, Longest }
 import ./rules/run { Run, front_of }
+import ./rules/step { steps_of }
 import ./rules/stitch { Stitch }
 import ./rules/thread { Thread }
 import ./rules/tidy { nearest_first }
@@ -307,4 +310,57 @@ test "a dark thread that runs along the edge of a stroke is cut just when it sho
   for allowance in [least, max(least - 1, 0)] {
     expect_well_cut(runs, Habits { allowance, is_tidy: false })
   }
+}
+
+fn expect_as_embroidered(runs: [Run], habits: Habits) {
+  (plan, work) = (Plan(runs, habits), embroider(runs, habits))
+  for skein in plan.skeins {
+    expect skein.threads.map(thread => thread.stitches()) == work.threads_of(skein.floss)
+  }
+
+  expect plan.needed() == work.needed() and steps_of(plan) == work.steps()
+}
+
+test "a sketch has the threads and steps that a slow embroiderer finds" (
+  dabs: Dabs,
+  patch: Patch,
+  allowed: Millimeters,
+  longest_cm: Longest,
+  is_tidy: Bool,
+) {
+  set_time_limit(120s)
+  expect_as_embroidered(sketch(dabs, patch), Habits {
+    allowance: 10 * allowed,
+    is_tidy,
+    longest_cm,
+  })
+}
+
+test "so do the patterns and the tangle, at both ends of the sliders" {
+  set_time_limit(120s)
+  runs = sew(each(sprig(), wreath(), tangle()))
+  (allowance, longest_cm) = each((0, 20), (1000, 20), (0, 100), (100, 50))
+  for is_tidy in [false, true] {
+    expect_as_embroidered(runs, Habits { allowance, is_tidy, longest_cm })
+  }
+}
+
+// Short threads and long carries, where tidying now and then takes more.
+test "so do rows of knots, tidied" {
+  set_time_limit(120s)
+  var rng = random.new(1), left_untidied = 0
+  for _ in 0..300 {
+    var x = -650.0, strokes = List<Stroke>()
+    while x < 650.0 {
+      strokes.push(knot(:sky, at(x, 0)))
+      x += if rng.chance(0.2) { F64(280 + rng.below(60)) } else { 30.0 }
+    }
+
+    (runs, habits) = (sew(strokes), Habits { allowance: 0, is_tidy: true, longest_cm: 20 })
+    expect_as_embroidered(runs, habits)
+    carries = Plan(runs, habits).skeins[Int(Floss.sky)].threads.flat_map(it => it.carries())
+    if carries.any(carry => carry.length() > 300) { left_untidied += 1 }
+  }
+
+  expect left_untidied > 0
 }
