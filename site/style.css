@@ -97,6 +97,8 @@ h1 em { color: var(--brass) }
 
 .panel p { font-size: 0.82rem }
 
+.stepping .panel { grid-template-rows: minmax(0, 1fr) }
+
 @media (max-width: 56rem) {
   .workroom {
     grid-template: "title" auto "stage" auto "panel" 1fr / minmax(0, 1fr);

@@ -6,8 +6,10 @@ import ./commands { perform }
 import ./state/back
 import ./state/hand
 import ./state/shelf
+import ./state/steps
 import ./state/work
 import ./views/earlier { EarlierPieces }
+import ./views/instructions { OfferSteps, Steps }
 import ./views/ledger { Ledger }
 import ./views/stage { Stage }
 import ./views/workbox { Workbox }
@@ -40,6 +42,7 @@ view Page() {
 
   <main
     class="workroom light"
+    class.stepping={steps.is_open}
     on.keydown={if @keys.press(event, commands.commands) is some(chosen) { perform(chosen) }}
   >
     <header>
@@ -56,7 +59,12 @@ view Page() {
     </header>
     <Stage/>
     <aside class="panel">
-      if back.is_up { <Ledger/> } else { <Workbox/> }
+      if steps.is_open {
+        <Steps/>
+      } else {
+        <OfferSteps/>
+        if back.is_up { <Ledger/> } else { <Workbox/> }
+      }
       <EarlierPieces/>
     </aside>
     <dialog.ConfirmDialog/>

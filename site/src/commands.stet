@@ -3,9 +3,10 @@ import widgets/shortcuts { Command }
 import ./state/back
 import ./state/hand
 import ./state/sewing
+import ./state/steps
 import ./state/work
 
-pub type Action = flip | undo | redo | replay | stop
+pub type Action = flip | undo | redo | replay | open_steps | stop
 
 // This is live, since the claims in app.stet would have to prove that a constant's keys are valid.
 pub live commands: List<Command<Action>> = [
@@ -26,7 +27,11 @@ pub fn perform(chosen: Action) {
     :flip => back.flip()
     :undo => work.undo()
     :redo => work.redo()
-    :replay => sewing.toggle_replay()
-    :stop => {}
+    :replay => {
+      steps.close()
+      sewing.toggle_replay()
+    }
+    :open_steps => steps.open()
+    :stop => steps.close()
   }
 }

@@ -23,6 +23,21 @@ pub fn open_back(strokes: List<Stroke>) -> BrowserTab {
   tab
 }
 
+pub fn open_steps(strokes: List<Stroke>) -> BrowserTab {
+  tab = open_with(strokes)
+  tab.click("Sew it step by step")
+  wait(50ms)
+  tab
+}
+
+// Such as "Step 2 of 3", or none while the steps are closed.
+pub fn current_step(tab: BrowserTab) -> Text? { tab.texts(css(".current h2")).first() }
+
+pub fn pick_step(tab: BrowserTab, number: Int) {
+  tab.click(css("#step-list li:nth-child({number}) button"))
+  wait(50ms)
+}
+
 // Gives the canvases as many pixels as they ever have, which is 12 to a millimeter.
 pub fn zoom_in(tab: BrowserTab) {
   tab.resize(1280, 900, pixel_ratio: 3.0)

@@ -41,6 +41,8 @@ pub fn set_longest(longest_cm: Longest) {
 
 pub fn set_tidy(is_tidy: Bool) { @saved_habits.change(habits => habits.is_tidy = is_tidy) }
 
+pub fn stop_following() { @picked = none }
+
 pub fn toggle_following(floss: Floss) {
   @picked = if @picked == floss { none } else { floss }
 }

@@ -5,6 +5,7 @@ import ../sketch/gesture { Gesture }
 import ../sketch/picking { stroke_at }
 import ../sketch/vector { Vector }
 import ./sewing
+import ./steps
 import ./tools
 import ./work
 
@@ -17,7 +18,7 @@ pub var gesture: Gesture? = none
 var unpicker: (Point, F64)? = none
 
 // The position of the stroke that a press would unpick.
-pub live aimed_at = if tools.is_unpicking and @unpicker is some((point, reach)) {
+pub live aimed_at = if tools.is_unpicking and not steps.is_open and @unpicker is some((point, reach)) {
   stroke_at(point, reach, work.runs_by_stroke)
 } else {
   none
@@ -32,6 +33,7 @@ fn point_of(event: PointerEvent) -> Point {
 
 // A second finger, or a palm, is ignored while the first is drawing.
 pub fn press(event: PointerEvent) {
+  if steps.is_open { return }
   if event.button != 0 or (@gesture is some(gesture) and gesture.pointer != event.id) { return }
   if tools.is_unpicking { return unpick(event) }
   sewing.stop_replay()

@@ -4,6 +4,7 @@ import ../rules/stitch { Stitch }
 import ../sketch/design { Design }
 import ../sketch/stroke { Stroke }
 import ./back
+import ./steps
 import ./work
 
 // A replay follows the plan's order, and can be watched from either side. Otherwise the needle is
@@ -15,10 +16,11 @@ var progress: Progress? = none
 
 pub live is_replaying = @progress?.is_replay == true
 pub live is_busy = @progress is not none
-pub live stitches = if @is_replaying { back.plan.stitches } else { work.front }
+pub live stitches = if @is_replaying or steps.is_open { back.plan.stitches } else { work.front }
 
 pub live sewn_count = match @progress {
   some(progress) => progress.done.to_int_clamped(0, @stitches.size)
+  none if steps.is_open => steps.sewn_count
   none => @stitches.size
 }
 
@@ -44,7 +46,7 @@ pub action start_over(design: Design) {
 }
 
 fn catch_up_from(done: Int) {
-  if Window.matches_media("(prefers-reduced-motion: reduce)") { return finish() }
+  if steps.is_open or Window.matches_media("(prefers-reduced-motion: reduce)") { return finish() }
   pace = max(45.0, F64(work.front.size - done) / 4.0)
   @progress = Progress { is_replay: false, done: F64(done), pace }
 }

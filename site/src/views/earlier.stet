@@ -8,6 +8,7 @@ import ../sketch/design { Design }
 import ../state/back
 import ../state/sewing
 import ../state/shelf
+import ../state/steps
 import ./layer { Layer }
 
 const picture_pixels = 240
@@ -31,10 +32,10 @@ fn picture_when_near(element: HTMLElement, key: Text) {
   ).observe(element)
 }
 
-// It's only hidden while the back is up, so that a flip doesn't paint every picture again.
+// It's only hidden while the back is up or the steps are open, so that a flip doesn't paint every picture again.
 pub view EarlierPieces() {
   if shelf.pieces.is_empty() { return }
-  <section hidden={back.is_up}>
+  <section hidden={back.is_up or steps.is_open}>
     <h2 id="earlier">"Earlier pieces" <small>"Newest first"</small></h2>
     <ul class="pieces" aria-labelledby="earlier" tabindex="-1">
       for i, piece in shelf.pieces {

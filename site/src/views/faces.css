@@ -12,8 +12,9 @@
   user-select: none;
 }
 
-.front {
-  transform: translateZ(14px) scale(0.99375);
+.front { transform: translateZ(14px) scale(0.99375) }
+
+.drawable {
   cursor: crosshair;
   touch-action: none;
 }

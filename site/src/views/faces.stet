@@ -8,6 +8,7 @@ import ../sketch/needlework { runs_of }
 import ../state/back
 import ../state/hand
 import ../state/sewing
+import ../state/steps
 import ../state/work
 import ./layer { Layer }
 
@@ -24,13 +25,16 @@ pub view Front(pixels: Int) {
     []
   }
 
-  live guides = [
-    Mark.sketch(sewing.stitches[sewing.sewn_count..] + @in_hand),
-    :highlight(@aimed_at),
-  ] + scenes.needle_in_front(sewing.under_needle)
+  live guides = if steps.is_open {
+    []
+  } else {
+    [Mark.sketch(sewing.stitches[sewing.sewn_count..] + @in_hand), :highlight(@aimed_at)]
+      + scenes.needle_in_front(sewing.under_needle)
+  }
 
   <div
     class="face front"
+    class.drawable={not steps.is_open}
     role="img"
     aria-label="The front of the hoop"
     inert={back.is_up}
@@ -68,7 +72,7 @@ pub view Back(pixels: Int) {
     role="img"
     aria-label="The back of the hoop"
     inert={not back.is_up}
-    on.pointerup={explain_back()}
+    on.pointerup={if not steps.is_open { explain_back() }}
   >
     <Layer class="frame" pixels={pixels} marks={[:back_frame]}/>
     <Layer class="silhouettes" pixels={pixels} marks={@silhouettes}/>
