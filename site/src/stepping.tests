@@ -5,7 +5,7 @@ import ./helpers {
   open_with_earlier, pick_step, saved_strokes, thread_at,
 }
 import ./samples { knot_and_long_line, poppy_butter_poppy }
-import ./sketch/motifs { at, knot }
+import ./sketch/motifs { at, knot, line }
 
 with test_tabs
 
@@ -19,9 +19,9 @@ fn knots_shown(tab: BrowserTab) -> List<Bool> {
   [(97, 0), (0, 197), (197, 0)].map(((x, y)) => not is_clear(thread_at(tab, "front", x, y)))
 }
 
-fn is_guide(tab: BrowserTab, x: Int, y: Int) -> Bool {
+fn is_guide(tab: BrowserTab, x: Int, y: Int, side: Str = "front") -> Bool {
   wait(50ms)
-  not is_clear(tab.color_at(css(".front .guides"), on_screen(tab, x), on_screen(tab, y)))
+  not is_clear(tab.color_at(css(".{side} .guides"), on_screen(tab, x), on_screen(tab, y)))
 }
 
 test "the steps are offered on both sides, unless the hoop is empty" {
@@ -96,6 +96,28 @@ test "a flip keeps the step, and the back has a carry only once it's been made" 
   tab.click("Next")
   wait(50ms)
   expect is_red(thread_at(tab, "back", -150, 0))
+}
+
+test "the current step is picked out on either side, with a ring round its first hole" {
+  tab = open_steps([
+    line(:poppy, [at(100, -200), at(400, -200)]),
+    line(:indigo, [at(400, 200), at(100, 200)]),
+  ])
+  for (side, facing) in [("front", 1), ("back", -1)] {
+    for number in [1, 2] {
+      pick_step(tab, number)
+
+      // These are beside the middle of each line, and then 3.6 mm beyond each end of each.
+      places = [(250, -208), (250, 208), (64, -197), (436, -203), (436, 197), (64, 203)]
+      expect places.filter(((x, y)) => is_guide(tab, facing * x, y, side: side))
+        == if number == 1 { [places[0], places[2]] } else { [places[1], places[4]] }
+    }
+
+    tab.click(css(".flip"))
+  }
+
+  tab.click("Done")
+  expect not is_guide(tab, 250, 208) and not is_guide(tab, 436, 197)
 }
 
 test "the steps of a tidy back show the front in the tidy order" {

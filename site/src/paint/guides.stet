@@ -22,6 +22,15 @@ pub fn paint_highlight(pen: Pen, stitches: [Stitch]) {
   stroke_with(pen, "rgb(255 255 255 / 0.7)", 13.0)
 }
 
+// A ring that's wider than a knot, round a dot on the hole itself.
+pub fn paint_first_hole(pen: Pen, hole: Vector) {
+  pen.begin_path()
+  trace_circle(pen, hole, 36.0)
+  trace_circle(pen, hole, 0.5)
+  stroke_with(pen, "white", 11.0)
+  stroke_with(pen, "#1c3034", 6.0)
+}
+
 fn trace_stitch(pen: Pen, stitch: Stitch) {
   (up, down) = (Vector.at(stitch.up), Vector.at(stitch.down))
   if stitch.kind == :knot {

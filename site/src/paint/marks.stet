@@ -17,6 +17,7 @@ pub type Mark =
   | stitch(Stitch)
   | sketch(List<Stitch>)
   | highlight(List<Stitch>)
+  | first_hole(Vector)
   | needle(floss: Floss, tip: Vector)
   | back_frame
   | silhouette(floss: Floss, from: Vector, to: Vector, width: F64)
@@ -29,6 +30,7 @@ pub fn Mark.paint(self, pen: Pen) {
     :stitch(stitch) => silk.paint_stitch(pen, stitch)
     :sketch(stitches) => guides.paint_sketch(pen, stitches)
     :highlight(stitches) => guides.paint_highlight(pen, stitches)
+    :first_hole(hole) => guides.paint_first_hole(pen, hole)
     :needle(floss, tip) => paint_needle(pen, floss, tip)
     :back_frame => frame.paint_back(pen)
     :silhouette(floss, from, to, width) => guides.paint_silhouette(pen, floss, from, to, width)

@@ -1,4 +1,6 @@
 // What each layer of the hoop shows.
+import ../rules/cloth { Point }
+import ../rules/step { Step }
 import ../rules/stitch { Stitch }
 import ../sketch/vector { Vector }
 import ./marks { Mark }
@@ -25,4 +27,26 @@ pub fn needle_in_front(working: (Stitch, F64)?) -> List<Mark> {
 pub fn needle_behind(working: (Stitch, F64)?) -> List<Mark> {
   (stitch, _) = working else return []
   [:needle(stitch.floss, from_behind(stitch.up))]
+}
+
+// A step is picked out by painting it again, over a highlight that shows round its edge.
+pub fn step_in_front(step: Step) -> List<Mark> {
+  [Mark.highlight(step.stitches)]
+    + stitch_marks(step.stitches)
+    + [Mark.first_hole(Vector.at(step.first_hole()))]
+}
+
+// `left_behind` is the thread that the step leaves on the back.
+pub fn step_behind(step: Step, left_behind: [Mark]) -> List<Mark> {
+  [Mark.highlight(step.stitches.map(stitch => mirrored(stitch)))]
+    + left_behind
+    + [Mark.first_hole(from_behind(step.first_hole()))]
+}
+
+fn mirrored(stitch: Stitch) -> Stitch {
+  Stitch {
+    ..stitch,
+    up: Point { ..stitch.up, x: -stitch.up.x },
+    down: Point { ..stitch.down, x: -stitch.down.x },
+  }
 }

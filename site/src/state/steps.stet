@@ -6,14 +6,14 @@ import ./work
 
 pub var is_open = false
 
-// Routing takes time, so these should be read only while the steps are open.
+// Routing takes time, so this is read only while the steps are open.
 pub live all = steps_of(back.plan)
 
 var picked = 0
 
 // Steps are counted from 0 here.
 pub live position = if @picked < @all.size { @picked } else { 0 }
-pub live current = @all.get(@position)
+pub live current = if @is_open { @all.get(@position) } else { none }
 
 // How many stitches have been made once the current step is done.
 pub live sewn_count = @all[..min(@position + 1, @all.size)].sum(step => step.stitches.size)

@@ -31,3 +31,6 @@
 }
 
 .silhouettes { opacity: 0.2 }
+
+/* The current step is painted again among the guides, so only the earlier ones fade. */
+.faded .threads { opacity: 0.55 }

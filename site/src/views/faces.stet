@@ -25,8 +25,8 @@ pub view Front(pixels: Int) {
     []
   }
 
-  live guides = if steps.is_open {
-    []
+  live guides = if steps.current is some(step) {
+    scenes.step_in_front(step)
   } else {
     [Mark.sketch(sewing.stitches[sewing.sewn_count..] + @in_hand), :highlight(@aimed_at)]
       + scenes.needle_in_front(sewing.under_needle)
@@ -35,6 +35,7 @@ pub view Front(pixels: Int) {
   <div
     class="face front"
     class.drawable={not steps.is_open}
+    class.faded={steps.is_open}
     role="img"
     aria-label="The front of the hoop"
     inert={back.is_up}
@@ -66,9 +67,16 @@ pub view Back(pixels: Int) {
   live by_stitch = marks_by_stitch(back.plan, followed: back.followed)
   live threads = @by_stitch[..sewing.sewn_count].flatten()
   live silhouettes = scenes.silhouettes(sewing.stitches[..sewing.sewn_count])
+  live guides = if steps.current is some(step) {
+    left_behind = @by_stitch[steps.sewn_count - step.stitches.size..steps.sewn_count]
+    scenes.step_behind(step, left_behind.flatten())
+  } else {
+    scenes.needle_behind(sewing.under_needle)
+  }
 
   <div
     class="face back"
+    class.faded={steps.is_open}
     role="img"
     aria-label="The back of the hoop"
     inert={not back.is_up}
@@ -77,6 +85,6 @@ pub view Back(pixels: Int) {
     <Layer class="frame" pixels={pixels} marks={[:back_frame]}/>
     <Layer class="silhouettes" pixels={pixels} marks={@silhouettes}/>
     <Layer class="threads" pixels={pixels} marks={@threads}/>
-    <Layer class="guides" pixels={pixels} marks={scenes.needle_behind(sewing.under_needle)}/>
+    <Layer class="guides" pixels={pixels} marks={@guides}/>
   </div>
 }

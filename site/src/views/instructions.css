@@ -1,5 +1,5 @@
 /* Only the list scrolls, so the current step and Next stay where they are. */
-.panel .steps {
+section.steps {
   position: relative;
   display: flex;
   flex-direction: column;
@@ -25,6 +25,13 @@
   top: 0;
   right: 0;
 }
+
+.outlined {
+  border: 1px solid var(--rule);
+  background: none;
+}
+
+.outlined:hover { background: var(--highlight) }
 
 .moves {
   display: grid;

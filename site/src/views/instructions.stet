@@ -8,7 +8,7 @@ import ./bobbin { Bobbin }
 import ./wording { how_to_end, how_to_start, what_to_sew }
 
 pub view OfferSteps() {
-  <button id="open-steps" disabled={work.front.is_empty()} on.click={perform(:open_steps)}>
+  <button id="open-steps" class="outlined" disabled={work.front.is_empty()} on.click={perform(:open_steps)}>
     <Icon name={icons.list_ordered}/>
     "Sew it step by step"
   </button>
@@ -17,10 +17,10 @@ pub view OfferSteps() {
 pub view Steps() {
   <section class="steps" aria-label="Steps">
     if steps.current is some(step) { <Current step={step}/> }
-    <button class="small done" on.click={perform(:stop)}>"Done"</button>
+    <button class="small outlined done" on.click={perform(:stop)}>"Done"</button>
     // These are never disabled, which would take the focus from them at the ends.
     <div class="moves">
-      <button aria-disabled={steps.position == 0} on.click={steps.go_to(steps.position - 1)}>
+      <button class="outlined" aria-disabled={steps.position == 0} on.click={steps.go_to(steps.position - 1)}>
         "Previous"
       </button>
       <button
