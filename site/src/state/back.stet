@@ -31,6 +31,8 @@ pub action flip() {
   await sleep(turn_time)
 }
 
+pub fn read_again() { @saved_habits.read_again() }
+
 pub fn set_allowance(allowance: Allowance) {
   @saved_habits.change(habits => habits.allowance = allowance)
 }

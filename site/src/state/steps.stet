@@ -1,18 +1,24 @@
 // The route as steps to follow, and the one that the embroiderer has got to.
+import storage
 import widgets/toasts
+import ../rules/bookmark { Bookmark, fingerprint }
 import ../rules/step { steps_of }
 import ./back
 import ./work
 
 pub var is_open = false
 
-// Routing takes time, so this is read only while the steps are open.
+// Routing takes time, so these are read only while the steps are open.
 pub live all = steps_of(back.plan)
+live route = fingerprint(@all)
 
-var picked = 0
+// A change to the route leaves this alone, so a slip that's taken back doesn't lose the place.
+live bookmark = storage.slot("bookmark", Bookmark {}, area: :unsent)
+live marked = @bookmark.value.position_in(@route, @all.size)
+pub live has_route_changed = @marked is none and not @bookmark.value.is_blank()
 
 // Steps are counted from 0 here.
-pub live position = if @picked < @all.size { @picked } else { 0 }
+pub live position = @marked else 0
 pub live current = if @is_open { @all.get(@position) } else { none }
 
 // How many stitches have been made once the current step is done.
@@ -20,13 +26,35 @@ pub live sewn_count = @all[..min(@position + 1, @all.size)].sum(step => step.sti
 
 pub fn open() {
   back.stop_following()
+  read_again()
+  if @bookmark.value.is_blank() { go_to(0) }
   @is_open = true
 }
 
-pub fn close() { @is_open = false }
+// Whoever closes the steps has seen that the route changed, and isn't told again.
+pub fn close() {
+  if @is_open and is_route_current() and @has_route_changed { go_to(0) }
+  @is_open = false
+}
 
 pub fn go_to(position: Int) {
-  if 0 <= position < @all.size { @picked = position }
+  if 0 <= position < @all.size and is_route_current() {
+    @bookmark.set(Bookmark { route: @route, position })
+  }
+}
+
+// Whether the route that's shown is still the route, once this tab has caught up with the others.
+fn is_route_current() -> Bool {
+  shown = copy @route
+  read_again()
+  @route == shown
+}
+
+// A tab that was frozen hasn't heard of other tabs' changes.
+fn read_again() {
+  work.read_again()
+  back.read_again()
+  @bookmark.read_again()
 }
 
 // Undo can take the last stroke away, and so can another tab.

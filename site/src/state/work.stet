@@ -102,7 +102,7 @@ fn take_step(make_change: fn(edit Design)) {
 }
 
 // A tab that was frozen hasn't heard of other tabs' changes.
-fn read_again() {
+pub fn read_again() {
   @saved.read_again()
 
   // A save may follow at once, before the task has seen this.

@@ -32,6 +32,9 @@ pub view Steps() {
         "Next"
       </button>
     </div>
+    if steps.has_route_changed {
+      <p class="alert warning" role="alert">"The route has changed, so you're back at step 1."</p>
+    }
     <StepList/>
   </section>
 }

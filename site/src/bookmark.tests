@@ -1,0 +1,135 @@
+// The step that someone has got to is kept for as long as the route is the same.
+import test_tabs { BrowserTab, open_tab }
+import ./helpers { add_unheard, current_step, drag, open_steps, open_with, pick_step }
+import ./samples { poppy_butter_poppy }
+import ./sketch/motifs { at, knot }
+import ./sketch/patterns { sprig }
+
+with test_tabs
+
+const offer = "Sew it step by step"
+const allowance = "Bare cloth a dark thread may cross"
+
+fn expect_at(tab: BrowserTab, step: Str, is_told: Bool = false) {
+  expect current_step(tab) == step
+  expect tab.is_visible("The route has changed, so you're back at step 1.") == is_told
+}
+
+fn at_second_step() -> BrowserTab {
+  tab = open_steps(poppy_butter_poppy())
+  expect_at(tab, "Step 1 of 3")
+  tab.click("Next")
+  tab
+}
+
+fn open_other_back() -> BrowserTab {
+  other = open_tab("/")
+  other.click("Flip to the back")
+  other
+}
+
+test "the sprig's step outlasts a flip, Done and a reload, until another tab changes the route" {
+  set_time_limit(120s)
+  tab = open_steps(sprig())
+  pick_step(tab, 20)
+  tab.click("Flip to the back")
+  tab.click("Done")
+  tab.reload()
+  expect current_step(tab) is none
+  tab.click(offer)
+  expect_at(tab, "Step 20 of 49")
+
+  // A test can't kill the browser, but :unsent is the one area that Stet brings back afterward.
+  expect tab.stored(:unsent, "bookmark") is not none
+
+  open_other_back().type("Longest thread", "20")
+  expect_at(tab, "Step 1 of 103", is_told: true)
+  tab.click("Next")
+  expect_at(tab, "Step 2 of 103")
+}
+
+test "a change while the steps are closed is told of until it's been seen, though the count is the same" {
+  tab = at_second_step()
+  tab.click("Done")
+  tab.click("Flip to the back")
+  tab.type(allowance, "0")
+  for _ in 0..2 {
+    tab.reload()
+    tab.press("escape")
+    tab.click(offer)
+    expect_at(tab, "Step 1 of 3", is_told: true)
+  }
+
+  tab.click("Done")
+  tab.click(offer)
+  expect_at(tab, "Step 1 of 3")
+}
+
+test "someone who is still at step 1 is told too" {
+  tab = open_steps(poppy_butter_poppy())
+  open_other_back().type(allowance, "0")
+  expect_at(tab, "Step 1 of 3", is_told: true)
+}
+
+test "choices that leave the route as it was keep the step" {
+  tab = at_second_step()
+  other = open_other_back()
+  other.type(allowance, "50")
+  other.type("Longest thread", "20")
+  other.click("Tidy the back")
+  expect_at(tab, "Step 2 of 3")
+}
+
+test "a stray stroke that's undone doesn't lose the step" {
+  tab = at_second_step()
+  tab.click("Done")
+  drag(tab, [(-300, 0)])
+  tab.click(offer)
+  expect_at(tab, "Step 1 of 4", is_told: true)
+  tab.click("Undo")
+  expect_at(tab, "Step 2 of 3")
+}
+
+test "two tabs are at the same step" {
+  tab = at_second_step()
+  other = open_tab("/")
+  other.click(offer)
+  expect_at(other, "Step 2 of 3")
+  other.click("Next")
+  expect_at(tab, "Step 3 of 3")
+}
+
+test "a tab that was frozen doesn't go on in a route that has changed" {
+  (changes_piece, button) = (each(true, false), each("Next", "Done"))
+  tab = at_second_step()
+  if changes_piece {
+    add_unheard(tab, knot(:poppy, at(250, 0)))
+  } else {
+    tab.store(:local, "habits", `{"allowance":0,"is_tidy":false}`, is_heard: false)
+  }
+
+  tab.click(button)
+  if button == "Done" { tab.click(offer) }
+  expect_at(tab, "Step 1 of 3", is_told: true)
+}
+
+test "a tab that was frozen opens at the step that another got to" {
+  tab = at_second_step()
+  second = tab.stored(:unsent, "bookmark")
+  tab.click("Previous")
+  tab.click("Done")
+  tab.store(:unsent, "bookmark", second, is_heard: false)
+  tab.click(offer)
+  expect_at(tab, "Step 2 of 3")
+}
+
+test "the steps can be followed when the saved step can't be read, or storage is full" {
+  tab = open_with(poppy_butter_poppy())
+  tab.store(:unsent, "bookmark", each("garbage", `{"route":"","position":-1}`))
+  tab.set_storage_full(each(false, true))
+  tab.click(offer)
+  for number in 1..=3 {
+    expect_at(tab, "Step {number} of 3")
+    tab.press_in("Next", "enter")
+  }
+}
