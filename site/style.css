@@ -109,3 +109,34 @@ h1 em { color: var(--brass) }
 
   h1 { font-size: 1.55rem }
 }
+
+/* On a small screen, the hoop and the steps fill the window, so that they're in view together. */
+@media (max-width: 56rem), (max-height: 30rem) {
+  .workroom.stepping {
+    gap: 0 0.75rem;
+    height: 100dvh;
+    min-height: 0;
+    padding: 0.5rem 0.75rem;
+  }
+
+  .stepping > header :is(h1, p) { display: none }
+
+  .workroom.stepping > header .alert { margin-block: 0 0.5rem }
+
+  .stepping .panel { padding: 0.9rem 1rem }
+}
+
+@media (max-width: 56rem) and (orientation: portrait) {
+  .workroom.stepping {
+    grid-template:
+      "title" auto
+      "stage" min(100vw + 2.25rem, 100dvh - 19rem) "." 0.5rem
+      "panel" minmax(0, 1fr) / minmax(0, 1fr);
+  }
+}
+
+@media (max-width: 56rem) and (orientation: landscape) {
+  .workroom.stepping {
+    grid-template: "stage title" auto "stage panel" minmax(0, 1fr) / minmax(0, 1fr) 18rem;
+  }
+}

@@ -32,6 +32,9 @@ pub fn perform(chosen: Action) {
       sewing.toggle_replay()
     }
     :open_steps => steps.open()
-    :stop => steps.close()
+    :stop => {
+      if steps.is_open { Window.focus("open-steps") }
+      steps.close()
+    }
   }
 }

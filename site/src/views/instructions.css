@@ -41,8 +41,12 @@ section.steps {
 
 .moves button { min-height: 2.75rem }
 
+.alert {
+  margin: 0;
+  padding: 0.4rem 0.6rem;
+}
+
 ol {
-  position: relative;
   flex: 1 1 auto;
   min-height: 3rem;
   margin: 0;

@@ -1,5 +1,7 @@
 // The order of work, with one step current.
+import browser
 import icons { Icon }
+import widgets/list_keys
 import ../commands { perform }
 import ../rules/step { Step }
 import ../state/steps
@@ -24,8 +26,8 @@ pub view Steps() {
         "Previous"
       </button>
       <button
-        id="next-step"
         class="primary"
+        autofocus
         aria-disabled={steps.position == steps.all.size - 1}
         on.click={steps.go_to(steps.position + 1)}
       >
@@ -47,12 +49,34 @@ view Current(step: Step) {
   </div>
 }
 
+fn move_in_list(event: KeyEvent) {
+  move = list_keys.move_for(event.key, :column) else return
+  event.prevent_default()
+  next = list_keys.item_after(move, steps.position, steps.all.size, :stop, _ => true) else return
+  steps.go_to(next)
+  Window.focus("step-{steps.position}")
+}
+
+// Tab stops only at the current step, and the arrows go to the others.
 view StepList() {
-  <ol id="step-list" aria-label="Every step">
+  // This scrolls the list and nothing round it, so that the hoop and Next stay in view.
+  task reveal_current {
+    restart on steps.position, steps.has_route_changed
+
+    await next_draw()
+    list = document.element("ol#step-list")
+    row = list.query_selector("[aria-current=step]")?.get_bounding_client_rect() else return
+    shown = list.get_bounding_client_rect()
+    list.scroll_top += min(row.top - shown.top, max(row.bottom - shown.bottom, 0.0))
+  }
+
+  <ol id="step-list" aria-label="Every step" on.keydown={move_in_list(event)}>
     for i, step in steps.all key i {
       <li>
         <button
+          id="step-{i}"
           class="plain"
+          tabindex={if i == steps.position { 0 } else { -1 }}
           aria-current={if i == steps.position { "step" } else { "false" }}
           on.click={steps.go_to(i)}
         >

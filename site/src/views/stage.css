@@ -51,4 +51,6 @@
     padding-block: 1.25rem 2.5rem;
     container-type: inline-size;
   }
+
+  :global(.stepping) .stage { container-type: size }
 }

@@ -1,0 +1,85 @@
+// The steps can be followed by keyboard, and on a phone.
+import test_tabs { BoundingBox, BrowserTab, css, wait }
+import ./helpers { current_step, open_back, open_steps, open_with, pick_step }
+import ./samples { poppy_butter_poppy }
+import ./sketch/patterns { sprig }
+
+with test_tabs
+
+const offer = "Sew it step by step"
+const current_row = "[aria-current=step]"
+
+// This allows for an edge that falls within a pixel.
+fn is_inside(inner: BoundingBox, outer: BoundingBox) -> Bool {
+  inner.x > outer.x - 1.0
+    and inner.y > outer.y - 1.0
+    and inner.x + inner.width < outer.x + outer.width + 1.0
+    and inner.y + inner.height < outer.y + outer.height + 1.0
+}
+
+fn expect_in_view(tab: BrowserTab, width: Int, height: Int) {
+  window = BoundingBox { x: 0, y: 0, width: F64(width), height: F64(height) }
+  (hoop, panel) = (tab.bounding_box(css(".hoop")), tab.bounding_box(css(".panel")))
+  expect is_inside(hoop, window) and is_inside(panel, window) and not hoop.overlaps(panel)
+  for target in [css(".current"), "Next"] { expect is_inside(tab.bounding_box(target), panel) }
+  expect not tab.overflows_horizontally(css("html"))
+}
+
+test "the steps work by keyboard" {
+  tab = open_with(poppy_butter_poppy())
+  tab.press_in(offer, "enter")
+  for key in ["enter", "space", "enter"] { tab.press(key) }
+  expect current_step(tab) == "Step 3 of 3" and tab.is_focused("Next")
+  tab.press("shift+tab")
+  tab.press("enter")
+  expect current_step(tab) == "Step 2 of 3" and tab.is_focused("Previous")
+
+  tab.press("tab")
+  tab.press("tab")
+  for (key, number) in [("up", 1), ("up", 1), ("end", 3), ("down", 3), ("home", 1), ("down", 2)] {
+    expect tab.is_focused(css(current_row))
+    tab.press(key)
+    expect current_step(tab) == "Step {number} of 3"
+  }
+
+  tab.press("f")
+  expect current_step(tab) == "Step 2 of 3" and tab.is_visible("Flip to the front")
+  tab.press("escape")
+  expect tab.is_focused(offer)
+  tab.press("enter")
+  tab.press_in("Done", "enter")
+  expect current_step(tab) is none and tab.is_focused(offer)
+}
+
+test "on a phone, Next goes through all 103 of the sprig's steps with the hoop in view" {
+  set_time_limit(5m)
+  tab = open_back(sprig())
+  tab.resize(360, 740)
+  tab.type("Longest thread", "20")
+  tab.click("Flip to the front")
+  tab.tap(offer)
+  wait(1s)
+  next = tab.bounding_box("Next")
+  for number in 1..=103 {
+    if number > 1 { tab.tap("Next") }
+    expect current_step(tab) == "Step {number} of 103" and tab.bounding_box("Next") == next
+    expect_in_view(tab, 360, 740)
+    expect is_inside(tab.bounding_box(css(current_row)), tab.bounding_box(css("#step-list")))
+  }
+
+  expect tab.bounding_box(css(".hoop")).width > 320.0
+}
+
+test "they stay in view on a smaller phone or one on its side, even with the notice" {
+  set_time_limit(120s)
+  tab = open_steps(poppy_butter_poppy())
+  pick_step(tab, 3)
+  tab.store(:local, "habits", `{"allowance":0,"is_tidy":false}`)
+  for (width, height) in [(360, 740), (320, 560), (740, 360), (915, 412)] {
+    tab.resize(width, height)
+    wait(50ms)
+    expect_in_view(tab, width, height)
+    expect is_inside(tab.bounding_box(css(".steps .alert")), tab.bounding_box(css(".panel")))
+    expect tab.bounding_box(css(".hoop")).width > 180.0
+  }
+}
