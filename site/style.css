@@ -140,3 +140,20 @@ h1 em { color: var(--brass) }
     grid-template: "stage title" auto "stage panel" minmax(0, 1fr) / minmax(0, 1fr) 18rem;
   }
 }
+
+@page { margin: 12mm }
+
+@media print {
+  html:has(.stepping),
+  body:has(.stepping) { background: white }
+
+  .workroom.stepping {
+    display: block;
+    height: auto;
+    padding: 0;
+    overflow: visible;
+    background: none;
+  }
+
+  .workroom.stepping > :not(.printout) { display: none }
+}

@@ -11,6 +11,7 @@ import ./state/work
 import ./views/earlier { EarlierPieces }
 import ./views/instructions { OfferSteps, Steps }
 import ./views/ledger { Ledger }
+import ./views/printout { Printout }
 import ./views/stage { Stage }
 import ./views/workbox { Workbox }
 
@@ -67,6 +68,7 @@ view Page() {
       }
       <EarlierPieces/>
     </aside>
+    if steps.is_open { <Printout/> }
     <dialog.ConfirmDialog/>
     <toasts.ToastList/>
     <tooltips.Tooltips/>

@@ -21,6 +21,10 @@ pub fn knots_in_three_groups() -> List<Stroke> {
   knots_along(:butter, [-600, -280, -250, -220, -190, -160, -130, -100, 100, 130, 160, 190])
 }
 
+pub fn ivory_and_poppy() -> List<Stroke> {
+  [knot(:ivory, at(-500, 0)), knot(:ivory, at(500, 0)), knot(:poppy, at(300, -400))]
+}
+
 pub fn poppy_butter_poppy() -> List<Stroke> {
   [knot(:poppy, at(100, 0)), knot(:butter, at(0, 200)), knot(:poppy, at(200, 0))]
 }

@@ -41,6 +41,8 @@ section.steps {
 
 .moves button { min-height: 2.75rem }
 
+.print { flex: none }
+
 .alert {
   margin: 0;
   padding: 0.4rem 0.6rem;

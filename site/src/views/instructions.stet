@@ -38,6 +38,10 @@ pub view Steps() {
       <p class="alert warning" role="alert">"The route has changed, so you're back at step 1."</p>
     }
     <StepList/>
+    <button class="small outlined print" on.click={Window.print()}>
+      <Icon name={icons.printer}/>
+      "Print the pattern"
+    </button>
   </section>
 }
 

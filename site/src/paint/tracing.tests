@@ -1,0 +1,10 @@
+import ../rules/helpers { at, sewn }
+
+test "each stitch but a knot is a line from hole to hole" {
+  stitches = [
+    sewn(at(-10, 5), at(30, -8)),
+    sewn(at(0, 0), at(4, 0), kind: :knot),
+    sewn(at(1, 2), at(3, 4), kind: :satin),
+  ]
+  expect stitch_lines(stitches) == "M-10 5L30 -8M1 2L3 4"
+}
