@@ -1,7 +1,8 @@
 // The pattern on paper. A test has the print styles, but isn't split into sheets.
 import test_tabs { BoundingBox, BrowserTab, css, role }
-import ./helpers { current_step, open_steps }
+import ./helpers { current_step, open_back, open_steps }
 import ./samples { ivory_and_poppy, two_lines }
+import ./sketch/patterns { sprig }
 
 with test_tabs
 
@@ -58,4 +59,57 @@ test "paper has only the pattern, and the screen has only the page" {
   }
 
   expect current_step(tab) == "Step 1 of 2"
+}
+
+test "the table, the choices and both steps follow, each with its own map" {
+  tab = open_steps(ivory_and_poppy())
+  tab.click("Flip to the back")
+  tab.set_printing(true)
+  expect tab.texts(css(".figures tr"))
+    == ["Color Cuts Front Back Needed", "Ivory 1 2.5 13.0 15.5", "Poppy 1 1.3 3.0 4.3"]
+  expect tab.texts(css(".printout h2")) == ["Thread needed: 19.8 cm in all", "Steps"]
+  expect tab.has_text(css(".printout"), "Nothing is added for holding the needle.")
+  expect tab.texts(css(".choices li"))
+    == ["Bare cloth a dark thread may cross: 10 mm", "Longest thread: 50 cm", "Tidy the back: no"]
+  expect tab.texts(css(".printout ol li")) == [
+    "Step 1 Ivory, 2 stitches Start a new thread of 15.5 cm. Fasten off.",
+    "Step 2 Poppy, 1 stitch Start a new thread of 4.3 cm. Fasten off.",
+  ]
+  expect on_map(tab, 1, ".knot") == [(-50, 0), (50, 0)] and on_map(tab, 2, ".knot") == [(30, -40)]
+  expect on_map(tab, 1, ".first-hole") == [(-50, 0)]
+}
+
+// Where these marks are on a step's map, in whole millimeters of the cloth.
+fn on_map(tab: BrowserTab, number: Int, selector: Str) -> List<(Int, Int)> {
+  rim = tab.bounding_box(css(".printout li:nth-child({number}) .rim"))
+  scale = 136.0 * pixels_per_mm / rim.width
+  tab.bounding_boxes(css(".printout li:nth-child({number}) {selector}")).map(box => {
+    (x, y) = place_in(rim, box)
+    ((x * scale).round().to_int_clamped(), (y * scale).round().to_int_clamped())
+  })
+}
+
+test "the printout has the choices that were made, and their route" {
+  tab = open_back(two_lines())
+  tab.type("Bare cloth a dark thread may cross", "3")
+  tab.type("Longest thread", "20")
+  tab.click("Tidy the back")
+  tab.click("Sew it step by step")
+  tab.set_printing(true)
+  expect tab.texts(css(".choices li"))
+    == ["Bare cloth a dark thread may cross: 3 mm", "Longest thread: 20 cm", "Tidy the back: yes"]
+  expect tab.texts(css(".figures tbody tr")) == ["Sage 2 15.7 13.6 29.3"]
+  expect on_map(tab, 1, ".lines") == [(0, 0)] and on_map(tab, 2, ".lines") == [(0, 10)]
+}
+
+// A wider page would be shrunk to fit, and the front with it.
+test "the sprig's printout has all 49 steps, and fits between A4's margins" {
+  set_time_limit(120s)
+  tab = open_steps(sprig())
+  on_screen = tab.texts(css("#step-list li")).map(words => "Step {words}")
+  tab.resize(702, 1000)
+  tab.set_printing(true)
+  expect on_screen.size == 49 and tab.texts(css(".printout ol li")) == on_screen
+  expect tab.count(css(".map")) == 49 and tab.count(css(".figures tbody tr")) == 15
+  expect not tab.overflows_horizontally(css("html"))
 }

@@ -103,7 +103,7 @@ view Lengths() {
   </section>
 }
 
-view UsageCell(usage: Usage, field: Text) {
+pub view UsageCell(usage: Usage, field: Text) {
   match field {
     "floss" => <button
       class="plain color"

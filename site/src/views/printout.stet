@@ -1,12 +1,22 @@
 // The pattern on paper, which is printed in place of the page while the steps are open.
-import ../paint/tracing { stitch_lines }
-import ../rules/cloth { sewing_radius }
+import extra/data_table
+import ../paint/tracing { rough_shape, stitch_lines }
+import ../rules/cloth { millimeter, sewing_radius }
+import ../rules/step { Step }
 import ../rules/stitch { Stitch }
+import ../rules/usage { Usage, in_centimeters, usages }
+import ../state/back
+import ../state/steps
 import ../state/work
+import ./ledger { UsageCell }
+import ./wording { how_to_end, how_to_start, what_to_sew }
 
 pub view Printout() {
   <article class="printout">
     <Tracing/>
+    <Lengths/>
+    <Choices/>
+    <EveryStep/>
   </article>
 }
 
@@ -22,6 +32,69 @@ view Tracing() {
       "The front at true size. If this bar isn't 50 mm long, print again at 100%."
     </figcaption>
   </figure>
+}
+
+view Lengths() {
+  live rows = usages(back.plan).sorted_by(usage => -usage.needed)
+  live columns = [
+    ("floss", "Color"), ("cuts", "Cuts"), ("front", "Front"), ("back", "Back"), ("needed", "Needed"),
+  ].map(((field, label)) => data_table.column(field, label, sortable: false))
+  live table = data_table.table(@rows, row => row.floss.name, @columns)
+
+  <h2>"Thread needed: {in_centimeters(back.plan.needed())} cm in all"</h2>
+  <p>"Lengths are in cm. Nothing is added for holding the needle."</p>
+  <data_table.Table
+    table={@table}
+    label="Thread needed, in centimeters"
+    cards={false}
+    cell={PlainCell}
+    class="figures"
+  />
+}
+
+view PlainCell(usage: Usage, field: Text) {
+  if field == "floss" { {usage.floss.title} } else { <UsageCell usage={usage} field={field}/> }
+}
+
+view Choices() {
+  <ul class="choices">
+    <li>"Bare cloth a dark thread may cross: {back.habits.allowance / millimeter} mm"</li>
+    <li>"Longest thread: {back.habits.longest_cm} cm"</li>
+    <li>"Tidy the back: {if back.habits.is_tidy { "yes" } else { "no" }}"</li>
+  </ul>
+}
+
+view EveryStep() {
+  <h2>"Steps"</h2>
+  <p class="legend">"Each map is of the front, with a ring round the step's first hole."</p>
+  <svg class="shapes" aria-hidden="true">
+    <defs><path id="rough-shape" d={rough_shape(work.front)}/></defs>
+  </svg>
+  <ol>
+    for i, step in steps.all key i {
+      <li>
+        <StepMap step={step}/>
+        <p>
+          <strong>"Step {i + 1}"</strong>
+          <br/>
+          {what_to_sew(step)}
+          <br/>
+          {how_to_start(step)}
+          <br/>
+          {how_to_end(step)}
+        </p>
+      </li>
+    }
+  </ol>
+}
+
+view StepMap(step: Step) {
+  <svg class="map" viewBox="-760 -760 1520 1520" role="img" aria-label="Where the step lies">
+    <circle class="rim" r={sewing_radius}/>
+    <use href="#rough-shape" fill="#d4d4d4"/>
+    <Stitches stitches={step.stitches} dot={20}/>
+    <circle class="first-hole" cx={step.first_hole().x} cy={step.first_hole().y} r="60"/>
+  </svg>
 }
 
 // A knot is a dot of this radius, where its needle comes up.
