@@ -18,7 +18,9 @@ pub var gesture: Gesture? = none
 var unpicker: (Point, F64)? = none
 
 // The position of the stroke that a press would unpick.
-pub live aimed_at = if tools.is_unpicking and not steps.is_open and @unpicker is some((point, reach)) {
+pub live aimed_at = if tools.is_unpicking
+    and not steps.is_open
+    and @unpicker is some((point, reach)) {
   stroke_at(point, reach, work.runs_by_stroke)
 } else {
   none

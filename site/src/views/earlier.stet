@@ -32,7 +32,8 @@ fn picture_when_near(element: HTMLElement, key: Text) {
   ).observe(element)
 }
 
-// It's only hidden while the back is up or the steps are open, so that a flip doesn't paint every picture again.
+// It's only hidden while the back is up or the steps are open, so that a flip doesn't paint every
+// picture again.
 pub view EarlierPieces() {
   if shelf.pieces.is_empty() { return }
   <section hidden={back.is_up or steps.is_open}>

@@ -10,7 +10,12 @@ import ./bobbin { Bobbin }
 import ./wording { how_to_end, how_to_start, what_to_sew }
 
 pub view OfferSteps() {
-  <button id="open-steps" class="outlined" disabled={work.front.is_empty()} on.click={perform(:open_steps)}>
+  <button
+    id="open-steps"
+    class="outlined"
+    disabled={work.front.is_empty()}
+    on.click={perform(:open_steps)}
+  >
     <Icon name={icons.list_ordered}/>
     "Sew it step by step"
   </button>
@@ -22,7 +27,11 @@ pub view Steps() {
     <button class="small outlined done" on.click={perform(:stop)}>"Done"</button>
     // These are never disabled, which would take the focus from them at the ends.
     <div class="moves">
-      <button class="outlined" aria-disabled={steps.position == 0} on.click={steps.go_to(steps.position - 1)}>
+      <button
+        class="outlined"
+        aria-disabled={steps.position == 0}
+        on.click={steps.go_to(steps.position - 1)}
+      >
         "Previous"
       </button>
       <button

@@ -23,7 +23,13 @@ pub view Printout() {
 // Every color is black here, so that the palest can be traced through linen.
 view Tracing() {
   <figure class="tracing">
-    <svg viewBox="-700 -700 1400 1500" width="140mm" height="150mm" role="img" aria-label="The front">
+    <svg
+      viewBox="-700 -700 1400 1500"
+      width="140mm"
+      height="150mm"
+      role="img"
+      aria-label="The front"
+    >
       <circle class="rim" r={sewing_radius}/>
       <Stitches stitches={work.front} dot={6}/>
       <rect class="bar" x="-250" y="770" width="500" height="15"/>
@@ -37,7 +43,8 @@ view Tracing() {
 view Lengths() {
   live rows = usages(back.plan).sorted_by(usage => -usage.needed)
   live columns = [
-    ("floss", "Color"), ("cuts", "Cuts"), ("front", "Front"), ("back", "Back"), ("needed", "Needed"),
+    ("floss", "Color"), ("cuts", "Cuts"), ("front", "Front"), ("back", "Back"),
+    ("needed", "Needed"),
   ].map(((field, label)) => data_table.column(field, label, sortable: false))
   live table = data_table.table(@rows, row => row.floss.name, @columns)
 
