@@ -90,6 +90,14 @@ pub fn Plan.new(runs: [Run], habits: Habits) -> Plan {
   Plan { ..tidy, saving }
 }
 
+pub proof fn tidying_takes_no_more(runs: [Run], habits: Habits) {
+  claim if Plan(runs, habits) returns chosen and Plan(runs, habits.untidied()) returns untidy {
+    chosen.length() <= untidy.length()
+      and chosen.needed() <= untidy.needed()
+      and chosen.saving == untidy.needed() - chosen.needed()
+  }
+}
+
 fn shorter_way(runs: [Run], cover: Cover, habits: Habits) -> Plan {
   as_drawn = follow(drawn_order(runs), runs, cover, habits)
 
@@ -102,12 +110,14 @@ fn shorter_way(runs: [Run], cover: Cover, habits: Habits) -> Plan {
 
 fn follow(turns: [Turn], runs: [Run], cover: Cover, habits: Habits) -> Plan {
   proved require sews_all(turns, runs) and keeps_layers(turns, runs)
-  claim result.habits == habits and result.turns == turns
+  claim result.habits == habits and result.turns == turns and result.saving == 0
   claim leaves_front_alone(result, runs)
   claim is_cut_for(result, cover.front, habits)
 
   stitches = sewing_order(turns, runs)
   in_turn = turns.map(turn => runs[turn])
+  proof flat_map_same(in_turn, run => run.stitches, turns, turn => runs[turn].stitches)
+  prove in_turn.flat_map(run => run.stitches) == stitches
   skeins = Floss.all.map(floss => Skein { floss, threads: route(floss, in_turn, cover, habits) })
   Plan { habits, turns, stitches, skeins }
 }

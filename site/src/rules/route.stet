@@ -1,11 +1,13 @@
 // Takes one color from stitch to stitch, and chooses at each gap between carrying and cutting.
 import json { Json }
-import ./cloth { Point, centimeter, distance, millimeter }
+import ./cloth { Point, centimeter, distance, fits_the_cloth, millimeter }
 import ./cover { Cover, bare_between }
 import ./floss { Floss }
-import ./run { Run, front_of }
+import ./run { Run }
 import ./stitch { Stitch }
-import ./thread { Thread, tail_length }
+import ./thread { Thread, length_as_one, tail_length }
+
+part proofs/route
 
 pub const max_allowance = 100 * millimeter
 
@@ -60,8 +62,13 @@ pub spec fn is_well_cut(threads: [Thread], floss: Floss, front: [Stitch], habits
   (every thread in threads { is_well_carried(thread, floss, front, habits) })
     and (every i in 1..threads.size {
       calls_for_cut(floss, threads[i - 1].last_hole(), threads[i].first_hole(), front, habits)
-        or threads[i - 1].length_with(threads[i]) > habits.longest()
+        or length_as_one(threads[i - 1], threads[i]) > habits.longest()
     })
+}
+
+spec fn is_sound(threads: [Thread], floss: Floss, front: [Stitch], habits: Habits) -> Bool {
+  is_well_cut(threads, floss, front, habits)
+    and every thread in threads { thread.length <= habits.longest() }
 }
 
 fn should_cut(floss: Floss, from: Point, to: Point, cover: Cover, habits: Habits) -> Bool {
@@ -72,23 +79,39 @@ fn should_cut(floss: Floss, from: Point, to: Point, cover: Cover, habits: Habits
   floss.is_dark() and cover.bare_length(from, to) > habits.allowance
 }
 
+spec fn stitches_in(runs: [Run], floss: Floss) -> [Stitch] {
+  runs.flat_map(run => run.stitches).filter(stitch => stitch.floss == floss)
+}
+
 // The threads that sew this color's runs, in the order in which they're given.
 pub fn route(floss: Floss, runs: [Run], cover: Cover, habits: Habits) -> List<Thread> {
-  claim stitches_of(result) == front_of(runs).filter(stitch => stitch.floss == floss)
-  claim is_well_cut(result, floss, cover.front, habits)
-  claim every thread in result { thread.length <= habits.longest() }
+  claim stitches_of(result) == stitches_in(runs, floss)
+  claim is_sound(result, floss, cover.front, habits)
 
   var threads = List<Thread>()
   for done, run in runs {
-    invariant stitches_of(threads) == front_of(runs[..done]).filter(sewn => sewn.floss == floss)
-    invariant is_well_cut(threads, floss, cover.front, habits)
-    invariant every thread in threads { thread.length <= habits.longest() }
+    invariant stitches_of(threads) == stitches_in(runs[..done], floss)
+    invariant is_sound(threads, floss, cover.front, habits)
 
-    if run.first().floss != floss { continue }
-    for part in parts_of(run, cover, habits) { sew_part(edit threads, part, floss, cover, habits) }
+    proof one_more_run(runs, done, floss)
+    if run.first().floss == floss { sew_run(edit threads, run, cover, habits) }
   }
 
   threads
+}
+
+fn sew_run(edit threads: List<Thread>, run: Run, cover: Cover, habits: Habits) {
+  proved require is_sound(threads, run.first().floss, cover.front, habits)
+  claim is_sound(threads, run.first().floss, cover.front, habits)
+  claim stitches_of(threads) == stitches_of(old threads) + run.stitches
+
+  parts = parts_of(run, cover, habits)
+  for done, part in parts {
+    invariant is_sound(threads, run.first().floss, cover.front, habits)
+    invariant stitches_of(threads) == stitches_of(old threads) + stitches_of(parts[..done])
+
+    sew_part(edit threads, part, run.first().floss, cover, habits)
+  }
 }
 
 // The threads that a run would take by itself, if thread never ran out.
@@ -98,9 +121,16 @@ fn parts_of(run: Run, cover: Cover, habits: Habits) -> List<Thread> {
     is_well_carried(part, run.first().floss, cover.front, habits)
   }
 
+  claim every part in result {
+    every stitch in part.stitches() { stitch.is_on_cloth() }
+  }
+
   var parts = List<Thread>()
   for done, stitch in run.stitches {
     invariant stitches_of(parts) == run.stitches[..done]
+    invariant every part in parts {
+      every sewn in part.stitches() { sewn.is_on_cloth() }
+    }
 
     if parts.last() is some(last)
         and not should_cut(stitch.floss, last.last_hole(), stitch.up, cover, habits) {
@@ -115,18 +145,37 @@ fn parts_of(run: Run, cover: Cover, habits: Habits) -> List<Thread> {
 
 // A join shows, so a part is kept whole unless it's too long for any thread.
 fn sew_part(edit threads: List<Thread>, part: Thread, floss: Floss, cover: Cover, habits: Habits) {
+  proved require is_sound(threads, floss, cover.front, habits)
+  proved require is_well_carried(part, floss, cover.front, habits)
+  proved require every stitch in part.stitches() { stitch.is_on_cloth() }
+  claim is_sound(threads, floss, cover.front, habits)
+  claim stitches_of(threads) == stitches_of(old threads) + part.stitches()
+
   if part.length <= habits.longest() { return sew_whole(edit threads, part, floss, cover, habits) }
-  for stitch in part.stitches() {
+  stitches = part.stitches()
+  for done, stitch in stitches {
+    invariant is_sound(threads, floss, cover.front, habits)
+    invariant stitches_of(threads) == stitches_of(old threads) + stitches[..done]
+
+    proof fits_the_cloth(stitch.up, stitch.down)
     sew_whole(edit threads, Thread(stitch), floss, cover, habits)
   }
 }
 
 // Goes on with the last thread if it may be carried to `next` and has enough left.
 fn sew_whole(edit threads: List<Thread>, next: Thread, floss: Floss, cover: Cover, habits: Habits) {
+  proved require is_sound(threads, floss, cover.front, habits)
+  proved require is_well_carried(next, floss, cover.front, habits)
+  proved require next.length <= habits.longest()
+  claim is_sound(threads, floss, cover.front, habits)
+  claim stitches_of(threads) == stitches_of(old threads) + next.stitches()
+
   if threads.last() is some(last)
       and last.length_with(next) <= habits.longest()
       and not should_cut(floss, last.last_hole(), next.first_hole(), cover, habits) {
+    spec before = threads
     threads[threads.size - 1].join(next)
+    proof last_one_grew(before, threads, next.stitches())
   } else {
     threads.push(next)
   }

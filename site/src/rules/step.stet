@@ -20,37 +20,70 @@ spec fn is_waiting(floss: Floss, steps: [Step]) -> Bool {
   }
 }
 
+// A thread is picked up just when one is waiting, so none is dropped half used either.
+spec fn can_be_followed(steps: [Step]) -> Bool {
+  every i, step in steps {
+    (step.new_thread is none) == is_waiting(step.floss, steps[..i])
+  }
+}
+
+spec fn asks_for_at_most(steps: [Step], longest: Int) -> Bool {
+  every step in steps {
+    if step.new_thread is some(length) { length * millimeter <= longest }
+  }
+}
+
 // How many threads a color has started, and how many stitches the latest still has to make.
-data Needle { started: Int = 0, left: Int = 0 }
+data Needle { started: Size = 0, left: Size = 0 }
 
 pub fn steps_of(plan: Plan) -> List<Step> {
   // Following them sews every stitch once, in the route's order.
   claim result.flat_map(step => step.stitches) == plan.stitches
-
-  // A thread is picked up just when one is waiting.
-  claim every i, step in result {
-    (step.new_thread is none) == is_waiting(step.floss, result[..i])
-  }
+  claim can_be_followed(result)
+  claim asks_for_at_most(result, plan.habits.longest())
 
   var needles = List.filled(Floss.all.size, Needle {})
   var steps = List<Step>()
-  for stitch in plan.stitches {
-    floss = stitch.floss
-    edit needle = needles[Int(floss)]
+  for done, stitch in plan.stitches {
+    invariant steps.flat_map(step => step.stitches) == plan.stitches[..done]
+    invariant can_be_followed(steps) and asks_for_at_most(steps, plan.habits.longest())
+    invariant every floss: Floss { is_waiting(floss, steps) == (needles[Int(floss)].left > 0) }
+
+    edit needle = needles[Int(stitch.floss)]
+    var new_thread: Int? = none
     if needle.left == 0 {
-      thread = plan.skeins[Int(floss)].threads[needle.started]
+      thread = plan.skeins[Int(stitch.floss)].threads[needle.started]
       needle = Needle { started: needle.started + 1, left: thread.stitches().size }
       new_thread = thread.length.ceil_div(millimeter)
-      steps.push(Step { floss, stitches: [], new_thread, fastens_off: false })
-    } else if steps[steps.size - 1].floss != floss {
-      steps.push(Step { floss, stitches: [], new_thread: none, fastens_off: false })
     }
 
     needle.left -= 1
-    edit step = steps[steps.size - 1]
-    step.stitches.push(stitch)
-    step.fastens_off = needle.left == 0
+    add_stitch(edit steps, stitch, new_thread, needle.left == 0)
   }
 
   steps
+}
+
+// The stitch joins the last step, if the same thread makes it.
+fn add_stitch(edit steps: List<Step>, stitch: Stitch, new_thread: Int?, fastens_off: Bool) {
+  proved require can_be_followed(steps) and (new_thread is none) == is_waiting(stitch.floss, steps)
+  claim can_be_followed(steps)
+  claim every step in steps {
+    step.new_thread == new_thread or (old steps).any(it => it.new_thread == step.new_thread)
+  }
+
+  claim steps.flat_map(step => step.stitches)
+    == (old steps).flat_map(step => step.stitches) + [stitch]
+  claim every floss: Floss {
+    is_waiting(floss, steps)
+      == if floss == stitch.floss { not fastens_off } else { is_waiting(floss, old steps) }
+  }
+
+  if new_thread is none and steps.last()?.floss == stitch.floss {
+    edit step = steps[steps.size - 1]
+    step.stitches.push(stitch)
+    step.fastens_off = fastens_off
+  } else {
+    steps.push(Step { floss: stitch.floss, stitches: [stitch], new_thread, fastens_off })
+  }
 }

@@ -45,6 +45,7 @@ pub fn Leg.carry(self) -> Carry? {
 
 pub type Thread { pub readonly legs: List<Leg>, pub readonly length: Int }
   claim @length == @legs.sum(leg => leg.length()) + 2 * tail_length
+  claim @length >= 2 * tail_length
   // At every hole, the thread passes through the cloth and goes on from there on the other side.
   claim every i in 1..@legs.size {
     @legs[i].start() == @legs[i - 1].end()
@@ -70,6 +71,10 @@ pub fn Thread.stitches(self) -> List<Stitch> { @legs.filter_map(leg => leg.stitc
 pub fn Thread.carries(self) -> List<Carry> { @legs.filter_map(leg => leg.carry()) }
 
 // One thread that did the work of both would have a carry in place of two of their tails.
+pub spec fn length_as_one(first: Thread, second: Thread) -> Int {
+  first.length + distance(first.last_hole(), second.first_hole()) + second.length - 2 * tail_length
+}
+
 pub fn Thread.length_with(self, next: Thread) -> Int {
   @length + distance(@last_hole(), next.first_hole()) + next.length - 2 * tail_length
 }
@@ -81,7 +86,7 @@ pub fn Thread.join(edit self, next: Thread) {
   claim @carries()
     == old @carries() + [Carry { from: old @last_hole(), to: next.first_hole() }] + next.carries()
   claim @first_hole() == old @first_hole() and @last_hole() == next.last_hole()
-  claim @length == old @length_with(next)
+  claim @length == length_as_one(old self, next)
 
   length = @length_with(next)
   @legs.push(:back(Carry { from: @last_hole(), to: next.first_hole() }))
