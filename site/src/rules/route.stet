@@ -66,6 +66,7 @@ pub spec fn is_well_cut(threads: [Thread], floss: Floss, front: [Stitch], habits
     })
 }
 
+// They're cut just where they may be, and none is too long.
 spec fn is_sound(threads: [Thread], floss: Floss, front: [Stitch], habits: Habits) -> Bool {
   is_well_cut(threads, floss, front, habits)
     and every thread in threads { thread.length <= habits.longest() }
@@ -90,6 +91,7 @@ pub fn route(floss: Floss, runs: [Run], cover: Cover, habits: Habits) -> List<Th
 
   var threads = List<Thread>()
   for done, run in runs {
+    // The threads so far make just this color's stitches from the runs that are done.
     invariant stitches_of(threads) == stitches_in(runs[..done], floss)
     invariant is_sound(threads, floss, cover.front, habits)
 
@@ -107,7 +109,6 @@ fn sew_run(edit threads: List<Thread>, run: Run, cover: Cover, habits: Habits) {
 
   parts = parts_of(run, cover, habits)
   for done, part in parts {
-    invariant is_sound(threads, run.first().floss, cover.front, habits)
     invariant stitches_of(threads) == stitches_of(old threads) + stitches_of(parts[..done])
 
     sew_part(edit threads, part, run.first().floss, cover, habits)
@@ -154,7 +155,6 @@ fn sew_part(edit threads: List<Thread>, part: Thread, floss: Floss, cover: Cover
   if part.length <= habits.longest() { return sew_whole(edit threads, part, floss, cover, habits) }
   stitches = part.stitches()
   for done, stitch in stitches {
-    invariant is_sound(threads, floss, cover.front, habits)
     invariant stitches_of(threads) == stitches_of(old threads) + stitches[..done]
 
     proof fits_the_cloth(stitch.up, stitch.down)

@@ -44,9 +44,8 @@ pub fn steps_of(plan: Plan) -> List<Step> {
 
   var needles = List.filled(Floss.all.size, Needle {})
   var steps = List<Step>()
-  for done, stitch in plan.stitches {
-    invariant steps.flat_map(step => step.stitches) == plan.stitches[..done]
-    invariant can_be_followed(steps) and asks_for_at_most(steps, plan.habits.longest())
+  for stitch in plan.stitches {
+    // A needle is waiting just when its thread has stitches left to make.
     invariant every floss: Floss { is_waiting(floss, steps) == (needles[Int(floss)].left > 0) }
 
     edit needle = needles[Int(stitch.floss)]

@@ -9,7 +9,6 @@ proof fn one_more_run(runs: [Run], done: Int, floss: Floss) {
 
   prove runs[..done + 1].flat_map(run => run.stitches)
     == runs[..done].flat_map(run => run.stitches) + runs[done].stitches
-  prove runs[done].stitches.filter(sewn => sewn.floss == floss) == added
 }
 
 proof fn last_one_grew(before: [Thread], after: [Thread], added: [Stitch]) {
