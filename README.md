@@ -27,11 +27,12 @@ It's a web page written in Stet, whose pages are experimental. It has only been 
 
 **Sew it step by step** lists the route in its order of sewing. A step is as many stitches in a row as one thread makes. It starts a new thread or picks up the one left waiting, and it fastens off or leaves the needle waiting.
 
-- Pick a step from the list, or by Next and Previous. The hoop shows the piece as it stands after that step, on either side, with the step's stitches picked out and its first hole marked. It takes no strokes or unpicking meanwhile.
-- Opening the steps ends a replay, or the following of a color. Done, Escape or a replay closes them.
-- Your step outlasts a reload, and is the same in every tab. If the route is no longer the one that you were following, you're at step 1, and the page says why.
+- Pick a step from the list, where the arrow keys work too, or by Next and Previous. The hoop shows the piece as it stands after that step, on either side, with the earlier steps faded and a ring round the step's first hole. It takes no strokes or unpicking meanwhile, though Undo and Redo still work.
+- Opening the steps ends a replay, or the following of a color. Done, Escape or a replay closes them, and so does emptying the hoop.
+- Your step outlasts a reload, and is the same in every tab. If the route is no longer the one that you were following, you're at step 1, and the page says why. A choice that changes no stitch, cut or order keeps your step.
+- The old step is remembered until you pick a step in the new route, or close the steps on it. Until then, changing the route back returns you to that step.
 
-**Print the pattern,** which is with the steps, prints on A4 or Letter. The first sheet has only the front at true size, with the cloth's 136 mm circle and a 50 mm bar. Then come the table of lengths, your three choices, and every step with a small map.
+**Print the pattern,** which is with the steps, prints on A4 or Letter. The first sheet has only the front at true size, with the cloth's 136 mm circle and a 50 mm bar. Every color is black there, and a knot's dot is where its needle comes up. Then come the table of lengths, your three choices, and every step with a small map. While the steps are open, the browser's own Print gives the same.
 
 ## Keeping your work
 
@@ -49,9 +50,9 @@ The first three rules' proofs hold for any stitches and any settings. They're ab
    - *Proved:* Each leg starts at the hole where the last one ended, and is on the other side. A thread begins and ends with a stitch, so both tails hang on the back. The list of marks for the back has every carry, however short, and both tails of every thread, each with the stitch that makes it. Following a color leaves out only the others. (thread.stet, paint/reverse.stet)
    - *Only tested:* That the marks are mirrored, and are painted where they say.
 2. **A dark thread is cut whenever carrying it would cross more bare cloth than you allow.**
-   - *Proved:* That holds whether or not the back is tidied. A thread is cut between stitches for only two other reasons: the needle would come up through the hole that it just went down, or the back is being tidied and the carry is longer than two new tails. No bare cloth along the middle of a carry is missed. The carry is divided into equal parts of up to 0.05 mm, and a part counts as bare unless one stitch hides all of it. A place is hidden just when it's within some stitch's width. (route.stet, cover.stet, stitch.stet, plan.stet)
+   - *Proved:* That holds whether or not the back is tidied. A thread is cut between stitches for only three other reasons: the needle would come up through the hole that it just went down, the back is being tidied and the carry is longer than two new tails, or one thread would be too long to do the work of those on both sides of the cut. No bare cloth along the middle of a carry is missed. The carry is divided into equal parts of up to 0.05 mm, and a part counts as bare unless one stitch hides all of it. A place is hidden just when it's within some stitch's width. (route.stet, cover.stet, stitch.stet, plan.stet)
    - *Where it stops:* That measure errs on the side of cutting, by up to 0.05 mm at each edge that's crossed, and is then rounded up to 0.1 mm. It follows the middle of the carry, and not its edges.
-   - *Only tested:* Which colors are dark. That the page plans with your allowance and your choice about tidying, which every page test checks after each event. That each kind of stitch has the width given below, and is painted over all the cloth that it counts as hiding, to within a pixel.
+   - *Only tested:* Which colors are dark. That the page plans with your three choices, which every page test checks after each event. That each kind of stitch has the width given below, and is painted over all the cloth that it counts as hiding, to within a pixel.
 3. **Tidying the back never changes the front.**
    - *Proved:* Tidy or not, the threads make exactly the stitches that were drawn, through the same holes and in the same colors. At every point, on a grid of 0.1 mm, the stitches that lie over it or within 0.5 mm of it are sewn in the order that they were drawn. A run of stitches, such as a leaf or a stem, is sewn whole, from its first stitch to its last. An untidied piece is sewn just as it was drawn. (order.stet, tidy.stet, plan.stet)
    - *Only tested:* That a stitch's paint and shadow stay within that 0.5 mm, and that a replay of a tidy route makes the finished front's pixels.
@@ -68,15 +69,27 @@ Three more rules keep your work. Their claims are in site/src/app.stet and site/
    - *Proved:* Only lifting the pointer adds strokes. Neither moving it nor dropping a stroke changes the piece or its steps to undo.
    - *Only tested:* That each kind of interruption drops the stroke, and that a lift sews all of it as one step.
 
+Two more make it fit to sew. Like the first three, their proofs are in site/src/rules, and say nothing of a call that panics.
+
+7. **No thread is longer than your longest, and that choice never changes the front.**
+   - *Proved:* No thread's stitches, coils, carries and two tails add up to more, with each leg rounded up to 0.1 mm. No step asks for a longer one. What's proved in rule 3 holds for every longest thread. (thread.stet, route.stet, plan.stet, step.stet)
+   - *Only tested:* Just where a thread that runs out is cut, and so that a run is kept whole.
+8. **Following the steps sews every stitch once, in the route's order, and never picks up a thread that isn't waiting.**
+   - *Proved:* The steps' stitches, one step after another, are exactly the route's. A step picks up a thread just when the last step of its color left one waiting. (step.stet)
+   - *Only tested:* That the steps start and fasten off just the threads that the back shows, with their colors and lengths, and that a step is as long as it can be.
+
+It's proved too that tidying never takes more thread in all, either exactly or as it's shown, and that the plan's saving is the difference. That holds because every tidy plan is compared with the untidied route, which is kept if it takes less. That it's kept only then is tested. A single color may take more. (plan.stet)
+
 These are **only tested** too:
 
 - Which stitches a stroke becomes, and that one that's well inside the rim always gets some.
-- That tidying never takes more thread in all, either exactly or as it's shown. A single color may take more.
+- That your step is kept, and that a change of route is noticed, even by a tab that was frozen.
+- The printout. Tests measure it and read it back with the print styles on. They can't split it into sheets or see the print dialog open, so those were checked by hand, with PDFs on A4 and Letter.
 - That no change loses another tab's strokes, unless both tabs save within a few milliseconds. The tests can't crash a browser, so they check only that the piece and the earlier ones are in storage that outlasts one.
 - All else that the page shows and does. Page tests read back the table's figures and the canvases' pixels.
 - The saved picture. Tests decode it, and look at both sides. They can't read its captions, so they check the words before they're painted, and that the painted ones follow the length needed.
 
-site/src/promises.tests also tries the first three rules against plain geometry of its own, tidy or not. It uses both patterns, and generated sketches of lines, curves, rings, scribbles and knots of every width. It works out exactly where a carry crosses each edge, and allows no bare cloth over the allowance.
+site/src/promises.tests also tries the first three rules against plain geometry of its own, tidy or not. It uses both patterns, and generated sketches of lines, curves, rings, scribbles and knots of every width. It works out exactly where a carry crosses each edge, and allows no bare cloth over the allowance. It compares their threads and steps with those of a slow model, which is in embroiderer.tests.
 
 None of the first three rules is checked at run time. A saved design or allowance is checked against its limits as it's read.
 
@@ -93,9 +106,11 @@ None of the first three rules is checked at run time. A saved design or allowanc
 
 ## Limits
 
+A printer that's told to scale the page will scale the pattern too, which the 50 mm bar shows.
+
 Drawing, placing a knot and unpicking need a pointer. Everything else works by keyboard too.
 
-There's no limit on a piece's size. Without a GPU, a change to the sprig's back takes about a tenth of a second, and one to a hoop that's crammed with 700 strokes takes about a second.
+There's no limit on a piece's size. Without a GPU, a change to the sprig's back takes about a tenth of a second, and one to a hoop that's crammed with 700 strokes takes one or two seconds. That one has about 2,500 steps at 20 cm. They open in a second, Next takes a quarter of one, and Previous takes one or two.
 
 There's no limit on the number of earlier pieces, other than the room that the browser gives. Each picture is painted as it comes into view, which takes about a third of a second for 700 strokes.
 
@@ -105,11 +120,11 @@ If the browser can't save the hoop's piece, the page says so, and the unsaved st
 
 | In site/src | What it has |
 |-|-|
-| rules/ | Stitches, threads, routing and tidying, in whole numbers, with their claims. The longer proofs are in proofs/ |
+| rules/ | Stitches, threads, routing, tidying and steps, in whole numbers, with their claims. The longer proofs are in proofs/ |
 | sketch/ | Strokes, the stitches that they become, the two patterns, and which pieces are set aside |
-| paint/ | Pictures as lists of marks, and how each mark is painted on a canvas |
-| state/ | The page's vars: the piece, the earlier pieces, the tools, the pointer and the needle |
+| paint/ | Pictures as lists of marks, how each mark is painted on a canvas, and the paths that are printed |
+| state/ | The page's vars: the piece, the earlier pieces, the tools, the pointer, the needle and the current step |
 | views/ | The markup and its styles |
 | decoding/ | A PNG reader for the tests, since this copy of Stet has none |
 
-The page uses Stet's look, icons, data table, dialog, undo, shortcuts, toasts and tooltips. It leaves out extra/zoomable, which pans on a drag where this page draws. It has no menu, since every choice fits in view. The notice of an unreadable piece is the look's alert, since a toast that stayed would cover the earlier pieces. Those are stored as files and not with `storage.records`, which a tab that was frozen can't ask to read again.
+The page uses Stet's look, icons, data table, dialog, undo, shortcuts, list keys, toasts and tooltips. It leaves out extra/zoomable, which pans on a drag where this page draws. The steps are a list of buttons and not a data table, since they have one order and are only picked from. It has no menu, since every choice fits in view. The notices of an unreadable piece and of a changed route are the look's alerts, since a toast that stayed would cover the controls. The earlier pieces are stored as files and not with `storage.records`, which a tab that was frozen can't ask to read again.
