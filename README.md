@@ -13,7 +13,7 @@ It's a web page written in Stet, whose pages are experimental. It has only been 
 
 **On the front,** pick a thread and draw with a mouse, a pen or a finger. A *line* becomes stem stitch. A *leaf*, a *petal* or a *band* becomes satin stitch, and a tap makes a French knot. *Unpick* takes out the stroke that you tap.
 
-**On the back,** set how much bare cloth a dark thread may cross, and see it carried or cut. Set the *longest thread* that your needle takes. *Tidy the back* sews neighbors together, cuts long carries and tucks in the tails. The table has the length of each color. Pick a color there to follow it by itself.
+**On the back,** set how much bare cloth a dark thread may cross, and see it carried or cut. Set the *longest thread* that your needle takes, and some *spare for the needle*. *Tidy the back* sews neighbors together, cuts long carries and tucks in the tails. The table has the length of each color. Pick a color there to follow it by itself.
 
 *Watch it sewn* replays the piece in the order of its route, and you can flip the hoop while it plays. The button at the top right saves a picture of both sides. F flips, Ctrl+Z and Ctrl+Shift+Z undo and redo, and Escape drops a stroke. All that's drawn between a press and its lift is one step, however long it is, though Unpick takes out a scribble in parts of 1,000 points. The piece is kept in your browser, even through a crash, and is the same in every tab, but the steps to undo last only until you reload.
 
@@ -21,9 +21,15 @@ It's a web page written in Stet, whose pages are experimental. It has only been 
 
 **Threads run out.** The longest thread is from 20 to 100 cm, starts at 50, and is kept as the allowance is.
 
-- A thread's length is its stitches, coils, carries and both tails, and may be exactly the longest. Nothing is added for holding the needle.
+- A thread's length is its stitches, coils, carries, both tails and its spare, and may be exactly the longest.
 - A run, such as a leaf, a stem or a knot, is kept whole. If the next won't fit on what's left of the thread, but would on a new one, the thread is cut before it. One that's too long even for that begins on what's left, and is cut before each stitch that wouldn't fit. Where a run is cut for another reason, each part counts as a run.
 - Where tidying would take more thread in all, either exactly or as it's shown, the route stays as it was untidied, with its tails tucked in.
+
+**Spare for the needle** is from 0 to 10 cm, starts at 0, and is kept as the other choices are.
+
+- Each thread has it once, however often it's left waiting. It's in the length that a step tells you to cut, and counts under Back in the table. It's snipped off, so it's never painted.
+- It's part of the longest thread, so more spare can make a thread run out sooner. That changes the route, and so your step, but a spare that moves no cut or stitch doesn't.
+- Tidying counts it in what it saves, and in whether it would take more. It still cuts each carry that's longer than two tails, which is 30 mm whatever the spare is.
 
 **Sew it step by step** lists the route in its order of sewing. A step is as many stitches in a row as one thread makes. It starts a new thread or picks up the one left waiting, and it fastens off or leaves the needle waiting.
 
@@ -32,7 +38,7 @@ It's a web page written in Stet, whose pages are experimental. It has only been 
 - Your step outlasts a reload, and is the same in every tab. If the route is no longer the one that you were following, you're at step 1, and the page says why. A choice that changes no stitch, cut or order keeps your step.
 - The old step is remembered until you pick a step in the new route, or close the steps on it. Until then, changing the route back returns you to that step.
 
-**Print the pattern,** which is with the steps, prints on A4 or Letter. The first sheet has only the front at true size, with the cloth's 136 mm circle and a 50 mm bar. Every color is black there, and a knot's dot is where its needle comes up. Then come the table of lengths, your three choices, and every step with a small map. While the steps are open, the browser's own Print gives the same.
+**Print the pattern,** which is with the steps, prints on A4 or Letter. The first sheet has only the front at true size, with the cloth's 136 mm circle and a 50 mm bar. Every color is black there, and a knot's dot is where its needle comes up. Then come the table of lengths, your four choices, and every step with a small map. While the steps are open, the browser's own Print gives the same.
 
 ## Keeping your work
 
