@@ -34,11 +34,6 @@ pub fn distance(a: Point, b: Point) -> Int {
   if root * root == squared { root } else { root + 1 }
 }
 
-pub proof fn fits_the_cloth(a: Point, b: Point) {
-  require a.is_on_cloth() and b.is_on_cloth()
-  claim distance(a, b) <= 2 * sewing_radius
-}
-
 pub const max_scale = 6 * max_coordinate
 
 // A place that may lie between the points, at (x / scale, y / scale).

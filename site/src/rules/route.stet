@@ -1,6 +1,6 @@
 // Takes one color from stitch to stitch, and chooses at each gap between carrying and cutting.
 import json { Json }
-import ./cloth { Point, centimeter, distance, fits_the_cloth, millimeter }
+import ./cloth { Point, centimeter, distance, millimeter }
 import ./cover { Cover, bare_between }
 import ./floss { Floss }
 import ./run { Run }
@@ -123,14 +123,14 @@ fn parts_of(run: Run, cover: Cover, habits: Habits) -> List<Thread> {
   }
 
   claim every part in result {
-    every stitch in part.stitches() { stitch.is_on_cloth() }
+    every stitch in part.stitches() { stitch.fits_any_thread() }
   }
 
   var parts = List<Thread>()
   for done, stitch in run.stitches {
     invariant stitches_of(parts) == run.stitches[..done]
     invariant every part in parts {
-      every sewn in part.stitches() { sewn.is_on_cloth() }
+      every sewn in part.stitches() { sewn.fits_any_thread() }
     }
 
     if parts.last() is some(last)
@@ -148,7 +148,7 @@ fn parts_of(run: Run, cover: Cover, habits: Habits) -> List<Thread> {
 fn sew_part(edit threads: List<Thread>, part: Thread, floss: Floss, cover: Cover, habits: Habits) {
   proved require is_sound(threads, floss, cover.front, habits)
   proved require is_well_carried(part, floss, cover.front, habits)
-  proved require every stitch in part.stitches() { stitch.is_on_cloth() }
+  proved require every stitch in part.stitches() { stitch.fits_any_thread() }
   claim is_sound(threads, floss, cover.front, habits)
   claim stitches_of(threads) == stitches_of(old threads) + part.stitches()
 
@@ -157,7 +157,6 @@ fn sew_part(edit threads: List<Thread>, part: Thread, floss: Floss, cover: Cover
   for done, stitch in stitches {
     invariant stitches_of(threads) == stitches_of(old threads) + stitches[..done]
 
-    proof fits_the_cloth(stitch.up, stitch.down)
     sew_whole(edit threads, Thread(stitch), floss, cover, habits)
   }
 }

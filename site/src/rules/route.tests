@@ -79,7 +79,8 @@ test "each part of a run that's cut for bare cloth is kept whole by itself" {
   expect threads_for([row(4, 0, floss: :ink), run]) == [(4, 1090), (6, 1490), (6, 1490)]
 }
 
-test "the longest stitch that the cloth has room for fits the shortest thread" {
-  across = [sewn(at(-680, 0), at(680, 0), kind: :knot), sewn(at(679, 0), at(-680, 0), kind: :knot)]
-  expect threads_for([across]) == [(1, 1780), (1, 1779)]
+test "the longest stitch that a run may have leaves 10 cm of the shortest thread" {
+  across = sewn(at(-290, 0), at(290, 0), kind: :knot)
+  expect threads_for([[across]]) == [(1, 1000)]
+  expect across.fits_any_thread() and not Stitch { ..across, down: at(291, 0) }.fits_any_thread()
 }

@@ -6,17 +6,16 @@ pub type Run { pub readonly stitches: List<Stitch>, bounds: Bounds }
   claim @stitches.size > 0
   claim every stitch in @stitches { @bounds.joined(stitch.footprint()) == @bounds }
   claim every stitch in @stitches { stitch.floss == @stitches[0].floss }
-  // So no stitch is too long for a thread of its own.
-  claim every stitch in @stitches { stitch.is_on_cloth() }
+  claim every stitch in @stitches { stitch.is_on_cloth() and stitch.fits_any_thread() }
 
 pub fn Run.new(first: Stitch) -> Run {
-  proved require first.is_on_cloth()
+  proved require first.is_on_cloth() and first.fits_any_thread()
 
   Run { stitches: [first], bounds: first.footprint() }
 }
 
 pub fn Run.add(edit self, stitch: Stitch) {
-  proved require stitch.floss == @first().floss and stitch.is_on_cloth()
+  proved require stitch.floss == @first().floss and stitch.is_on_cloth() and stitch.fits_any_thread()
 
   @bounds = @bounds.joined(stitch.footprint())
   @stitches.push(stitch)

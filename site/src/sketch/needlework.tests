@@ -1,7 +1,7 @@
 import ../rules/cloth { Point }
 import ../rules/helpers { at }
 import ../rules/run { front_of }
-import ./stroke { Nib, Width }
+import ./stroke { Nib, Width, max_points }
 
 fn line(points: List<Point>) -> Stroke { Stroke { floss: :fern, nib: :line, points } }
 
@@ -42,6 +42,18 @@ test "any stroke is sewn on the cloth, in its own color" (stroke: Stroke) {
   for stitch in front_of(runs_of(stroke)) {
     expect stitch.up.is_on_cloth() and stitch.down.is_on_cloth() and stitch.floss == stroke.floss
   }
+}
+
+test "no stroke makes a stitch that takes over 2 cm" (stroke: Stroke) {
+  expect front_of(runs_of(stroke)).all(stitch => stitch.length() <= 200)
+}
+
+test "nor does the longest stroke that there can be" {
+  points =
+    List.filled_by(max_points, i => if i % 2 == 0 { at(-1000, -1000) } else { at(1000, 1000) })
+  stitches =
+    front_of(runs_of(Stroke { floss: :fern, nib: each(Nib.line, Nib.band), width: 16, points }))
+  expect stitches.size > 0 and stitches.all(stitch => stitch.length() <= 200)
 }
 
 type Step = Int where -5 <= it <= 5
