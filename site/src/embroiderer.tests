@@ -11,15 +11,15 @@ import ./rules/tidy { nearest_first }
 import ./sketch/vector { Vector }
 
 // The stitches of each thread, and which thread makes each stitch in the order of sewing.
-pub data Work { threads: List<List<Stitch>> = [], order: List<(Int, Stitch)> = [] }
+pub data Work { spare_cm: Int, threads: List<List<Stitch>> = [], order: List<(Int, Stitch)> = [] }
 
 fn gap(from: Point, to: Point) -> Int {
   (Vector.at(to) - Vector.at(from)).length().ceil().to_int() else panic("it's too far")
 }
 
-fn thread_for(stitches: [Stitch]) -> Int {
+fn Work.thread_for(self, stitches: [Stitch]) -> Int {
   holes = stitches.flat_map(stitch => [stitch.up, stitch.down])
-  var length = 300 + 120 * stitches.count(stitch => stitch.kind == :knot)
+  var length = 300 + 100 * @spare_cm + 120 * stitches.count(stitch => stitch.kind == :knot)
   for i in 1..holes.size { length += gap(holes[i - 1], holes[i]) }
   length
 }
@@ -32,7 +32,7 @@ fn has_to_cut(last: Stitch, next: Stitch, cover: Cover, habits: Habits) -> Bool 
 
 fn sew(runs: [Run], cover: Cover, habits: Habits) -> Work {
   longest = 100 * habits.longest_cm
-  var work = Work {}
+  var work = Work { spare_cm: habits.spare_cm }
   for run in runs {
     stitches = run.stitches
     begins_part = List.filled_by(
@@ -41,12 +41,12 @@ fn sew(runs: [Run], cover: Cover, habits: Habits) -> Work {
     )
     for i, stitch in stitches {
       part = stitches[i..begins_part[i + 1..].find(true).map(n => i + 1 + n) else stitches.size]
-      ahead = if begins_part[i] and thread_for(part) <= longest { part } else { part[..1] }
+      ahead = if begins_part[i] and work.thread_for(part) <= longest { part } else { part[..1] }
       in_needle = work.threads.find_last_where(thread => thread[0].floss == stitch.floss)
       if in_needle is some(thread)
           and work.threads[thread].last() is some(last)
           and not has_to_cut(last, stitch, cover, habits)
-          and thread_for(work.threads[thread] + ahead) <= longest {
+          and work.thread_for(work.threads[thread] + ahead) <= longest {
         work.threads[thread].push(stitch)
         work.order.push((thread, stitch))
       } else {
@@ -63,10 +63,10 @@ pub fn Work.threads_of(self, floss: Floss) -> List<List<Stitch>> {
   @threads.filter(thread => thread[0].floss == floss)
 }
 
-fn Work.length(self) -> Int { @threads.sum(thread => thread_for(thread)) }
+fn Work.length(self) -> Int { @threads.sum(thread => @thread_for(thread)) }
 
 pub fn Work.needed(self) -> Int {
-  Floss.all.sum(floss => @threads_of(floss).sum(thread => thread_for(thread)).ceil_div(10))
+  Floss.all.sum(floss => @threads_of(floss).sum(thread => @thread_for(thread)).ceil_div(10))
 }
 
 pub fn embroider(runs: [Run], habits: Habits) -> Work {
@@ -89,7 +89,7 @@ pub fn Work.steps(self) -> List<Step> {
     steps.push(Step {
       floss: @threads[thread][0].floss,
       stitches: in_a_row.map(turn => turn.1),
-      new_thread: if is_new { thread_for(@threads[thread]).ceil_div(10) } else { none },
+      new_thread: if is_new { @thread_for(@threads[thread]).ceil_div(10) } else { none },
       fastens_off: made[thread] == @threads[thread].size,
     })
   }

@@ -8,7 +8,7 @@ import ./rules/cover { Cover }
 import ./rules/floss { Floss }
 import ./rules/order { sewing_order }
 import ./rules/plan { Plan }
-import ./rules/route { Allowance, Habits, Longest }
+import ./rules/route { Allowance, Habits, Longest, Spare }
 import ./rules/run { Run, front_of }
 import ./rules/step { steps_of }
 import ./rules/stitch { Stitch }
@@ -104,7 +104,7 @@ fn runs_out(first: Thread, second: Thread, habits: Habits) -> Bool {
   holes = stitches.flat_map(stitch => [stitch.up, stitch.down])
   var length = two_tails + 120.0 * F64(stitches.count(stitch => stitch.kind == :knot))
   for i in 1..holes.size { length += length_between(holes[i - 1], holes[i]).ceil() }
-  length > 100.0 * F64(habits.longest_cm)
+  length + 100.0 * F64(habits.spare_cm) > 100.0 * F64(habits.longest_cm)
 }
 
 fn expect_well_cut(runs: [Run], habits: Habits) {
@@ -156,7 +156,7 @@ fn expect_alternating(runs: [Run], habits: Habits) {
   for skein in Plan(runs, habits).skeins {
     var walked = 0.0, legs = 0, stitches = 0
     for thread in skein.threads {
-      walked += two_tails
+      walked += two_tails + 100.0 * F64(habits.spare_cm)
       var needle = thread.first_hole()
       for i, leg in thread.legs {
         (from, to) = match leg {
@@ -187,10 +187,16 @@ test "a dark thread is cut just when it would cross too much bare cloth" (
   patch: Patch,
   allowed: Millimeters,
   longest_cm: Longest,
+  spare_cm: Spare,
 ) {
   set_time_limit(120s)
   for is_tidy in [false, true] {
-    expect_well_cut(sketch(dabs, patch), Habits { allowance: 10 * allowed, is_tidy, longest_cm })
+    expect_well_cut(sketch(dabs, patch), Habits {
+      allowance: 10 * allowed,
+      is_tidy,
+      longest_cm,
+      spare_cm,
+    })
   }
 }
 
@@ -198,20 +204,25 @@ test "sewing in the tidy order leaves the same threads on one another everywhere
   dabs: Dabs,
   patch: Patch,
   allowed: Millimeters,
+  spare_cm: Spare,
 ) {
   set_time_limit(120s)
   runs = sketch(dabs, patch)
-  expect_same_front(runs, Plan(runs, Habits { allowance: 10 * allowed, is_tidy: true }).stitches)
+  expect_same_front(
+    runs,
+    Plan(runs, Habits { allowance: 10 * allowed, is_tidy: true, spare_cm }).stitches,
+  )
 }
 
 test "each thread alternates, and a color's length is that of walking it from hole to hole" (
   dabs: Dabs,
   patch: Patch,
   allowed: Millimeters,
+  spare_cm: Spare,
   is_tidy: Bool,
 ) {
   set_time_limit(120s)
-  expect_alternating(sketch(dabs, patch), Habits { allowance: 10 * allowed, is_tidy })
+  expect_alternating(sketch(dabs, patch), Habits { allowance: 10 * allowed, is_tidy, spare_cm })
 }
 
 test "tidying a sketch never takes more thread" (
@@ -219,15 +230,21 @@ test "tidying a sketch never takes more thread" (
   patch: Patch,
   allowed: Millimeters,
   longest_cm: Longest,
+  spare_cm: Spare,
 ) {
   set_time_limit(120s)
   (runs, allowance) = (sketch(dabs, patch), 10 * allowed)
-  expect_no_more_thread(runs, allowance, longest_cm: longest_cm)
+  expect_no_more_thread(runs, allowance, longest_cm: longest_cm, spare_cm: spare_cm)
 }
 
-fn expect_no_more_thread(runs: [Run], allowance: Allowance, longest_cm: Longest = 50) {
-  tidy = Plan(runs, Habits { allowance, is_tidy: true, longest_cm })
-  untidy = Plan(runs, Habits { allowance, is_tidy: false, longest_cm })
+fn expect_no_more_thread(
+  runs: [Run],
+  allowance: Allowance,
+  longest_cm: Longest = 50,
+  spare_cm: Spare = 0,
+) {
+  tidy = Plan(runs, Habits { allowance, is_tidy: true, longest_cm, spare_cm })
+  untidy = Plan(runs, Habits { allowance, is_tidy: false, longest_cm, spare_cm })
   expect tidy.length() <= untidy.length() and tidy.needed() <= untidy.needed()
 }
 
@@ -326,6 +343,7 @@ test "a sketch has the threads and steps that a slow embroiderer finds" (
   patch: Patch,
   allowed: Millimeters,
   longest_cm: Longest,
+  spare_cm: Spare,
   is_tidy: Bool,
 ) {
   set_time_limit(120s)
@@ -333,6 +351,7 @@ test "a sketch has the threads and steps that a slow embroiderer finds" (
     allowance: 10 * allowed,
     is_tidy,
     longest_cm,
+    spare_cm,
   })
 }
 
@@ -340,8 +359,9 @@ test "so do the patterns and the tangle, at both ends of the sliders" {
   set_time_limit(120s)
   runs = sew(each(sprig(), wreath(), tangle()))
   (allowance, longest_cm) = each((0, 20), (1000, 20), (0, 100), (100, 50))
+  spare_cm: Spare = each(0, 10)
   for is_tidy in [false, true] {
-    expect_as_embroidered(runs, Habits { allowance, is_tidy, longest_cm })
+    expect_as_embroidered(runs, Habits { allowance, is_tidy, longest_cm, spare_cm })
   }
 }
 

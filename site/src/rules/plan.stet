@@ -9,11 +9,12 @@ import ./stitch { Stitch }
 import ./thread { Thread }
 import ./tidy { nearest_first }
 
-// The threads that are cut from one color. A color that isn't used has none.
-pub data Skein { floss: Floss, threads: List<Thread> }
+// The threads that are cut from one color, each with `spare` more than stays on the cloth. A color
+// that isn't used has none.
+pub data Skein { floss: Floss, threads: List<Thread>, spare: Int }
 
 pub fn Skein.front_length(self) -> Int { @threads.sum(thread => thread.front_length()) }
-pub fn Skein.back_length(self) -> Int { @threads.sum(thread => thread.back_length()) }
+pub fn Skein.back_length(self) -> Int { @threads.sum(thread => thread.back_length() + @spare) }
 pub fn Skein.length(self) -> Int { @front_length() + @back_length() }
 
 // In whole millimeters, as it's measured out.
@@ -35,9 +36,10 @@ pub type Plan {
     skein.threads.flat_map(thread => thread.stitches())
       == @stitches.filter(stitch => stitch.floss == skein.floss)
   }
-  // No thread is longer than the needle takes.
+  claim every skein in @skeins { skein.spare == @habits.spare() }
+  // No thread is longer than the needle takes, even with its spare.
   claim every skein in @skeins {
-    every thread in skein.threads { thread.length <= @habits.longest() }
+    every thread in skein.threads { thread.length + @habits.spare() <= @habits.longest() }
   }
 
 pub fn Plan.length(self) -> Int { @skeins.sum(skein => skein.length()) }
@@ -118,6 +120,11 @@ fn follow(turns: [Turn], runs: [Run], cover: Cover, habits: Habits) -> Plan {
   in_turn = turns.map(turn => runs[turn])
   proof flat_map_same(in_turn, run => run.stitches, turns, turn => runs[turn].stitches)
   prove in_turn.flat_map(run => run.stitches) == stitches
-  skeins = Floss.all.map(floss => Skein { floss, threads: route(floss, in_turn, cover, habits) })
+  skeins = Floss.all.map(floss => Skein {
+    floss,
+    threads: route(floss, in_turn, cover, habits),
+    spare: habits.spare(),
+  })
+
   Plan { habits, turns, stitches, skeins }
 }

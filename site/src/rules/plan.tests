@@ -1,5 +1,5 @@
 import ./helpers { at, sewn }
-import ./route { Allowance, Longest }
+import ./route { Allowance, Longest, Spare }
 
 fn dash(x: Int, floss: Floss) -> Run { Run(sewn(at(x, 0), at(x + 20, 0), floss: floss)) }
 
@@ -40,16 +40,26 @@ test "where tidying would take more thread, the route stays as it was untidied" 
   expect tidy.skeins == untidy.skeins and tidy.habits.is_tidy and tidy.saving == 0
 }
 
+// Cutting this carry of 80 mm takes two tails and one more spare.
+test "tidying counts the spare of each thread that it adds" {
+  runs = [dash(-400, :sky), dash(420, :sky)]
+  for (spare, threads, saving) in [(0, 2, 50), (4, 2, 10), (5, 2, 0), (6, 1, 0)] {
+    plan = Plan(runs, Habits { allowance: 0, is_tidy: true, spare_cm: spare })
+    expect skein_of(plan, :sky).threads.size == threads and plan.saving == saving
+  }
+}
+
 type Place = Int where -9 <= it <= 9
 
 test "tidying never takes more thread" (
   dashes: List<(Place, Bool)>,
   allowance: Allowance,
   longest_cm: Longest,
+  spare_cm: Spare,
 ) {
   runs = dashes.map(((place, is_dark)) => dash(place * 60, if is_dark { :ink } else { :sky }))
-  tidy = Plan(runs, Habits { allowance, is_tidy: true, longest_cm })
-  untidy = Plan(runs, Habits { allowance, is_tidy: false, longest_cm })
+  tidy = Plan(runs, Habits { allowance, is_tidy: true, longest_cm, spare_cm })
+  untidy = Plan(runs, Habits { allowance, is_tidy: false, longest_cm, spare_cm })
   expect tidy.length() <= untidy.length()
   expect tidy.saving == untidy.needed() - tidy.needed() and tidy.saving >= 0
 }

@@ -17,12 +17,25 @@ pub type Allowance = Int where 0 <= it <= max_allowance
 // The longest thread that the needle takes, in centimeters.
 pub type Longest = Int where 20 <= it <= 100
 
+// What each thread has to hold the needle by, in centimeters. It's snipped off afterward.
+pub type Spare = Int where 0 <= it <= 10
+
 // A tidy embroiderer also cuts a thread of any color, if two new tails take less than the carry.
-pub data Habits { allowance: Allowance, is_tidy: Bool, longest_cm: Longest = 50 }
+pub data Habits {
+  allowance: Allowance,
+  is_tidy: Bool,
+  longest_cm: Longest = 50,
+  spare_cm: Spare = 0,
+}
+
 pub Habits is Json
 
 pub fn Habits.longest(self) -> Int { @longest_cm * centimeter }
+pub fn Habits.spare(self) -> Int { @spare_cm * centimeter }
 pub fn Habits.untidied(self) -> Habits { Habits { ..self, is_tidy: false } }
+
+// The spare is part of the longest thread, so only this much of one can be left on the cloth.
+fn Habits.usable(self) -> Int { @longest() - @spare() }
 
 pub spec fn stitches_of(threads: [Thread]) -> [Stitch] {
   threads.flat_map(thread => thread.stitches())
@@ -62,14 +75,14 @@ pub spec fn is_well_cut(threads: [Thread], floss: Floss, front: [Stitch], habits
   (every thread in threads { is_well_carried(thread, floss, front, habits) })
     and (every i in 1..threads.size {
       calls_for_cut(floss, threads[i - 1].last_hole(), threads[i].first_hole(), front, habits)
-        or length_as_one(threads[i - 1], threads[i]) > habits.longest()
+        or length_as_one(threads[i - 1], threads[i]) + habits.spare() > habits.longest()
     })
 }
 
 // They're cut just where they may be, and none is too long.
 spec fn is_sound(threads: [Thread], floss: Floss, front: [Stitch], habits: Habits) -> Bool {
   is_well_cut(threads, floss, front, habits)
-    and every thread in threads { thread.length <= habits.longest() }
+    and every thread in threads { thread.length + habits.spare() <= habits.longest() }
 }
 
 fn should_cut(floss: Floss, from: Point, to: Point, cover: Cover, habits: Habits) -> Bool {
@@ -152,7 +165,7 @@ fn sew_part(edit threads: List<Thread>, part: Thread, floss: Floss, cover: Cover
   claim is_sound(threads, floss, cover.front, habits)
   claim stitches_of(threads) == stitches_of(old threads) + part.stitches()
 
-  if part.length <= habits.longest() { return sew_whole(edit threads, part, floss, cover, habits) }
+  if part.length <= habits.usable() { return sew_whole(edit threads, part, floss, cover, habits) }
   stitches = part.stitches()
   for done, stitch in stitches {
     invariant stitches_of(threads) == stitches_of(old threads) + stitches[..done]
@@ -165,12 +178,12 @@ fn sew_part(edit threads: List<Thread>, part: Thread, floss: Floss, cover: Cover
 fn sew_whole(edit threads: List<Thread>, next: Thread, floss: Floss, cover: Cover, habits: Habits) {
   proved require is_sound(threads, floss, cover.front, habits)
   proved require is_well_carried(next, floss, cover.front, habits)
-  proved require next.length <= habits.longest()
+  proved require next.length <= habits.usable()
   claim is_sound(threads, floss, cover.front, habits)
   claim stitches_of(threads) == stitches_of(old threads) + next.stitches()
 
   if threads.last() is some(last)
-      and last.length_with(next) <= habits.longest()
+      and last.length_with(next) <= habits.usable()
       and not should_cut(floss, last.last_hole(), next.first_hole(), cover, habits) {
     spec before = threads
     threads[threads.size - 1].join(next)

@@ -52,9 +52,9 @@ fn row(count: Int, y: Int, floss: Floss = :sky) -> List<Stitch> {
   })
 }
 
-// How many stitches each thread makes and how long it is, when the longest is 20 cm.
-fn threads_for(runs: [List<Stitch>]) -> List<(Int, Int)> {
-  habits = Habits { allowance: 100, is_tidy: false, longest_cm: 20 }
+// How many stitches each thread makes and how much stays on the cloth, when the longest is 20 cm.
+fn threads_for(runs: [List<Stitch>], spare_cm: Spare = 0) -> List<(Int, Int)> {
+  habits = Habits { allowance: 100, is_tidy: false, longest_cm: 20, spare_cm }
   threads = route(runs[0][0].floss, runs.map(run => run_of(run)), Cover(runs.flatten()), habits)
   threads.map(thread => (thread.stitches().size, thread.length))
 }
@@ -62,6 +62,16 @@ fn threads_for(runs: [List<Stitch>]) -> List<(Int, Int)> {
 test "a thread may be exactly the longest, and no more" {
   expect threads_for([row(4, 0), row(4, 150)]) == [(8, 2000)]
   expect threads_for([row(4, 0), row(4, 151)]) == [(4, 1090), (4, 1090)]
+}
+
+test "the spare is part of the longest thread, just once" {
+  expect threads_for([row(2, 0), row(2, 130)], spare_cm: 8) == [(4, 1200)]
+  expect threads_for([row(2, 0), row(2, 131)], spare_cm: 8) == [(2, 690), (2, 690)]
+}
+
+test "a run that fits a new thread only without its spare begins on what's left" {
+  expect threads_for([row(2, 0), row(5, 20)], spare_cm: 7) == [(2, 690), (5, 1290)]
+  expect threads_for([row(2, 0), row(5, 20)], spare_cm: 8) == [(4, 1090), (3, 890)]
 }
 
 test "a run that just fits a new thread is kept whole, and a longer one begins on what's left" {
@@ -79,8 +89,8 @@ test "each part of a run that's cut for bare cloth is kept whole by itself" {
   expect threads_for([row(4, 0, floss: :ink), run]) == [(4, 1090), (6, 1490), (6, 1490)]
 }
 
-test "the longest stitch that a run may have leaves 10 cm of the shortest thread" {
+test "the longest stitch that a run may have fits the shortest thread, with the most spare" {
   across = sewn(at(-290, 0), at(290, 0), kind: :knot)
-  expect threads_for([[across]]) == [(1, 1000)]
+  expect threads_for([[across]], spare_cm: 10) == [(1, 1000)]
   expect across.fits_any_thread() and not Stitch { ..across, down: at(291, 0) }.fits_any_thread()
 }

@@ -15,7 +15,9 @@ pub fn Run.new(first: Stitch) -> Run {
 }
 
 pub fn Run.add(edit self, stitch: Stitch) {
-  proved require stitch.floss == @first().floss and stitch.is_on_cloth() and stitch.fits_any_thread()
+  proved require stitch.floss == @first().floss
+    and stitch.is_on_cloth()
+    and stitch.fits_any_thread()
 
   @bounds = @bounds.joined(stitch.footprint())
   @stitches.push(stitch)

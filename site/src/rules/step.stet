@@ -5,7 +5,7 @@ import ./plan { Plan }
 import ./stitch { Stitch }
 
 // As many stitches in a row as one thread makes. `new_thread` is the whole length of the one that
-// the step starts, in millimeters, and is none if it picks up the one that was left waiting.
+// the step starts, with its spare, in millimeters. It's none if the step picks up a waiting one.
 pub data Step { floss: Floss, stitches: List<Stitch>, new_thread: Int?, fastens_off: Bool }
 
 pub fn Step.first_hole(self) -> Point { @stitches[0].up }
@@ -53,7 +53,7 @@ pub fn steps_of(plan: Plan) -> List<Step> {
     if needle.left == 0 {
       thread = plan.skeins[Int(stitch.floss)].threads[needle.started]
       needle = Needle { started: needle.started + 1, left: thread.stitches().size }
-      new_thread = thread.length.ceil_div(millimeter)
+      new_thread = (thread.length + plan.habits.spare()).ceil_div(millimeter)
     }
 
     needle.left -= 1

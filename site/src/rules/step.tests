@@ -31,6 +31,13 @@ test "a thread waits while another color is sewn, unless it's cut" {
     == [(1, 43, true), (1, 43, true), (1, 43, true)]
 }
 
+test "each new thread has the spare, and one that's picked up doesn't get it again" {
+  habits = Habits { ..usual, spare_cm: 8 }
+  expect outline(poppy_butter_poppy(), habits) == [(1, 146, false), (1, 123, true), (1, none, true)]
+  expect outline(poppy_butter_poppy(), Habits { ..habits, allowance: 0 })
+    == [(1, 123, true), (1, 123, true), (1, 123, true)]
+}
+
 test "the sprig has more steps than threads, until it's tidied" {
   expect steps_for(sprig(), usual).size == 49
   expect steps_for(sprig(), Habits { ..usual, is_tidy: true }).size == 54

@@ -1,4 +1,5 @@
-// One unbroken length of thread, from the tail where it starts to the tail where it's cut.
+// One unbroken length of thread, from the tail where it starts to the tail where it's cut. That's
+// what stays on the cloth, so it leaves out the spare for the needle.
 import ./cloth { Point, distance, millimeter }
 import ./stitch { Stitch }
 

@@ -9,14 +9,15 @@ import ./thread { tail_length }
 pub data Usage { floss: Floss, front: Int, back: Int, needed: Int, cuts: Int }
 pub Usage is fields.Fields
 
-// What's measured by following each thread from hole to hole, and adding its two tails.
-spec fn walked_length(skein: Skein) -> Int {
-  skein.threads.sum(thread => thread.legs.sum(leg => leg.length()) + 2 * tail_length)
+// What's measured by following each thread from hole to hole, and adding its two tails and one
+// spare.
+spec fn walked_length(skein: Skein, spare: Int) -> Int {
+  skein.threads.sum(thread => thread.legs.sum(leg => leg.length()) + 2 * tail_length + spare)
 }
 
 fn usage_of(skein: Skein) -> Usage {
   // Someone who measures out this much doesn't run short, and has less than a millimeter over.
-  claim 0 <= result.needed * millimeter - walked_length(skein) < millimeter
+  claim 0 <= result.needed * millimeter - walked_length(skein, skein.spare) < millimeter
   claim result.front + result.back == result.needed == skein.needed()
   claim result.floss == skein.floss and result.cuts == skein.threads.size
 
@@ -32,7 +33,7 @@ pub fn usages(plan: Plan) -> List<Usage> {
   claim every i, usage in result {
     usage.floss == used[i].floss
       and usage.front + usage.back == usage.needed
-      and 0 <= usage.needed * millimeter - walked_length(used[i]) < millimeter
+      and 0 <= usage.needed * millimeter - walked_length(used[i], plan.habits.spare()) < millimeter
   }
 
   // The rows add up to the total.
