@@ -80,6 +80,7 @@ test "no choice about the back changes a pixel of the front" {
   tab.click("Tidy the back")
   tab.type("Bare cloth a dark thread may cross", "0")
   tab.type("Longest thread", "20")
+  tab.type("Spare for the needle", "10")
   tab.click("Flip to the front")
   wait(1s)
   expect front_sample(tab) == before

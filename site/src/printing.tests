@@ -69,8 +69,12 @@ test "the table, the choices and both steps follow, each with its own map" {
     == ["Color Cuts Front Back Needed", "Ivory 1 2.5 13.0 15.5", "Poppy 1 1.3 3.0 4.3"]
   expect tab.texts(css(".printout h2")) == ["Thread needed: 19.8 cm in all", "Steps"]
   expect tab.has_text(css(".printout"), "Nothing is added for holding the needle.")
-  expect tab.texts(css(".choices li"))
-    == ["Bare cloth a dark thread may cross: 10 mm", "Longest thread: 50 cm", "Tidy the back: no"]
+  expect tab.texts(css(".choices li")) == [
+    "Bare cloth a dark thread may cross: 10 mm",
+    "Longest thread: 50 cm",
+    "Spare for the needle: 0 cm",
+    "Tidy the back: no",
+  ]
   expect tab.texts(css(".printout ol li")) == [
     "Step 1 Ivory, 2 stitches Start a new thread of 15.5 cm. Fasten off.",
     "Step 2 Poppy, 1 stitch Start a new thread of 4.3 cm. Fasten off.",
@@ -96,10 +100,40 @@ test "the printout has the choices that were made, and their route" {
   tab.click("Tidy the back")
   tab.click("Sew it step by step")
   tab.set_printing(true)
-  expect tab.texts(css(".choices li"))
-    == ["Bare cloth a dark thread may cross: 3 mm", "Longest thread: 20 cm", "Tidy the back: yes"]
+  expect tab.texts(css(".choices li")) == [
+    "Bare cloth a dark thread may cross: 3 mm",
+    "Longest thread: 20 cm",
+    "Spare for the needle: 0 cm",
+    "Tidy the back: yes",
+  ]
   expect tab.texts(css(".figures tbody tr")) == ["Sage 2 15.7 13.6 29.3"]
   expect on_map(tab, 1, ".lines") == [(0, 0)] and on_map(tab, 2, ".lines") == [(0, 10)]
+}
+
+fn tracing_of(tab: BrowserTab) -> (List<Text>, List<BoundingBox>) {
+  (tab.texts(css(".tracing")), tab.bounding_boxes(css(".tracing, .tracing *")))
+}
+
+test "the printout has the spare in every length and among the choices, but not in the tracing" {
+  tab = open_steps(ivory_and_poppy())
+  tab.set_printing(true)
+  without = tracing_of(tab)
+  tab.set_printing(false)
+  tab.click("Done")
+  tab.click("Flip to the back")
+  tab.type("Spare for the needle", "8")
+  tab.click("Sew it step by step")
+  tab.set_printing(true)
+  expect tracing_of(tab) == without
+  expect tab.texts(css(".printout h2"))[0] == "Thread needed: 35.8 cm in all"
+  expect tab.texts(css(".printout > p"))[0]
+    == "Lengths are in cm. Each thread includes 8 cm for holding the needle."
+  expect tab.texts(css(".figures tbody tr")) == ["Ivory 1 2.5 21.0 23.5", "Poppy 1 1.3 11.0 12.3"]
+  expect tab.texts(css(".choices li"))[2] == "Spare for the needle: 8 cm"
+  expect tab.texts(css(".printout ol li")) == [
+    "Step 1 Ivory, 2 stitches Start a new thread of 23.5 cm. Fasten off.",
+    "Step 2 Poppy, 1 stitch Start a new thread of 12.3 cm. Fasten off.",
+  ]
 }
 
 // A wider page would be shrunk to fit, and the front with it.

@@ -1,6 +1,8 @@
 import ../rules/helpers { at, sewn }
 import ../rules/route { Habits }
 import ../rules/run { Run }
+import ../samples { two_lines }
+import ../sketch/needlework { runs_of }
 
 test "the captions give the length that's needed of each color, with the longest first" {
   runs = [
@@ -12,4 +14,10 @@ test "the captions give the length that's needed of each color, with the longest
   // Sky has more on the front, but ink is cut, and has four tails.
   expect captions(Plan(runs, Habits { allowance: 0, is_tidy: false }))
     == [(:ink, "Ink, 6.5 cm"), (:sky, "Sky, 3.9 cm")]
+}
+
+test "a caption has the spare" {
+  runs = two_lines().flat_map(stroke => runs_of(stroke))
+  expect captions(Plan(runs, Habits { allowance: 100, is_tidy: false, spare_cm: 10 }))
+    == [(:sage, "Sage, 37.3 cm")]
 }

@@ -3,7 +3,7 @@ import storage
 import ../rules/cloth { millimeter }
 import ../rules/floss { Floss }
 import ../rules/plan { Plan }
-import ../rules/route { Allowance, Habits, Longest }
+import ../rules/route { Allowance, Habits, Longest, Spare }
 import ./work
 
 pub const turn_time = 900ms
@@ -40,6 +40,8 @@ pub fn set_allowance(allowance: Allowance) {
 pub fn set_longest(longest_cm: Longest) {
   @saved_habits.change(habits => habits.longest_cm = longest_cm)
 }
+
+pub fn set_spare(spare_cm: Spare) { @saved_habits.change(habits => habits.spare_cm = spare_cm) }
 
 pub fn set_tidy(is_tidy: Bool) { @saved_habits.change(habits => habits.is_tidy = is_tidy) }
 

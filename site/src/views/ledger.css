@@ -10,6 +10,17 @@
 
 .choice output { white-space: nowrap }
 
+.choice input[type="range"] {
+  flex: 1 1 0;
+  min-width: 4rem;
+}
+
+/* This keeps its width, so that the slider beside it doesn't move under the pointer. */
+output[for="spare"] {
+  flex: 0 0 3em;
+  text-align: end;
+}
+
 .lengths {
   margin-top: -0.25rem;
   border: 0;

@@ -5,6 +5,7 @@ import ../rules/route { Allowance, max_allowance }
 import ../rules/usage { Usage, in_centimeters, usages }
 import ../state/back
 import ./bobbin { Bobbin }
+import ./wording { what_is_spare }
 
 pub view Ledger() {
   <Choices/>
@@ -47,7 +48,19 @@ view Choices() {
       value={back.habits.longest_cm}
       on.input={back.set_longest(value)}
     />
-    <p class="muted">"Nothing is added for holding the needle."</p>
+    <div class="choice">
+      <label for="spare">"Spare for the needle"</label>
+      <input
+        id="spare"
+        type="range"
+        min="0"
+        max="10"
+        value={back.habits.spare_cm}
+        on.input={back.set_spare(value)}
+      />
+      <output for="spare">"{back.habits.spare_cm} cm"</output>
+    </div>
+    <p class="muted">{what_is_spare(back.habits.spare_cm)}</p>
   </section>
   <section>
     <div class="choice">

@@ -9,7 +9,7 @@ import ../state/back
 import ../state/steps
 import ../state/work
 import ./ledger { UsageCell }
-import ./wording { how_to_end, how_to_start, what_to_sew }
+import ./wording { how_to_end, how_to_start, what_is_spare, what_to_sew }
 
 pub view Printout() {
   <article class="printout">
@@ -49,7 +49,7 @@ view Lengths() {
   live table = data_table.table(@rows, row => row.floss.name, @columns)
 
   <h2>"Thread needed: {in_centimeters(back.plan.needed())} cm in all"</h2>
-  <p>"Lengths are in cm. Nothing is added for holding the needle."</p>
+  <p>"Lengths are in cm. {what_is_spare(back.habits.spare_cm)}"</p>
   <data_table.Table
     table={@table}
     label="Thread needed, in centimeters"
@@ -67,6 +67,7 @@ view Choices() {
   <ul class="choices">
     <li>"Bare cloth a dark thread may cross: {back.habits.allowance / millimeter} mm"</li>
     <li>"Longest thread: {back.habits.longest_cm} cm"</li>
+    <li>"Spare for the needle: {back.habits.spare_cm} cm"</li>
     <li>"Tidy the back: {if back.habits.is_tidy { "yes" } else { "no" }}"</li>
   </ul>
 }

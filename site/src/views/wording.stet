@@ -1,4 +1,5 @@
-// What a step says, on the screen and on paper.
+// What's said both on the screen and on paper.
+import ../rules/route { Spare }
 import ../rules/step { Step }
 import ../rules/usage { in_centimeters }
 
@@ -15,4 +16,9 @@ pub fn how_to_start(step: Step) -> Text {
 
 pub fn how_to_end(step: Step) -> Str {
   if step.fastens_off { "Fasten off." } else { "Leave the needle waiting." }
+}
+
+pub fn what_is_spare(spare_cm: Spare) -> Text {
+  if spare_cm == 0 { return "Nothing is added for holding the needle." }
+  "Each thread includes {spare_cm} cm for holding the needle."
 }

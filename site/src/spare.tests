@@ -1,0 +1,125 @@
+// Each thread has some spare to hold the needle by.
+import test_tabs { BrowserTab, css, open_tab }
+import ./decoding/png { Picture }
+import ./helpers { open_back, save_picture }
+import ./samples { poppy_butter_poppy, thirteen_knots, two_lines }
+import ./sketch/motifs { at, knot }
+
+with test_tabs
+
+const slider = "Spare for the needle"
+const allowance = "Bare cloth a dark thread may cross"
+
+fn rows(tab: BrowserTab) -> List<Text> { tab.texts(css(".lengths tbody tr")) }
+fn total(tab: BrowserTab) -> Text { tab.texts(css(".total"))[0] }
+
+// How each step starts and ends.
+fn steps(tab: BrowserTab) -> List<Text> {
+  tab.click("Sew it step by step")
+  listed = tab.texts(css("#step-list small"))
+  tab.click("Done")
+  listed
+}
+
+test "the spare starts at 0, goes to 10 by keyboard, and the page says what it adds" {
+  tab = open_back([])
+  expect tab.value(slider) == "0"
+  tab.focus("Longest thread")
+  tab.press("tab")
+  for (key, shown, words) in [
+    ("right", "1 cm", "Each thread includes 1 cm"),
+    ("end", "10 cm", "Each thread includes 10 cm"),
+    ("home", "0 cm", "Nothing is added"),
+  ] {
+    tab.press(key)
+    expect tab.texts(css("output[for=spare]")) == [shown] and total(tab) == "0.0 cm in all"
+    expect tab.texts(css(".choice:has(#spare) + p")) == ["{words} for holding the needle."]
+  }
+}
+
+test "a lone knot has the spare under Back and in its step, and it isn't painted" {
+  set_time_limit(120s)
+  tab = open_back([knot(:butter, at(0, 0))])
+  expect rows(tab) == ["Butter 1 1.3 3.0 4.3"]
+  without = Picture(save_picture(tab).body)
+  tab.type(slider, "8")
+  expect rows(tab) == ["Butter 1 1.3 11.0 12.3"]
+  expect steps(tab) == ["Start a new thread of 12.3 cm. Fasten off."]
+
+  // These rows go through the knot and its tails on both sides, and then through the caption.
+  spared = Picture(save_picture(tab).body)
+  expect every y in 520..800 { has_same_row(spared, without, y) }
+  expect not has_same_row(spared, without, 1290)
+}
+
+fn has_same_row(a: Picture, b: Picture, y: Int) -> Bool {
+  every x in 0..2520 { a.color_at(x, y) == b.color_at(x, y) }
+}
+
+test "a thread that's left waiting has the spare once, and one that's cut has it again" {
+  tab = open_back(poppy_butter_poppy())
+  tab.type(slider, "8")
+  expect total(tab) == "26.9 cm in all"
+  expect steps(tab) == [
+    "Start a new thread of 14.6 cm. Leave the needle waiting.",
+    "Start a new thread of 12.3 cm. Fasten off.",
+    "Pick up the waiting thread. Fasten off.",
+  ]
+  tab.type(allowance, "0")
+  expect rows(tab)[0] == "Poppy 2 2.5 22.0 24.5" and total(tab) == "36.8 cm in all"
+  expect steps(tab) == List.filled(3, "Start a new thread of 12.3 cm. Fasten off.")
+}
+
+test "two lines on one thread have one spare" {
+  tab = open_back(two_lines())
+  tab.type(slider, "10")
+  expect rows(tab) == ["Sage 1 15.7 21.6 37.3"]
+}
+
+test "a thread may be exactly the longest with its spare, and is cut sooner for more" {
+  tab = open_back(thirteen_knots())
+  tab.type("Longest thread", "30")
+  tab.type(slider, "5")
+  expect steps(tab) == ["Start a new thread of 30.0 cm. Fasten off."]
+  tab.type(slider, "6")
+  expect rows(tab) == ["Butter 2 16.2 23.4 39.6"]
+  expect steps(tab) == ["29.3", "10.3"].map(cm => "Start a new thread of {cm} cm. Fasten off.")
+}
+
+test "what tidying saves counts the spare, and it makes no cut that would take more" {
+  tab = open_back([knot(:butter, at(-600, 0)), knot(:butter, at(600, 0))])
+  tab.type(slider, "5")
+  expect rows(tab) == ["Butter 1 2.5 20.0 22.5"]
+  tab.click("Tidy the back")
+  expect rows(tab) == ["Butter 2 2.5 16.0 18.5"]
+  expect tab.texts(css(".saving")) == ["That saves 4.0 cm. The front is just the same."]
+  tab.type(slider, "10")
+  expect rows(tab) == ["Butter 1 2.5 25.0 27.5"]
+  expect tab.has_text(css(".saving"), "There's no thread to save here.")
+}
+
+fn choices(tab: BrowserTab) -> (Text, Text, Text, Bool) {
+  (
+    tab.value(allowance),
+    tab.value("Longest thread"),
+    tab.value(slider),
+    tab.is_checked("Tidy the back"),
+  )
+}
+
+test "choices that were saved without a spare stay, and it's kept with them" {
+  tab = open_back([])
+  tab.store(:local, "habits", `{"allowance":30,"is_tidy":true,"longest_cm":35}`)
+  tab.reload()
+  tab.click("Flip to the back")
+  expect choices(tab) == ("3", "35", "0", true)
+
+  other = open_tab("/")
+  other.click("Flip to the back")
+  other.type(slider, "7")
+  expect choices(tab) == ("3", "35", "7", true)
+  tab.click("Tidy the back")
+  tab.reload()
+  tab.click("Flip to the back")
+  expect choices(tab) == ("3", "35", "7", false)
+}
