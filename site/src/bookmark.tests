@@ -1,7 +1,7 @@
 // The step that someone has got to is kept for as long as the route is the same.
-import test_tabs { BrowserTab, open_tab }
+import test_tabs { BrowserTab, css, open_tab }
 import ./helpers { add_unheard, current_step, drag, open_steps, open_with, pick_step }
-import ./samples { poppy_butter_poppy }
+import ./samples { poppy_butter_poppy, two_lines }
 import ./sketch/motifs { at, knot }
 import ./sketch/patterns { sprig }
 
@@ -9,6 +9,7 @@ with test_tabs
 
 const offer = "Sew it step by step"
 const allowance = "Bare cloth a dark thread may cross"
+const spare = "Spare for the needle"
 
 fn expect_at(tab: BrowserTab, step: Str, is_told: Bool = false) {
   expect current_step(tab) == step
@@ -78,6 +79,45 @@ test "choices that leave the route as it was keep the step" {
   other.type("Longest thread", "20")
   other.click("Tidy the back")
   expect_at(tab, "Step 2 of 3")
+}
+
+test "a spare that changes only the lengths keeps the step" {
+  tab = at_second_step()
+  other = open_other_back()
+  for (cm, length) in [("8", "12.3"), ("3", "7.3")] {
+    other.type(spare, cm)
+    expect_at(tab, "Step 2 of 3")
+    expect tab.has_text(css(".current"), "Start a new thread of {length} cm.")
+  }
+
+  tab.reload()
+  tab.click("Flip to the back")
+  expect tab.value(spare) == "3" and tab.texts(css(".total")) == ["16.9 cm in all"]
+}
+
+test "a spare that makes a thread run out changes the route, until it's taken back" {
+  tab = open_steps(poppy_butter_poppy() + two_lines())
+  tab.click("Next")
+  other = open_other_back()
+  other.type("Longest thread", "30")
+  other.type(spare, "3")
+  expect_at(tab, "Step 1 of 5", is_told: true)
+  other.type(spare, "2")
+  expect_at(tab, "Step 2 of 4")
+}
+
+test "a step that was saved before there was a spare is kept" {
+  set_time_limit(120s)
+  tab = open_with(sprig())
+  route = "ce82973627d0d6191d65885a7031c236ff460b6e3c647e61ea9041707f5eb147"
+  tab.store(:unsent, "bookmark", "\{\"route\":\"{route}\",\"position\":19\}")
+  tab.store(:local, "habits", `{"allowance":100,"is_tidy":false,"longest_cm":50}`)
+  tab.reload()
+  tab.click("Flip to the back")
+  expect tab.value(spare) == "0" and tab.texts(css(".total")) == ["1,575.1 cm in all"]
+  tab.click(offer)
+  expect_at(tab, "Step 20 of 49")
+  expect tab.texts(css("#step-list li")).count(step => step.contains("Start a new")) == 41
 }
 
 test "a stray stroke that's undone doesn't lose the step" {
