@@ -54,7 +54,7 @@ h1 em { color: var(--brass) }
   color: var(--foreground);
 }
 
-/* A card with a running stitch round its edge. */
+/* A card with a running stitch round its edge. The border keeps what scrolls off the stitch. */
 .panel {
   grid-area: panel;
   align-self: start;
@@ -63,10 +63,11 @@ h1 em { color: var(--brass) }
   grid-auto-rows: max-content;
   gap: 1rem;
   max-height: 100%;
-  padding: 1.25rem 1.4rem;
+  padding: 0.5rem 1.4rem;
   overflow-y: auto;
   scrollbar-width: thin;
   scrollbar-color: var(--rule) transparent;
+  border-block: 0.75rem solid transparent;
   border-radius: 0.8rem;
   outline: 1.5px dashed #d2bf98;
   outline-offset: -0.5rem;
@@ -123,7 +124,10 @@ h1 em { color: var(--brass) }
 
   .workroom.stepping > header .alert { margin-block: 0 0.5rem }
 
-  .stepping .panel { padding: 0.9rem 1rem }
+  .stepping .panel {
+    padding: 0.3rem 1rem;
+    border-block-width: 0.6rem;
+  }
 }
 
 @media (max-width: 56rem) and (orientation: portrait) {

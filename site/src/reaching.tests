@@ -1,4 +1,4 @@
-// The steps can be followed by keyboard, and on a phone.
+// The steps can be followed by keyboard and on a phone, and the back's choices are within reach.
 import test_tabs { BoundingBox, BrowserTab, css, wait }
 import ./helpers { current_step, open_back, open_steps, open_with, pick_step }
 import ./samples { poppy_butter_poppy }
@@ -82,4 +82,51 @@ test "they stay in view on a smaller phone or one on its side, even with the not
     expect is_inside(tab.bounding_box(css(".steps .alert")), tab.bounding_box(css(".panel")))
     expect tab.bounding_box(css(".hoop")).width > 180.0
   }
+}
+
+const choices = [
+  "Bare cloth a dark thread may cross",
+  "Longest thread",
+  "Spare for the needle",
+  "Tidy the back",
+]
+
+fn expect_inside_the_stitching(tab: BrowserTab) {
+  panel = tab.bounding_box(css(".panel"))
+  expect is_inside(panel, BoundingBox { x: 0, y: 0, width: 1300, height: 850 })
+  inside = BoundingBox {
+    x: panel.x + 12.0,
+    y: panel.y + 12.0,
+    width: panel.width - 24.0,
+    height: panel.height - 24.0,
+  }
+
+  rows = tab.bounding_boxes(css(".lengths tbody tr"))
+  expect rows.size == 15
+  for box in rows + choices.map(label => tab.bounding_box(label)) + [tab.bounding_box(offer)] {
+    expect is_inside(box, inside)
+  }
+}
+
+test "at 1300 by 850, the four choices and the sprig's 15 rows are inside the panel's stitching" {
+  set_time_limit(120s)
+  tab = open_back(sprig())
+  tab.resize(1300, 850)
+  expect_inside_the_stitching(tab)
+
+  // These have the longest words.
+  tab.type("Spare for the needle", "10")
+  tab.click("Tidy the back")
+  expect tab.has_text(css(".saving"), "There's no thread to save here.")
+  expect_inside_the_stitching(tab)
+}
+
+test "on a phone, the spare's slider is as wide as the others, and a finger can set it" {
+  tab = open_back(poppy_butter_poppy())
+  tab.resize(each(320, 360), 740)
+  expect tab.bounding_box("Spare for the needle").width == tab.bounding_box("Longest thread").width
+  tab.tap("Spare for the needle")
+  expect tab.texts(css("output[for=spare]")) == ["5 cm"]
+  expect tab.texts(css(".total")) == ["20.9 cm in all"]
+  expect not tab.overflows_horizontally(css("html"))
 }

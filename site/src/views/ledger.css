@@ -1,9 +1,19 @@
+/* This is set close, so that the choices and the sprig's 15 rows fit a window of 1300 by 850. */
+.ledger {
+  display: grid;
+  grid-template-columns: minmax(0, 1fr);
+  gap: 0.6rem;
+  margin-top: -0.3rem;
+  line-height: 1.3;
+}
+
+.ledger section { gap: 0 }
+
 .choice {
   display: flex;
   align-items: center;
   justify-content: space-between;
   gap: 0.75rem;
-  margin-bottom: -0.3rem;
 }
 
 .choice label { font-weight: 600 }
@@ -12,7 +22,7 @@
 
 .choice input[type="range"] {
   flex: 1 1 0;
-  min-width: 4rem;
+  min-width: 0;
 }
 
 /* This keeps its width, so that the slider beside it doesn't move under the pointer. */
@@ -22,14 +32,13 @@ output[for="spare"] {
 }
 
 .lengths {
-  margin-top: -0.25rem;
   border: 0;
   background: none;
   font-size: 0.82rem;
 }
 
 .lengths :global(:is(th, td)) {
-  height: 1.35rem;
+  height: 1.25rem;
   padding: 0 0.25rem;
   border-color: #ebe1cb;
   background: none;
@@ -46,7 +55,7 @@ output[for="spare"] {
   justify-content: start;
   gap: 0.45rem;
   width: 100%;
-  min-height: 1.35rem;
+  min-height: 1.25rem;
 }
 
 .color :global(.bobbin) { border-block-width: 0.15em }
@@ -58,6 +67,23 @@ output[for="spare"] {
   display: inline-block;
   margin-inline-start: 0.3em;
   color: var(--muted-foreground);
+}
+
+/* Here the whole page scrolls, so there's room for every slider to have a line of its own. */
+@media (max-width: 56rem) {
+  .ledger { gap: 1rem }
+
+  .ledger section { gap: 0.3rem }
+
+  .choice:has(input[type="range"]) {
+    flex-wrap: wrap;
+    row-gap: 0.3rem;
+  }
+
+  .choice input[type="range"] {
+    flex-basis: 100%;
+    order: 1;
+  }
 }
 
 @media (pointer: coarse) {

@@ -8,8 +8,10 @@ import ./bobbin { Bobbin }
 import ./wording { what_is_spare }
 
 pub view Ledger() {
-  <Choices/>
-  <Lengths/>
+  <div class="ledger">
+    <Choices/>
+    <Lengths/>
+  </div>
 }
 
 fn set_allowance(millimeters: Int) {
