@@ -3,6 +3,7 @@ import ./cloth { Point, millimeter }
 import ./floss { Floss }
 import ./plan { Plan }
 import ./stitch { Stitch }
+import ./thread { Thread }
 
 // As many stitches in a row as one thread makes. `new_thread` is the whole length of the one that
 // the step starts, with its spare, in millimeters. It's none if the step picks up a waiting one.
@@ -33,6 +34,20 @@ spec fn asks_for_at_most(steps: [Step], longest: Int) -> Bool {
   }
 }
 
+// The lengths that these steps say to cut from a color, in order.
+spec fn lengths_to_cut(floss: Floss, steps: [Step]) -> [Int] {
+  steps.filter_map(step => if step.floss == floss { step.new_thread } else { none })
+}
+
+// In whole millimeters, rounded up.
+spec fn lengths_with_spare(threads: [Thread], spare: Int) -> [Int] {
+  threads.map(thread => (thread.length + spare + millimeter - 1) / millimeter)
+}
+
+spec fn stitch_count(threads: [Thread]) -> Int {
+  threads.flat_map(thread => thread.stitches()).size
+}
+
 // How many threads a color has started, and how many stitches the latest still has to make.
 data Needle { started: Size = 0, left: Size = 0 }
 
@@ -42,11 +57,25 @@ pub fn steps_of(plan: Plan) -> List<Step> {
   claim can_be_followed(result)
   claim asks_for_at_most(result, plan.habits.longest())
 
+  // They start each of the plan's threads once, with one spare, and start no other.
+  claim every floss: Floss {
+    lengths_to_cut(floss, result)
+      == lengths_with_spare(plan.skeins[Int(floss)].threads, plan.habits.spare())
+  }
+
   var needles = List.filled(Floss.all.size, Needle {})
   var steps = List<Step>()
-  for stitch in plan.stitches {
+  for done, stitch in plan.stitches {
     // A needle is waiting just when its thread has stitches left to make.
     invariant every floss: Floss { is_waiting(floss, steps) == (needles[Int(floss)].left > 0) }
+    invariant every floss: Floss {
+      (threads, at) = (plan.skeins[Int(floss)].threads, needles[Int(floss)])
+      at.started <= threads.size
+        and lengths_to_cut(floss, steps)
+          == lengths_with_spare(threads[..at.started], plan.habits.spare())
+        and stitch_count(threads[..at.started])
+          == plan.stitches[..done].filter(it => it.floss == floss).size + at.left
+    }
 
     edit needle = needles[Int(stitch.floss)]
     var new_thread: Int? = none
@@ -60,7 +89,21 @@ pub fn steps_of(plan: Plan) -> List<Step> {
     add_stitch(edit steps, stitch, new_thread, needle.left == 0)
   }
 
+  prove every floss: Floss {
+    needles[Int(floss)].started == plan.skeins[Int(floss)].threads.size
+  } by {
+    none_left_over(plan.skeins[Int(floss)].threads, needles[Int(floss)].started)
+  }
+
   steps
+}
+
+// Every thread makes a stitch, so it takes all of them to make all the stitches.
+proof fn none_left_over(threads: [Thread], started: Int) {
+  require 0 <= started <= threads.size
+  claim started == threads.size or stitch_count(threads[..started]) < stitch_count(threads)
+
+  if started < threads.size { none_left_over(threads[..threads.size - 1], started) }
 }
 
 // The stitch joins the last step, if the same thread makes it.
@@ -76,6 +119,12 @@ fn add_stitch(edit steps: List<Step>, stitch: Stitch, new_thread: Int?, fastens_
   claim every floss: Floss {
     is_waiting(floss, steps)
       == if floss == stitch.floss { not fastens_off } else { is_waiting(floss, old steps) }
+  }
+
+  claim every floss: Floss {
+    lengths_to_cut(floss, steps)
+      == lengths_to_cut(floss, old steps)
+        + if floss == stitch.floss and new_thread is some(length) { [length] } else { [] }
   }
 
   if new_thread is none and steps.last()?.floss == stitch.floss {

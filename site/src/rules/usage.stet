@@ -36,6 +36,9 @@ pub fn usages(plan: Plan) -> List<Usage> {
       and 0 <= usage.needed * millimeter - walked_length(used[i], plan.habits.spare()) < millimeter
   }
 
+  // No spare is counted under Front.
+  claim every i, usage in result { usage.front == used[i].front_length().ceil_div(millimeter) }
+
   // The rows add up to the total.
   claim result.sum(usage => usage.needed) == plan.needed()
 
