@@ -28,7 +28,7 @@ It's a web page written in Stet, whose pages are experimental. It has only been 
 **Spare for the needle** is from 0 to 10 cm, starts at 0, and is kept as the other choices are.
 
 - Each thread has it once, however often it's left waiting. It's in the length that a step tells you to cut, and counts under Back in the table. It's snipped off, so it's never painted.
-- It's part of the longest thread, so more spare can make a thread run out sooner. That changes the route, and so your step, but a spare that moves no cut or stitch doesn't.
+- It's part of the longest thread, so more spare can make a thread run out sooner. A spare that changes the route puts you at step 1, but one that changes only the lengths keeps your step.
 - Tidying counts it in what it saves, and in whether it would take more. It still cuts each carry that's longer than two tails, which is 30 mm whatever the spare is.
 
 **Sew it step by step** lists the route in its order of sewing. A step is as many stitches in a row as one thread makes. It starts a new thread or picks up the one left waiting, and it fastens off or leaves the needle waiting.
@@ -56,14 +56,14 @@ The first three rules' proofs hold for any stitches and any settings. They're ab
    - *Proved:* Each leg starts at the hole where the last one ended, and is on the other side. A thread begins and ends with a stitch, so both tails hang on the back. The list of marks for the back has every carry, however short, and both tails of every thread, each with the stitch that makes it. Following a color leaves out only the others. (thread.stet, paint/reverse.stet)
    - *Only tested:* That the marks are mirrored, and are painted where they say.
 2. **A dark thread is cut whenever carrying it would cross more bare cloth than you allow.**
-   - *Proved:* That holds whether or not the back is tidied. A thread is cut between stitches for only three other reasons: the needle would come up through the hole that it just went down, the back is being tidied and the carry is longer than two new tails, or one thread would be too long to do the work of those on both sides of the cut. No bare cloth along the middle of a carry is missed. The carry is divided into equal parts of up to 0.05 mm, and a part counts as bare unless one stitch hides all of it. A place is hidden just when it's within some stitch's width. (route.stet, cover.stet, stitch.stet, plan.stet)
+   - *Proved:* That holds whether or not the back is tidied. A thread is cut between stitches for only three other reasons: the needle would come up through the hole that it just went down, the back is being tidied and the carry is longer than two new tails, or one thread, with its spare, would be too long to do the work of those on both sides of the cut. No bare cloth along the middle of a carry is missed. The carry is divided into equal parts of up to 0.05 mm, and a part counts as bare unless one stitch hides all of it. A place is hidden just when it's within some stitch's width. (route.stet, cover.stet, stitch.stet, plan.stet)
    - *Where it stops:* That measure errs on the side of cutting, by up to 0.05 mm at each edge that's crossed, and is then rounded up to 0.1 mm. It follows the middle of the carry, and not its edges.
-   - *Only tested:* Which colors are dark. That the page plans with your three choices, which every page test checks after each event. That each kind of stitch has the width given below, and is painted over all the cloth that it counts as hiding, to within a pixel.
+   - *Only tested:* Which colors are dark. That the page plans with your four choices, which every page test checks after each event. That each kind of stitch has the width given below, and is painted over all the cloth that it counts as hiding, to within a pixel.
 3. **Tidying the back never changes the front.**
    - *Proved:* Tidy or not, the threads make exactly the stitches that were drawn, through the same holes and in the same colors. At every point, on a grid of 0.1 mm, the stitches that lie over it or within 0.5 mm of it are sewn in the order that they were drawn. A run of stitches, such as a leaf or a stem, is sewn whole, from its first stitch to its last. An untidied piece is sewn just as it was drawn. (order.stet, tidy.stet, plan.stet)
    - *Only tested:* That a stitch's paint and shadow stay within that 0.5 mm, and that a replay of a tidy route makes the finished front's pixels.
 
-It's also proved that each color that has any thread gets one row of lengths. What's needed is the sum of its threads' legs and tails, rounded up to a millimeter, and its front and back add up to that. The rows add up to the total. How that's split between the two, and a knot's extra thread, are only tested. (usage.stet)
+It's also proved that each color that has any thread gets one row of lengths. What's needed is the sum of its threads' legs, tails and spares, rounded up to a millimeter, and its front and back add up to that. The rows add up to the total. Front is only the stitches, rounded up. A knot's extra thread is only tested. (usage.stet)
 
 Three more rules keep your work. Their claims are in site/src/app.stet and site/src/state, and rest on Stet's experimental model of a page.
 
@@ -75,16 +75,20 @@ Three more rules keep your work. Their claims are in site/src/app.stet and site/
    - *Proved:* Only lifting the pointer adds strokes. Neither moving it nor dropping a stroke changes the piece or its steps to undo.
    - *Only tested:* That each kind of interruption drops the stroke, and that a lift sews all of it as one step.
 
-Two more make it fit to sew. Like the first three, their proofs are in site/src/rules, and say nothing of a call that panics.
+Three more make it fit to sew. Like the first three, their proofs are in site/src/rules, and say nothing of a call that panics.
 
 7. **No thread is longer than your longest, and that choice never changes the front.**
-   - *Proved:* No thread's stitches, coils, carries and two tails add up to more, with each leg rounded up to 0.1 mm. No step asks for a longer one. What's proved in rule 3 holds for every longest thread. (thread.stet, route.stet, plan.stet, step.stet)
+   - *Proved:* No thread's stitches, coils, carries, two tails and spare add up to more, with each leg rounded up to 0.1 mm. No step asks for a longer one. What's proved in rule 3 holds for every longest thread. (thread.stet, route.stet, plan.stet, step.stet)
+   - *Checked as each stitch is made:* That it takes at most 7 cm, and so fits a 20 cm thread with the most spare. The page would panic otherwise. That no stroke makes one of over 2 cm is tested. (sketch/needle.stet)
    - *Only tested:* Just where a thread that runs out is cut, and so that a run is kept whole.
 8. **Following the steps sews every stitch once, in the route's order, and never picks up a thread that isn't waiting.**
    - *Proved:* The steps' stitches, one step after another, are exactly the route's. A step picks up a thread just when the last step of its color left one waiting. (step.stet)
-   - *Only tested:* That the steps start and fasten off just the threads that the back shows, with their colors and lengths, and that a step is as long as it can be.
+   - *Only tested:* That each step starts and fastens off just where the back's threads do, and that a step is as long as it can be.
+9. **Every length that you're told to cut or to buy has the spare exactly once for each thread, and the spare never changes the front.**
+   - *Proved:* For each color, the lengths that the steps start are those of its threads, in order, each with one spare and rounded up to a millimeter. Its row of the table has one spare for each thread, under Back, and the rows add up to the total. What's proved in rule 3 holds for every spare. (step.stet, usage.stet, plan.stet)
+   - *Only tested:* That the page, the printout and the saved picture give those figures, and that the spare isn't painted.
 
-It's proved too that tidying never takes more thread in all, either exactly or as it's shown, and that the plan's saving is the difference. That holds because every tidy plan is compared with the untidied route, which is kept if it takes less. That it's kept only then is tested. A single color may take more. (plan.stet)
+It's proved too that tidying never takes more thread in all, spares included, either exactly or as it's shown, and that the plan's saving is the difference. That holds because every tidy plan is compared with the untidied route, which is kept if it takes less. That it's kept only then is tested. A single color may take more. (plan.stet)
 
 These are **only tested** too:
 
@@ -105,7 +109,7 @@ None of the first three rules is checked at run time. A saved design or allowanc
 - A stem stitch is 1 mm wide, a satin thread is 0.8 mm, and a knot is 2.4 mm.
 - A color is dark if it's less than half as bright as white. Cloth is bare if no stitch of any color is in front of it in the finished piece.
 - The allowance is for each carry, and its bare stretches are added together. Only the middle of a carry counts, and not its edges. A tail isn't a carry, so a loose one may lie over bare cloth. Loose tails belong on a messy back, and tidying tucks them in.
-- Tidying may take more of one color, but never more in all.
+- Tidying may take more of one color, but never more in all. With much spare, its cuts can cost more than they save, and it then only tucks in the tails, as it does for the sprig at 8 cm.
 - Satin is never sewn from its other end. Tidying saves less for that, which is the price of the same front.
 - Each color has its own needle, which waits on the back while another is in use. An untidied piece is sewn in the order that it was drawn, and so is a tidied one where going to the nearest run would take more thread, as it would for the sprig.
 - A broad stroke's threads are all parallel. Where one would be longer than 19 mm, it's split into long and short stitches.
@@ -113,6 +117,8 @@ None of the first three rules is checked at run time. A saved design or allowanc
 ## Limits
 
 A printer that's told to scale the page will scale the pattern too, which the 50 mm bar shows.
+
+At 1300 by 850, the back shows its four choices and the sprig's 15 rows without scrolling. Its panel scrolls in a lower window, with more colors, or where the main pointer is a finger, which gets taller rows.
 
 Drawing, placing a knot and unpicking need a pointer. Everything else works by keyboard too.
 
