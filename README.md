@@ -50,58 +50,81 @@ It's a web page written in Stet, whose pages are experimental. It has only been 
 
 ## The rules, and what's proved
 
-The first three rules' proofs hold for any stitches and any settings. They're about the plan, which is the route of every color, and they say nothing of a call that panics. Their claims are in site/src/rules, apart from those in paint/reverse.stet.
+The *route* is the path that every color takes across both sides of the cloth. A *carry* is thread that crosses the back from one stitch to the next.
+
+The proofs about thread hold for any piece and any choices. They're about the route that's worked out, and they don't show that working it out never panics. They all leave two things to tests:
+
+- That the page, the printout and the saved picture show that route and its figures.
+- That the route is worked out from the right numbers: your four choices as you set them, 15 mm for a tail, and 12 mm for a knot's coils. Where a proof below says "longest" or "spare", it means the number that the route was given.
+
+### The back
+
+These claims are in site/src/rules, apart from those in paint/reverse.stet.
 
 1. **Every thread alternates between front and back at each needle hole.**
-   - *Proved:* Each leg starts at the hole where the last one ended, and is on the other side. A thread begins and ends with a stitch, so both tails hang on the back. The list of marks for the back has every carry, however short, and both tails of every thread, each with the stitch that makes it. Following a color leaves out only the others. (thread.stet, paint/reverse.stet)
-   - *Only tested:* That the marks are mirrored, and are painted where they say.
+   - *Proved:* At each hole, the thread goes on from that hole on the other side. It begins and ends with a stitch, so both tails hang on the back. The list of what to paint on the back has every carry, however short, and both tails of every thread. Following a color leaves out only the other colors. (thread.stet, paint/reverse.stet)
+   - *Only tested:* That the back is mirrored, and that each thing on that list is painted in its place.
 2. **A dark thread is cut whenever carrying it would cross more bare cloth than you allow.**
-   - *Proved:* That holds whether or not the back is tidied. A thread is cut between stitches for only three other reasons: the needle would come up through the hole that it just went down, the back is being tidied and the carry is longer than two new tails, or one thread, with its spare, would be too long to do the work of those on both sides of the cut. No bare cloth along the middle of a carry is missed. The carry is divided into equal parts of up to 0.05 mm, and a part counts as bare unless one stitch hides all of it. A place is hidden just when it's within some stitch's width. (route.stet, cover.stet, stitch.stet, plan.stet)
-   - *Where it stops:* That measure errs on the side of cutting, by up to 0.05 mm at each edge that's crossed, and is then rounded up to 0.1 mm. It follows the middle of the carry, and not its edges.
-   - *Only tested:* Which colors are dark. That the page plans with your four choices, which every page test checks after each event. That each kind of stitch has the width given below, and is painted over all the cloth that it counts as hiding, to within a pixel.
+   - *Proved:* That holds whether or not the back is tidied. No bare cloth along the middle of a carry is missed, and cloth counts as hidden only within some stitch's width. (route.stet, cover.stet, stitch.stet, plan.stet)
+   - *Also proved:* A thread is cut for only three other reasons. The needle would come up through the hole that it just went down. Or the back is being tidied, and the carry is longer than two new tails. Or joining the two threads would make one that's over your longest, with its spare.
+   - *Not covered:* A loose tail isn't a carry, so a dark one may lie over bare cloth even at an allowance of 0. A carry's edges don't count either. The measure errs toward cutting, by up to 0.05 mm at each edge that's crossed, and is then rounded up to 0.1 mm.
+   - *Only tested:* Which colors are dark. That each kind of stitch has the width given below, and is painted over all the cloth that it counts as hiding, to within a pixel.
 3. **Tidying the back never changes the front.**
-   - *Proved:* Tidy or not, the threads make exactly the stitches that were drawn, through the same holes and in the same colors. At every point, on a grid of 0.1 mm, the stitches that lie over it or within 0.5 mm of it are sewn in the order that they were drawn. A run of stitches, such as a leaf or a stem, is sewn whole, from its first stitch to its last. An untidied piece is sewn just as it was drawn. (order.stet, tidy.stet, plan.stet)
+   - *Proved:* Tidy or not, the threads make exactly the stitches that were drawn, through the same holes and in the same colors. Stitches that lie over the same point, or within 0.5 mm of it, are sewn in the order that they were drawn. A run, such as a leaf or a stem, is sewn from its first stitch to its last with no other in between. An untidied piece is sewn just as it was drawn. (order.stet, tidy.stet, plan.stet)
    - *Only tested:* That a stitch's paint and shadow stay within that 0.5 mm, and that a replay of a tidy route makes the finished front's pixels.
 
-It's also proved that each color that has any thread gets one row of lengths. What's needed is the sum of its threads' legs, tails and spares, rounded up to a millimeter, and its front and back add up to that. The rows add up to the total. Front is only the stitches, rounded up. A knot's extra thread is only tested. (usage.stet)
+**The table has the length of each color.**
 
-Three more rules keep your work. Their claims are in site/src/app.stet and site/src/state, and rest on Stet's experimental model of a page.
+- *Proved:* Each color that's used has one row. Needed is the sum of its stitches, carries, tails and spares, rounded up to a millimeter. Front and Back add up to that, and the rows add up to the total. (usage.stet)
+- *Only tested:* How Needed is divided between Front and Back.
+- *Not covered:* The steps round up each thread by itself, so they can add up to more than Needed, by under a millimeter for each thread.
+
+**Tidying never takes more thread in all,** though a single color may take more.
+
+- *Proved:* The total, with its spares, is never more than the untidied one, and the saving is the difference. That holds because the two are compared every time, and the untidied route is kept if it takes less. (plan.stet)
+- *Only tested:* That tidying saves anything, and that the untidied route is kept only when it takes less. Tidying doesn't look for the shortest route, so it may find no saving where there is one.
+
+### Your work
+
+These claims are in site/src/app.stet and site/src/state, and rest on Stet's experimental model of a page.
 
 4. **Starting over never loses a piece that you made, unless you've agreed to lose it.**
-   - *Proved:* Starting over goes on to replace a piece only after that very piece was reported kept, or you said yes to a question. Your own work is reported kept only once a file has been written, or the search for a copy has found one. Only starting over adds an earlier piece, and one is removed only after a yes.
-   - *Only tested:* Which pieces are your own work, the search for a copy, and what the file holds. That the question is the right one. That the piece is still the one in the hoop when it's replaced, even in a tab that was frozen. Two tabs are also used at random, and their lists compared with a plain model.
+   - *Proved:* Starting over tries to set the piece aside before replacing it, and goes on only if that worked or you said yes to a question. For your own work, it has worked only once the browser has written a file, or a search has found a copy. Nothing else writes to the earlier pieces except Remove, which waits for a yes.
+   - *Only tested:* Which pieces are your own work, the search for a copy, and what the file holds. That setting a piece aside never overwrites an earlier one, and that Remove takes only the one that you chose. That your yes was to the right question. That the piece is still the one in the hoop when it's replaced, even in a tab that was frozen. Two tabs are also used at random, and their lists compared with a plain model.
 5. **An earlier piece comes back with exactly the strokes that it had, in their order.** This is only tested.
 6. **A stroke that's dropped leaves the piece exactly as it was.**
-   - *Proved:* Only lifting the pointer adds strokes. Neither moving it nor dropping a stroke changes the piece or its steps to undo.
-   - *Only tested:* That each kind of interruption drops the stroke, and that a lift sews all of it as one step.
+   - *Proved:* What you draw is added to the piece only when you lift the pointer. Moving the pointer or dropping a stroke never adds, unpicks, undoes, redoes or starts over.
+   - *Only tested:* That each kind of interruption drops the stroke, and leaves Undo and Redo as they were. That a lift sews all of it as one step.
 
-Three more make it fit to sew. Like the first three, their proofs are in site/src/rules, and say nothing of a call that panics.
+### Sewing it
+
+These claims are in site/src/rules.
 
 7. **No thread is longer than your longest, and that choice never changes the front.**
-   - *Proved:* No thread's stitches, coils, carries, two tails and spare add up to more, with each leg rounded up to 0.1 mm. No step asks for a longer one. What's proved in rule 3 holds for every longest thread. (thread.stet, route.stet, plan.stet, step.stet)
+   - *Proved:* No thread's stitches, coils, carries, two tails and spare add up to more, and no step asks for a longer one. What's proved in rule 3 holds for every longest thread. (thread.stet, route.stet, plan.stet, step.stet)
    - *Checked as each stitch is made:* That it takes at most 7 cm, and so fits a 20 cm thread with the most spare. The page would panic otherwise. That no stroke makes one of over 2 cm is tested. (sketch/needle.stet)
-   - *Only tested:* Just where a thread that runs out is cut, and so that a run is kept whole.
+   - *Only tested:* Just where a thread that runs out is cut, and so that a run is kept on one thread where it can be.
 8. **Following the steps sews every stitch once, in the route's order, and never picks up a thread that isn't waiting.**
    - *Proved:* The steps' stitches, one step after another, are exactly the route's. A step picks up a thread just when the last step of its color left one waiting. (step.stet)
-   - *Only tested:* That each step starts and fastens off just where the back's threads do, and that a step is as long as it can be.
+   - *Only tested:* That a step's stitches are all of the color that it names. That it starts and fastens off just where the back's threads do, and is as long as it can be.
 9. **Every length that you're told to cut or to buy has the spare exactly once for each thread, and the spare never changes the front.**
-   - *Proved:* For each color, the lengths that the steps start are those of its threads, in order, each with one spare and rounded up to a millimeter. Its row of the table has one spare for each thread, under Back, and the rows add up to the total. What's proved in rule 3 holds for every spare. (step.stet, usage.stet, plan.stet)
-   - *Only tested:* That the page, the printout and the saved picture give those figures, and that the spare isn't painted.
+   - *Proved:* For each color, the steps tell you to cut the lengths of its threads, in order, each with one spare and rounded up to a millimeter. Needed has one spare for each thread. What's proved in rule 3 holds for every spare. (step.stet, usage.stet, plan.stet)
+   - *Only tested:* That the spare counts under Back and not Front, and that it isn't painted.
 
-It's proved too that tidying never takes more thread in all, spares included, either exactly or as it's shown, and that the plan's saving is the difference. That holds because every tidy plan is compared with the untidied route, which is kept if it takes less. That it's kept only then is tested. A single color may take more. (plan.stet)
+### The rest
 
 These are **only tested** too:
 
 - Which stitches a stroke becomes, and that one that's well inside the rim always gets some.
 - That your step is kept, and that a change of route is noticed, even by a tab that was frozen.
 - The printout. Tests measure it and read it back with the print styles on. They can't split it into sheets or see the print dialog open, so those were checked by hand, with PDFs on A4 and Letter.
-- That no change loses another tab's strokes, unless both tabs save within a few milliseconds. The tests can't crash a browser, so they check only that the piece and the earlier ones are in storage that outlasts one.
+- That no change loses another tab's strokes, unless both tabs save within a few milliseconds. The tests can't crash a browser, so they check only that the piece and the earlier ones are in storage that outlasts one. Your choices aren't, so a crash can take back one that you've just made, and your step with it.
 - All else that the page shows and does. Page tests read back the table's figures and the canvases' pixels.
 - The saved picture. Tests decode it, and look at both sides. They can't read its captions, so they check the words before they're painted, and that the painted ones follow the length needed.
 
 site/src/promises.tests also tries the first three rules against plain geometry of its own, tidy or not. It uses both patterns, and generated sketches of lines, curves, rings, scribbles and knots of every width. It works out exactly where a carry crosses each edge, and allows no bare cloth over the allowance. It compares their threads and steps with those of a slow model, which is in embroiderer.tests.
 
-None of the first three rules is checked at run time. A saved design or allowance is checked against its limits as it's read.
+None of the first three rules is checked at run time. A saved piece and saved choices are checked against their limits as they're read.
 
 ## Where the brief was silent
 
