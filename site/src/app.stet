@@ -5,6 +5,7 @@ import widgets/tooltips
 import ./commands { perform }
 import ./state/back
 import ./state/hand
+import ./state/recovery
 import ./state/shelf
 import ./state/steps
 import ./state/work
@@ -25,6 +26,8 @@ claim before work.replace_if_unchanged(outgoing, _) {
 }
 
 // There's no other way to change the piece.
+claim never uses work.save except [work.revise]
+
 claim never uses work.revise except [
   work.add,
   work.unpick,
@@ -37,6 +40,22 @@ claim never uses work.revise except [
 claim never uses Storage.set_file except [shelf.keep, shelf.erase]
 claim never uses shelf.keep except [work.start_over]
 claim before shelf.erase(_) { dialog.confirm returned true }
+
+// Neither the piece nor the step is saved until a crash's losses have been put back.
+claim before work.save(_) { recovery.is_over returned true }
+claim before steps.save(_) { recovery.is_over returned true }
+
+// All else that's saved is an earlier piece or a choice.
+claim never uses Storage.set except [
+  work.save,
+  steps.save,
+  shelf.keep,
+  shelf.erase,
+  back.set_allowance,
+  back.set_longest,
+  back.set_spare,
+  back.set_tidy,
+]
 
 view Page() {
   var keys = shortcuts.Listener()

@@ -39,9 +39,11 @@ pub fn close() {
 
 pub fn go_to(position: Int) {
   if 0 <= position < @all.size and is_route_current() {
-    @bookmark.set(Bookmark { route: @route, position })
+    save(Bookmark { route: @route, position })
   }
 }
+
+fn save(place: Bookmark) { @bookmark.set(place) }
 
 // Whether the route that's shown is still the route, once this tab has caught up with the others.
 fn is_route_current() -> Bool {

@@ -114,5 +114,7 @@ fn revise(make_change: fn(edit Design)) {
   read_again()
   var next = copy @design
   make_change(edit next)
-  if next != @design { @saved.set(next) }
+  if next != @design { save(next) }
 }
+
+fn save(design: Design) { @saved.set(design) }
