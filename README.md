@@ -6,6 +6,7 @@ It's a web page written in Stet, whose pages are experimental. It has only been 
 
     stet run --watch    # serves it at http://127.0.0.1:8080
     stet test           # runs the tests, which need Node 22.15 and Chromium
+    stet test --scripts # also crashes a real Chromium, and restarts its graphics
     stet prove          # proves the claims
     stet release        # writes the site to site/dist
 
@@ -46,6 +47,7 @@ It's a web page written in Stet, whose pages are experimental. It has only been 
 - **Earlier pieces,** under Start over, shows each one's front, newest first. Picking one is starting over too: it's one step to undo, and sets aside what was in the hoop. The picked piece stays in the list, in its place.
 - **A piece leaves the list only when you remove it,** and confirm that. Drawing, unpicking, Undo and Redo never change the list. It outlasts a reload and a crash, and is the same in every tab.
 - **If the saved piece can't be read,** the hoop has the sprig, and a notice says so until it's dismissed. A tab that's already open keeps the piece that it had, in place of the sprig. The unread text is kept in the browser's storage, and each visit has the notice until a piece is saved. An earlier piece that can't be read is kept too, with words in place of its picture, and the others can still be picked.
+- **After a crash,** the latest strokes come back a moment after the page opens. So on every visit, a stroke, an unpicking or a change of step is ignored until the browser's storage has answered, and starting over waits for that. It takes about a tenth of a second. A browser that allows no storage can still be drawn in.
 - **An interrupted stroke is dropped,** all of it, and leaves the piece, Undo and Redo as they were. Escape, a flip, a lost focus and a canceled touch all do that.
 
 ## The rules, and what's proved
@@ -95,21 +97,24 @@ These claims are in site/src/app.stet and site/src/state, and rest on Stet's exp
 6. **A stroke that's dropped leaves the piece exactly as it was.**
    - *Proved:* What you draw is added to the piece only when you lift the pointer. Moving the pointer or dropping a stroke never adds, unpicks, undoes, redoes or starts over.
    - *Only tested:* That each kind of interruption drops the stroke, and leaves Undo and Redo as they were. That a lift sews all of it as one step.
+7. **Nothing that you do just after a crash loses a stroke that the browser had kept.**
+   - *Proved:* Neither the piece nor the step is saved until the page has asked whether the crash's losses are back, and been told yes.
+   - *Only tested:* That the yes doesn't come too soon. Stet has no signal for it, so the page waits for a file to be read, which Stet does only afterward. test/crash.mjs kills a real Chromium, and then taps, starts over and opens the steps while its storage is held up.
 
 ### Sewing it
 
 These claims are in site/src/rules.
 
-7. **No thread is longer than your longest, and that choice never changes the front.**
+8. **No thread is longer than your longest, and that choice never changes the front.**
    - *Proved:* No thread's stitches, coils, carries, two tails and spare add up to more, and no step asks for a longer one. What's proved in rule 3 holds for every longest thread. (thread.stet, route.stet, plan.stet, step.stet)
    - *Checked as each stitch is made:* That it takes at most 7 cm, and so fits a 20 cm thread with the most spare. The page would panic otherwise. That no stroke makes one of over 2 cm is tested. (sketch/needle.stet)
    - *Only tested:* Just where a thread that runs out is cut, and so that a run is kept on one thread where it can be.
-8. **Following the steps sews every stitch once, in the route's order, and never picks up a thread that isn't waiting.**
+9. **Following the steps sews every stitch once, in the route's order, and never picks up a thread that isn't waiting.**
    - *Proved:* The steps' stitches, one step after another, are exactly the route's. A step picks up a thread just when the last step of its color left one waiting. (step.stet)
    - *Only tested:* That a step's stitches are all of the color that it names. That it starts and fastens off just where the back's threads do, and is as long as it can be.
-9. **Every length that you're told to cut or to buy has the spare exactly once for each thread, and the spare never changes the front.**
-   - *Proved:* For each color, the steps tell you to cut the lengths of its threads, in order, each with one spare and rounded up to a millimeter. Needed has one spare for each thread. What's proved in rule 3 holds for every spare. (step.stet, usage.stet, plan.stet)
-   - *Only tested:* That the spare counts under Back and not Front, and that it isn't painted.
+10. **Every length that you're told to cut or to buy has the spare exactly once for each thread, and the spare never changes the front.**
+    - *Proved:* For each color, the steps tell you to cut the lengths of its threads, in order, each with one spare and rounded up to a millimeter. Needed has one spare for each thread. What's proved in rule 3 holds for every spare. (step.stet, usage.stet, plan.stet)
+    - *Only tested:* That the spare counts under Back and not Front, and that it isn't painted.
 
 ### The rest
 
@@ -118,7 +123,7 @@ These are **only tested** too:
 - Which stitches a stroke becomes, and that one that's well inside the rim always gets some.
 - That your step is kept, and that a change of route is noticed, even by a tab that was frozen.
 - The printout. Tests measure it and read it back with the print styles on. They can't split it into sheets or see the print dialog open, so those were checked by hand, with PDFs on A4 and Letter.
-- That no change loses another tab's strokes, unless both tabs save within a few milliseconds. The tests can't crash a browser, so they check only that the piece and the earlier ones are in storage that outlasts one. Your choices aren't, so a crash can take back one that you've just made, and your step with it.
+- That no change loses another tab's strokes, unless both tabs save within a few milliseconds.
 - All else that the page shows and does. Page tests read back the table's figures and the canvases' pixels.
 - The saved picture. Tests decode it, and look at both sides. They can't read its captions, so they check the words before they're painted, and that the painted ones follow the length needed.
 

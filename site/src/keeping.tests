@@ -10,7 +10,7 @@ with test_tabs
 
 const notice = "Your saved piece couldn't be read."
 
-// A test can't kill the browser, but :unsent is the one area that Stet brings back afterward.
+// :unsent is the one area that Stet brings back after a crash, as test/crash.mjs shows.
 test "a stroke is saved where it outlasts a crash" {
   tab = open_with([])
   drag(tab, [(0, 0)])

@@ -11,3 +11,5 @@ task wait_on_arrival {
 }
 
 pub fn is_over() -> Bool { @has_finished }
+
+pub fn wait() { await until @has_finished }

@@ -4,6 +4,7 @@ import widgets/toasts
 import ../rules/bookmark { Bookmark, fingerprint }
 import ../rules/step { steps_of }
 import ./back
+import ./recovery
 import ./work
 
 pub var is_open = false
@@ -38,7 +39,7 @@ pub fn close() {
 }
 
 pub fn go_to(position: Int) {
-  if 0 <= position < @all.size and is_route_current() {
+  if recovery.is_over() and 0 <= position < @all.size and is_route_current() {
     save(Bookmark { route: @route, position })
   }
 }

@@ -7,6 +7,7 @@ import ../sketch/design { Design }
 import ../sketch/needlework { runs_of }
 import ../sketch/patterns
 import ../sketch/stroke { Stroke }
+import ./recovery
 import ./shelf
 
 var history = History<Design>.new(max_steps: 200)
@@ -58,6 +59,8 @@ pub fn unpick(stroke: Stroke) {
 
 // Returns false if the old piece stays, because it couldn't be kept and mustn't be lost.
 pub fn start_over(next: Design) -> Bool {
+  await recovery.wait()
+
   // The piece may change during either wait, here or in another tab, and is then set aside afresh.
   loop {
     read_again()
@@ -109,8 +112,9 @@ pub fn read_again() {
   if @is_unreadable { @shows_unread_notice = true }
 }
 
-// Every change is saved by this.
+// Every change is saved by this. One that comes just as the page opens is ignored.
 fn revise(make_change: fn(edit Design)) {
+  if not recovery.is_over() { return }
   read_again()
   var next = copy @design
   make_change(edit next)
