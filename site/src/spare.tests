@@ -98,6 +98,41 @@ test "what tidying saves counts the spare, and it makes no cut that would take m
   expect tab.has_text(css(".saving"), "There's no thread to save here.")
 }
 
+fn saving(tab: BrowserTab) -> Text { tab.texts(css(".saving"))[0] }
+
+test "with a spare, tidying takes one thread from left to right along a zigzag of knots" {
+  tab = open_back([-600.0, 600.0, -200.0, 200.0].map(x => knot(:butter, at(x, 0))))
+  tab.type(slider, "8")
+  expect rows(tab) == ["Butter 1 5.0 34.8 39.8"]
+  tab.click("Tidy the back")
+  expect rows(tab) == ["Butter 1 5.0 22.9 27.9"]
+  expect saving(tab) == "That saves 11.9 cm. The front is just the same."
+}
+
+test "tidying doesn't waste one color where it saves another" {
+  butter = [-250.0, 250.0].map(x => knot(:butter, at(x, 0)))
+  tab = open_back(butter + [-650.0, 650.0].map(x => knot(:ivory, at(x, 100))))
+  tab.click("Tidy the back")
+  tab.type(slider, "8")
+  expect rows(tab) == ["Ivory 2 2.5 22.0 24.5", "Butter 1 2.5 16.0 18.5"]
+  expect saving(tab) == "That saves 2.0 cm. The front is just the same."
+  tab.type(slider, "5")
+  expect rows(tab) == ["Ivory 2 2.5 16.0 18.5", "Butter 1 2.5 13.0 15.5"]
+  expect saving(tab) == "That saves 5.0 cm. The front is just the same."
+}
+
+// The carries are 79.4 and 81.4 mm long.
+test "tidying cuts a carry only when it's longer than two tails and the spare" {
+  (x, row, words) = each(
+    (400.0, "Butter 1 2.5 16.0 18.5", "Tidying found no thread to save."),
+    (410.0, "Butter 2 2.5 16.0 18.5", "That saves 0.2 cm."),
+  )
+  tab = open_back([knot(:butter, at(-x, 0)), knot(:butter, at(x, 0))])
+  tab.type(slider, "5")
+  tab.click("Tidy the back")
+  expect rows(tab) == [row] and saving(tab) == "{words} The front is just the same."
+}
+
 fn choices(tab: BrowserTab) -> (Text, Text, Text, Bool) {
   (
     tab.value(allowance),
