@@ -63,6 +63,23 @@ pub spec fn calls_for_cut(
     or (habits.is_tidy and distance(from, to) > 2 * tail_length)
 }
 
+// Where there's no other reason to cut, tidying does so just when two threads take less than one.
+pub proof fn tidying_cuts_to_save(
+  first: Thread,
+  second: Thread,
+  floss: Floss,
+  front: [Stitch],
+  habits: Habits,
+) {
+  spec (from, to) = (first.last_hole(), second.first_hole())
+  spec cut = first.length + second.length + 2 * habits.spare()
+  spec carried = length_as_one(first, second) + habits.spare()
+
+  require habits.is_tidy and not calls_for_cut(floss, from, to, front, habits.untidied())
+
+  claim calls_for_cut(floss, from, to, front, habits) == (cut < carried)
+}
+
 spec fn is_well_carried(thread: Thread, floss: Floss, front: [Stitch], habits: Habits) -> Bool {
   every carry in thread.carries() {
     not calls_for_cut(floss, carry.from, carry.to, front, habits)
