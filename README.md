@@ -30,7 +30,7 @@ It's a web page written in Stet, whose pages are experimental. It has only been 
 
 - Each thread has it once, however often it's left waiting. It's in the length that a step tells you to cut, and counts under Back in the table. It's snipped off, so it's never painted.
 - It's part of the longest thread, so more spare can make a thread run out sooner. A spare that changes the route puts you at step 1, but one that changes only the lengths keeps your step.
-- Tidying counts it in what it saves, and in whether it would take more. It still cuts each carry that's longer than two tails, which is 30 mm whatever the spare is.
+- Tidying counts it in what it saves, and in whether it would take more. It cuts a carry for its length only when that's longer than two tails and the spare together, so one of exactly that length is carried.
 
 **Sew it step by step** lists the route in its order of sewing. A step is as many stitches in a row as one thread makes. It starts a new thread or picks up the one left waiting, and it fastens off or leaves the needle waiting.
 
@@ -68,7 +68,7 @@ These claims are in site/src/rules, apart from those in paint/reverse.stet.
    - *Only tested:* That the back is mirrored, and that each thing on that list is painted in its place.
 2. **A dark thread is cut whenever carrying it would cross more bare cloth than you allow.**
    - *Proved:* That holds whether or not the back is tidied. No bare cloth along the middle of a carry is missed, and cloth counts as hidden only within some stitch's width. (route.stet, cover.stet, stitch.stet, plan.stet)
-   - *Also proved:* A thread is cut for only three other reasons. The needle would come up through the hole that it just went down. Or the back is being tidied, and the carry is longer than two new tails. Or joining the two threads would make one that's over your longest, with its spare.
+   - *Also proved:* A thread is cut for only three other reasons. The needle would come up through the hole that it just went down. Or the back is being tidied, and the carry is longer than two new tails and a spare, which is just when two threads take less than one. Or joining the two threads would make one that's over your longest, with its spare.
    - *Not covered:* A loose tail isn't a carry, so a dark one may lie over bare cloth even at an allowance of 0. A carry's edges don't count either. The measure errs toward cutting, by up to 0.05 mm at each edge that's crossed, and is then rounded up to 0.1 mm.
    - *Only tested:* Which colors are dark. That each kind of stitch has the width given below, and is painted over all the cloth that it counts as hiding, to within a pixel.
 3. **Tidying the back never changes the front.**
@@ -137,7 +137,7 @@ None of the first three rules is checked at run time. A saved piece and saved ch
 - A stem stitch is 1 mm wide, a satin thread is 0.8 mm, and a knot is 2.4 mm.
 - A color is dark if it's less than half as bright as white. Cloth is bare if no stitch of any color is in front of it in the finished piece.
 - The allowance is for each carry, and its bare stretches are added together. Only the middle of a carry counts, and not its edges. A tail isn't a carry, so a loose one may lie over bare cloth. Loose tails belong on a messy back, and tidying tucks them in.
-- Tidying may take more of one color, but never more in all. With much spare, its cuts can cost more than they save, and it then only tucks in the tails, as it does for the sprig at 8 cm.
+- Tidying may take more of one color, but never more in all. Where it saves nothing, it says that it found no thread to save, since there may be a shorter route that it didn't try.
 - Satin is never sewn from its other end. Tidying saves less for that, which is the price of the same front.
 - Each color has its own needle, which waits on the back while another is in use. An untidied piece is sewn in the order that it was drawn, and so is a tidied one where going to the nearest run would take more thread, as it would for the sprig.
 - A broad stroke's threads are all parallel. Where one would be longer than 19 mm, it's split into long and short stitches.

@@ -26,7 +26,7 @@ fn Work.thread_for(self, stitches: [Stitch]) -> Int {
 
 fn has_to_cut(last: Stitch, next: Stitch, cover: Cover, habits: Habits) -> Bool {
   last.down == next.up
-    or (habits.is_tidy and gap(last.down, next.up) > 300)
+    or (habits.is_tidy and gap(last.down, next.up) > 300 + 100 * habits.spare_cm)
     or (next.floss.is_dark() and cover.bare_length(last.down, next.up) > habits.allowance)
 }
 

@@ -69,7 +69,7 @@ test "an empty hoop needs no thread, and says what to do" {
   tab.click("Tidy the back")
   expect tab.is_visible("Nothing is sewn yet. Flip to the front, and sketch something.")
   expect tab.texts(css(".total")) == ["0.0 cm in all"]
-  expect tab.has_text(css(".saving"), "There's no thread to save here.")
+  expect tab.has_text(css(".saving"), "Tidying found no thread to save.")
 }
 
 test "no choice about the back changes a pixel of the front" {

@@ -61,7 +61,7 @@ test "where tidying would take more thread, it only tucks in the tails" {
   expect totals(tab) == (2, "26.7 cm in all") and has_loose_tail(tab)
   tab.click("Tidy the back")
   expect totals(tab) == (2, "26.7 cm in all") and not has_loose_tail(tab)
-  expect tab.has_text(css(".saving"), "There's no thread to save here.")
+  expect tab.has_text(css(".saving"), "Tidying found no thread to save.")
   expect not is_clear(thread_at(tab, "back", 440, 0))
 
   tab.type(slider, "50")

@@ -110,6 +110,7 @@ fn runs_out(first: Thread, second: Thread, habits: Habits) -> Bool {
 fn expect_well_cut(runs: [Run], habits: Habits) {
   (front, allowed) = (front_of(runs), F64(habits.allowance))
   plan = Plan(runs, habits)
+  cost_of_cut = two_tails + 100.0 * F64(habits.spare_cm)
 
   // A route is left untidied where tidying would take more thread.
   is_tidied = habits.is_tidy and plan.skeins != Plan(runs, habits.untidied()).skeins
@@ -121,12 +122,12 @@ fn expect_well_cut(runs: [Run], habits: Habits) {
           expect measure_bare(carry.from, carry.to, front, noise) <= allowed + noise
         }
 
-        if is_tidied { expect length_between(carry.from, carry.to) <= two_tails }
+        if is_tidied { expect length_between(carry.from, carry.to) <= cost_of_cut }
       }
 
       if i == 0 { continue }
       (from, to) = (skein.threads[i - 1].last_hole(), thread.first_hole())
-      if from == to or (is_tidied and length_between(from, to) > two_tails) { continue }
+      if from == to or (is_tidied and length_between(from, to) > cost_of_cut) { continue }
       if runs_out(skein.threads[i - 1], thread, habits) { continue }
       expect is_dark and measure_bare(from, to, front, -doubt) > allowed - 1.0
     }

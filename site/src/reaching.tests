@@ -117,7 +117,7 @@ test "at 1300 by 850, the four choices and the sprig's 15 rows are inside the pa
   // These have the longest words.
   tab.type("Spare for the needle", "10")
   tab.click("Tidy the back")
-  expect tab.has_text(css(".saving"), "There's no thread to save here.")
+  expect tab.has_text(css(".saving"), "Tidying found no thread to save.")
   expect_inside_the_stitching(tab)
 }
 

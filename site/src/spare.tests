@@ -95,7 +95,7 @@ test "what tidying saves counts the spare, and it makes no cut that would take m
   expect tab.texts(css(".saving")) == ["That saves 4.0 cm. The front is just the same."]
   tab.type(slider, "10")
   expect rows(tab) == ["Butter 1 2.5 25.0 27.5"]
-  expect tab.has_text(css(".saving"), "There's no thread to save here.")
+  expect tab.has_text(css(".saving"), "Tidying found no thread to save.")
 }
 
 fn saving(tab: BrowserTab) -> Text { tab.texts(css(".saving"))[0] }

@@ -43,7 +43,7 @@ test "where tidying would take more thread, the route stays as it was untidied" 
 // Cutting this carry of 80 mm takes two tails and one more spare.
 test "tidying counts the spare of each thread that it adds" {
   runs = [dash(-400, :sky), dash(420, :sky)]
-  for (spare, threads, saving) in [(0, 2, 50), (4, 2, 10), (5, 2, 0), (6, 1, 0)] {
+  for (spare, threads, saving) in [(0, 2, 50), (4, 2, 10), (5, 1, 0), (6, 1, 0)] {
     plan = Plan(runs, Habits { allowance: 0, is_tidy: true, spare_cm: spare })
     expect skein_of(plan, :sky).threads.size == threads and plan.saving == saving
   }

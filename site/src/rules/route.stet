@@ -20,7 +20,8 @@ pub type Longest = Int where 20 <= it <= 100
 // What each thread has to hold the needle by, in centimeters. It's snipped off afterward.
 pub type Spare = Int where 0 <= it <= 10
 
-// A tidy embroiderer also cuts a thread of any color, if two new tails take less than the carry.
+// A tidy embroiderer also cuts a thread of any color, if two new tails and another spare take less
+// than the carry.
 pub data Habits {
   allowance: Allowance,
   is_tidy: Bool,
@@ -60,7 +61,7 @@ pub spec fn calls_for_cut(
 ) -> Bool {
   from == to
     or would_show(floss, from, to, front, habits.allowance)
-    or (habits.is_tidy and distance(from, to) > 2 * tail_length)
+    or (habits.is_tidy and distance(from, to) > 2 * tail_length + habits.spare())
 }
 
 // Where there's no other reason to cut, tidying does so just when two threads take less than one.
@@ -106,7 +107,7 @@ fn should_cut(floss: Floss, from: Point, to: Point, cover: Cover, habits: Habits
   claim result == calls_for_cut(floss, from, to, cover.front, habits)
 
   if from == to { return true }
-  if habits.is_tidy and distance(from, to) > 2 * tail_length { return true }
+  if habits.is_tidy and distance(from, to) > 2 * tail_length + habits.spare() { return true }
   floss.is_dark() and cover.bare_length(from, to) > habits.allowance
 }
 

@@ -33,6 +33,15 @@ test "a tidy embroiderer cuts when the carry is longer than two tails" {
   expect count_threads(pair(:butter, 301), 0, is_tidy: true) == 2
 }
 
+test "with a spare, the carry has to be longer than that too" (spare_cm: Spare) {
+  habits = Habits { allowance: 0, is_tidy: true, spare_cm }
+  for (over, threads) in [(0, 1), (1, 2)] {
+    front =
+      [-680, -370 + 100 * spare_cm + over].map(x => sewn(at(x, 0), at(x + 10, 0), floss: :sky))
+    expect route(:sky, [run_of(front)], Cover(front), habits).size == threads
+  }
+}
+
 test "the needle never comes up through the hole that it has just gone down" {
   expect count_threads(pair(:butter, 0), 1000) == 2
 }

@@ -79,7 +79,7 @@ view Choices() {
       if not back.habits.is_tidy {
         "Sew neighbors together, and cut long carries."
       } else if @saving == 0 {
-        "There's no thread to save here. The front is just the same."
+        "Tidying found no thread to save. The front is just the same."
       } else {
         "That saves {in_centimeters(@saving)} cm. The front is just the same."
       }
