@@ -2,8 +2,9 @@
 import test_tabs { BrowserTab, css, open_tab, wait }
 import ./helpers { is_clear, open_back, thread_at }
 import ./samples { knot_and_long_line, knots_in_three_groups, thirteen_knots, two_lines }
-import ./sketch/motifs { spokes }
+import ./sketch/motifs { at, line, spokes }
 import ./sketch/patterns { sprig }
+import ./sketch/stroke { Stroke }
 
 with test_tabs
 
@@ -47,6 +48,38 @@ test "a line that would fit a new thread gets one, and the back has no carry to 
   expect is_clear(thread_at(tab, "back", -200, 50))
   tab.click("Tidy the back")
   expect rows(tab) == ["Sage 2 15.7 13.6 29.3"]
+}
+
+fn steps(tab: BrowserTab) -> List<Text> {
+  tab.click("Sew it step by step")
+  tab.texts(css("#step-list button > span:last-child"))
+}
+
+test "a leaf that would fit a new thread gets one, tips and all" {
+  leaves = [-250.0, 50.0].map(x => Stroke {
+    ..line(:sage, [at(x, 0), at(x + 200.0, 0)]),
+    nib: :leaf,
+    width: 4,
+  })
+
+  tab = open_back(leaves)
+  tab.type(slider, "30")
+  expect totals(tab) == (2, "45.2 cm in all")
+  expect steps(tab)
+    == List.filled(2, "Sage, 23 stitches Start a new thread of 22.6 cm. Fasten off.")
+}
+
+test "the tidied sprig has no step for a leaf's tip alone" {
+  set_time_limit(120s)
+  tab = open_back(sprig())
+  tab.type("Spare for the needle", each("5", "8"))
+  tab.click("Tidy the back")
+  expect tab.has_text(css(".saving"), "That saves")
+  listed = steps(tab)
+  for green in ["Fern", "Lime", "Pine"] {
+    expect listed.any(step => step.starts_with("{green}, "))
+    expect not listed.any(step => step.starts_with("{green}, 1 stitch "))
+  }
 }
 
 test "a line that's too long for any thread begins on what's left" {
