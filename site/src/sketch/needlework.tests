@@ -1,6 +1,10 @@
+import codec
+import random
+import sha256 { sha256 }
 import ../rules/cloth { Point }
 import ../rules/helpers { at }
 import ../rules/run { front_of }
+import ./patterns { sprig, wreath }
 import ./stroke { Nib, Width, max_points }
 
 fn line(points: List<Point>) -> Stroke { Stroke { floss: :fern, nib: :line, points } }
@@ -82,4 +86,36 @@ test "a broad stroke becomes satin, but a tap with a broad nib is still a knot" 
     expect stitches.size > 0 and stitches.all(stitch => stitch.kind == :satin)
     expect runs_of(Stroke { floss: :sky, nib, points: [at(0, 0)] })[0].first().kind == :knot
   }
+}
+
+// Strokes of every nib, width and size, some of which go over the rim.
+fn assortment() -> List<Stroke> {
+  var rng = random.new(1), strokes = List<Stroke>()
+  for i in 0..600 {
+    (x, y, reach) = (rng.below(1201) - 600, rng.below(1201) - 600, 10 + rng.below(390))
+    var points = List<Point>()
+    for _ in 0..=rng.below(5) {
+      points.push(at(x + rng.below(2 * reach) - reach, y + rng.below(2 * reach) - reach))
+    }
+
+    strokes.push(Stroke { floss: :fern, nib: Nib.all[i % 4], width: 3 + rng.below(14), points })
+  }
+
+  strokes
+}
+
+// Only strokes are saved, so a change to their stitches, or to the order of those, would change the
+// front of everyone's pieces.
+test "strokes become the stitches that they always have" {
+  digests = [sprig(), wreath(), assortment()].map(strokes => {
+    front = front_of(strokes.flat_map(stroke => runs_of(stroke)))
+    lines = front.map(it => "{it.kind.name} {it.up.x} {it.up.y} {it.down.x} {it.down.y}")
+    codec.hex(sha256(lines.join("\n")))
+  })
+
+  expect digests == [
+    "6d010010a0fcc5e754631121ff23d1d0a7c2f905c3124ca079c864cb182813d9",
+    "9702964a5fb49823e00fbe91fd1100054b77c252b52445f1cb428365ccfb1103",
+    "de80024d1afa4d39099e149a301d962eeb1ad97ce4ad9091ae26f3ecdadcbc6b",
+  ]
 }

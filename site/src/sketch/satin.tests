@@ -29,6 +29,24 @@ test "a stroke's threads are parallel, but for rounding to holes, and none is lo
   }
 }
 
+type Reach = Int where -200 <= it <= 200
+
+// A stitch's row is found from where it lies, and they're 0.6 mm apart.
+test "a shape with at most one stitch in each row is one run, even if the rim cuts it" (
+  nib: Nib,
+  width: Width,
+  start: (Reach, Reach),
+  onward: List<(Reach, Reach)>,
+) {
+  (x, y) = (3 * start.0, 3 * start.1)
+  points = [at(x, y)] + onward[..min(onward.size, 3)].map(it => at(x + it.0, y + it.1))
+  stroke = Stroke { floss: :poppy, nib, width, points }
+  across = Vector.heading(bearing(stroke) + slant_degrees(nib)).turned()
+  runs = satin_runs(stroke)
+  rows = front_of(runs).map(it => (Vector.at(it.up).dot(across) / 6.0).round().to_int_clamped())
+  expect (runs.size <= 1) == (Set.of(rows).size == rows.size)
+}
+
 test "a band hides all the cloth inside its width, and none that's well outside it" {
   cover = Cover(sew(:band, [at(-200, 0), at(200, 0)]))
   for x in -200..=200 {
