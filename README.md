@@ -24,6 +24,7 @@ It's a web page written in Stet, whose pages are experimental. It has only been 
 
 - A thread's length is its stitches, coils, carries, both tails and its spare, and may be exactly the longest.
 - A run, such as a leaf, a stem or a knot, is kept whole. If the next won't fit on what's left of the thread, but would on a new one, the thread is cut before it. One that's too long even for that begins on what's left, and is cut before each stitch that wouldn't fit. Where a run is cut for another reason, each part counts as a run.
+- A leaf, petal or band that has at most one stitch in each row is one run, tips and all. One that has more, such as a ring or a wide fill, is a run for each patch of threads that lie side by side.
 - Where tidying would take more thread in all, either exactly or as it's shown, the route stays as it was untidied, with its tails tucked in.
 
 **Spare for the needle** is from 0 to 10 cm, starts at 0, and is kept as the other choices are.
@@ -120,7 +121,7 @@ These claims are in site/src/rules.
 
 These are **only tested** too:
 
-- Which stitches a stroke becomes, and that one that's well inside the rim always gets some.
+- Which stitches and runs a stroke becomes, and that one that's well inside the rim always gets some.
 - That your step is kept, and that a change of route is noticed, even by a tab that was frozen.
 - The printout. Tests measure it and read it back with the print styles on. They can't split it into sheets or see the print dialog open, so those were checked by hand, with PDFs on A4 and Letter.
 - That no change loses another tab's strokes, unless both tabs save within a few milliseconds.
@@ -139,7 +140,7 @@ None of the first three rules is checked at run time. A saved piece and saved ch
 - The allowance is for each carry, and its bare stretches are added together. Only the middle of a carry counts, and not its edges. A tail isn't a carry, so a loose one may lie over bare cloth. Loose tails belong on a messy back, and tidying tucks them in.
 - Tidying may take more of one color, but never more in all. Where it saves nothing, it says that it found no thread to save, since there may be a shorter route that it didn't try.
 - Satin is never sewn from its other end. Tidying saves less for that, which is the price of the same front.
-- Each color has its own needle, which waits on the back while another is in use. An untidied piece is sewn in the order that it was drawn, and so is a tidied one where going to the nearest run would take more thread, as it would for the sprig.
+- Each color has its own needle, which waits on the back while another is in use. An untidied piece is sewn in the order that it was drawn, and so is a tidied one where going to the nearest run would take more thread.
 - A broad stroke's threads are all parallel. Where one would be longer than 19 mm, it's split into long and short stitches.
 
 ## Limits

@@ -1,7 +1,7 @@
 // The step that someone has got to is kept for as long as the route is the same.
 import test_tabs { BrowserTab, css, open_tab }
 import ./helpers { add_unheard, current_step, drag, open_steps, open_with, pick_step }
-import ./samples { poppy_butter_poppy, two_lines }
+import ./samples { poppy_butter_poppy, two_leaves, two_lines }
 import ./sketch/motifs { at, knot }
 import ./sketch/patterns { sprig }
 
@@ -118,6 +118,15 @@ test "a step that was saved before there was a spare is kept" {
   tab.click(offer)
   expect_at(tab, "Step 20 of 49")
   expect tab.texts(css("#step-list li")).count(step => step.contains("Start a new")) == 41
+}
+
+test "someone who was following a route that split a leaf is told that it has changed" {
+  tab = open_with(two_leaves())
+  route = "774de0e462af37248c47e8021dc5a597e7031b81f09ebc54949fc03432259874"
+  tab.store(:unsent, "bookmark", "\{\"route\":\"{route}\",\"position\":1\}")
+  tab.store(:local, "habits", `{"allowance":100,"is_tidy":false,"longest_cm":30}`)
+  tab.click(offer)
+  expect_at(tab, "Step 1 of 2", is_told: true)
 }
 
 test "a stray stroke that's undone doesn't lose the step" {

@@ -1,10 +1,11 @@
 // A thread runs out at the length that the user chose.
 import test_tabs { BrowserTab, css, open_tab, wait }
 import ./helpers { is_clear, open_back, thread_at }
-import ./samples { knot_and_long_line, knots_in_three_groups, thirteen_knots, two_lines }
-import ./sketch/motifs { at, line, spokes }
+import ./samples {
+  knot_and_long_line, knots_in_three_groups, thirteen_knots, two_leaves, two_lines,
+}
+import ./sketch/motifs { spokes }
 import ./sketch/patterns { sprig }
-import ./sketch/stroke { Stroke }
 
 with test_tabs
 
@@ -56,13 +57,7 @@ fn steps(tab: BrowserTab) -> List<Text> {
 }
 
 test "a leaf that would fit a new thread gets one, tips and all" {
-  leaves = [-250.0, 50.0].map(x => Stroke {
-    ..line(:sage, [at(x, 0), at(x + 200.0, 0)]),
-    nib: :leaf,
-    width: 4,
-  })
-
-  tab = open_back(leaves)
+  tab = open_back(two_leaves())
   tab.type(slider, "30")
   expect totals(tab) == (2, "45.2 cm in all")
   expect steps(tab)
@@ -117,7 +112,7 @@ test "the sprig's threads, at each length and tidied" {
   tab = open_back(sprig())
   expect totals(tab) == (41, "1,575.1 cm in all") and rows(tab)[0] == "Poppy 8 166.7 187.5 354.2"
   tab.click("Tidy the back")
-  expect totals(tab) == (54, "1,508.0 cm in all")
+  expect totals(tab) == (50, "1,505.5 cm in all")
   tab.click("Tidy the back")
   tab.type(slider, "20")
   expect totals(tab) == (100, "1,638.1 cm in all")

@@ -290,7 +290,7 @@ test "the rules hold for the patterns and for a tangle, at both ends of the slid
 
   expect_same_front(runs, Plan(runs, Habits { allowance: 100, is_tidy: true }).stitches)
 
-  // A plan keeps the drawn order where that's shorter, as it is for the sprig.
+  // A plan keeps the drawn order where that's shorter, so the other is tried by itself.
   reordered = sewing_order(nearest_first(runs), runs)
   expect reordered != front_of(runs)
   expect_same_front(runs, reordered)

@@ -1,7 +1,11 @@
 // The steps can be followed by keyboard and on a phone, and the back's choices are within reach.
+import json
 import test_tabs { BoundingBox, BrowserTab, css, wait }
 import ./helpers { current_step, open_back, open_steps, open_with, pick_step }
+import ./rules/floss { Floss }
 import ./samples { poppy_butter_poppy }
+import ./sketch/design { Design }
+import ./sketch/motifs { at, knot }
 import ./sketch/patterns { sprig }
 
 with test_tabs
@@ -114,9 +118,14 @@ test "at 1300 by 850, the four choices and the sprig's 15 rows are inside the pa
   tab.resize(1300, 850)
   expect_inside_the_stitching(tab)
 
-  // These have the longest words.
   tab.type("Spare for the needle", "10")
   tab.click("Tidy the back")
+  expect tab.has_text(css(".saving"), "That saves")
+  expect_inside_the_stitching(tab)
+
+  // A knot of each color has nothing to save, which takes the most words to say.
+  knots = Floss.all[..15].map(floss => knot(floss, at(0, 0)))
+  tab.store(:unsent, "design", json.encode(Design { strokes: knots }))
   expect tab.has_text(css(".saving"), "Tidying found no thread to save.")
   expect_inside_the_stitching(tab)
 }

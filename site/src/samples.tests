@@ -13,6 +13,10 @@ pub fn two_lines() -> List<Stroke> {
   [line(:sage, [at(-200, 0), at(200, 0)]), line(:sage, [at(200, 100), at(-200, 100)])]
 }
 
+pub fn two_leaves() -> List<Stroke> {
+  [-250.0, 50.0].map(x => Stroke { ..line(:sage, [at(x, 0), at(x + 200.0, 0)]), nib: :leaf, width: 4 })
+}
+
 pub fn knot_and_long_line() -> List<Stroke> {
   [knot(:sage, at(-600, 100)), line(:sage, [at(-600, 0), at(600, 0)])]
 }

@@ -1,5 +1,6 @@
 // Satin stitch, which fills a shape with a row of parallel threads.
 import ../rules/run { Run }
+import ../rules/stitch { Stitch }
 import ./curve { Curve }
 import ./needle { stitch_between }
 import ./outline { discs_along }
@@ -23,23 +24,41 @@ table slant_degrees(nib: Nib) -> F64 {
   :band or :line => 65.0
 }
 
-// Each run is a patch of threads that lie side by side. A ring or a fork needs several.
 pub fn satin_runs(stroke: Stroke) -> List<Run> {
   grain = Vector.heading(bearing(stroke) + slant_degrees(stroke.nib))
   discs = discs_along(Curve(stroke.points), stroke.nib, stroke.width)
-  var runs = List<Run>(), edges = List<Span>()
+  var spans = List<Span>(), stitches = List<Stitch>()
   for span in spans_inside(discs, grain).flat_map(span => bricks(span)) {
-    invariant every run in runs { run.first().floss == stroke.floss }
-
     if span.length() < shortest_stitch { continue }
     (up, down) = span.ends(grain)
-    stitch = stitch_between(up, down, stroke.floss, :satin) else continue
-    if patch_beside(span, edges) is some(patch) {
+    stitches.push(stitch_between(up, down, stroke.floss, :satin) else continue)
+    spans.push(span)
+  }
+
+  patches(stitches, spans)
+}
+
+// Each run is a patch of threads that lie side by side. A ring or a fork needs several. A shape
+// with one stitch to a row needs only one, even where its stitches are too short to lie side by
+// side, as at a leaf's tip.
+fn patches(stitches: [Stitch], spans: [Span]) -> List<Run> {
+  proved require spans.size == stitches.size
+  proved require every stitch in stitches {
+    stitch.floss == stitches[0].floss and stitch.is_on_cloth() and stitch.fits_any_thread()
+  }
+
+  is_one_patch = every i in 1..spans.size { spans[i].row != spans[i - 1].row }
+  var runs = List<Run>(), edges = List<Span>()
+  for i, stitch in stitches {
+    invariant every run in runs { run.first().floss == stitches[0].floss }
+
+    found = if is_one_patch and i > 0 { some(0) } else { patch_beside(spans[i], edges) }
+    if found is some(patch) {
       runs[patch].add(stitch)
-      edges[patch] = span
+      edges[patch] = spans[i]
     } else {
       runs.push(Run(stitch))
-      edges.push(span)
+      edges.push(spans[i])
     }
   }
 

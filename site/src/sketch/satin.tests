@@ -5,7 +5,6 @@ import ../rules/helpers { at }
 import ../rules/plan { Plan }
 import ../rules/route { Habits }
 import ../rules/run { front_of }
-import ../rules/stitch { Stitch }
 import ./stroke { Width }
 
 fn sew(nib: Nib, points: List<Point>, width: Width = 10) -> List<Stitch> {
