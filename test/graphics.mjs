@@ -1,0 +1,72 @@
+#!/usr/bin/env node
+// Restarts the browser's graphics, which wipes every canvas and resets its pen.
+import assert from "node:assert/strict"
+import { test } from "node:test"
+import { Browser, until } from "./helpers/chromium.mjs"
+
+// These put the canvases on a GPU that's drawn in software, and keep them there after a crash.
+const flags = [
+  "--use-gl=angle",
+  "--use-angle=swiftshader",
+  "--enable-unsafe-swiftshader",
+  "--ignore-gpu-blocklist",
+  "--enable-gpu-rasterization",
+  "--disable-gpu-process-crash-limit",
+]
+
+// Each canvas that matches, as the average colors of a grid of 40 by 40 squares. It reads a copy,
+// since a canvas that's read often is taken off the GPU.
+const pictures = (tab, selector) => tab.run(selector => {
+  return [...document.querySelectorAll(selector)].map(canvas => {
+    const pen = new OffscreenCanvas(40, 40).getContext("2d", { willReadFrequently: true })
+    pen.imageSmoothingQuality = "high"
+    pen.drawImage(canvas, 0, 0, 40, 40)
+    return [...pen.getImageData(0, 0, 40, 40).data]
+  })
+}, selector)
+
+async function restartGraphics(browser, tab) {
+  await tab.run(() => {
+    window.isRestored = false
+    addEventListener("contextrestored", () => { window.isRestored = true }, { capture: true })
+  })
+  await browser.send("Browser.crashGpuProcess")
+  await until("the graphics are back", () => tab.run(() => window.isRestored))
+  await tab.settle()
+}
+
+async function expectPictures(tab, selector, wanted) {
+  const found = await pictures(tab, selector)
+  assert.equal(found.length, wanted.length)
+  const wrong = [...found.keys()].filter(i => found[i].some((part, j) => part !== wanted[i][j]))
+  assert.deepEqual(wrong, [])
+}
+
+async function withSprig(use) {
+  const browser = new Browser({ flags })
+  try {
+    const tab = await browser.newTab()
+    await tab.visit()
+    await tab.settle()
+    await use(browser, tab)
+  } finally {
+    await browser.kill()
+  }
+}
+
+test("the hoop comes back as it was, and a leaf lies where it's drawn", () => {
+  return withSprig(async (browser, tab) => {
+    const sprig = await pictures(tab, ".front canvas")
+    await tab.draw([0, 40], [30, 50])
+    await tab.settle()
+    const withLeaf = await pictures(tab, ".front canvas")
+    assert.notDeepEqual(withLeaf, sprig)
+    await tab.click("Undo")
+
+    await restartGraphics(browser, tab)
+    await expectPictures(tab, ".front canvas", sprig)
+    await tab.draw([0, 40], [30, 50])
+    await tab.settle()
+    await expectPictures(tab, ".front canvas", withLeaf)
+  })
+})
