@@ -70,3 +70,24 @@ test("the hoop comes back as it was, and a leaf lies where it's drawn", () => {
     await expectPictures(tab, ".front canvas", withLeaf)
   })
 })
+
+// The earlier pieces are hidden while the back is up, and the front is turned away.
+test("every canvas comes back, with the back up at step 20, whether or not it's in view", () => {
+  return withSprig(async (browser, tab) => {
+    await tab.draw([0, 60])
+    await tab.click("Sprig")
+    await until("the earlier piece is listed", () => tab.has(".pieces li"))
+    await tab.run(() => document.querySelector(".pieces").scrollIntoView())
+    await until("it has a picture", () => tab.has(".pieces canvas"))
+    await tab.click("Flip to the back")
+    await tab.click("Sew it step by step")
+    await tab.run(() => document.querySelector("#step-19").click())
+    await tab.settle()
+    assert.deepEqual(await tab.texts(".current h2"), ["Step 20 of 49"])
+    const before = await pictures(tab, "canvas")
+    assert(before.every(picture => picture.some(part => part > 0)), "a canvas is blank")
+
+    await restartGraphics(browser, tab)
+    await expectPictures(tab, "canvas", before)
+  })
+})
