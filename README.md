@@ -126,6 +126,7 @@ These are **only tested** too:
 - The printout. Tests measure it and read it back with the print styles on. They can't split it into sheets or see the print dialog open, so those were checked by hand, with PDFs on A4 and Letter.
 - That no change loses another tab's strokes, unless both tabs save within a few milliseconds.
 - All else that the page shows and does. Page tests read back the table's figures and the canvases' pixels.
+- That every picture comes back by itself when the browser's graphics restart. test/graphics.mjs crashes the process of a GPU that's drawn in software, and compares each canvas before and after.
 - The saved picture. Tests decode it, and look at both sides. They can't read its captions, so they check the words before they're painted, and that the painted ones follow the length needed.
 
 site/src/promises.tests also tries the first three rules against plain geometry of its own, tidy or not. It uses both patterns, and generated sketches of lines, curves, rings, scribbles and knots of every width. It works out exactly where a carry crosses each edge, and allows no bare cloth over the allowance. It compares their threads and steps with those of a slow model, which is in embroiderer.tests.

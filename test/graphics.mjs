@@ -14,14 +14,15 @@ const flags = [
   "--disable-gpu-process-crash-limit",
 ]
 
-// Each canvas that matches, as the average colors of a grid of 40 by 40 squares. It reads a copy,
-// since a canvas that's read often is taken off the GPU.
+// Each canvas that matches, as the red, green and blue of a grid of 40 by 40 squares, over black.
+// It reads a copy, since a canvas that's read often is taken off the GPU.
 const pictures = (tab, selector) => tab.run(selector => {
   return [...document.querySelectorAll(selector)].map(canvas => {
     const pen = new OffscreenCanvas(40, 40).getContext("2d", { willReadFrequently: true })
+    pen.fillRect(0, 0, 40, 40)
     pen.imageSmoothingQuality = "high"
     pen.drawImage(canvas, 0, 0, 40, 40)
-    return [...pen.getImageData(0, 0, 40, 40).data]
+    return [...pen.getImageData(0, 0, 40, 40).data].filter((_, i) => i % 4 < 3)
   })
 }, selector)
 
@@ -31,15 +32,20 @@ async function restartGraphics(browser, tab) {
     addEventListener("contextrestored", () => { window.isRestored = true }, { capture: true })
   })
   await browser.send("Browser.crashGpuProcess")
-  await until("the graphics are back", () => tab.run(() => window.isRestored))
+  await until("the graphics are back", () => tab.run(() => {
+    const pens = [...document.querySelectorAll("canvas")].map(canvas => canvas.getContext("2d"))
+    return window.isRestored && !pens.some(pen => pen.isContextLost())
+  }))
   await tab.settle()
 }
+
+// A canvas that has been given back may round a color the other way.
+const differs = (a, b) => a.some((part, i) => Math.abs(part - b[i]) > 1)
 
 async function expectPictures(tab, selector, wanted) {
   const found = await pictures(tab, selector)
   assert.equal(found.length, wanted.length)
-  const wrong = [...found.keys()].filter(i => found[i].some((part, j) => part !== wanted[i][j]))
-  assert.deepEqual(wrong, [])
+  assert.deepEqual([...found.keys()].filter(i => differs(found[i], wanted[i])), [])
 }
 
 async function withSprig(use) {
@@ -60,7 +66,7 @@ test("the hoop comes back as it was, and a leaf lies where it's drawn", () => {
     await tab.draw([0, 40], [30, 50])
     await tab.settle()
     const withLeaf = await pictures(tab, ".front canvas")
-    assert.notDeepEqual(withLeaf, sprig)
+    assert(differs(withLeaf[1], sprig[1]))
     await tab.click("Undo")
 
     await restartGraphics(browser, tab)

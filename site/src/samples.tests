@@ -14,7 +14,11 @@ pub fn two_lines() -> List<Stroke> {
 }
 
 pub fn two_leaves() -> List<Stroke> {
-  [-250.0, 50.0].map(x => Stroke { ..line(:sage, [at(x, 0), at(x + 200.0, 0)]), nib: :leaf, width: 4 })
+  [-250.0, 50.0].map(x => Stroke {
+    ..line(:sage, [at(x, 0), at(x + 200.0, 0)]),
+    nib: :leaf,
+    width: 4,
+  })
 }
 
 pub fn knot_and_long_line() -> List<Stroke> {

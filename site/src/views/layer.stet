@@ -8,12 +8,18 @@ pub view Layer(marks: List<Mark>, pixels: Int, ...canvas) {
   var surface: HTMLCanvasElement? = none
   var painted = List<Mark>()
 
+  // When the browser's graphics restart, the canvas comes back blank and its pen has to be fitted
+  // again, just as when it's resized.
+  var restarts = 0
+  var fitted_for: (Int, Int)? = none
+
   task keep_painted {
-    restart on @surface is none, marks, pixels
+    restart on @surface is none, marks, pixels, @restarts
 
     canvas = @surface else return
     pen = canvas.get_context("2d") else return
-    if canvas.width != pixels or canvas.height != pixels {
+    if @fitted_for != (pixels, @restarts) {
+      @fitted_for = (pixels, @restarts)
       canvas.width = pixels
       canvas.height = pixels
       fit(pen, F64(pixels))
@@ -29,5 +35,10 @@ pub view Layer(marks: List<Mark>, pixels: Int, ...canvas) {
     }
   }
 
-  <canvas on.mount={@surface = element} ...></canvas>
+  fn take_up(canvas: HTMLCanvasElement) {
+    @surface = canvas
+    canvas.on_contextrestored(_ => @restarts += 1)
+  }
+
+  <canvas on.mount={take_up(element)} ...></canvas>
 }
