@@ -6,7 +6,7 @@ It's a web page written in Stet, whose pages are experimental. It has only been 
 
     stet run --watch    # serves it at http://127.0.0.1:8080
     stet test           # runs the tests, which need Node 22.15 and Chromium
-    stet test --scripts # also crashes a real Chromium, and restarts its graphics
+    stet test --scripts # also runs test/, which crashes a real Chromium and turns on high contrast
     stet prove          # proves the claims
     stet release        # writes the site to site/dist
 
@@ -127,6 +127,7 @@ These are **only tested** too:
 - That no change loses another tab's strokes, unless both tabs save within a few milliseconds.
 - All else that the page shows and does. Page tests read back the table's figures and the canvases' pixels.
 - That every picture comes back by itself when the browser's graphics restart. test/graphics.mjs crashes the process of a GPU that's drawn in software, and compares each canvas before and after.
+- High contrast. test/contrast.mjs reads the screen with Chromium's dark and light themes.
 - The saved picture. Tests decode it, and look at both sides. They can't read its captions, so they check the words before they're painted, and that the painted ones follow the length needed.
 
 site/src/promises.tests also tries the first three rules against plain geometry of its own, tidy or not. It uses both patterns, and generated sketches of lines, curves, rings, scribbles and knots of every width. It works out exactly where a carry crosses each edge, and allows no bare cloth over the allowance. It compares their threads and steps with those of a slow model, which is in embroiderer.tests.
@@ -150,7 +151,7 @@ A printer that's told to scale the page will scale the pattern too, which the 50
 
 At 1300 by 850, the back shows its four choices and the sprig's 15 rows without scrolling. Its panel scrolls in a lower window, with more colors, or where the main pointer is a finger, which gets taller rows.
 
-Drawing, placing a knot and unpicking need a pointer. Everything else works by keyboard too.
+Drawing, placing a knot and unpicking need a pointer. Everything else works by keyboard too. In high contrast, every bobbin keeps its color, and whatever is picked has the theme's highlight.
 
 There's no limit on a piece's size. Without a GPU, a change to the sprig's back takes about a tenth of a second, and one to a hoop that's crammed with 700 strokes takes one or two seconds. That one has about 2,500 steps at 20 cm. They open in a second, Next takes a quarter of one, and Previous takes one or two.
 

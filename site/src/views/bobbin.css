@@ -4,6 +4,9 @@
   aspect-ratio: 1 / 1.1;
   border-block: 0.3em solid #dccdad;
   border-radius: 0.25em;
+
+  /* Its color is all that it has to say, so high contrast mustn't replace that. */
+  forced-color-adjust: none;
 }
 
 .bobbin::before {

@@ -89,3 +89,9 @@ li small {
   text-align: end;
   font-variant-numeric: tabular-nums;
 }
+
+@media (forced-colors: active) {
+  li button[aria-current="step"] { background: Highlight }
+
+  li button[aria-current="step"] .muted { color: inherit }
+}

@@ -77,3 +77,10 @@
 }
 
 .patterns button:hover { background: var(--highlight) }
+
+@media (forced-colors: active) {
+  :is(.nibs, .bobbins) button[aria-pressed="true"] {
+    background: Highlight;
+    color: HighlightText;
+  }
+}
