@@ -157,7 +157,16 @@ There's no limit on a piece's size. Without a GPU, a change to the sprig's back 
 
 There's no limit on the number of earlier pieces, other than the room that the browser gives. Each picture is painted as it comes into view, which takes about a third of a second for 700 strokes.
 
-If the browser can't save the hoop's piece, the page says so, and the unsaved strokes are only in that tab. Starting over there sets them aside or asks, but they're lost at a reload, or when another tab changes the piece or starts over.
+The reviews found these, which stay as they are:
+
+- **A crash can take back a recent choice,** from the last minute or so. If that changes the route, you're at step 1.
+- **One step is kept, and not one for each piece.** Following another piece's steps, or just opening and closing them, loses your place in the first.
+- **The steps can add up to slightly more than Needed,** since each thread is rounded up by itself. It's under a millimeter for each thread.
+- **Dark tails lie loose until the back is tidied,** even over bare cloth and at an allowance of 0.
+- **Undo goes back 200 steps.**
+- **Full storage, or two tabs saving at once, can lose strokes.** If the browser can't save the hoop's piece, the page says so, and the unsaved strokes are only in that tab. Starting over there sets them aside or asks, but they're lost at a reload, or when another tab changes the piece or starts over. If two tabs save within a few milliseconds, one's change may be lost with no notice.
+- **The first touch draws, even if it's a palm or half of a pinch.** A pen or a finger that lands later is ignored.
+- **Unpick acts on the press,** so a canceled touch still unpicks. Undo brings the stroke back.
 
 ## The code
 
