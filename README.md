@@ -108,8 +108,9 @@ These claims are in site/src/rules.
 
 8. **No thread is longer than your longest, and that choice never changes the front.**
    - *Proved:* No thread's stitches, coils, carries, two tails and spare add up to more, and no step asks for a longer one. What's proved in rule 3 holds for every longest thread. (thread.stet, route.stet, plan.stet, step.stet)
-   - *Checked as each stitch is made:* That it takes at most 7 cm, and so fits a 20 cm thread with the most spare. The page would panic otherwise. That no stroke makes one of over 2 cm is tested. (sketch/needle.stet)
-   - *Only tested:* Just where a thread that runs out is cut, and so that a run is kept on one thread where it can be.
+   - *Also proved:* Every stitch that any stroke makes takes at most 7 cm, and so fits a 20 cm thread with the most spare. No stitch's length is checked as you draw, so none is dropped for it, and it can't make the page panic. (sketch/needle.stet, curve.stet, stem.stet, rows.stet, satin.stet)
+   - *Two things are done for that proof's sake:* Sines and cosines are held between -1 and 1, where they are already, since the prover doesn't know that. And two places that are under 10⁻³⁰ mm apart have no direction between them, like two that are the same. A test has the stitches from before, for both patterns and 600 other strokes.
+   - *Only tested:* That no stitch takes over 2 cm. Just where a thread that runs out is cut, and so that a run is kept on one thread where it can be.
 9. **Following the steps sews every stitch once, in the route's order, and never picks up a thread that isn't waiting.**
    - *Proved:* The steps' stitches, one step after another, are exactly the route's. A step picks up a thread just when the last step of its color left one waiting. (step.stet)
    - *Only tested:* That a step's stitches are all of the color that it names. That it starts and fastens off just where the back's threads do, and is as long as it can be.
@@ -173,9 +174,9 @@ The reviews found these, which stay as they are:
 | In site/src | What it has |
 |-|-|
 | rules/ | Stitches, threads, routing, tidying and steps, in whole numbers, with their claims. The longer proofs are in proofs/ |
-| sketch/ | Strokes, the stitches that they become, the two patterns, and which pieces are set aside |
+| sketch/ | Strokes, the stitches that they become, the two patterns, and which pieces are set aside. The proofs about a stitch's length are in proofs/ |
 | paint/ | Pictures as lists of marks, how each mark is painted on a canvas, and the paths that are printed |
-| state/ | The page's vars: the piece, the earlier pieces, the tools, the pointer, the needle and the current step |
+| state/ | The page's vars: the piece, the earlier pieces, the tools, the pointer, the needle, the current step, and the wait after a crash |
 | views/ | The markup and its styles |
 | decoding/ | A PNG reader for the tests, since this copy of Stet has none |
 

@@ -1,20 +1,38 @@
 // The smooth line that a hand meant, given the points that the pointer reported.
 import ../rules/cloth { Point }
+import ./stroke { max_points }
 import ./vector { Vector }
 
+part proofs/curve
+
+// The prover follows rounding only where it knows how large the numbers can be.
 pub type Curve { corners: List<Vector>, pub readonly length: F64 }
+  claim 1 <= @corners.size <= 4 * max_points
+  claim every corner in @corners { corner.is_within(1001.0) }
+  claim identical(@length, length_to(@corners.size - 1, @corners))
+  claim 0.0 <= @length <= 1.3e7
 
 pub fn Curve.new(points: [Point]) -> Curve {
-  require points.size > 0
+  require 1 <= points.size <= max_points
 
   corners = round_corners(round_corners(points.map(point => Vector.at(point))))
   var length = 0.0
-  for i in 1..corners.size { length += (corners[i] - corners[i - 1]).length() }
+  for i in 1..corners.size {
+    invariant identical(length, length_to(i - 1, corners)) and 0.0 <= length <= 3000.0 * F64(i)
+
+    length += (corners[i] - corners[i - 1]).length()
+  }
+
   Curve { corners, length }
 }
 
 // This is Chaikin's method, which cuts a quarter off each side of a corner. The ends stay put.
 fn round_corners(corners: [Vector]) -> List<Vector> {
+  proved require corners.size > 0
+  claim result.size == 2 * corners.size
+  claim if all_within(corners, 1000.0) { all_within(result, 1000.5) }
+  claim if all_within(corners, 1000.5) { all_within(result, 1001.0) }
+
   var rounded: List<Vector> = [corners[0]]
   for i in 1..corners.size {
     rounded.push(corners[i - 1].toward(corners[i], 0.25))
@@ -27,19 +45,50 @@ fn round_corners(corners: [Vector]) -> List<Vector> {
 
 // Evenly spaced places along the curve, about `gap` apart, including both of its ends.
 pub fn Curve.places(self, gap: F64) -> List<Vector> {
+  require 1.0 <= gap <= 1000.0
+
+  // This is loose, but it's enough to show that a stem's stitches fit any thread.
+  claim is_chain(result, 2.0 * gap + 20.0)
+
   steps = (@length / gap).round().to_int_clamped(1, 1_000_000)
   step = @length / F64(steps)
+  prove 0.0 <= step <= 2.0 * gap + 14.0 and @length <= F64(steps) * step + 0.001
   var places: List<Vector> = [@corners[0]], walked = 0.0
   for i in 1..@corners.size {
-    side = (@corners[i] - @corners[i - 1]).length()
+    invariant identical(walked, length_to(i - 1, @corners)) and 0.0 <= walked <= 3000.0 * F64(i)
+    invariant 1 <= places.size <= steps and is_chain(places, step + 2.0)
+    invariant places.size == steps or walked <= F64(places.size) * step
+    invariant keeps_up(
+      places[places.size - 1],
+      F64(places.size - 1) * step,
+      @corners[i - 1],
+      walked,
+      i,
+    )
+
+    (from, to) = (@corners[i - 1], @corners[i])
+    side = (to - from).length()
+    proof side_is_long_enough(from, to)
     while places.size < steps and F64(places.size) * step < walked + side {
-      places.push(@corners[i - 1].toward(@corners[i], (F64(places.size) * step - walked) / side))
+      invariant 1 <= places.size <= steps and is_chain(places, step + 2.0)
+      invariant places.size == steps or walked <= F64(places.size) * step
+      invariant keeps_up(places[places.size - 1], F64(places.size - 1) * step, from, walked, i)
+        or is_on_side(places[places.size - 1], F64(places.size - 1) * step, from, to, walked)
+
+      proof next_is_near(places[places.size - 1], places.size, step, from, to, walked, i)
+      places.push(from.toward(to, (F64(places.size) * step - walked) / side))
     }
 
+    proof corner_is_near(places[places.size - 1], F64(places.size - 1) * step, from, to, walked, i)
     walked += side
   }
 
+  proof one_more_step(places.size, step)
+  prove walked <= F64(places.size) * step + 0.001
+  prove walked - F64(places.size - 1) * step + 0.0001 * F64(@corners.size) <= step + 2.0
+  prove @corners[@corners.size - 1].is_near(places[places.size - 1], step + 2.0)
   places.push(@corners[@corners.size - 1])
+  proof longer_links(places, step + 2.0, 2.0 * gap + 20.0)
   places
 }
 

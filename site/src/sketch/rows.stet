@@ -12,15 +12,27 @@ const rim = F64(sewing_radius) - 1.0
 
 // A stretch of one row. Rows are numbered from the middle of the hoop, and `start` and `end` are
 // measured along the row.
-pub data Span { row: Int, start: F64, end: F64 }
+pub type Span { pub readonly row: Int, pub readonly start: F64, pub readonly end: F64 }
+  claim -200 <= @row <= 200 and -700.0 <= @start <= 700.0 and -700.0 <= @end <= 700.0
 
 pub fn Span.length(self) -> F64 { @end - @start }
+
+// Another stretch of the same row.
+pub fn Span.between(self, start: F64, end: F64) -> Span {
+  proved require -700.0 <= start <= 700.0 and -700.0 <= end <= 700.0
+
+  Span { ..self, start, end }
+}
 
 // This is negative if there's a gap between them.
 pub fn Span.overlap(self, other: Span) -> F64 { min(@end, other.end) - max(@start, other.start) }
 
 // `grain` is the direction of the rows.
 pub fn Span.ends(self, grain: Vector) -> (Vector, Vector) {
+  claim if grain.is_within(1.0) and 0.0 <= @length() <= 300.0 {
+    result.0.is_within(2000.0) and result.1.is_within(2000.0) and result.0.is_near(result.1, 400.0)
+  }
+
   origin = grain.turned() * (F64(@row) * row_gap)
   (origin + grain * @start, origin + grain * @end)
 }
@@ -51,8 +63,9 @@ fn chords(disc: Disc, grain: Vector) -> List<Span> {
   for row in first..=last {
     half = half_chord(disc.radius, F64(row) * row_gap - across)
     limit = half_chord(rim, F64(row) * row_gap)
-    chord = Span { row, start: max(along - half, -limit), end: min(along + half, limit) }
-    if chord.length() > 0.0 { found.push(chord) }
+    proof beyond_the_rim(row)
+    (start, end) = (max(along - half, -limit), min(along + half, limit))
+    if start < end { found.push(Span { row, start, end }) }
   }
 
   found
@@ -60,6 +73,11 @@ fn chords(disc: Disc, grain: Vector) -> List<Span> {
 
 fn half_chord(radius: F64, offset: F64) -> F64 {
   max(radius * radius - offset * offset, 0.0).sqrt()
+}
+
+proof fn beyond_the_rim(row: Int) {
+  spec limit = half_chord(rim, F64(row) * row_gap)
+  claim 0.0 <= limit <= 700.0 and (limit == 0.0 or -200 <= row <= 200)
 }
 
 // Joins a span to the last one if they touch, and otherwise adds it.

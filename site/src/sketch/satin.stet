@@ -30,6 +30,7 @@ pub fn satin_runs(stroke: Stroke) -> List<Run> {
   var spans = List<Span>(), stitches = List<Stitch>()
   for span in spans_inside(discs, grain).flat_map(span => bricks(span)) {
     if span.length() < shortest_stitch { continue }
+    prove span.length() <= longest_stitch
     (up, down) = span.ends(grain)
     stitches.push(stitch_between(up, down, stroke.floss, :satin) else continue)
     spans.push(span)
@@ -79,16 +80,20 @@ fn bearing(stroke: Stroke) -> F64 {
 }
 
 fn bricks(span: Span) -> List<Span> {
+  claim every brick in result { brick.length() <= longest_stitch }
+
   if span.length() <= longest_stitch { return [span] }
   shift = if span.row % 2 == 0 { stagger } else { -stagger }
   var pieces = List<Span>(), start = span.start
   var join = ((start + stagger - shift) / brick_length).ceil() * brick_length + shift
   while join < span.end - stagger {
-    pieces.push(Span { ..span, start, end: join - join_gap })
+    invariant -700.0 <= start <= 700.0 and 20.0 <= join - start <= 150.0
+
+    pieces.push(span.between(start, join - join_gap))
     (start, join) = (join, join + brick_length)
   }
 
-  pieces + [Span { ..span, start }]
+  pieces + [span.between(start, span.end)]
 }
 
 // `edges` has the latest span of each patch. A span joins a patch if it lies mostly beside that

@@ -4,6 +4,7 @@ import ../rules/floss { Floss }
 import ../rules/run { Run }
 import ./curve { Curve }
 import ./needle { stitch_between }
+import ./vector { Vector }
 
 const step = 19.0
 
@@ -17,10 +18,15 @@ pub fn stem_runs(curve: Curve, floss: Floss) -> List<Run> {
   stride = min(2, places.size - 1)
   var runs = List<Run>(), is_unbroken = false
   for i in stride..places.size {
+    invariant every run in runs { run.first().floss == floss }
+
     // Where the line doubles straight back, the stitch goes only as far as the turn.
     from = places[i - stride]
     to = if places[i] == from { places[i - 1] } else { places[i] }
+    prove from.is_within(1002.0) and to.is_within(1002.0) and from.is_near(to, 120.0)
     aside = (to - from).unit().turned() * slant
+    prove aside.is_within(10.0)
+    proof slanted(from, to, aside)
     found = stitch_between(from + aside, to - aside, floss, :stem)
     if found is some(stitch) {
       if is_unbroken { runs[runs.size - 1].add(stitch) } else { runs.push(Run(stitch)) }
@@ -30,4 +36,10 @@ pub fn stem_runs(curve: Curve, floss: Floss) -> List<Run> {
   }
 
   runs
+}
+
+proof fn slanted(from: Vector, to: Vector, aside: Vector) {
+  require from.is_within(1002.0) and to.is_within(1002.0)
+  require from.is_near(to, 120.0) and aside.is_within(10.0)
+  claim (from + aside).is_near(to - aside, 400.0)
 }

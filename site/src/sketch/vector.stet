@@ -8,7 +8,22 @@ pub fn Vector.at(point: Point) -> Vector { Vector { x: F64(point.x), y: F64(poin
 
 // The direction that's this many degrees clockwise from the right.
 pub fn Vector.heading(degrees: F64) -> Vector {
-  Vector { x: degrees.to_radians().cos(), y: degrees.to_radians().sin() }
+  claim result.is_within(1.0)
+
+  Vector { x: within_one(degrees.to_radians().cos()), y: within_one(degrees.to_radians().sin()) }
+}
+
+// This leaves any sine or cosine as it is. The prover knows nothing of those, not even their range.
+fn within_one(ratio: F64) -> F64 { ratio.max_ignoring_nan(-1.0).min_ignoring_nan(1.0) }
+
+// These two limit each coordinate by itself.
+pub spec fn Vector.is_within(self, reach: F64) -> Bool { @x.abs() <= reach and @y.abs() <= reach }
+
+pub spec fn Vector.is_near(self, other: Vector, reach: F64) -> Bool {
+  @x - other.x <= reach
+    and other.x - @x <= reach
+    and @y - other.y <= reach
+    and other.y - @y <= reach
 }
 
 pub fn Vector.length(self) -> F64 { (@x * @x + @y * @y).sqrt() }
@@ -19,9 +34,11 @@ pub fn Vector.toward(self, other: Vector, share: F64) -> Vector { self + (other 
 // A quarter turn clockwise.
 pub fn Vector.turned(self) -> Vector { Vector { x: -@y, y: @x } }
 
-// A vector of zero has no direction, and stays zero.
+// A vector that's too short to divide by has no direction, and stays as it is.
 pub fn Vector.unit(self) -> Vector {
-  if @length() == 0.0 { self } else { self / @length() }
+  claim if @is_within(3000.0) { result.is_within(3.0) }
+
+  if @length() < 1e-29 { self } else { self / @length() }
 }
 
 pub fn Vector.nearest_point(self) -> Point {

@@ -1,0 +1,155 @@
+// Why places along a curve are never much further apart than was asked for.
+part of curve
+
+spec fn all_within(places: [Vector], reach: F64) -> Bool {
+  every place in places { place.is_within(reach) }
+}
+
+// Each place is within `link` of the one before.
+spec fn is_chain(places: [Vector], link: F64) -> Bool {
+  all_within(places, 1002.0)
+    and every i in 1..places.size { places[i].is_near(places[i - 1], link) }
+}
+
+// How far it is along the sides, from the first corner to this one.
+spec fn length_to(corner: Int, corners: [Vector]) -> F64 {
+  if not (1 <= corner < corners.size) { return 0.0 }
+  length_to(corner - 1, corners) + (corners[corner] - corners[corner - 1]).length()
+}
+
+// A place that's `at` along the curve is no further from a later corner than the way between them.
+// Rounding may add a little for each corner.
+spec fn keeps_up(place: Vector, at: F64, corner: Vector, walked: F64, corners: Int) -> Bool {
+  place.is_near(corner, walked - at + 0.0001 * F64(corners))
+}
+
+// The place is `at` along the curve, on the side that begins when `walked` is behind.
+spec fn is_on_side(place: Vector, at: F64, from: Vector, to: Vector, walked: F64) -> Bool {
+  side = (to - from).length()
+  walked <= at < walked + side and identical(place, from.toward(to, (at - walked) / side))
+}
+
+spec fn is_side(from: Vector, to: Vector, walked: F64, corners: Int) -> Bool {
+  from.is_within(1001.0)
+    and to.is_within(1001.0)
+    and 0.0 <= walked <= 1.3e7
+    and 1 <= corners <= 4000
+}
+
+proof fn side_is_long_enough(from: Vector, to: Vector) {
+  require from.is_within(1001.0) and to.is_within(1001.0)
+  claim 0.0 <= (to - from).length() <= 2900.0 and to.is_near(from, (to - from).length() + 1e-6)
+
+  prove (to - from).is_within((to - from).length() + 1e-7)
+}
+
+proof fn one_more_step(count: Int, step: F64) {
+  require 1 <= count <= 1_000_000 and 0.0 <= step <= 2100.0
+  claim 0.0 <= F64(count - 1) * step <= F64(count) * step <= 3e9
+  claim F64(count) * step - F64(count - 1) * step <= step + 0.001
+}
+
+proof fn next_is_near(
+  last: Vector,
+  count: Int,
+  step: F64,
+  from: Vector,
+  to: Vector,
+  walked: F64,
+  corners: Int,
+) {
+  spec (was_at, at) = (F64(count - 1) * step, F64(count) * step)
+  spec side = (to - from).length()
+  spec next = from.toward(to, (at - walked) / side)
+
+  require 1 <= count <= 1_000_000 and 0.0 <= step <= 2100.0
+  require is_side(from, to, walked, corners) and last.is_within(1002.0)
+  require walked <= at < walked + side
+  require keeps_up(last, was_at, from, walked, corners)
+    or is_on_side(last, was_at, from, to, walked)
+
+  claim next.is_within(1002.0) and next.is_near(last, step + 2.0)
+
+  one_more_step(count, step)
+  side_is_long_enough(from, to)
+  within_side(at, walked, side)
+  if keeps_up(last, was_at, from, walked, corners) {
+    along_side(from, to, side, 0.0, at - walked)
+    by_way_of(
+      next,
+      from,
+      last,
+      at - walked + 1e-5,
+      walked - was_at + 0.0001 * F64(corners),
+      step + 2.0,
+    )
+  } else {
+    along_side(from, to, side, was_at - walked, at - walked)
+    prove (at - walked) - (was_at - walked) + 1e-5 <= step + 2.0
+  }
+}
+
+proof fn corner_is_near(
+  last: Vector,
+  at: F64,
+  from: Vector,
+  to: Vector,
+  walked: F64,
+  corners: Int,
+) {
+  spec side = (to - from).length()
+
+  require is_side(from, to, walked, corners) and last.is_within(1002.0) and 0.0 <= at <= 3e9
+  require keeps_up(last, at, from, walked, corners) or is_on_side(last, at, from, to, walked)
+
+  claim keeps_up(last, at, to, walked + side, corners + 1)
+
+  side_is_long_enough(from, to)
+  if is_on_side(last, at, from, to, walked) {
+    within_side(at, walked, side)
+    along_side(from, to, side, 0.0, at - walked)
+    prove side - (at - walked) + 1e-5 <= walked + side - at + 0.0001 * F64(corners + 1)
+  } else {
+    by_way_of(
+      last,
+      from,
+      to,
+      walked - at + 0.0001 * F64(corners),
+      side + 1e-6,
+      walked + side - at + 0.0001 * F64(corners + 1),
+    )
+  }
+}
+
+proof fn longer_links(places: [Vector], link: F64, longer: F64) {
+  require is_chain(places, link) and link <= longer
+  claim is_chain(places, longer)
+}
+
+proof fn within_side(at: F64, walked: F64, side: F64) {
+  require 0.0 <= walked <= at <= 2e7 and 0.0 <= side <= 3000.0 and at < walked + side
+  claim 0.0 <= at - walked <= side and side > 0.0
+}
+
+proof fn by_way_of(a: Vector, b: Vector, c: Vector, first: F64, second: F64, both: F64) {
+  require a.is_within(1002.0) and b.is_within(1002.0) and c.is_within(1002.0)
+  require a.is_near(b, first) and b.is_near(c, second)
+  require first <= 2e7 and second <= 2e7 and first + second + 1e-6 <= both
+  claim a.is_near(c, both)
+}
+
+// Two places on a side are no further apart than the way between them.
+proof fn along_side(from: Vector, to: Vector, side: F64, earlier: F64, later: F64) {
+  spec (first, second) = (from.toward(to, earlier / side), from.toward(to, later / side))
+
+  require from.is_within(1001.0) and to.is_within(1001.0) and to.is_near(from, side + 1e-6)
+  require 0.0 < side <= 3000.0 and 0.0 <= earlier <= later <= side
+
+  claim second.is_within(1002.0)
+  claim second.is_near(from, later + 1e-5)
+  claim second.is_near(first, later - earlier + 1e-5)
+  claim second.is_near(to, side - later + 1e-5)
+
+  prove 0.0 <= later / side <= 1.0 and 0.0 <= earlier / side <= 1.0
+  cases side < 1e-6
+}
