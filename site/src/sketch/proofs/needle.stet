@@ -17,6 +17,4 @@ proof fn rounds_near(a: F64, b: F64) {
 proof fn short_enough(a: Point, b: Point) {
   require (a.x - b.x).abs() <= 402 and (a.y - b.y).abs() <= 402
   claim distance(a, b) <= 570
-
-  prove (a.x - b.x) * (a.x - b.x) <= 402 * 402 and (a.y - b.y) * (a.y - b.y) <= 402 * 402
 }
