@@ -48,7 +48,7 @@ It's a web page written in Stet, whose pages are experimental. It has only been 
 - **Earlier pieces,** under Start over, shows each one's front, newest first. Picking one is starting over too: it's one step to undo, and sets aside what was in the hoop. The picked piece stays in the list, in its place.
 - **A piece leaves the list only when you remove it,** and confirm that. Drawing, unpicking, Undo and Redo never change the list. It outlasts a reload and a crash, and is the same in every tab.
 - **If the saved piece can't be read,** the hoop has the sprig, and a notice says so until it's dismissed. A tab that's already open keeps the piece that it had, in place of the sprig. The unread text is kept in the browser's storage, and each visit has the notice until a piece is saved. An earlier piece that can't be read is kept too, with words in place of its picture, and the others can still be picked.
-- **After a crash,** the latest strokes come back a moment after the page opens. So on every visit, a stroke, an unpicking or a change of step is ignored until the browser's storage has answered, and starting over waits for that. It takes about a tenth of a second. A browser that allows no storage can still be drawn in.
+- **After a crash,** the latest strokes come back a moment after the page opens. So on every visit, a stroke, an unpicking or a change of step is ignored until the browser's storage has answered, and starting over waits for that. That usually takes a tenth of a second or so, and has no time limit. A browser that allows no storage answers at once, and can still be drawn in.
 - **An interrupted stroke is dropped,** all of it, and leaves the piece, Undo and Redo as they were. Escape, a flip, a lost focus and a canceled touch all do that.
 
 ## The rules, and what's proved
@@ -104,7 +104,7 @@ These claims are in site/src/app.stet and site/src/state, and rest on Stet's exp
 
 ### Sewing it
 
-These claims are in site/src/rules.
+These claims are in site/src/rules, apart from those in sketch/.
 
 8. **No thread is longer than your longest, and that choice never changes the front.**
    - *Proved:* No thread's stitches, coils, carries, two tails and spare add up to more, and no step asks for a longer one. What's proved in rule 3 holds for every longest thread. (thread.stet, route.stet, plan.stet, step.stet)
@@ -125,7 +125,7 @@ These are **only tested** too:
 - Which stitches and runs a stroke becomes, and that one that's well inside the rim always gets some.
 - That your step is kept, and that a change of route is noticed, even by a tab that was frozen.
 - The printout. Tests measure it and read it back with the print styles on. They can't split it into sheets or see the print dialog open, so those were checked by hand, with PDFs on A4 and Letter.
-- That no change loses another tab's strokes, unless both tabs save within a few milliseconds.
+- That no change loses another tab's strokes, unless both tabs save within a few milliseconds. That the earlier pieces are in storage that outlasts a crash.
 - All else that the page shows and does. Page tests read back the table's figures and the canvases' pixels.
 - That every picture comes back by itself when the browser's graphics restart. test/graphics.mjs crashes the process of a GPU that's drawn in software, and compares each canvas before and after.
 - High contrast. test/contrast.mjs reads the screen with Chromium's dark and light themes.
@@ -179,5 +179,7 @@ The reviews found these, which stay as they are:
 | state/ | The page's vars: the piece, the earlier pieces, the tools, the pointer, the needle, the current step, and the wait after a crash |
 | views/ | The markup and its styles |
 | decoding/ | A PNG reader for the tests, since this copy of Stet has none |
+
+The scripts in test/ are JavaScript, and drive Chromium through its DevTools pipe.
 
 The page uses Stet's look, icons, data table, dialog, undo, shortcuts, list keys, toasts and tooltips. It leaves out extra/zoomable, which pans on a drag where this page draws. The steps are a list of buttons and not a data table, since they have one order and are only picked from. It has no menu, since every choice fits in view. The notices of an unreadable piece and of a changed route are the look's alerts, since a toast that stayed would cover the controls. The earlier pieces are stored as files and not with `storage.records`, which a tab that was frozen can't ask to read again.
