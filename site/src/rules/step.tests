@@ -38,9 +38,9 @@ test "each new thread has the spare, and one that's picked up doesn't get it aga
     == [(1, 123, true), (1, 123, true), (1, 123, true)]
 }
 
-test "the sprig has more steps than threads, until it's tidied" {
+test "the sprig's steps, as drawn, tidied and with the shortest thread" {
   expect steps_for(sprig(), usual).size == 49
-  expect steps_for(sprig(), Habits { ..usual, is_tidy: true }).size == 54
+  expect steps_for(sprig(), Habits { ..usual, is_tidy: true }).size == 66
   expect steps_for(sprig(), Habits { ..usual, longest_cm: 20 }).size == 103
 }
 
