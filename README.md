@@ -100,7 +100,7 @@ These claims are in site/src/app.stet and site/src/state, and rest on Stet's exp
    - *Only tested:* That each kind of interruption drops the stroke, and leaves Undo and Redo as they were. That a lift sews all of it as one step.
 7. **Nothing that you do just after a crash loses a stroke that the browser had kept.**
    - *Proved:* Neither the piece nor the step is saved until the page has asked whether the crash's losses are back, and been told yes.
-   - *Only tested:* That the yes doesn't come too soon. Stet has no signal for it, so the page waits for a file to be read, which Stet does only afterward. test/crash.mjs kills a real Chromium, and then taps, starts over and opens the steps while its storage is held up.
+   - *Only tested:* That the yes doesn't come too soon. Stet has no signal for it, so the page waits for a file to be read, which Stet was seen to do only afterward, though its guides don't promise that. test/crash.mjs kills a real Chromium, and then taps, starts over and opens the steps while its storage is held up.
 
 ### Sewing it
 
