@@ -1,12 +1,10 @@
 // The page plans the back with the allowance that the user chose, whatever else they do.
 import test_tabs { BrowserTab, css, open_tab, wait }
-import ./helpers { is_clear, is_red, open_back, thread_at }
+import ./helpers { allowance_label, is_clear, is_red, open_back, saving, thread_at, thread_count }
 import ./sketch/motifs { at, line }
 import ./sketch/stroke { Stroke }
 
 with test_tabs
-
-const slider = "Bare cloth a dark thread may cross"
 
 // The bare cloth between one dash and the next, in whole millimeters rounded up. Each is under
 // 30 mm, so tidying has no reason of its own to cut there.
@@ -23,10 +21,10 @@ fn dashes() -> List<Stroke> {
 // The controls, the table and the picture all agree with what was chosen.
 fn expect_choices(tab: BrowserTab, allowance: Int, is_tidy: Bool) {
   wait(50ms)
-  expect tab.value(slider) == "{allowance}"
+  expect tab.value(allowance_label) == "{allowance}"
     and tab.texts(css("output[for=allowance]")) == ["{allowance} mm"]
   expect tab.is_checked("Tidy the back") == is_tidy
-  expect tab.texts(css(".lengths td"))[1] == "{1 + gaps.count(gap => gap > allowance)}"
+  expect thread_count(tab) == 1 + gaps.count(gap => gap > allowance)
 
   // This is the middle of the widest gap, which no tucked tail reaches.
   middle = thread_at(tab, "back", -125, 300)
@@ -38,7 +36,7 @@ test "each gap is cut just when it's over the allowance, tidy or not" {
   for is_tidy in [false, true] {
     if is_tidy { tab.click("Tidy the back") }
     for allowance in [0, 1, 2, 9, 10, 11, 24, 25, 100] {
-      tab.type(slider, "{allowance}")
+      tab.type(allowance_label, "{allowance}")
       expect_choices(tab, allowance, is_tidy)
     }
   }
@@ -49,7 +47,7 @@ test "the allowance outlasts tidying, untidying, flipping and a reload" {
   tab = open_back(dashes())
   expect_choices(tab, 10, false)
   for allowance in [0, 25] {
-    tab.type(slider, "{allowance}")
+    tab.type(allowance_label, "{allowance}")
     for is_tidy in [true, false] {
       tab.click("Tidy the back")
       expect_choices(tab, allowance, is_tidy)
@@ -70,8 +68,8 @@ test "what tidying saves is measured at the same allowance" {
   // As drawn, the carries would be 16.8 and 18.1 mm, and in a row they're 2.5 and 10.5 mm. At 2 mm,
   // only the shortest of those is allowed, and each cut takes 30 mm.
   for (allowance, saved) in [("2", "2.7"), ("25", "2.2")] {
-    tab.type(slider, allowance)
-    expect tab.texts(css(".saving")) == ["That saves {saved} cm. The front is just the same."]
+    tab.type(allowance_label, allowance)
+    expect saving(tab) == "That saves {saved} cm. The front is just the same."
   }
 }
 
@@ -80,7 +78,7 @@ test "two tabs each make a choice, and neither undoes the other's" {
   second = open_tab("/")
   second.set_reduced_motion(true)
   second.click("Flip to the back")
-  first.type(slider, "2")
+  first.type(allowance_label, "2")
   second.click("Tidy the back")
   for tab in [first, second] { expect_choices(tab, 2, true) }
 }

@@ -1,8 +1,8 @@
 // Starting over sets the old piece aside.
 import test_tabs { BrowserTab, TestColor, becomes_true, css, open_tab, wait }
 import ./helpers {
-  add_unheard, drag, is_blue, is_red, listed, listed_keys, open_with, open_with_earlier,
-  saved_strokes, thread_at,
+  add_unheard, drag, is_blue, is_red, listed_keys, listed_pieces, open_with, open_with_earlier,
+  saved_strokes, table_rows, thread_at,
 }
 import ./paint/pen { view_radius }
 import ./sketch/motifs { at, blade, knot }
@@ -31,10 +31,10 @@ fn appearance(tab: BrowserTab) -> (List<TestColor>, List<Text>) {
   places = [(0, -300), (-100, 25), (0, 50), (100, 75), (145, -290), (0, 440)]
   colors = places.map(((x, y)) => thread_at(tab, "front", x, y))
   tab.press("f")
-  cells = tab.texts(css(".lengths td"))
+  rows = table_rows(tab)
   tab.press("f")
   wait(1s)
-  (colors, cells)
+  (colors, rows)
 }
 
 fn pictured_at(tab: BrowserTab, number: Int, x: Int, y: Int) -> TestColor {
@@ -54,10 +54,10 @@ test "each pattern sets the old piece aside, and it comes back as it was after a
   expect a.size == 2 and not tab.has_text(css(".panel"), "Earlier pieces")
   tab.click(pattern)
   tab.reload()
-  expect saved_strokes(tab) == strokes and listed(tab) == [a]
+  expect saved_strokes(tab) == strokes and listed_pieces(tab) == [a]
   expect tab.has_text(css(".panel"), "Earlier pieces")
   tab.click("Earlier piece 1")
-  expect saved_strokes(tab) == a and appearance(tab) == before and listed(tab) == [a]
+  expect saved_strokes(tab) == a and appearance(tab) == before and listed_pieces(tab) == [a]
 }
 
 test "picking a piece is starting over, and only work that isn't there yet is set aside" {
@@ -70,29 +70,29 @@ test "picking a piece is starting over, and only work that isn't there yet is se
   wait(50ms)
   drag(tab, [(300, 300)])
   b = saved_strokes(tab)
-  expect b.size == 3 and listed(tab) == [a]
+  expect b.size == 3 and listed_pieces(tab) == [a]
 
   tab.click("Earlier piece 1")
-  expect saved_strokes(tab) == a and listed(tab) == [b, a]
+  expect saved_strokes(tab) == a and listed_pieces(tab) == [b, a]
   tab.click("Undo")
-  expect saved_strokes(tab) == b and listed(tab) == [b, a]
+  expect saved_strokes(tab) == b and listed_pieces(tab) == [b, a]
   tab.click("Redo")
-  expect saved_strokes(tab) == a and listed(tab) == [b, a]
+  expect saved_strokes(tab) == a and listed_pieces(tab) == [b, a]
   tab.click("Undo")
   for pattern in ["Sprig", "Wreath", "Bare linen", "Sprig"] {
     tab.click(pattern)
-    expect listed(tab) == [b, a]
+    expect listed_pieces(tab) == [b, a]
   }
 
   drag(tab, [(300, 300)])
   changed_sprig = saved_strokes(tab)
   tab.click("Bare linen")
-  expect changed_sprig.size == sprig().size + 1 and listed(tab) == [changed_sprig, b, a]
+  expect changed_sprig.size == sprig().size + 1 and listed_pieces(tab) == [changed_sprig, b, a]
 }
 
 test "the same strokes in another order are another piece" {
   pieces = [red_leaf() + blue_leaf(), blue_leaf() + red_leaf()]
-  expect listed(open_with_earlier(pieces)) == pieces
+  expect listed_pieces(open_with_earlier(pieces)) == pieces
 }
 
 test "each picture shows its own piece's front" {
@@ -127,7 +127,8 @@ test "a tab that was frozen sets aside the piece as the other tab left it, and b
   theirs = knot(:sky, at(200, 0))
   add_unheard(first, theirs)
   first.click("Bare linen")
-  expect listed(first) == [red_leaf() + [theirs]] and listed(second) == listed(first)
+  expect listed_pieces(first) == [red_leaf() + [theirs]]
+    and listed_pieces(second) == listed_pieces(first)
 }
 
 test "a tab that last saw a pattern sets aside what another has made of it" {
@@ -135,7 +136,7 @@ test "a tab that last saw a pattern sets aside what another has made of it" {
   theirs = knot(:sky, at(200, 0))
   add_unheard(tab, theirs)
   tab.click("Bare linen")
-  expect saved_strokes(tab).is_empty() and listed(tab) == [[theirs]]
+  expect saved_strokes(tab).is_empty() and listed_pieces(tab) == [[theirs]]
 }
 
 test "a piece that can't be stored is replaced only if that's agreed" {
@@ -148,13 +149,13 @@ test "a piece that can't be stored is replaced only if that's agreed" {
   expect is_red(thread_at(tab, "front", 0, 200)) and tab.is_disabled("Undo")
   tab.reload()
   wait(50ms)
-  expect is_red(thread_at(tab, "front", 0, 200)) and listed(tab).is_empty()
+  expect is_red(thread_at(tab, "front", 0, 200)) and listed_pieces(tab).is_empty()
 
   tab.click("Wreath")
   tab.click("Replace it")
   wait(50ms)
   expect not is_red(thread_at(tab, "front", 0, 200)) and is_red(thread_at(tab, "front", 335, 0))
-  expect not tab.is_visible(question) and listed(tab).is_empty()
+  expect not tab.is_visible(question) and listed_pieces(tab).is_empty()
 }
 
 test "agreeing to lose a piece doesn't cover what another tab has added since" {
@@ -165,7 +166,7 @@ test "agreeing to lose a piece doesn't cover what another tab has added since" {
   theirs = knot(:sky, at(200, 0))
   add_unheard(tab, theirs)
   tab.click("Replace it")
-  expect saved_strokes(tab) == wreath() and listed(tab) == [red_leaf() + [theirs]]
+  expect saved_strokes(tab) == wreath() and listed_pieces(tab) == [red_leaf() + [theirs]]
 }
 
 test "it asks again if the piece changed while it was asking, and still can't be stored" {
@@ -195,7 +196,7 @@ test "earlier pieces can be picked when the hoop's can't be read" {
   tab.reload()
   expect tab.is_visible("Your saved piece couldn't be read.")
   tab.click("Earlier piece 1")
-  expect saved_strokes(tab) == red_leaf() and listed(tab) == [red_leaf()]
+  expect saved_strokes(tab) == red_leaf() and listed_pieces(tab) == [red_leaf()]
   expect tab.stored(:unsent, "design.unread") == "garbage"
 }
 
@@ -221,16 +222,16 @@ test "a piece is removed only once that's confirmed, from every tab, and the hoo
   tab.click("Earlier piece 1")
   tab.click("Remove earlier piece 1")
   tab.click("Cancel")
-  expect listed(tab) == [b, a]
+  expect listed_pieces(tab) == [b, a]
   tab.click("Remove earlier piece 1")
   tab.click("Remove")
-  expect listed(tab) == [a] and listed(other) == [a]
+  expect listed_pieces(tab) == [a] and listed_pieces(other) == [a]
   tab.reload()
-  expect listed(tab) == [a] and saved_strokes(tab) == b
+  expect listed_pieces(tab) == [a] and saved_strokes(tab) == b
 
   // What's in the hoop is no longer listed, so it's set aside again.
   other.click("Sprig")
-  expect listed(tab) == [b, a]
+  expect listed_pieces(tab) == [b, a]
 }
 
 test "the piece that's removed is the one that was asked about, though the list has moved" {
@@ -241,7 +242,7 @@ test "the piece that's removed is the one that was asked about, though the list 
   a = draw_a(other)
   other.click("Sprig")
   tab.click("Remove")
-  expect listed(tab) == [a]
+  expect listed_pieces(tab) == [a]
 }
 
 test "the list works by keyboard, and is hidden once it's empty" {
@@ -253,10 +254,10 @@ test "the list works by keyboard, and is hidden once it's empty" {
   tab.press("tab")
   tab.press("space")
   tab.press("escape")
-  expect listed(tab).size == 2 and tab.is_focused("Remove earlier piece 2")
+  expect listed_pieces(tab).size == 2 and tab.is_focused("Remove earlier piece 2")
   tab.press("enter")
   tab.press_in("Remove", "enter")
-  expect listed(tab) == [red_leaf()] and tab.is_focused(css(".pieces"))
+  expect listed_pieces(tab) == [red_leaf()] and tab.is_focused(css(".pieces"))
   tab.press_in("Remove earlier piece 1", "enter")
   tab.press_in("Remove", "enter")
   expect not tab.has_text(css(".panel"), "Earlier pieces")
@@ -269,7 +270,7 @@ test "each of 30 pieces can be reached on a phone, which doesn't scroll sideways
   tab.resize(360, 740)
   tab.reload()
   wait(2s)
-  expect listed(tab) == pieces and tab.count(css(".pieces canvas")) < 10
+  expect listed_pieces(tab) == pieces and tab.count(css(".pieces canvas")) < 10
   for i, strokes in pieces {
     tab.tap("Earlier piece {i + 1}")
     expect saved_strokes(tab) == strokes
@@ -282,5 +283,5 @@ test "each of 30 pieces can be reached on a phone, which doesn't scroll sideways
   asking = tab.bounding_box(css("dialog"))
   expect asking.x >= 0.0 and asking.x + asking.width <= 360.0
   tab.tap("Remove")
-  expect listed(tab) == pieces[..29]
+  expect listed_pieces(tab) == pieces[..29]
 }

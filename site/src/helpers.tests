@@ -1,9 +1,16 @@
-// Ways for page tests to use the hoop, in the cloth's own coordinates.
+// Ways for page tests to use the page and read it back. Places are in the cloth's own coordinates.
 import json
-import test_tabs { BrowserTab, TestColor, TestFile, css, open_blank_tab, wait }
+import test_tabs { BrowserTab, TestColor, TestFile, css, open_blank_tab, open_tab, wait }
 import ./paint/pen { view_radius }
 import ./sketch/design { Design }
+import ./sketch/motifs { spokes }
 import ./sketch/stroke { Stroke }
+
+// These aren't taken from the page's code, so that a slip in its wording fails a test.
+pub const allowance_label = "Bare cloth a dark thread may cross"
+pub const longest_label = "Longest thread"
+pub const spare_label = "Spare for the needle"
+pub const steps_label = "Sew it step by step"
 
 // Opens the page with these strokes already sewn.
 pub fn open_with(strokes: List<Stroke>) -> BrowserTab {
@@ -25,9 +32,56 @@ pub fn open_back(strokes: List<Stroke>) -> BrowserTab {
 
 pub fn open_steps(strokes: List<Stroke>) -> BrowserTab {
   tab = open_with(strokes)
-  tab.click("Sew it step by step")
+  tab.click(steps_label)
   wait(50ms)
   tab
+}
+
+// A second tab of the same browser, with the back up.
+pub fn open_other_back() -> BrowserTab {
+  other = open_tab("/")
+  other.click("Flip to the back")
+  other
+}
+
+// The allowance, the longest thread and the spare as their sliders have them, and then the switch.
+pub fn choices(tab: BrowserTab) -> (Text, Text, Text, Bool) {
+  (
+    tab.value(allowance_label),
+    tab.value(longest_label),
+    tab.value(spare_label),
+    tab.is_checked("Tidy the back"),
+  )
+}
+
+// Each color's name, Cuts, Front, Back and Needed, such as "Butter 1 1.3 3.0 4.3".
+pub fn table_rows(tab: BrowserTab) -> List<Text> { tab.texts(css(".lengths tbody tr")) }
+
+// The sum of the table's Cuts, since every thread ends in one.
+pub fn thread_count(tab: BrowserTab) -> Int {
+  tab.texts(css(".lengths td:nth-child(2)")).sum(cuts => cuts.to_int() else panic("no number"))
+}
+
+// Such as "4.3 cm in all".
+pub fn total(tab: BrowserTab) -> Text { only_text(tab, ".total") }
+
+// What the page says under the switch for tidying.
+pub fn saving(tab: BrowserTab) -> Text { only_text(tab, ".saving") }
+
+fn only_text(tab: BrowserTab, selector: Str) -> Text {
+  [text] = tab.texts(css(selector)) else panic("there should be just one")
+  text
+}
+
+// Such as "1 Butter, 1 stitch Start a new thread of 4.3 cm. Fasten off.", while the steps are open.
+pub fn listed_steps(tab: BrowserTab) -> List<Text> { tab.texts(css("#step-list li")) }
+
+// Opens the steps, reads their list and closes them again.
+pub fn look_at_steps(tab: BrowserTab) -> List<Text> {
+  tab.click(steps_label)
+  steps = listed_steps(tab)
+  tab.click("Done")
+  steps
 }
 
 // Such as "Step 2 of 3", or none while the steps are closed.
@@ -53,6 +107,22 @@ pub fn on_screen(tab: BrowserTab, coordinate: Int) -> F64 {
 // That side has to be up, since perspective shrinks the other.
 pub fn thread_at(tab: BrowserTab, side: Str, x: Int, y: Int) -> TestColor {
   tab.color_at(css(".{side} .threads"), on_screen(tab, x), on_screen(tab, y))
+}
+
+// Whether a sketch, a highlight or a ring is painted at this place.
+pub fn is_guide(tab: BrowserTab, x: Int, y: Int, side: Str = "front") -> Bool {
+  wait(50ms)
+  not is_clear(tab.color_at(css(".{side} .guides"), on_screen(tab, x), on_screen(tab, y)))
+}
+
+// Whether any thread on the back crosses a circle of 4 mm round the knot that's seen at (x, 0). If
+// the knot has a level carry, the circle has a gap for that.
+pub fn has_loose_tail(tab: BrowserTab, x: Int, has_carry: Bool = false) -> Bool {
+  wait(50ms)
+  circle = spokes(40, 40.0).map(place => place.nearest_point())
+  circle
+    .filter(point => not has_carry or point.y.abs() > 10)
+    .any(point => not is_clear(thread_at(tab, "back", x + point.x, point.y)))
 }
 
 pub fn is_red(color: TestColor) -> Bool {
@@ -95,7 +165,7 @@ pub fn listed_keys(tab: BrowserTab) -> List<Text> {
 }
 
 // The strokes that are stored for each earlier piece, in the order that they're shown.
-pub fn listed(tab: BrowserTab) -> List<List<Stroke>> {
+pub fn listed_pieces(tab: BrowserTab) -> List<List<Stroke>> {
   listed_keys(tab).map(key => {
     json.decode<Design>(tab.stored_file(key)?.text() else panic("it isn't stored")).strokes
   })

@@ -1,6 +1,6 @@
-import test_tabs { css, open_tab, wait }
+import test_tabs { open_tab, wait }
 import ./helpers {
-  add_unheard, drag, is_clear, is_red, move_to, open_with, saved_strokes, thread_at,
+  add_unheard, drag, is_clear, is_red, move_to, open_with, saved_strokes, thread_at, total,
 }
 import ./sketch/motifs { at, knot }
 import ./sketch/patterns { sprig, wreath }
@@ -30,9 +30,9 @@ test "the keys undo, redo and flip, even just after a slider was used" {
   tab.press("ctrl+shift+z")
   expect saved_strokes(tab).size == 1
   tab.press("f")
-  expect tab.texts(css(".total")) == ["4.3 cm in all"]
+  expect total(tab) == "4.3 cm in all"
   tab.press("ctrl+z")
-  expect tab.texts(css(".total")) == ["0.0 cm in all"]
+  expect total(tab) == "0.0 cm in all"
 }
 
 test "Escape drops a stroke that's half drawn" {

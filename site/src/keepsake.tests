@@ -1,9 +1,11 @@
 // What's in the saved picture, read back from the file that the page offers.
-import test_tabs { BrowserTab, TestColor, css }
+import test_tabs { BrowserTab, TestColor }
 import ./decoding/png { Picture }
-import ./helpers { is_blue, is_red, open_back, save_picture }
-import ./sketch/motifs { at, knot, line }
-import ./sketch/stroke { Stroke }
+import ./helpers {
+  allowance_label, is_blue, is_red, longest_label, open_back, save_picture, table_rows,
+}
+import ./samples { knots_along, poppy_dashes, sky_knots }
+import ./sketch/motifs { at, knot }
 
 with test_tabs
 
@@ -23,24 +25,17 @@ fn caption(picture: Picture) -> List<TestColor> {
   List.filled_by(300 * 40, i => picture.color_at(180 + i % 300, 1270 + i / 300))
 }
 
-fn sky_knots(xs: [F64]) -> List<Stroke> { xs.map(x => knot(:sky, at(x, 0))) }
-
-// Two dashes, with 19 mm of bare cloth between them.
-fn poppy_dashes() -> List<Stroke> {
-  [line(:poppy, [at(62, 300), at(100, 300)]), line(:poppy, [at(300, 300), at(338, 300)])]
-}
-
 test "the picture has the route that was chosen, whole, even in a replay of one color" {
   set_time_limit(120s)
-  tab = open_back(sky_knots([100.0, 600.0, 200.0]) + poppy_dashes())
-  tab.type("Bare cloth a dark thread may cross", "20")
+  tab = open_back(sky_knots() + poppy_dashes())
+  tab.type(allowance_label, "20")
   as_drawn = saved(tab)
   expect is_blue(on_back(as_drawn, -400, 0)) and is_red(on_back(as_drawn, -200, 300))
   expect is_blue(on_front(as_drawn, 597, 0)) and is_red(on_front(as_drawn, 320, 300))
   expect is_linen(on_front(as_drawn, 400, 0)) and is_linen(on_front(as_drawn, 200, 300))
 
   tab.click("Tidy the back")
-  tab.type("Bare cloth a dark thread may cross", "18")
+  tab.type(allowance_label, "18")
   tab.click("Follow Poppy")
   tab.set_frame_rate(1)
   tab.click("Watch it sewn")
@@ -58,7 +53,7 @@ test "the picture has the cut where a thread ran out" {
   set_time_limit(120s)
   tab = open_back([knot(:sky, at(-600, -200)), knot(:sky, at(600, -200)), knot(:sky, at(0, 400))])
   expect is_blue(on_back(saved(tab), -300, 97))
-  tab.type("Longest thread", "20")
+  tab.type(longest_label, "20")
   cut = saved(tab)
   expect is_blue(on_back(cut, 0, -199)) and is_linen(on_back(cut, -300, 97))
 }
@@ -66,16 +61,16 @@ test "the picture has the cut where a thread ran out" {
 // A test can't read letters, but it can tell whether two captions are the same.
 test "a caption follows the length needed, and not the length on either side" {
   set_time_limit(120s)
-  three = open_back(sky_knots([100.0, 600.0, 200.0]))
-  expect three.texts(css(".lengths td")) == ["Sky", "1", "3.8", "12.0", "15.8"]
+  three = open_back(sky_knots())
+  expect table_rows(three) == ["Sky 1 3.8 12.0 15.8"]
   as_drawn = caption(saved(three))
   three.click("Tidy the back")
-  expect three.texts(css(".lengths td")) == ["Sky", "2", "3.8", "7.0", "10.8"]
+  expect table_rows(three) == ["Sky 2 3.8 7.0 10.8"]
   expect caption(saved(three)) != as_drawn
   three.click("Tidy the back")
   three.close()
 
-  two = open_back(sky_knots([-500.0, 537.0]))
-  expect two.texts(css(".lengths td")) == ["Sky", "1", "2.5", "13.3", "15.8"]
+  two = open_back(knots_along(:sky, [-500, 537]))
+  expect table_rows(two) == ["Sky 1 2.5 13.3 15.8"]
   expect caption(saved(two)) == as_drawn
 }

@@ -1,43 +1,35 @@
 import test_tabs { BrowserTab, TestColor, css, wait }
-import ./helpers { is_blue, is_clear, is_red, open_back, open_with, thread_at }
-import ./sketch/motifs { at, knot, line, spokes }
+import ./helpers {
+  allowance_label, has_loose_tail, is_blue, is_clear, is_red, longest_label, open_back, open_with,
+  saving, spare_label, table_rows, thread_at, thread_count, total,
+}
+import ./samples { poppy_dashes, sky_knots }
+import ./sketch/motifs { at, knot, line }
 import ./sketch/patterns { sprig }
-import ./sketch/stroke { Stroke }
 
 with test_tabs
-
-fn cells(tab: BrowserTab) -> List<Text> { tab.texts(css(".lengths td")) }
-
-// Each knot takes 12.4 mm. Along this row, it comes up 0.1 mm short of its place, and goes down
-// 0.5 mm short of it.
-fn sky_knots() -> List<Stroke> { [100.0, 600.0, 200.0].map(x => knot(:sky, at(x, 0))) }
-
-// Two stitches of 3.9 mm, whose holes are 20 mm apart. They hide about 0.5 mm each of that.
-fn poppy_dashes() -> List<Stroke> {
-  [line(:poppy, [at(62, 300), at(100, 300)]), line(:poppy, [at(300, 300), at(338, 300)])]
-}
 
 test "the table gives each color's lengths, with the longest first" {
   tab = open_back(poppy_dashes() + sky_knots())
   expect tab.texts(css(".lengths th")) == ["Color", "Cuts", "Front", "Back", "Needed"]
 
   // Sky has carries of 50.4 and 39.6 mm, and two tails. Poppy has four tails.
-  expect cells(tab) == ["Sky", "1", "3.8", "12.0", "15.8", "Poppy", "2", "0.8", "6.0", "6.8"]
-  expect tab.texts(css(".total")) == ["22.6 cm in all"]
+  expect table_rows(tab) == ["Sky 1 3.8 12.0 15.8", "Poppy 2 0.8 6.0 6.8"]
+  expect total(tab) == "22.6 cm in all"
   expect tab.texts(css(".dark-thread")) == ["Poppy"]
 }
 
 test "a dark thread is carried once the allowance covers the gap, which is remembered" {
   tab = open_back(poppy_dashes())
-  tab.type("Bare cloth a dark thread may cross", "19")
-  expect tab.is_visible("19 mm") and cells(tab)[1] == "2"
-  tab.type("Bare cloth a dark thread may cross", "20")
+  tab.type(allowance_label, "19")
+  expect tab.is_visible("19 mm") and thread_count(tab) == 2
+  tab.type(allowance_label, "20")
   wait(50ms)
-  expect cells(tab) == ["Poppy", "1", "0.8", "5.0", "5.8"]
+  expect table_rows(tab) == ["Poppy 1 0.8 5.0 5.8"]
   expect is_red(thread_at(tab, "back", -200, 300))
   tab.reload()
   tab.click("Flip to the back")
-  expect tab.value("Bare cloth a dark thread may cross") == "20"
+  expect tab.value(allowance_label) == "20"
 }
 
 test "tidying changes the back and says what it saves, and can be taken back" {
@@ -47,11 +39,11 @@ test "tidying changes the back and says what it saves, and can be taken back" {
   wait(50ms)
 
   // That leaves one carry of 10.4 mm, and four tails.
-  expect cells(tab) == ["Sky", "2", "3.8", "7.0", "10.8"]
-  expect tab.texts(css(".saving")) == ["That saves 5.0 cm. The front is just the same."]
+  expect table_rows(tab) == ["Sky 2 3.8 7.0 10.8"]
+  expect saving(tab) == "That saves 5.0 cm. The front is just the same."
   expect is_blue(thread_at(tab, "back", -150, 0)) and is_clear(thread_at(tab, "back", -400, 0))
   tab.click("Tidy the back")
-  expect tab.texts(css(".total")) == ["15.8 cm in all"]
+  expect total(tab) == "15.8 cm in all"
 }
 
 test "following a color hides the others until it's picked again" {
@@ -68,8 +60,8 @@ test "an empty hoop needs no thread, and says what to do" {
   tab = open_back([])
   tab.click("Tidy the back")
   expect tab.is_visible("Nothing is sewn yet. Flip to the front, and sketch something.")
-  expect tab.texts(css(".total")) == ["0.0 cm in all"]
-  expect tab.has_text(css(".saving"), "Tidying found no thread to save.")
+  expect total(tab) == "0.0 cm in all"
+  expect saving(tab).starts_with("Tidying found no thread to save.")
 }
 
 test "no choice about the back changes a pixel of the front" {
@@ -78,9 +70,9 @@ test "no choice about the back changes a pixel of the front" {
   expect before.count(color => not is_clear(color)) > 15
   tab.click("Flip to the back")
   tab.click("Tidy the back")
-  tab.type("Bare cloth a dark thread may cross", "0")
-  tab.type("Longest thread", "20")
-  tab.type("Spare for the needle", "10")
+  tab.type(allowance_label, "0")
+  tab.type(longest_label, "20")
+  tab.type(spare_label, "10")
   tab.click("Flip to the front")
   wait(1s)
   expect front_sample(tab) == before
@@ -93,16 +85,9 @@ fn front_sample(tab: BrowserTab) -> List<TestColor> {
 
 test "loose tails are tucked in when the back is tidied" {
   tab = open_back([knot(:sky, at(0, 0))])
-  expect has_loose_tail(tab)
+  expect has_loose_tail(tab, 0)
   tab.click("Tidy the back")
-  wait(50ms)
-  expect not has_loose_tail(tab) and is_blue(thread_at(tab, "back", 3, 0))
-}
-
-// Whether any thread crosses a circle that's 4 mm from the middle of the hoop.
-fn has_loose_tail(tab: BrowserTab) -> Bool {
-  circle = spokes(40, 40.0).map(place => place.nearest_point())
-  circle.any(point => not is_clear(thread_at(tab, "back", point.x, point.y)))
+  expect not has_loose_tail(tab, 0) and is_blue(thread_at(tab, "back", 3, 0))
 }
 
 test "a followed color is let go when the hoop is next flipped" {
@@ -120,7 +105,7 @@ test "tidying doesn't raise the total by rounding" {
   sky = [at(180, 120), at(90, 150), at(90, 90), at(60, 0)].map(place => knot(:sky, place))
   coral = [at(120, 150), at(150, 30), at(120, 120), at(60, 120)].map(place => knot(:coral, place))
   tab = open_back(sky + coral)
-  expect tab.texts(css(".total")) == ["21.1 cm in all"]
+  expect total(tab) == "21.1 cm in all"
   tab.click("Tidy the back")
-  expect tab.texts(css(".total")) == ["21.1 cm in all"]
+  expect total(tab) == "21.1 cm in all"
 }

@@ -1,6 +1,9 @@
 // The pattern on paper. A test has the print styles, but isn't split into sheets.
 import test_tabs { BoundingBox, BrowserTab, css, role }
-import ./helpers { current_step, open_back, open_steps }
+import ./helpers {
+  allowance_label, current_step, listed_steps, longest_label, open_back, open_steps, spare_label,
+  steps_label,
+}
 import ./samples { ivory_and_poppy, two_lines }
 import ./sketch/patterns { sprig }
 
@@ -70,9 +73,9 @@ test "the table, the choices and both steps follow, each with its own map" {
   expect tab.texts(css(".printout h2")) == ["Thread needed: 19.8 cm in all", "Steps"]
   expect tab.has_text(css(".printout"), "Nothing is added for holding the needle.")
   expect tab.texts(css(".choices li")) == [
-    "Bare cloth a dark thread may cross: 10 mm",
-    "Longest thread: 50 cm",
-    "Spare for the needle: 0 cm",
+    "{allowance_label}: 10 mm",
+    "{longest_label}: 50 cm",
+    "{spare_label}: 0 cm",
     "Tidy the back: no",
   ]
   expect tab.texts(css(".printout ol li")) == [
@@ -95,15 +98,15 @@ fn on_map(tab: BrowserTab, number: Int, selector: Str) -> List<(Int, Int)> {
 
 test "the printout has the choices that were made, and their route" {
   tab = open_back(two_lines())
-  tab.type("Bare cloth a dark thread may cross", "3")
-  tab.type("Longest thread", "20")
+  tab.type(allowance_label, "3")
+  tab.type(longest_label, "20")
   tab.click("Tidy the back")
-  tab.click("Sew it step by step")
+  tab.click(steps_label)
   tab.set_printing(true)
   expect tab.texts(css(".choices li")) == [
-    "Bare cloth a dark thread may cross: 3 mm",
-    "Longest thread: 20 cm",
-    "Spare for the needle: 0 cm",
+    "{allowance_label}: 3 mm",
+    "{longest_label}: 20 cm",
+    "{spare_label}: 0 cm",
     "Tidy the back: yes",
   ]
   expect tab.texts(css(".figures tbody tr")) == ["Sage 2 15.7 13.6 29.3"]
@@ -121,15 +124,15 @@ test "the printout has the spare in every length and among the choices, but not 
   tab.set_printing(false)
   tab.click("Done")
   tab.click("Flip to the back")
-  tab.type("Spare for the needle", "8")
-  tab.click("Sew it step by step")
+  tab.type(spare_label, "8")
+  tab.click(steps_label)
   tab.set_printing(true)
   expect tracing_of(tab) == without
   expect tab.texts(css(".printout h2"))[0] == "Thread needed: 35.8 cm in all"
   expect tab.texts(css(".printout > p"))[0]
     == "Lengths are in cm. Each thread includes 8 cm for holding the needle."
   expect tab.texts(css(".figures tbody tr")) == ["Ivory 1 2.5 21.0 23.5", "Poppy 1 1.3 11.0 12.3"]
-  expect tab.texts(css(".choices li"))[2] == "Spare for the needle: 8 cm"
+  expect tab.texts(css(".choices li"))[2] == "{spare_label}: 8 cm"
   expect tab.texts(css(".printout ol li")) == [
     "Step 1 Ivory, 2 stitches Start a new thread of 23.5 cm. Fasten off.",
     "Step 2 Poppy, 1 stitch Start a new thread of 12.3 cm. Fasten off.",
@@ -140,7 +143,7 @@ test "the printout has the spare in every length and among the choices, but not 
 test "the sprig's printout has all 49 steps, and fits between A4's margins" {
   set_time_limit(120s)
   tab = open_steps(sprig())
-  on_screen = tab.texts(css("#step-list li")).map(words => "Step {words}")
+  on_screen = listed_steps(tab).map(words => "Step {words}")
   tab.resize(702, 1000)
   tab.set_printing(true)
   expect on_screen.size == 49 and tab.texts(css(".printout ol li")) == on_screen

@@ -1,7 +1,10 @@
 // The steps can be followed by keyboard and on a phone, and the back's choices are within reach.
 import json
 import test_tabs { BoundingBox, BrowserTab, css, wait }
-import ./helpers { current_step, open_back, open_steps, open_with, pick_step }
+import ./helpers {
+  allowance_label, current_step, longest_label, open_back, open_steps, open_with, pick_step, saving,
+  spare_label, steps_label, total,
+}
 import ./rules/floss { Floss }
 import ./samples { poppy_butter_poppy }
 import ./sketch/design { Design }
@@ -10,7 +13,6 @@ import ./sketch/patterns { sprig }
 
 with test_tabs
 
-const offer = "Sew it step by step"
 const current_row = "[aria-current=step]"
 
 // This allows for an edge that falls within a pixel.
@@ -31,7 +33,7 @@ fn expect_in_view(tab: BrowserTab, width: Int, height: Int) {
 
 test "the steps work by keyboard" {
   tab = open_with(poppy_butter_poppy())
-  tab.press_in(offer, "enter")
+  tab.press_in(steps_label, "enter")
   for key in ["enter", "space", "enter"] { tab.press(key) }
   expect current_step(tab) == "Step 3 of 3" and tab.is_focused("Next")
   tab.press("shift+tab")
@@ -49,19 +51,19 @@ test "the steps work by keyboard" {
   tab.press("f")
   expect current_step(tab) == "Step 2 of 3" and tab.is_visible("Flip to the front")
   tab.press("escape")
-  expect tab.is_focused(offer)
+  expect tab.is_focused(steps_label)
   tab.press("enter")
   tab.press_in("Done", "enter")
-  expect current_step(tab) is none and tab.is_focused(offer)
+  expect current_step(tab) is none and tab.is_focused(steps_label)
 }
 
 test "on a phone, Next goes through all 103 of the sprig's steps with the hoop in view" {
   set_time_limit(5m)
   tab = open_back(sprig())
   tab.resize(360, 740)
-  tab.type("Longest thread", "20")
+  tab.type(longest_label, "20")
   tab.click("Flip to the front")
-  tab.tap(offer)
+  tab.tap(steps_label)
   wait(1s)
   next = tab.bounding_box("Next")
   for number in 1..=103 {
@@ -88,13 +90,6 @@ test "they stay in view on a smaller phone or one on its side, even with the not
   }
 }
 
-const choices = [
-  "Bare cloth a dark thread may cross",
-  "Longest thread",
-  "Spare for the needle",
-  "Tidy the back",
-]
-
 fn expect_inside_the_stitching(tab: BrowserTab) {
   panel = tab.bounding_box(css(".panel"))
   expect is_inside(panel, BoundingBox { x: 0, y: 0, width: 1300, height: 850 })
@@ -107,9 +102,8 @@ fn expect_inside_the_stitching(tab: BrowserTab) {
 
   rows = tab.bounding_boxes(css(".lengths tbody tr"))
   expect rows.size == 15
-  for box in rows + choices.map(label => tab.bounding_box(label)) + [tab.bounding_box(offer)] {
-    expect is_inside(box, inside)
-  }
+  controls = [allowance_label, longest_label, spare_label, "Tidy the back", steps_label]
+  for box in rows + controls.map(label => tab.bounding_box(label)) { expect is_inside(box, inside) }
 }
 
 test "at 1300 by 850, the four choices and the sprig's 15 rows are inside the panel's stitching" {
@@ -118,24 +112,24 @@ test "at 1300 by 850, the four choices and the sprig's 15 rows are inside the pa
   tab.resize(1300, 850)
   expect_inside_the_stitching(tab)
 
-  tab.type("Spare for the needle", "10")
+  tab.type(spare_label, "10")
   tab.click("Tidy the back")
-  expect tab.has_text(css(".saving"), "That saves")
+  expect saving(tab).starts_with("That saves")
   expect_inside_the_stitching(tab)
 
   // A knot of each color has nothing to save, which takes the most words to say.
   knots = Floss.all[..15].map(floss => knot(floss, at(0, 0)))
   tab.store(:unsent, "design", json.encode(Design { strokes: knots }))
-  expect tab.has_text(css(".saving"), "Tidying found no thread to save.")
+  expect saving(tab).starts_with("Tidying found no thread to save.")
   expect_inside_the_stitching(tab)
 }
 
 test "on a phone, the spare's slider is as wide as the others, and a finger can set it" {
   tab = open_back(poppy_butter_poppy())
   tab.resize(each(320, 360), 740)
-  expect tab.bounding_box("Spare for the needle").width == tab.bounding_box("Longest thread").width
-  tab.tap("Spare for the needle")
+  expect tab.bounding_box(spare_label).width == tab.bounding_box(longest_label).width
+  tab.tap(spare_label)
   expect tab.texts(css("output[for=spare]")) == ["5 cm"]
-  expect tab.texts(css(".total")) == ["20.9 cm in all"]
+  expect total(tab) == "20.9 cm in all"
   expect not tab.overflows_horizontally(css("html"))
 }

@@ -1,7 +1,7 @@
 // A finished front is painted from the strokes. These tests look at the one that the route makes,
 // which is seen as a replay nears its end.
 import test_tabs { BrowserTab, TestColor, css, wait }
-import ./helpers { is_blue, is_clear, is_red, on_screen, open_with, thread_at }
+import ./helpers { allowance_label, is_blue, is_clear, is_red, on_screen, open_with, thread_at }
 import ./rules/order { Turn }
 import ./rules/plan { Plan }
 import ./rules/route { Habits }
@@ -56,7 +56,7 @@ fn drawn_and_replayed(strokes: List<Stroke>) -> (List<TestColor>, List<TestColor
   expect drawn.any(is_red) and drawn.any(is_blue) and drawn.any(is_clear)
   tab.click("Flip to the back")
   tab.click("Tidy the back")
-  tab.type("Bare cloth a dark thread may cross", "0")
+  tab.type(allowance_label, "0")
   tab.click("Flip to the front")
   tab.click("Watch it sewn")
   wait(500ms)

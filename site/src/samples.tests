@@ -3,7 +3,7 @@ import ./rules/floss { Floss }
 import ./sketch/motifs { at, knot, line }
 import ./sketch/stroke { Stroke }
 
-fn knots_along(floss: Floss, xs: [F64]) -> List<Stroke> { xs.map(x => knot(floss, at(x, 0))) }
+pub fn knots_along(floss: Floss, xs: [F64]) -> List<Stroke> { xs.map(x => knot(floss, at(x, 0))) }
 
 pub fn thirteen_knots() -> List<Stroke> {
   knots_along(:butter, List.filled_by(13, i => 45.0 * F64(i + 1)))
@@ -35,4 +35,13 @@ pub fn ivory_and_poppy() -> List<Stroke> {
 
 pub fn poppy_butter_poppy() -> List<Stroke> {
   [knot(:poppy, at(100, 0)), knot(:butter, at(0, 200)), knot(:poppy, at(200, 0))]
+}
+
+// Each knot takes 12.4 mm. Along this row, it comes up 0.1 mm short of its place, and goes down
+// 0.5 mm short of it.
+pub fn sky_knots() -> List<Stroke> { knots_along(:sky, [100, 600, 200]) }
+
+// Two stitches of 3.9 mm, whose holes are 20 mm apart. They hide about 0.5 mm each of that.
+pub fn poppy_dashes() -> List<Stroke> {
+  [line(:poppy, [at(62, 300), at(100, 300)]), line(:poppy, [at(300, 300), at(338, 300)])]
 }

@@ -1,20 +1,20 @@
 // Two tabs are used at random, and their list of earlier pieces is compared with a plain model.
 import random
 import test_tabs { BrowserTab, open_blank_tab, wait }
-import ./helpers { add_unheard, drag, listed, open_with, saved_strokes }
+import ./helpers { add_unheard, drag, listed_pieces, open_with, saved_strokes }
 import ./sketch/motifs { at, knot }
 import ./sketch/patterns { sprig, wreath }
 import ./sketch/stroke { Stroke }
 
 with test_tabs
 
-type Step = draw | draw_unheard | undo | redo | pattern | pick | remove | spare | reload
+type Deed = draw | draw_unheard | undo | redo | pattern | pick | remove | cancel_removal | reload
 
 // Starts over with this button, which should put `next` in the hoop.
 fn start_over(tab: BrowserTab, button: Str, next: [Stroke], edit model: List<List<Stroke>>) {
   outgoing = saved_strokes(tab)
-  is_spared = [List<Stroke>(), sprig(), wreath()].has(outgoing) or model.has(outgoing)
-  if not is_spared { model.insert(0, outgoing) }
+  is_safe = [List<Stroke>(), sprig(), wreath()].has(outgoing) or model.has(outgoing)
+  if not is_safe { model.insert(0, outgoing) }
   tab.click(button)
   expect saved_strokes(tab) == next
 }
@@ -27,18 +27,18 @@ test "whatever two tabs do, both list just the pieces that were set aside and no
   tabs[1].visit("/")
   patterns = [("Bare linen", List<Stroke>()), ("Sprig", sprig()), ("Wreath", wreath())]
   var model = List<List<Stroke>>()
-  var steps = [Step.draw, :pattern, :pick].flat_map(step => List.filled(5, step))
-    + Step.all.flat_map(step => List.filled(3, step))
-  rng.shuffle(edit steps)
+  var deeds = [Deed.draw, :pattern, :pick].flat_map(deed => List.filled(5, deed))
+    + Deed.all.flat_map(deed => List.filled(3, deed))
+  rng.shuffle(edit deeds)
 
-  for step in steps {
+  for deed in deeds {
     tab = tabs[rng.below(2)]
     wait(50ms)
 
     // There are few places, so that the same piece is made more than once.
     x = 200 * rng.below(2)
     chosen = rng.below(max(model.size, 1))
-    match step {
+    match deed {
       :draw => drag(tab, [(x, 0)])
       :draw_unheard => add_unheard(tab, knot(:sky, at(F64(x), 200)))
       :undo => tab.press("ctrl+z")
@@ -48,16 +48,16 @@ test "whatever two tabs do, both list just the pieces that were set aside and no
         (button, strokes) = patterns[rng.below(3)]
         start_over(tab, button, strokes, edit model)
       }
-      :pick | :remove | :spare if model.is_empty() => {}
+      :pick | :remove | :cancel_removal if model.is_empty() => {}
       :pick => start_over(tab, "Earlier piece {chosen + 1}", copy model[chosen], edit model)
-      :remove | :spare => {
+      :remove | :cancel_removal => {
         tab.click("Remove earlier piece {chosen + 1}")
-        tab.click(if step == :remove { "Remove" } else { "Cancel" })
-        if step == :remove { _ = model.remove(chosen) }
+        tab.click(if deed == :remove { "Remove" } else { "Cancel" })
+        if deed == :remove { _ = model.remove(chosen) }
       }
     }
 
-    expect listed(tabs[0]) == model and listed(tabs[1]) == model
+    expect listed_pieces(tabs[0]) == model and listed_pieces(tabs[1]) == model
   }
 
   expect not model.is_empty()

@@ -1,6 +1,6 @@
 import test_tabs { css, wait }
 import ./helpers {
-  drag, is_blue, is_clear, is_red, move_to, on_screen, open_with, saved_strokes, thread_at,
+  drag, is_blue, is_clear, is_guide, is_red, move_to, open_with, saved_strokes, thread_at,
 }
 
 with test_tabs
@@ -57,13 +57,11 @@ test "a stroke is sketched while it's drawn, and sewn even if it ends off the ho
   move_to(tab, 0, 0)
   tab.pointer_down()
   move_to(tab, 0, 400)
-  wait(50ms)
-  expect not is_clear(tab.color_at(css(".front .guides"), on_screen(tab, 0), on_screen(tab, 210)))
+  expect is_guide(tab, 0, 210)
   expect is_clear(thread_at(tab, "front", 0, 210))
   move_to(tab, 0, 840)
   tab.pointer_up()
-  wait(50ms)
-  expect is_clear(tab.color_at(css(".front .guides"), on_screen(tab, 0), on_screen(tab, 210)))
+  expect not is_guide(tab, 0, 210)
   expect not is_clear(thread_at(tab, "front", 0, 650)) and is_clear(thread_at(tab, "front", 0, 700))
 }
 

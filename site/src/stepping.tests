@@ -1,17 +1,14 @@
 // Following the route a step at a time.
 import test_tabs { BrowserTab, css, wait }
 import ./helpers {
-  current_step, drag, is_clear, is_red, move_to, on_screen, open_back, open_steps, open_with,
-  open_with_earlier, pick_step, saved_strokes, thread_at,
+  allowance_label, current_step, drag, is_clear, is_guide, is_red, listed_steps, longest_label,
+  move_to, open_back, open_steps, open_with, open_with_earlier, pick_step, saved_strokes,
+  steps_label, thread_at,
 }
 import ./samples { knot_and_long_line, poppy_butter_poppy }
 import ./sketch/motifs { at, knot, line }
 
 with test_tabs
-
-const offer = "Sew it step by step"
-
-fn listed_steps(tab: BrowserTab) -> List<Text> { tab.texts(css("#step-list li")) }
 
 // Which of the three knots are on the front.
 fn knots_shown(tab: BrowserTab) -> List<Bool> {
@@ -19,16 +16,11 @@ fn knots_shown(tab: BrowserTab) -> List<Bool> {
   [(97, 0), (0, 197), (197, 0)].map(((x, y)) => not is_clear(thread_at(tab, "front", x, y)))
 }
 
-fn is_guide(tab: BrowserTab, x: Int, y: Int, side: Str = "front") -> Bool {
-  wait(50ms)
-  not is_clear(tab.color_at(css(".{side} .guides"), on_screen(tab, x), on_screen(tab, y)))
-}
-
 test "the steps are offered on both sides, unless the hoop is empty" {
   tab = open_with([])
   for is_empty in [true, false] {
     for side in ["back", "front"] {
-      expect tab.is_disabled(offer) == is_empty
+      expect tab.is_disabled(steps_label) == is_empty
       tab.click("Flip to the {side}")
     }
 
@@ -48,16 +40,17 @@ test "each step says what to sew, how it starts and how it ends" {
 
   tab.click("Done")
   tab.click("Flip to the back")
-  tab.type("Bare cloth a dark thread may cross", "0")
-  tab.click(offer)
-  expect tab.texts(css("#step-list small"))
-    == List.filled(3, "Start a new thread of 4.3 cm. Fasten off.")
+  tab.type(allowance_label, "0")
+  tab.click(steps_label)
+  expect listed_steps(tab) == ["1 Poppy", "2 Butter", "3 Poppy"].map(
+    step => "{step}, 1 stitch Start a new thread of 4.3 cm. Fasten off."
+  )
 }
 
 test "the steps follow the longest thread" {
   tab = open_back(knot_and_long_line())
-  tab.type("Longest thread", "20")
-  tab.click(offer)
+  tab.type(longest_label, "20")
+  tab.click(steps_label)
   expect listed_steps(tab) == [
     "1 Sage, 26 stitches Start a new thread of 19.8 cm. Fasten off.",
     "2 Sage, 29 stitches Start a new thread of 20.0 cm. Fasten off.",
@@ -87,7 +80,7 @@ test "a flip keeps the step, and the back has a carry only once it's been made" 
   tab.click("Flip to the back")
   tab.click("Tidy the back")
   tab.click("Flip to the front")
-  tab.click(offer)
+  tab.click(steps_label)
   pick_step(tab, 2)
   tab.click("Flip to the back")
   wait(50ms)
@@ -122,9 +115,9 @@ test "the current step is picked out on either side, with a ring round its first
 
 test "the steps of a tidy back show the front in the tidy order" {
   tab = open_back([0.0, 600.0, 100.0].map(x => knot(:poppy, at(x, 300))))
-  tab.type("Bare cloth a dark thread may cross", "20")
+  tab.type(allowance_label, "20")
   tab.click("Tidy the back")
-  tab.click(offer)
+  tab.click(steps_label)
   tab.click("Flip to the front")
   wait(50ms)
   expect current_step(tab) == "Step 1 of 2"
@@ -135,7 +128,7 @@ test "the hoop takes no strokes or unpicking until the steps are closed" {
   (tool, count_after) = each(("Line", 4), ("Unpick", 2))
   tab = open_with(poppy_butter_poppy())
   tab.click(tool)
-  tab.click(offer)
+  tab.click(steps_label)
   pick_step(tab, 2)
   drag(tab, [(-300, 0), (-100, 0)])
   drag(tab, [(100, 0)])
@@ -150,7 +143,7 @@ test "opening the steps drops a stroke that's half drawn" {
   move_to(tab, -300, 0)
   tab.pointer_down()
   move_to(tab, -100, 0)
-  tab.press_in(offer, "enter")
+  tab.press_in(steps_label, "enter")
   tab.pointer_up()
   expect saved_strokes(tab) == poppy_butter_poppy()
 }
@@ -159,12 +152,12 @@ test "opening the steps ends a replay, and a replay or Escape closes them" {
   tab = open_with(poppy_butter_poppy())
   tab.set_frame_rate(1)
   tab.click("Watch it sewn")
-  tab.click(offer)
+  tab.click(steps_label)
   wait(3s)
   expect current_step(tab) == "Step 1 of 3" and knots_shown(tab) == [true, false, false]
   tab.click("Watch it sewn")
   expect current_step(tab) is none and tab.is_visible("Skip to the end")
-  tab.click(offer)
+  tab.click(steps_label)
   expect tab.is_visible("Watch it sewn")
   tab.press("escape")
   expect current_step(tab) is none
@@ -173,7 +166,7 @@ test "opening the steps ends a replay, and a replay or Escape closes them" {
 test "opening the steps ends the following of a color" {
   tab = open_back(poppy_butter_poppy())
   tab.click("Follow Butter")
-  tab.click(offer)
+  tab.click(steps_label)
   wait(50ms)
   expect is_red(thread_at(tab, "back", -99, 0))
   tab.click("Done")
@@ -183,7 +176,7 @@ test "opening the steps ends the following of a color" {
 test "the steps close if the hoop is emptied, and stay closed when it's drawn on" {
   tab = open_with_earlier([poppy_butter_poppy()])
   tab.click("Earlier piece 1")
-  tab.click(offer)
+  tab.click(steps_label)
   expect not tab.is_visible("Earlier piece 1")
   tab.click("Undo")
   expect current_step(tab) is none and tab.has_text(css(".toast"), "The hoop is empty now")

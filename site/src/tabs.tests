@@ -1,6 +1,6 @@
 // No change to the piece loses what another tab has made, even if this tab hasn't heard of it.
 import test_tabs { BrowserTab }
-import ./helpers { add_unheard, drag, listed, open_with, saved_strokes }
+import ./helpers { add_unheard, drag, listed_pieces, open_with, saved_strokes }
 import ./sketch/motifs { at, knot }
 import ./sketch/patterns { wreath }
 
@@ -45,7 +45,7 @@ test "each change is made to the piece as the other tab left it" {
     :start_over => expect changed == wreath()
   }
 
-  expect listed(tab) == if change == :start_over { [newest] } else { [] }
+  expect listed_pieces(tab) == if change == :start_over { [newest] } else { [] }
 
   // Undo goes back as far as that piece, and no further.
   for _ in 0..3 {

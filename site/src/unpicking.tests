@@ -1,5 +1,5 @@
-import test_tabs { BrowserTab, css, wait }
-import ./helpers { drag, is_clear, is_red, move_to, on_screen, open_with, saved_strokes, thread_at }
+import test_tabs
+import ./helpers { drag, is_clear, is_guide, is_red, move_to, open_with, saved_strokes, thread_at }
 import ./sketch/motifs { at, line }
 import ./sketch/stroke { Stroke }
 
@@ -7,11 +7,6 @@ with test_tabs
 
 fn cross() -> List<Stroke> {
   [line(:poppy, [at(-300, 0), at(300, 0)]), line(:indigo, [at(0, -300), at(0, 300)])]
-}
-
-fn is_marked(tab: BrowserTab, x: Int, y: Int) -> Bool {
-  wait(50ms)
-  not is_clear(tab.color_at(css(".front .guides"), on_screen(tab, x), on_screen(tab, y)))
 }
 
 test "unpicking takes out only the top stroke, and can be undone" {
@@ -29,12 +24,12 @@ test "unpicking takes out only the top stroke, and can be undone" {
 test "the stroke that would be unpicked is marked while the pointer is on it" {
   tab = open_with(cross())
   move_to(tab, 200, 0)
-  expect not is_marked(tab, -200, 0)
+  expect not is_guide(tab, -200, 0)
   tab.click("Unpick")
   move_to(tab, 200, 0)
-  expect is_marked(tab, -200, 0) and not is_marked(tab, 0, 200)
+  expect is_guide(tab, -200, 0) and not is_guide(tab, 0, 200)
   tab.hover("Line")
-  expect not is_marked(tab, -200, 0)
+  expect not is_guide(tab, -200, 0)
 }
 
 test "picking a thread puts the unpicker down" {

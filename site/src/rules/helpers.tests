@@ -15,3 +15,6 @@ pub fn run_of(stitches: [Stitch]) -> Run {
   for stitch in stitches[1..] { run.add(stitch) }
   run
 }
+
+// A run of one stitch, which goes 2 mm to the right from (x, 0).
+pub fn dash(x: Int, floss: Floss = :ink) -> Run { Run(sewn(at(x, 0), at(x + 20, 0), floss: floss)) }

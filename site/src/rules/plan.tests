@@ -1,12 +1,15 @@
-import ./helpers { at, sewn }
+import ./helpers { at, dash, sewn }
 import ./route { Allowance, Longest, Spare }
-
-fn dash(x: Int, floss: Floss) -> Run { Run(sewn(at(x, 0), at(x + 20, 0), floss: floss)) }
 
 fn skein_of(plan: Plan, floss: Floss) -> Skein { plan.skeins[Int(floss)] }
 
 test "each color's length is its stitches, its carries and two tails for each thread" {
-  runs = [dash(0, :sky), dash(-300, :ink), dash(100, :sky), dash(-500, :ink)]
+  runs = [
+    dash(0, floss: :sky),
+    dash(-300, floss: :ink),
+    dash(100, floss: :sky),
+    dash(-500, floss: :ink),
+  ]
   plan = Plan(runs, Habits { allowance: 50, is_tidy: false })
   expect skein_of(plan, :sky).front_length() == 40
     and skein_of(plan, :sky).back_length() == 80 + 300
@@ -16,14 +19,14 @@ test "each color's length is its stitches, its carries and two tails for each th
 }
 
 test "tidying saves thread by sewing neighbors together" {
-  runs = [0, 400, 100, 300, 200].map(x => dash(x, :sky))
+  runs = [0, 400, 100, 300, 200].map(x => dash(x, floss: :sky))
   expect Plan(runs, Habits { allowance: 0, is_tidy: false }).length()
     == 100 + 300 + 380 + 320 + 180 + 120
   expect Plan(runs, Habits { allowance: 0, is_tidy: true }).length() == 100 + 300 + 4 * 80
 }
 
 test "tidying keeps the drawn order where the nearest run leads the wrong way" {
-  runs = [0, -70, 60, 120, 180].map(x => dash(x, :sky))
+  runs = [0, -70, 60, 120, 180].map(x => dash(x, floss: :sky))
   plan = Plan(runs, Habits { allowance: 0, is_tidy: true })
   expect plan.turns == drawn_order(runs) and nearest_first(runs) != drawn_order(runs)
 }
@@ -42,7 +45,7 @@ test "where tidying would take more thread, the route stays as it was untidied" 
 
 // Cutting this carry of 80 mm takes two tails and one more spare.
 test "tidying counts the spare of each thread that it adds" {
-  runs = [dash(-400, :sky), dash(420, :sky)]
+  runs = [dash(-400, floss: :sky), dash(420, floss: :sky)]
   for (spare, threads, saving) in [(0, 2, 50), (4, 2, 10), (5, 1, 0), (6, 1, 0)] {
     plan = Plan(runs, Habits { allowance: 0, is_tidy: true, spare_cm: spare })
     expect skein_of(plan, :sky).threads.size == threads and plan.saving == saving
@@ -57,7 +60,8 @@ test "tidying never takes more thread" (
   longest_cm: Longest,
   spare_cm: Spare,
 ) {
-  runs = dashes.map(((place, is_dark)) => dash(place * 60, if is_dark { :ink } else { :sky }))
+  runs =
+    dashes.map(((place, is_dark)) => dash(place * 60, floss: if is_dark { :ink } else { :sky }))
   tidy = Plan(runs, Habits { allowance, is_tidy: true, longest_cm, spare_cm })
   untidy = Plan(runs, Habits { allowance, is_tidy: false, longest_cm, spare_cm })
   expect tidy.length() <= untidy.length()

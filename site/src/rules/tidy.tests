@@ -1,8 +1,6 @@
-import ./helpers { at, run_of, sewn }
+import ./helpers { at, dash, run_of, sewn }
 import ./order { drawn_order, sewing_order }
 import ./stitch { Kind }
-
-fn dash(x: Int, floss: Floss = :ink) -> Run { Run(sewn(at(x, 0), at(x + 20, 0), floss: floss)) }
 
 test "runs that were drawn all over the hoop are sewn from each to its neighbor" {
   runs = [dash(0), dash(300), dash(100), dash(400), dash(200)]
