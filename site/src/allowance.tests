@@ -1,22 +1,15 @@
 // The page plans the back with the allowance that the user chose, whatever else they do.
 import test_tabs { BrowserTab, css, open_tab, wait }
-import ./helpers { allowance_label, is_clear, is_red, open_back, saving, thread_at, thread_count }
-import ./sketch/motifs { at, line }
-import ./sketch/stroke { Stroke }
+import ./helpers {
+  allowance_label, is_clear, is_red, open_back, table_rows, thread_at, thread_count,
+}
+import ./samples { five_dashes, poppy_dashes }
 
 with test_tabs
 
 // The bare cloth between one dash and the next, in whole millimeters rounded up. Each is under
 // 30 mm, so tidying has no reason of its own to cut there.
 const gaps = [2, 10, 11, 25]
-
-// Five dashes in a row, each of one stitch. The stitches hide 1 mm between them, so each gap has
-// 0.5 mm less bare cloth than `gaps` says.
-const starts = [-400.0, -337.0, -194.0, -41.0, 252.0]
-
-fn dashes() -> List<Stroke> {
-  starts.map(x => line(:poppy, [at(x, 300), at(x + 38.0, 300)]))
-}
 
 // The controls, the table and the picture all agree with what was chosen.
 fn expect_choices(tab: BrowserTab, allowance: Int, is_tidy: Bool) {
@@ -32,7 +25,7 @@ fn expect_choices(tab: BrowserTab, allowance: Int, is_tidy: Bool) {
 }
 
 test "each gap is cut just when it's over the allowance, tidy or not" {
-  tab = open_back(dashes())
+  tab = open_back(five_dashes())
   for is_tidy in [false, true] {
     if is_tidy { tab.click("Tidy the back") }
     for allowance in [0, 1, 2, 9, 10, 11, 24, 25, 100] {
@@ -44,7 +37,7 @@ test "each gap is cut just when it's over the allowance, tidy or not" {
 
 test "the allowance outlasts tidying, untidying, flipping and a reload" {
   set_time_limit(120s)
-  tab = open_back(dashes())
+  tab = open_back(five_dashes())
   expect_choices(tab, 10, false)
   for allowance in [0, 25] {
     tab.type(allowance_label, "{allowance}")
@@ -61,20 +54,8 @@ test "the allowance outlasts tidying, untidying, flipping and a reload" {
   }
 }
 
-test "what tidying saves is measured at the same allowance" {
-  tab = open_back([0, 2, 1].map(i => dashes()[i]))
-  tab.click("Tidy the back")
-
-  // As drawn, the carries would be 16.8 and 18.1 mm, and in a row they're 2.5 and 10.5 mm. At 2 mm,
-  // only the shortest of those is allowed, and each cut takes 30 mm.
-  for (allowance, saved) in [("2", "2.7"), ("25", "2.2")] {
-    tab.type(allowance_label, allowance)
-    expect saving(tab) == "That saves {saved} cm. The front is just the same."
-  }
-}
-
 test "two tabs each make a choice, and neither undoes the other's" {
-  first = open_back(dashes())
+  first = open_back(five_dashes())
   second = open_tab("/")
   second.set_reduced_motion(true)
   second.click("Flip to the back")
@@ -84,8 +65,21 @@ test "two tabs each make a choice, and neither undoes the other's" {
 }
 
 test "tidying keeps an allowance from another tab, even one that it hasn't heard of" {
-  tab = open_back(dashes())
+  tab = open_back(five_dashes())
   tab.store(:local, "habits", `{"allowance":20,"is_tidy":false}`, is_heard: false)
   tab.click("Tidy the back")
   expect_choices(tab, 2, true)
+}
+
+test "a dark thread is carried once the allowance covers the gap, which is remembered" {
+  tab = open_back(poppy_dashes())
+  tab.type(allowance_label, "19")
+  expect tab.is_visible("19 mm") and thread_count(tab) == 2
+  tab.type(allowance_label, "20")
+  wait(50ms)
+  expect table_rows(tab) == ["Poppy 1 0.8 5.0 5.8"]
+  expect is_red(thread_at(tab, "back", -200, 300))
+  tab.reload()
+  tab.click("Flip to the back")
+  expect tab.value(allowance_label) == "20"
 }

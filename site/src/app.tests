@@ -1,9 +1,6 @@
 import test_tabs { css, open_tab, wait }
-import ./helpers {
-  drag, is_blue, is_clear, is_red, open_with, save_picture, saved_strokes, thread_at,
-}
+import ./helpers { is_blue, is_clear, is_red, open_with, thread_at }
 import ./sketch/motifs { at, line }
-import ./sketch/patterns { sprig }
 
 with test_tabs
 
@@ -29,34 +26,6 @@ test "a saved design is shown, with its later strokes on top, at any size" {
     expect is_red(thread_at(tab, "front", 100, -300))
       and is_blue(thread_at(tab, "front", 200, -300))
     expect is_clear(thread_at(tab, "front", -100, -300))
-  }
-}
-
-test "a picture of both sides can be saved, once there's something to show" {
-  tab = open_with([])
-  expect tab.is_disabled("Save a picture")
-  drag(tab, [(0, 0), (200, 100)])
-  picture = save_picture(tab)
-  expect tab.downloads().size == 1
-  expect picture.name == "both-sides.png" and picture.body[1..4] == "PNG".bytes
-
-  // A PNG's header has its width and height, and this one has room for one row of threads.
-  expect picture.body.be32(16) == 2520 and picture.body.be32(20) == 1376
-}
-
-test "both sides fit a phone, and a finger can sketch there" {
-  tab = open_with(sprig())
-  tab.resize(360, 740)
-  wait(50ms)
-  tab.finger_down(css(".front"), 170.0, 170.0)
-  tab.finger_move(css(".front"), 174.0, 172.0)
-  tab.finger_up()
-  expect saved_strokes(tab).last()?.points.size == 1
-  for side in ["back", "front"] {
-    expect not tab.overflows_horizontally(css("html"))
-    expect not tab.bounding_box("Watch it sewn").overlaps(tab.bounding_box(css(".flip")))
-    tab.click("Flip to the {side}")
-    if side == "back" { expect not tab.overflows_horizontally(css(".lengths")) }
   }
 }
 

@@ -107,3 +107,19 @@ test "with no room to keep the unread text elsewhere, it stays, and sketching go
   drag(tab, [(200, 550)])
   expect is_red(thread_at(tab, "front", 200, 550)) and has_text_stored(tab, "garbage")
 }
+
+test "sketching goes on when the browser's storage is full" {
+  tab = open_with([])
+  tab.set_storage_full(true)
+  tab.click("Poppy")
+  drag(tab, [(0, 0)])
+  drag(tab, [(200, 0)])
+  tab.click("Undo")
+  tab.click("Redo")
+  wait(50ms)
+  expect is_red(thread_at(tab, "front", 0, 0)) and is_red(thread_at(tab, "front", 200, 0))
+  expect saved_strokes(tab).is_empty()
+  tab.set_storage_full(false)
+  drag(tab, [(400, 0)])
+  expect saved_strokes(tab).size == 3
+}

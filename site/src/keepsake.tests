@@ -2,7 +2,8 @@
 import test_tabs { BrowserTab, TestColor }
 import ./decoding/png { Picture }
 import ./helpers {
-  allowance_label, is_blue, is_red, longest_label, open_back, save_picture, table_rows,
+  allowance_label, drag, is_blue, is_red, longest_label, open_back, open_with, save_picture,
+  table_rows,
 }
 import ./samples { knots_along, poppy_dashes, sky_knots }
 import ./sketch/motifs { at, knot }
@@ -23,6 +24,18 @@ fn is_linen(color: TestColor) -> Bool { color.r > color.g > color.b > 130 }
 // The pixels of the first color's name and length.
 fn caption(picture: Picture) -> List<TestColor> {
   List.filled_by(300 * 40, i => picture.color_at(180 + i % 300, 1270 + i / 300))
+}
+
+test "a picture of both sides can be saved, once there's something to show" {
+  tab = open_with([])
+  expect tab.is_disabled("Save a picture")
+  drag(tab, [(0, 0), (200, 100)])
+  picture = save_picture(tab)
+  expect tab.downloads().size == 1
+  expect picture.name == "both-sides.png" and picture.body[1..4] == "PNG".bytes
+
+  // A PNG's header has its width and height, and this one has room for one row of threads.
+  expect picture.body.be32(16) == 2520 and picture.body.be32(20) == 1376
 }
 
 test "the picture has the route that was chosen, whole, even in a replay of one color" {

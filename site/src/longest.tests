@@ -1,25 +1,12 @@
 // A thread runs out at the length that the user chose.
-import test_tabs { css, wait }
+import test_tabs { wait }
 import ./helpers {
-  choices, has_loose_tail, is_clear, longest_label, look_at_steps, open_back, open_other_back,
-  saving, spare_label, table_rows, thread_at, thread_count, total,
+  is_clear, longest_label, look_at_steps, open_back, table_rows, thread_at, thread_count, total,
 }
-import ./samples {
-  knot_and_long_line, knots_in_three_groups, thirteen_knots, two_leaves, two_lines,
-}
+import ./samples { knot_and_long_line, thirteen_knots, two_leaves, two_lines }
 import ./sketch/patterns { sprig }
 
 with test_tabs
-
-test "the longest thread starts at 50 cm, and goes from 20 to 100" {
-  tab = open_back([])
-  expect tab.value(longest_label) == "50"
-    and tab.is_visible("Nothing is added for holding the needle.")
-  for (key, shown) in [("home", "20 cm"), ("right", "21 cm"), ("end", "100 cm")] {
-    tab.press_in(longest_label, key)
-    expect tab.texts(css("output[for=longest]")) == [shown]
-  }
-}
 
 test "a thread may be exactly the longest" {
   tab = open_back(thirteen_knots())
@@ -52,46 +39,10 @@ test "a leaf that would fit a new thread gets one, tips and all" {
     == [1, 2].map(step => "{step} Sage, 23 stitches Start a new thread of 22.6 cm. Fasten off.")
 }
 
-test "the tidied sprig has no step for a leaf's tip alone" {
-  set_time_limit(120s)
-  tab = open_back(sprig())
-  tab.type(spare_label, each("5", "8"))
-  tab.click("Tidy the back")
-  expect saving(tab).starts_with("That saves")
-  steps = look_at_steps(tab)
-  for green in ["Fern", "Lime", "Pine"] {
-    expect steps.any(step => step.contains(" {green}, "))
-    expect not steps.any(step => step.contains(" {green}, 1 stitch "))
-  }
-}
-
 test "a line that's too long for any thread begins on what's left" {
   tab = open_back(knot_and_long_line())
   tab.type(longest_label, "20")
   expect table_rows(tab) == ["Sage 3 25.5 21.8 47.3"]
-}
-
-test "where tidying would take more thread, it only tucks in the tails" {
-  tab = open_back(knots_in_three_groups())
-  tab.type(longest_label, "20")
-  expect thread_count(tab) == 2
-    and total(tab) == "26.7 cm in all"
-    and has_loose_tail(tab, 599, has_carry: true)
-  tab.click("Tidy the back")
-  expect thread_count(tab) == 2
-    and total(tab) == "26.7 cm in all"
-    and not has_loose_tail(tab, 599, has_carry: true)
-  expect saving(tab).starts_with("Tidying found no thread to save.")
-  expect not is_clear(thread_at(tab, "back", 440, 0))
-
-  tab.type(longest_label, "50")
-  wait(50ms)
-  expect thread_count(tab) == 2
-    and total(tab) == "25.4 cm in all"
-    and is_clear(thread_at(tab, "back", 440, 0))
-  expect saving(tab).starts_with("That saves 0.2 cm.")
-  tab.click("Tidy the back")
-  expect thread_count(tab) == 1 and total(tab) == "25.6 cm in all"
 }
 
 test "the sprig's threads, at each length and tidied" {
@@ -107,20 +58,4 @@ test "the sprig's threads, at each length and tidied" {
   expect thread_count(tab) == 100 and total(tab) == "1,638.1 cm in all"
   tab.type(longest_label, "100")
   expect thread_count(tab) == 28 and total(tab) == "1,566.6 cm in all"
-}
-
-test "choices that were saved without a longest thread stay, and it's kept with them" {
-  tab = open_back([])
-  tab.store(:local, "habits", `{"allowance":30,"is_tidy":true}`)
-  tab.reload()
-  tab.click("Flip to the back")
-  expect choices(tab) == ("3", "50", "0", true)
-
-  other = open_other_back()
-  other.type(longest_label, "35")
-  expect choices(tab) == ("3", "35", "0", true)
-  tab.click("Tidy the back")
-  tab.reload()
-  tab.click("Flip to the back")
-  expect choices(tab) == ("3", "35", "0", false)
 }

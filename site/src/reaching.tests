@@ -1,9 +1,9 @@
-// The steps can be followed by keyboard and on a phone, and the back's choices are within reach.
+// The page can be used by keyboard and on a phone, and the back's choices are within reach.
 import json
 import test_tabs { BoundingBox, BrowserTab, css, wait }
 import ./helpers {
-  allowance_label, current_step, longest_label, open_back, open_steps, open_with, pick_step, saving,
-  spare_label, steps_label, total,
+  allowance_label, current_step, longest_label, open_back, open_steps, open_with, pick_step,
+  saved_strokes, saving, spare_label, steps_label, total,
 }
 import ./rules/floss { Floss }
 import ./samples { poppy_butter_poppy }
@@ -132,4 +132,20 @@ test "on a phone, the spare's slider is as wide as the others, and a finger can 
   expect tab.texts(css("output[for=spare]")) == ["5 cm"]
   expect total(tab) == "20.9 cm in all"
   expect not tab.overflows_horizontally(css("html"))
+}
+
+test "both sides fit a phone, and a finger can sketch there" {
+  tab = open_with(sprig())
+  tab.resize(360, 740)
+  wait(50ms)
+  tab.finger_down(css(".front"), 170.0, 170.0)
+  tab.finger_move(css(".front"), 174.0, 172.0)
+  tab.finger_up()
+  expect saved_strokes(tab).last()?.points.size == 1
+  for side in ["back", "front"] {
+    expect not tab.overflows_horizontally(css("html"))
+    expect not tab.bounding_box("Watch it sewn").overlaps(tab.bounding_box(css(".flip")))
+    tab.click("Flip to the {side}")
+    if side == "back" { expect not tab.overflows_horizontally(css(".lengths")) }
+  }
 }

@@ -91,3 +91,14 @@ test "the right button doesn't draw" {
   tab.right_click(css(".front"))
   expect saved_strokes(tab).is_empty()
 }
+
+test "Escape drops a stroke that's half drawn" {
+  tab = open_with([])
+  move_to(tab, 0, 0)
+  tab.pointer_down()
+  move_to(tab, 200, 0)
+  tab.press("escape")
+  move_to(tab, 300, 0)
+  tab.pointer_up()
+  expect saved_strokes(tab).is_empty()
+}

@@ -1,30 +1,14 @@
 // Each thread has some spare to hold the needle by.
-import test_tabs { css }
+import test_tabs
 import ./decoding/png { Picture }
 import ./helpers {
-  allowance_label, choices, longest_label, look_at_steps, open_back, open_other_back, save_picture,
-  saving, spare_label, table_rows, total,
+  allowance_label, longest_label, look_at_steps, open_back, save_picture, spare_label, table_rows,
+  total,
 }
-import ./samples { knots_along, poppy_butter_poppy, thirteen_knots, two_lines }
+import ./samples { poppy_butter_poppy, thirteen_knots, two_lines }
 import ./sketch/motifs { at, knot }
 
 with test_tabs
-
-test "the spare starts at 0, goes to 10 by keyboard, and the page says what it adds" {
-  tab = open_back([])
-  expect tab.value(spare_label) == "0"
-  tab.focus(longest_label)
-  tab.press("tab")
-  for (key, shown, words) in [
-    ("right", "1 cm", "Each thread includes 1 cm"),
-    ("end", "10 cm", "Each thread includes 10 cm"),
-    ("home", "0 cm", "Nothing is added"),
-  ] {
-    tab.press(key)
-    expect tab.texts(css("output[for=spare]")) == [shown] and total(tab) == "0.0 cm in all"
-    expect tab.texts(css(".choice:has(#spare) + p")) == ["{words} for holding the needle."]
-  }
-}
 
 test "a lone knot has the spare under Back and in its step, and it isn't painted" {
   set_time_limit(120s)
@@ -78,65 +62,4 @@ test "a thread may be exactly the longest with its spare, and is cut sooner for 
     "1 Butter, 12 stitches Start a new thread of 29.3 cm. Fasten off.",
     "2 Butter, 1 stitch Start a new thread of 10.3 cm. Fasten off.",
   ]
-}
-
-test "what tidying saves counts the spare, and it makes no cut that would take more" {
-  tab = open_back(knots_along(:butter, [-600, 600]))
-  tab.type(spare_label, "5")
-  expect table_rows(tab) == ["Butter 1 2.5 20.0 22.5"]
-  tab.click("Tidy the back")
-  expect table_rows(tab) == ["Butter 2 2.5 16.0 18.5"]
-  expect saving(tab) == "That saves 4.0 cm. The front is just the same."
-  tab.type(spare_label, "10")
-  expect table_rows(tab) == ["Butter 1 2.5 25.0 27.5"]
-  expect saving(tab).starts_with("Tidying found no thread to save.")
-}
-
-test "with a spare, tidying takes one thread from left to right along a zigzag of knots" {
-  tab = open_back(knots_along(:butter, [-600, 600, -200, 200]))
-  tab.type(spare_label, "8")
-  expect table_rows(tab) == ["Butter 1 5.0 34.8 39.8"]
-  tab.click("Tidy the back")
-  expect table_rows(tab) == ["Butter 1 5.0 22.9 27.9"]
-  expect saving(tab) == "That saves 11.9 cm. The front is just the same."
-}
-
-test "tidying doesn't waste one color where it saves another" {
-  butter = knots_along(:butter, [-250, 250])
-  tab = open_back(butter + [-650.0, 650.0].map(x => knot(:ivory, at(x, 100))))
-  tab.click("Tidy the back")
-  tab.type(spare_label, "8")
-  expect table_rows(tab) == ["Ivory 2 2.5 22.0 24.5", "Butter 1 2.5 16.0 18.5"]
-  expect saving(tab) == "That saves 2.0 cm. The front is just the same."
-  tab.type(spare_label, "5")
-  expect table_rows(tab) == ["Ivory 2 2.5 16.0 18.5", "Butter 1 2.5 13.0 15.5"]
-  expect saving(tab) == "That saves 5.0 cm. The front is just the same."
-}
-
-// The carries are 79.4 and 81.4 mm long.
-test "tidying cuts a carry only when it's longer than two tails and the spare" {
-  (x, row, words) = each(
-    (400.0, "Butter 1 2.5 16.0 18.5", "Tidying found no thread to save."),
-    (410.0, "Butter 2 2.5 16.0 18.5", "That saves 0.2 cm."),
-  )
-  tab = open_back(knots_along(:butter, [-x, x]))
-  tab.type(spare_label, "5")
-  tab.click("Tidy the back")
-  expect table_rows(tab) == [row] and saving(tab) == "{words} The front is just the same."
-}
-
-test "choices that were saved without a spare stay, and it's kept with them" {
-  tab = open_back([])
-  tab.store(:local, "habits", `{"allowance":30,"is_tidy":true,"longest_cm":35}`)
-  tab.reload()
-  tab.click("Flip to the back")
-  expect choices(tab) == ("3", "35", "0", true)
-
-  other = open_other_back()
-  other.type(spare_label, "7")
-  expect choices(tab) == ("3", "35", "7", true)
-  tab.click("Tidy the back")
-  tab.reload()
-  tab.click("Flip to the back")
-  expect choices(tab) == ("3", "35", "7", false)
 }

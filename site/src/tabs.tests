@@ -1,5 +1,5 @@
 // No change to the piece loses what another tab has made, even if this tab hasn't heard of it.
-import test_tabs { BrowserTab }
+import test_tabs { BrowserTab, open_tab, wait }
 import ./helpers { add_unheard, drag, listed_pieces, open_with, saved_strokes }
 import ./sketch/motifs { at, knot }
 import ./sketch/patterns { wreath }
@@ -52,4 +52,24 @@ test "each change is made to the piece as the other tab left it" {
     make(tab, :undo)
     expect saved_strokes(tab) == newest
   }
+}
+
+test "two tabs add to the same hoop, and neither can undo the other's work" {
+  first = open_with([])
+  second = open_tab("/")
+  wait(50ms)
+  drag(first, [(0, 0)])
+  drag(second, [(200, 0)])
+  expect saved_strokes(first).size == 2 and first.is_disabled("Undo")
+  second.click("Undo")
+  expect saved_strokes(first).size == 1 and second.is_disabled("Undo")
+}
+
+test "undo keeps a stroke that another tab made while this one was asleep" {
+  tab = open_with([])
+  drag(tab, [(0, 0)])
+  theirs = knot(:sky, at(200, 0))
+  add_unheard(tab, theirs)
+  tab.click("Undo")
+  expect saved_strokes(tab).has(theirs)
 }
