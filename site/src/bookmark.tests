@@ -1,8 +1,8 @@
 // The step that someone has got to is kept for as long as the route is the same.
 import test_tabs { BrowserTab, css, open_tab }
 import ./helpers {
-  add_unheard, allowance_label, current_step, drag, listed_steps, longest_label, open_other_back,
-  open_steps, open_with, pick_step, spare_label, steps_label, total,
+  add_unheard, allowance_label, current_step, drag, listed_steps, longest_label, look_at_steps,
+  open_other_back, open_steps, open_with, pick_step, spare_label, steps_label, total,
 }
 import ./samples { poppy_butter_poppy, two_leaves, two_lines }
 import ./sketch/motifs { at, knot }
@@ -130,6 +130,22 @@ test "a stray stroke that's undone doesn't lose the step" {
   expect_at(tab, "Step 1 of 4", is_told: true)
   tab.click("Undo")
   expect_at(tab, "Step 2 of 3")
+}
+
+test "the step outlasts starting over and Undo, unless the other piece's steps were opened" {
+  set_time_limit(120s)
+  looks_at_wreath = each(false, true)
+  tab = open_with([])
+  tab.click("Sprig")
+  tab.click(steps_label)
+  pick_step(tab, 20)
+  tab.click("Done")
+  tab.click("Wreath")
+  if looks_at_wreath { _ = look_at_steps(tab) }
+  tab.click("Undo")
+  tab.click(steps_label)
+  step = if looks_at_wreath { "Step 1 of 49" } else { "Step 20 of 49" }
+  expect_at(tab, step, is_told: looks_at_wreath)
 }
 
 test "two tabs are at the same step" {

@@ -4,6 +4,7 @@ import ./helpers {
   allowance_label, choices, is_clear, longest_label, open_back, open_other_back, open_with,
   spare_label, thread_at, total,
 }
+import ./sketch/motifs { at, knot }
 import ./sketch/patterns { sprig }
 
 with test_tabs
@@ -83,4 +84,23 @@ test "no choice about the back changes a pixel of the front" {
 // This cuts through the rose, where three colors lie on one another.
 fn front_sample(tab: BrowserTab) -> List<TestColor> {
   List.filled_by(25, i => thread_at(tab, "front", -200 + 15 * i, -330))
+}
+
+test "saved choices that are out of range, incomplete or unreadable all start afresh, with no notice" {
+  tab = open_with([knot(:fern, at(0, 0))])
+  tab.store(
+    :local,
+    "habits",
+    each(
+      `{"allowance":30,"is_tidy":true,"longest_cm":19}`,
+      `{"allowance":30,"is_tidy":true,"spare_cm":11}`,
+      `{"allowance":30}`,
+      `{"is_tidy":true}`,
+      "garbage",
+    ),
+  )
+  tab.reload()
+  tab.click("Flip to the back")
+  expect choices(tab) == ("10", "50", "0", false) and total(tab) == "4.3 cm in all"
+  expect tab.count(css(".alert, .toast")) == 0
 }

@@ -48,3 +48,15 @@ test "starting over is one step to undo, however often it's clicked" {
   tab.click("Undo")
   expect saved_strokes(tab) == wreath()
 }
+
+test "Undo goes back 200 steps, and Redo brings them all back in their order" {
+  set_time_limit(5m)
+  tab = open_with([])
+  for i in 0..205 { drag(tab, [(40 * (i % 15) - 280, 40 * (i / 15) - 280)]) }
+  knots = saved_strokes(tab)
+  expect Set.of(knots).size == 205
+  for _ in 0..200 { tab.press("ctrl+z") }
+  expect saved_strokes(tab) == knots[..5] and tab.is_disabled("Undo")
+  for _ in 0..200 { tab.press("ctrl+shift+z") }
+  expect saved_strokes(tab) == knots and tab.is_disabled("Redo")
+}

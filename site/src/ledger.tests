@@ -1,8 +1,11 @@
 // The table of lengths, and following a color from it.
 import test_tabs { css, wait }
-import ./helpers { is_blue, is_clear, is_red, open_back, saving, table_rows, thread_at, total }
-import ./samples { poppy_dashes, sky_knots }
-import ./sketch/motifs { at, line }
+import ./helpers {
+  drag, has_loose_tail, is_blue, is_clear, is_red, open_back, open_with, saving, steps_label,
+  table_rows, thread_at, total,
+}
+import ./samples { poppy_dashes, sky_knots, three_way_tie }
+import ./sketch/motifs { at, knot, line }
 
 with test_tabs
 
@@ -42,4 +45,48 @@ test "a followed color is let go when the hoop is next flipped" {
   tab.click("Flip to the back")
   wait(50ms)
   expect is_blue(thread_at(tab, "back", -400, 0))
+}
+
+test "colors that tie keep the workbox's order, and Needed turns the table round but not the printout" {
+  tab = open_back(three_way_tie())
+  butter = "Butter 1 2.5 5.0 7.5"
+  tied = ["Sage", "Poppy", "Ivory"].map(color => "{color} 1 1.3 3.0 4.3")
+  expect table_rows(tab) == [butter] + tied and total(tab) == "20.4 cm in all"
+  tab.click("Needed")
+  expect table_rows(tab) == tied + [butter]
+  tab.click("Needed")
+  expect table_rows(tab) == [butter] + tied
+  tab.click("Needed")
+  tab.click(steps_label)
+  tab.set_printing(true)
+  expect tab.texts(css(".figures tbody tr")) == [butter] + tied
+}
+
+test "the table stays turned round while the hoop is empty" {
+  tab = open_with([])
+  for (color, x) in [("Sky", -100), ("Sky", 100), ("Sage", 300)] {
+    tab.click(color)
+    drag(tab, [(x, 0)])
+  }
+
+  tab.click("Flip to the back")
+  tab.click("Needed")
+  for _ in 0..3 { tab.click("Undo") }
+  expect table_rows(tab).is_empty()
+  for _ in 0..3 { tab.click("Redo") }
+  expect table_rows(tab) == ["Sage 1 1.3 3.0 4.3", "Sky 1 2.5 5.0 7.5"]
+}
+
+test "a color isn't followed while Undo has taken it away, and is again after Redo" {
+  tab = open_with([knot(:sky, at(-200, 0))])
+  tab.click("Poppy")
+  drag(tab, [(200, 0)])
+  tab.click("Flip to the back")
+  tab.click("Follow Poppy")
+  expect not has_loose_tail(tab, 200) and has_loose_tail(tab, -200)
+  tab.click("Undo")
+  expect has_loose_tail(tab, 200) and tab.count(css(".lengths [aria-pressed=true]")) == 0
+  tab.click("Redo")
+  expect not has_loose_tail(tab, 200) and has_loose_tail(tab, -200)
+  expect tab.attribute("Follow Poppy", "aria-pressed") == "true"
 }

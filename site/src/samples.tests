@@ -51,3 +51,14 @@ pub fn poppy_dashes() -> List<Stroke> {
 pub fn five_dashes() -> List<Stroke> {
   [-400.0, -337.0, -194.0, -41.0, 252.0].map(x => line(:poppy, [at(x, 300), at(x + 38.0, 300)]))
 }
+
+// Butter takes 7.5 cm, and the other three take 4.3 cm each.
+pub fn three_way_tie() -> List<Stroke> {
+  [
+    knot(:ivory, at(-200, 0)),
+    knot(:poppy, at(0, 0)),
+    knot(:sage, at(200, 0)),
+    knot(:butter, at(-100, 300)),
+    knot(:butter, at(100, 300)),
+  ]
+}

@@ -1,8 +1,8 @@
 // What tidying does to the back, and what the page says that it saves.
-import test_tabs { wait }
+import test_tabs { BrowserTab, wait }
 import ./helpers {
   allowance_label, has_loose_tail, is_blue, is_clear, longest_label, look_at_steps, open_back,
-  saving, spare_label, table_rows, thread_at, thread_count, total,
+  open_with, saving, spare_label, table_rows, thread_at, thread_count, total,
 }
 import ./samples { five_dashes, knots_along, knots_in_three_groups, sky_knots }
 import ./sketch/motifs { at, knot }
@@ -132,4 +132,24 @@ test "the tidied sprig has no step for a leaf's tip alone" {
     expect steps.any(step => step.contains(" {green}, "))
     expect not steps.any(step => step.contains(" {green}, 1 stitch "))
   }
+}
+
+// How many steps there are, and how many millimeters they say to cut in all.
+fn sum_of_steps(tab: BrowserTab) -> (Int, Int) {
+  steps = look_at_steps(tab)
+  lengths = steps.filter_map(step => step.cut_text("new thread of ").1?.cut(' ').0)
+  (steps.size, lengths.sum(cm => cm.replace(".", "").to_int() else panic("no number")))
+}
+
+test "the wreath's threads and steps, as drawn and tidied" {
+  set_time_limit(120s)
+  tab = open_with([])
+  tab.click("Wreath")
+  tab.click("Flip to the back")
+  expect total(tab) == "2,154.1 cm in all" and thread_count(tab) == 69
+  expect sum_of_steps(tab) == (79, 21_570)
+  tab.click("Tidy the back")
+  expect total(tab) == "2,113.5 cm in all" and thread_count(tab) == 79
+  expect sum_of_steps(tab) == (86, 21_167)
+  expect saving(tab) == "That saves 40.6 cm. The front is just the same."
 }

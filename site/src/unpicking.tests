@@ -1,6 +1,10 @@
-import test_tabs
-import ./helpers { drag, is_clear, is_guide, is_red, move_to, open_with, saved_strokes, thread_at }
-import ./sketch/motifs { at, line }
+import test_tabs { css, wait }
+import ./helpers {
+  drag, is_blue, is_clear, is_guide, is_red, move_to, on_screen, open_with, saved_strokes,
+  thread_at,
+}
+import ./rules/floss { Floss }
+import ./sketch/motifs { at, knot, line }
 import ./sketch/stroke { Stroke }
 
 with test_tabs
@@ -39,4 +43,17 @@ test "picking a thread puts the unpicker down" {
   tab.click("Sky")
   drag(tab, [(0, 0)])
   expect saved_strokes(tab).size == 3
+}
+
+test "a touch that's canceled still unpicks, and takes the top one of two strokes that are the same" {
+  pile = [Floss.poppy, :sky, :poppy].map(floss => knot(floss, at(0, 0)))
+  tab = open_with(pile)
+  tab.click("Unpick")
+  tab.finger_down(css(".front"), on_screen(tab, 0), on_screen(tab, 0))
+  tab.cancel_touch()
+  wait(50ms)
+  expect saved_strokes(tab) == pile[..2] and is_blue(thread_at(tab, "front", 0, 0))
+  tab.click("Undo")
+  wait(50ms)
+  expect saved_strokes(tab) == pile and is_red(thread_at(tab, "front", 0, 0))
 }
