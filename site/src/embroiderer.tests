@@ -3,7 +3,7 @@
 import ./rules/cloth { Point }
 import ./rules/cover { Cover }
 import ./rules/floss { Floss }
-import ./rules/route { Habits }
+import ./rules/habits { Habits }
 import ./rules/run { Run, front_of }
 import ./rules/step { Step }
 import ./rules/stitch { Stitch }

@@ -6,9 +6,9 @@ import ./geometry { bare_along, depth_in }
 import ./rules/cloth { Point }
 import ./rules/cover { Cover }
 import ./rules/floss { Floss }
+import ./rules/habits { Allowance, Habits, Longest, Spare }
 import ./rules/order { sewing_order }
 import ./rules/plan { Plan }
-import ./rules/route { Allowance, Habits, Longest, Spare }
 import ./rules/run { Run, front_of }
 import ./rules/step { steps_of }
 import ./rules/stitch { Stitch }

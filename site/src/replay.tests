@@ -2,9 +2,9 @@
 // which is seen as a replay nears its end.
 import test_tabs { BrowserTab, TestColor, css, wait }
 import ./helpers { allowance_label, is_blue, is_clear, is_red, on_screen, open_with, thread_at }
+import ./rules/habits { Habits }
 import ./rules/order { Turn }
 import ./rules/plan { Plan }
-import ./rules/route { Habits }
 import ./sketch/motifs { at, knot, line }
 import ./sketch/needlework { runs_of }
 import ./sketch/stroke { Stroke }

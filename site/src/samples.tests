@@ -46,8 +46,8 @@ pub fn poppy_dashes() -> List<Stroke> {
   [line(:poppy, [at(62, 300), at(100, 300)]), line(:poppy, [at(300, 300), at(338, 300)])]
 }
 
-// Five Poppy dashes in a row, each of one stitch. From one to the next, there are 1.5, 9.5, 10.5 and
-// 24.5 mm of bare cloth.
+// Five Poppy dashes in a row, each of one stitch. From one to the next, there are 1.5, 9.5, 10.5
+// and 24.5 mm of bare cloth.
 pub fn five_dashes() -> List<Stroke> {
   [-400.0, -337.0, -194.0, -41.0, 252.0].map(x => line(:poppy, [at(x, 300), at(x + 38.0, 300)]))
 }

@@ -1,5 +1,5 @@
+import ../rules/habits { Habits }
 import ../rules/helpers { at, sewn }
-import ../rules/route { Habits }
 import ../rules/run { Run }
 import ../samples { two_lines }
 import ../sketch/needlework { runs_of }

@@ -1,5 +1,5 @@
+import ../rules/habits { Habits }
 import ../rules/helpers { at, sewn }
-import ../rules/route { Habits }
 import ../rules/run { Run }
 
 test "the back is a mirror image, with a tail at each cut, in the order of sewing" {

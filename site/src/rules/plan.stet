@@ -2,8 +2,9 @@
 import ./cloth { Point, millimeter }
 import ./cover { Cover, bare_between }
 import ./floss { Floss }
+import ./habits { Habits }
 import ./order { Turn, drawn_order, keeps_layers, pile_at, run_by_run, sewing_order, sews_all }
-import ./route { Habits, is_well_cut, route }
+import ./route { is_well_cut, route }
 import ./run { Run, front_of }
 import ./stitch { Stitch }
 import ./thread { Thread }

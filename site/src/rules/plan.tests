@@ -1,5 +1,5 @@
+import ./habits { Allowance, Longest, Spare }
 import ./helpers { at, dash, sewn }
-import ./route { Allowance, Longest, Spare }
 
 fn skein_of(plan: Plan, floss: Floss) -> Skein { plan.skeins[Int(floss)] }
 

@@ -1,42 +1,13 @@
 // Takes one color from stitch to stitch, and chooses at each gap between carrying and cutting.
-import json { Json }
-import ./cloth { Point, centimeter, distance, millimeter }
+import ./cloth { Point, distance }
 import ./cover { Cover, bare_between }
 import ./floss { Floss }
+import ./habits { Habits }
 import ./run { Run }
 import ./stitch { Stitch }
-import ./thread { Thread, length_as_one, tail_length }
+import ./thread { Thread, fits_any_thread, length_as_one, tail_length }
 
 part proofs/route
-
-pub const max_allowance = 100 * millimeter
-
-// The most bare cloth that a dark thread may cross in one carry.
-pub type Allowance = Int where 0 <= it <= max_allowance
-
-// The longest thread that the needle takes, in centimeters.
-pub type Longest = Int where 20 <= it <= 100
-
-// What each thread has to hold the needle by, in centimeters. It's snipped off afterward.
-pub type Spare = Int where 0 <= it <= 10
-
-// A tidy embroiderer also cuts a thread of any color, if two new tails and another spare take less
-// than the carry.
-pub data Habits {
-  allowance: Allowance,
-  is_tidy: Bool,
-  longest_cm: Longest = 50,
-  spare_cm: Spare = 0,
-}
-
-pub Habits is Json
-
-pub fn Habits.longest(self) -> Int { @longest_cm * centimeter }
-pub fn Habits.spare(self) -> Int { @spare_cm * centimeter }
-pub fn Habits.untidied(self) -> Habits { Habits { ..self, is_tidy: false } }
-
-// The spare is part of the longest thread, so only this much of one can be left on the cloth.
-fn Habits.usable(self) -> Int { @longest() - @spare() }
 
 pub spec fn stitches_of(threads: [Thread]) -> [Stitch] {
   threads.flat_map(thread => thread.stitches())
@@ -52,6 +23,8 @@ pub spec fn would_show(
   floss.is_dark() and bare_between(front, from, to) > allowance
 }
 
+// A needle can't come up through the hole that it has just gone down. A tidy embroiderer also cuts
+// a thread of any color, if two new tails and another spare take less than the carry.
 pub spec fn calls_for_cut(
   floss: Floss,
   from: Point,
@@ -154,14 +127,14 @@ fn parts_of(run: Run, cover: Cover, habits: Habits) -> List<Thread> {
   }
 
   claim every part in result {
-    every stitch in part.stitches() { stitch.fits_any_thread() }
+    every stitch in part.stitches() { fits_any_thread(stitch) }
   }
 
   var parts = List<Thread>()
   for done, stitch in run.stitches {
     invariant stitches_of(parts) == run.stitches[..done]
     invariant every part in parts {
-      every sewn in part.stitches() { sewn.fits_any_thread() }
+      every sewn in part.stitches() { fits_any_thread(sewn) }
     }
 
     if parts.last() is some(last)
@@ -179,7 +152,7 @@ fn parts_of(run: Run, cover: Cover, habits: Habits) -> List<Thread> {
 fn sew_part(edit threads: List<Thread>, part: Thread, floss: Floss, cover: Cover, habits: Habits) {
   proved require is_sound(threads, floss, cover.front, habits)
   proved require is_well_carried(part, floss, cover.front, habits)
-  proved require every stitch in part.stitches() { stitch.fits_any_thread() }
+  proved require every stitch in part.stitches() { fits_any_thread(stitch) }
   claim is_sound(threads, floss, cover.front, habits)
   claim stitches_of(threads) == stitches_of(old threads) + part.stitches()
 

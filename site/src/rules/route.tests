@@ -1,3 +1,4 @@
+import ./habits { Allowance, Spare }
 import ./helpers { at, run_of, sewn }
 
 // Two stitches in a line, with `gap` between the holes. Each hides the nearest 5 of that, but
@@ -101,5 +102,5 @@ test "each part of a run that's cut for bare cloth is kept whole by itself" {
 test "the longest stitch that a run may have fits the shortest thread, with the most spare" {
   across = sewn(at(-290, 0), at(290, 0), kind: :knot)
   expect threads_for([[across]], spare_cm: 10) == [(1, 1000)]
-  expect across.fits_any_thread() and not Stitch { ..across, down: at(291, 0) }.fits_any_thread()
+  expect fits_any_thread(across) and not fits_any_thread(Stitch { ..across, down: at(291, 0) })
 }

@@ -1,23 +1,22 @@
 // Stitches that are sewn one after another, such as a stem, a leaf or a single knot.
 import ./cloth { Bounds, Point }
 import ./stitch { Stitch }
+import ./thread { fits_any_thread }
 
 pub type Run { pub readonly stitches: List<Stitch>, bounds: Bounds }
   claim @stitches.size > 0
   claim every stitch in @stitches { @bounds.joined(stitch.footprint()) == @bounds }
   claim every stitch in @stitches { stitch.floss == @stitches[0].floss }
-  claim every stitch in @stitches { stitch.is_on_cloth() and stitch.fits_any_thread() }
+  claim every stitch in @stitches { stitch.is_on_cloth() and fits_any_thread(stitch) }
 
 pub fn Run.new(first: Stitch) -> Run {
-  proved require first.is_on_cloth() and first.fits_any_thread()
+  proved require first.is_on_cloth() and fits_any_thread(first)
 
   Run { stitches: [first], bounds: first.footprint() }
 }
 
 pub fn Run.add(edit self, stitch: Stitch) {
-  proved require stitch.floss == @first().floss
-    and stitch.is_on_cloth()
-    and stitch.fits_any_thread()
+  proved require stitch.floss == @first().floss and stitch.is_on_cloth() and fits_any_thread(stitch)
 
   @bounds = @bounds.joined(stitch.footprint())
   @stitches.push(stitch)

@@ -2,7 +2,7 @@ import ../samples { knot_and_long_line, poppy_butter_poppy, thirteen_knots, two_
 import ../sketch/needlework { runs_of }
 import ../sketch/patterns { sprig }
 import ../sketch/stroke { Stroke }
-import ./route { Habits }
+import ./habits { Habits }
 
 const usual = Habits { allowance: 100, is_tidy: false }
 

@@ -1,5 +1,5 @@
 // What lies on the front of the cloth.
-import ./cloth { Bounds, Point, Spot, distance, max_scale, millimeter }
+import ./cloth { Bounds, Point, Spot, distance, max_scale }
 import ./floss { Floss }
 
 part proofs/stitch
@@ -18,11 +18,6 @@ pub data Stitch { floss: Floss, kind: Kind, up: Point, down: Point } where up !=
 pub fn Stitch.length(self) -> Int { distance(@up, @down) + @kind.wrapping }
 
 pub fn Stitch.is_on_cloth(self) -> Bool { @up.is_on_cloth() and @down.is_on_cloth() }
-
-// This is what the shortest thread has left, after two tails and the most spare for the needle.
-const most_per_stitch = 70 * millimeter
-
-pub fn Stitch.fits_any_thread(self) -> Bool { @length() <= most_per_stitch }
 
 pub fn Stitch.bounds(self) -> Bounds {
   Bounds {

@@ -1,10 +1,16 @@
 // One unbroken length of thread, from the tail where it starts to the tail where it's cut. That's
 // what stays on the cloth, so it leaves out the spare for the needle.
-import ./cloth { Point, distance, millimeter }
+import ./cloth { Point, centimeter, distance, millimeter }
+import ./habits { max_spare_cm, min_longest_cm }
 import ./stitch { Stitch }
 
 // This much is left on the back at each end of a thread, to fasten it.
 pub const tail_length = 15 * millimeter
+
+// This is what the shortest thread has left, after two tails and the most spare for the needle.
+const most_per_stitch = (min_longest_cm - max_spare_cm) * centimeter - 2 * tail_length
+
+pub fn fits_any_thread(stitch: Stitch) -> Bool { stitch.length() <= most_per_stitch }
 
 // Thread that runs across the back, from the hole where one stitch went down to the hole where the
 // next comes up. A needle that came up through the same hole would pull the stitch out.

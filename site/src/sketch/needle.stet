@@ -1,6 +1,7 @@
 import ../rules/cloth { Point, distance, max_coordinate }
 import ../rules/floss { Floss }
 import ../rules/stitch { Kind, Stitch }
+import ../rules/thread { fits_any_thread }
 import ./vector { Vector }
 
 part proofs/needle
@@ -12,7 +13,7 @@ pub fn stitch_between(up: Vector, down: Vector, floss: Floss, kind: Kind) -> Sti
   proved require up.is_within(5000.0) and down.is_within(5000.0) and up.is_near(down, 400.0)
   claim never panics
   claim if result is some(stitch) { stitch.up.is_on_cloth() and stitch.down.is_on_cloth() }
-  claim if result is some(stitch) { stitch.fits_any_thread() }
+  claim if result is some(stitch) { fits_any_thread(stitch) }
 
   (first, second) = (up.nearest_point(), down.nearest_point())
   proof rounds_near(up.x, down.x)

@@ -1,6 +1,7 @@
 // Satin stitch, which fills a shape with a row of parallel threads.
 import ../rules/run { Run }
 import ../rules/stitch { Stitch }
+import ../rules/thread { fits_any_thread }
 import ./curve { Curve }
 import ./needle { stitch_between }
 import ./outline { discs_along }
@@ -45,7 +46,7 @@ pub fn satin_runs(stroke: Stroke) -> List<Run> {
 fn patches(stitches: [Stitch], spans: [Span]) -> List<Run> {
   proved require spans.size == stitches.size
   proved require every stitch in stitches {
-    stitch.floss == stitches[0].floss and stitch.is_on_cloth() and stitch.fits_any_thread()
+    stitch.floss == stitches[0].floss and stitch.is_on_cloth() and fits_any_thread(stitch)
   }
 
   is_one_patch = every i in 1..spans.size { spans[i].row != spans[i - 1].row }

@@ -1,9 +1,9 @@
 import ../rules/cloth { Point, distance }
 import ../rules/cover { Cover }
 import ../rules/floss { Floss }
+import ../rules/habits { Habits }
 import ../rules/helpers { at }
 import ../rules/plan { Plan }
-import ../rules/route { Habits }
 import ../rules/run { front_of }
 import ./stroke { Width }
 

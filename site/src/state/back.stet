@@ -1,16 +1,15 @@
 // Which side is up, and how the thread is routed across the back.
 import storage
-import ../rules/cloth { millimeter }
 import ../rules/floss { Floss }
+import ../rules/habits { Allowance, Longest, Spare, starting_habits }
 import ../rules/plan { Plan }
-import ../rules/route { Allowance, Habits, Longest, Spare }
 import ./work
 
 pub const turn_time = 900ms
 
 pub var is_up = false
 
-live saved_habits = storage.slot("habits", Habits { allowance: 10 * millimeter, is_tidy: false })
+live saved_habits = storage.slot("habits", starting_habits)
 pub live habits = @saved_habits.value
 pub live plan = Plan(work.runs, @habits)
 

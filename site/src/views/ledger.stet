@@ -1,7 +1,7 @@
 // The choices about the back, and the thread that they take.
 import extra/data_table
 import ../rules/cloth { millimeter }
-import ../rules/route { Allowance, max_allowance }
+import ../rules/habits { Allowance, max_allowance, max_longest_cm, max_spare_cm, min_longest_cm }
 import ../rules/usage { Usage, in_centimeters, usages }
 import ../state/back
 import ./bobbin { Bobbin }
@@ -45,8 +45,8 @@ view Choices() {
     <input
       id="longest"
       type="range"
-      min="20"
-      max="100"
+      min={min_longest_cm}
+      max={max_longest_cm}
       value={back.habits.longest_cm}
       on.input={back.set_longest(value)}
     />
@@ -56,7 +56,7 @@ view Choices() {
         id="spare"
         type="range"
         min="0"
-        max="10"
+        max={max_spare_cm}
         value={back.habits.spare_cm}
         on.input={back.set_spare(value)}
       />

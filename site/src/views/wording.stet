@@ -1,5 +1,5 @@
 // What's said both on the screen and on paper.
-import ../rules/route { Spare }
+import ../rules/habits { Spare }
 import ../rules/step { Step }
 import ../rules/usage { in_centimeters }
 
