@@ -306,8 +306,7 @@ test "a dark thread that would run just outside the edge of a petal is cut" {
   runs = knots_beside(petal, at(1, 18))
   (from, to) = (runs[runs.size - 2].last().down, runs[runs.size - 1].first().up)
   expect measure_bare(from, to, front_of(runs), 0.0) > 340.0
-  expect Plan(runs, Habits { allowance: 290, is_tidy: false }).skeins[Int(Floss.ink)].threads.size
-    == 2
+  expect Plan(runs, Habits { allowance: 290, is_tidy: false }).skein(:ink).threads.size == 2
 }
 
 type Lean = Int where -40 <= it <= 40
@@ -379,7 +378,7 @@ test "so do rows of knots, tidied" {
 
     (runs, habits) = (sew(strokes), Habits { allowance: 0, is_tidy: true, longest_cm: 20 })
     expect_as_embroidered(runs, habits)
-    carries = Plan(runs, habits).skeins[Int(Floss.sky)].threads.flat_map(it => it.carries())
+    carries = Plan(runs, habits).skein(:sky).threads.flat_map(it => it.carries())
     if carries.any(carry => carry.length() > 300) { left_untidied += 1 }
   }
 

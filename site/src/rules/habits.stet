@@ -36,6 +36,3 @@ pub Habits is Json
 pub fn Habits.longest(self) -> Int { @longest_cm * centimeter }
 pub fn Habits.spare(self) -> Int { @spare_cm * centimeter }
 pub fn Habits.untidied(self) -> Habits { Habits { ..self, is_tidy: false } }
-
-// The spare is part of the longest thread, so only this much of one can be left on the cloth.
-pub fn Habits.usable(self) -> Int { @longest() - @spare() }

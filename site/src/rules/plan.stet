@@ -10,13 +10,17 @@ import ./stitch { Stitch }
 import ./thread { Thread }
 import ./tidy { nearest_first }
 
-// The threads that are cut from one color, each with `spare` more than stays on the cloth. A color
-// that isn't used has none.
-pub data Skein { floss: Floss, threads: List<Thread>, spare: Int }
+// The threads that are cut from one color. A color that isn't used has none.
+pub data Skein { floss: Floss, threads: List<Thread> }
 
 pub fn Skein.front_length(self) -> Int { @threads.sum(thread => thread.front_length()) }
-pub fn Skein.back_length(self) -> Int { @threads.sum(thread => thread.back_length() + @spare) }
-pub fn Skein.length(self) -> Int { @front_length() + @back_length() }
+pub fn Skein.back_length(self) -> Int { @threads.sum(thread => thread.back_length()) }
+
+pub fn Skein.length(self) -> Int {
+  claim result == @front_length() + @back_length()
+
+  @threads.sum(thread => thread.length)
+}
 
 // In whole millimeters, as it's measured out.
 pub fn Skein.needed(self) -> Int { @length().ceil_div(millimeter) }
@@ -37,12 +41,14 @@ pub type Plan {
     skein.threads.flat_map(thread => thread.stitches())
       == @stitches.filter(stitch => stitch.floss == skein.floss)
   }
-  claim every skein in @skeins { skein.spare == @habits.spare() }
-  // No thread is longer than the needle takes, even with its spare.
+  // Every thread has the spare, and even so is no longer than the needle takes.
   claim every skein in @skeins {
-    every thread in skein.threads { thread.length + @habits.spare() <= @habits.longest() }
+    every thread in skein.threads {
+      thread.spare == @habits.spare() and thread.length <= @habits.longest()
+    }
   }
 
+pub fn Plan.skein(self, floss: Floss) -> read Skein { @skeins[Int(floss)] }
 pub fn Plan.length(self) -> Int { @skeins.sum(skein => skein.length()) }
 pub fn Plan.needed(self) -> Int { @skeins.sum(skein => skein.needed()) }
 
@@ -121,11 +127,6 @@ fn follow(turns: [Turn], runs: [Run], cover: Cover, habits: Habits) -> Plan {
   in_turn = turns.map(turn => runs[turn])
   proof flat_map_same(in_turn, run => run.stitches, turns, turn => runs[turn].stitches)
   prove in_turn.flat_map(run => run.stitches) == stitches
-  skeins = Floss.all.map(floss => Skein {
-    floss,
-    threads: route(floss, in_turn, cover, habits),
-    spare: habits.spare(),
-  })
-
+  skeins = Floss.all.map(floss => Skein { floss, threads: route(floss, in_turn, cover, habits) })
   Plan { habits, turns, stitches, skeins }
 }

@@ -1,8 +1,6 @@
 import ./habits { Allowance, Longest, Spare }
 import ./helpers { at, dash, sewn }
 
-fn skein_of(plan: Plan, floss: Floss) -> Skein { plan.skeins[Int(floss)] }
-
 test "each color's length is its stitches, its carries and two tails for each thread" {
   runs = [
     dash(0, floss: :sky),
@@ -11,10 +9,9 @@ test "each color's length is its stitches, its carries and two tails for each th
     dash(-500, floss: :ink),
   ]
   plan = Plan(runs, Habits { allowance: 50, is_tidy: false })
-  expect skein_of(plan, :sky).front_length() == 40
-    and skein_of(plan, :sky).back_length() == 80 + 300
-  expect skein_of(plan, :ink).front_length() == 40 and skein_of(plan, :ink).back_length() == 600
-  expect skein_of(plan, :wine).length() == 0
+  expect plan.skein(:sky).front_length() == 40 and plan.skein(:sky).back_length() == 80 + 300
+  expect plan.skein(:ink).front_length() == 40 and plan.skein(:ink).back_length() == 600
+  expect plan.skein(:wine).length() == 0
   expect plan.length() == 420 + 640
 }
 
@@ -48,7 +45,7 @@ test "tidying counts the spare of each thread that it adds" {
   runs = [dash(-400, floss: :sky), dash(420, floss: :sky)]
   for (spare, threads, saving) in [(0, 2, 50), (4, 2, 10), (5, 1, 0), (6, 1, 0)] {
     plan = Plan(runs, Habits { allowance: 0, is_tidy: true, spare_cm: spare })
-    expect skein_of(plan, :sky).threads.size == threads and plan.saving == saving
+    expect plan.skein(:sky).threads.size == threads and plan.saving == saving
   }
 }
 

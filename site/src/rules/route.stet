@@ -5,7 +5,7 @@ import ./floss { Floss }
 import ./habits { Habits }
 import ./run { Run }
 import ./stitch { Stitch }
-import ./thread { Thread, fits_any_thread, length_as_one, tail_length }
+import ./thread { Thread, ends_length, fits_any_thread, length_as_one, tail_length }
 
 part proofs/route
 
@@ -46,9 +46,9 @@ pub proof fn tidying_cuts_to_save(
   habits: Habits,
 ) {
   spec (from, to) = (first.last_hole(), second.first_hole())
-  spec cut = first.length + second.length + 2 * habits.spare()
-  spec carried = length_as_one(first, second) + habits.spare()
+  spec (cut, carried) = (first.length + second.length, length_as_one(first, second))
 
+  require first.spare == habits.spare() and second.spare == habits.spare()
   require habits.is_tidy and not calls_for_cut(floss, from, to, front, habits.untidied())
 
   claim calls_for_cut(floss, from, to, front, habits) == (cut < carried)
@@ -66,21 +66,22 @@ pub spec fn is_well_cut(threads: [Thread], floss: Floss, front: [Stitch], habits
   (every thread in threads { is_well_carried(thread, floss, front, habits) })
     and (every i in 1..threads.size {
       calls_for_cut(floss, threads[i - 1].last_hole(), threads[i].first_hole(), front, habits)
-        or length_as_one(threads[i - 1], threads[i]) + habits.spare() > habits.longest()
+        or length_as_one(threads[i - 1], threads[i]) > habits.longest()
     })
 }
 
-// They're cut just where they may be, and none is too long.
+// They're cut just where they may be, each has the spare, and none is too long.
 spec fn is_sound(threads: [Thread], floss: Floss, front: [Stitch], habits: Habits) -> Bool {
-  is_well_cut(threads, floss, front, habits)
-    and every thread in threads { thread.length + habits.spare() <= habits.longest() }
+  is_well_cut(threads, floss, front, habits) and every thread in threads {
+    thread.spare == habits.spare() and thread.length <= habits.longest()
+  }
 }
 
 fn should_cut(floss: Floss, from: Point, to: Point, cover: Cover, habits: Habits) -> Bool {
   claim result == calls_for_cut(floss, from, to, cover.front, habits)
 
   if from == to { return true }
-  if habits.is_tidy and distance(from, to) > 2 * tail_length + habits.spare() { return true }
+  if habits.is_tidy and distance(from, to) > ends_length(habits.spare()) { return true }
   floss.is_dark() and cover.bare_length(from, to) > habits.allowance
 }
 
@@ -123,7 +124,7 @@ fn sew_run(edit threads: List<Thread>, run: Run, cover: Cover, habits: Habits) {
 fn parts_of(run: Run, cover: Cover, habits: Habits) -> List<Thread> {
   claim stitches_of(result) == run.stitches
   claim every part in result {
-    is_well_carried(part, run.first().floss, cover.front, habits)
+    part.spare == habits.spare() and is_well_carried(part, run.first().floss, cover.front, habits)
   }
 
   claim every part in result {
@@ -139,9 +140,9 @@ fn parts_of(run: Run, cover: Cover, habits: Habits) -> List<Thread> {
 
     if parts.last() is some(last)
         and not should_cut(stitch.floss, last.last_hole(), stitch.up, cover, habits) {
-      parts[parts.size - 1].join(Thread(stitch))
+      parts[parts.size - 1].join(Thread(stitch, habits.spare()))
     } else {
-      parts.push(Thread(stitch))
+      parts.push(Thread(stitch, habits.spare()))
     }
   }
 
@@ -151,17 +152,17 @@ fn parts_of(run: Run, cover: Cover, habits: Habits) -> List<Thread> {
 // A join shows, so a part is kept whole unless it's too long for any thread.
 fn sew_part(edit threads: List<Thread>, part: Thread, floss: Floss, cover: Cover, habits: Habits) {
   proved require is_sound(threads, floss, cover.front, habits)
-  proved require is_well_carried(part, floss, cover.front, habits)
+  proved require part.spare == habits.spare() and is_well_carried(part, floss, cover.front, habits)
   proved require every stitch in part.stitches() { fits_any_thread(stitch) }
   claim is_sound(threads, floss, cover.front, habits)
   claim stitches_of(threads) == stitches_of(old threads) + part.stitches()
 
-  if part.length <= habits.usable() { return sew_whole(edit threads, part, floss, cover, habits) }
+  if part.length <= habits.longest() { return sew_whole(edit threads, part, floss, cover, habits) }
   stitches = part.stitches()
   for done, stitch in stitches {
     invariant stitches_of(threads) == stitches_of(old threads) + stitches[..done]
 
-    sew_whole(edit threads, Thread(stitch), floss, cover, habits)
+    sew_whole(edit threads, Thread(stitch, habits.spare()), floss, cover, habits)
   }
 }
 
@@ -169,12 +170,12 @@ fn sew_part(edit threads: List<Thread>, part: Thread, floss: Floss, cover: Cover
 fn sew_whole(edit threads: List<Thread>, next: Thread, floss: Floss, cover: Cover, habits: Habits) {
   proved require is_sound(threads, floss, cover.front, habits)
   proved require is_well_carried(next, floss, cover.front, habits)
-  proved require next.length <= habits.usable()
+  proved require next.spare == habits.spare() and next.length <= habits.longest()
   claim is_sound(threads, floss, cover.front, habits)
   claim stitches_of(threads) == stitches_of(old threads) + next.stitches()
 
   if threads.last() is some(last)
-      and last.length_with(next) <= habits.usable()
+      and last.length_with(next) <= habits.longest()
       and not should_cut(floss, last.last_hole(), next.first_hole(), cover, habits) {
     spec before = threads
     threads[threads.size - 1].join(next)

@@ -66,7 +66,7 @@ fn row(count: Int, y: Int, floss: Floss = :sky) -> List<Stitch> {
 fn threads_for(runs: [List<Stitch>], spare_cm: Spare = 0) -> List<(Int, Int)> {
   habits = Habits { allowance: 100, is_tidy: false, longest_cm: 20, spare_cm }
   threads = route(runs[0][0].floss, runs.map(run => run_of(run)), Cover(runs.flatten()), habits)
-  threads.map(thread => (thread.stitches().size, thread.length))
+  threads.map(thread => (thread.stitches().size, thread.length - 100 * spare_cm))
 }
 
 test "a thread may be exactly the longest, and no more" {

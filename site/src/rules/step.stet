@@ -3,7 +3,7 @@ import ./cloth { Point, millimeter }
 import ./floss { Floss }
 import ./plan { Plan }
 import ./stitch { Stitch }
-import ./thread { Thread }
+import ./thread { Thread, walked_length }
 
 // As many stitches in a row as one thread makes. `new_thread` is the whole length of the one that
 // the step starts, with its spare, in millimeters. It's none if the step picks up a waiting one.
@@ -41,7 +41,7 @@ spec fn lengths_to_cut(floss: Floss, steps: [Step]) -> [Int] {
 
 // In whole millimeters, rounded up.
 spec fn lengths_with_spare(threads: [Thread], spare: Int) -> [Int] {
-  threads.map(thread => (thread.length + spare + millimeter - 1) / millimeter)
+  threads.map(thread => (walked_length(thread, spare) + millimeter - 1) / millimeter)
 }
 
 spec fn stitch_count(threads: [Thread]) -> Int {
@@ -60,7 +60,7 @@ pub fn steps_of(plan: Plan) -> List<Step> {
   // They start each of the plan's threads once, with one spare, and start no other.
   claim every floss: Floss {
     lengths_to_cut(floss, result)
-      == lengths_with_spare(plan.skeins[Int(floss)].threads, plan.habits.spare())
+      == lengths_with_spare(plan.skein(floss).threads, plan.habits.spare())
   }
 
   var needles = List.filled(Floss.all.size, Needle {})
@@ -69,7 +69,7 @@ pub fn steps_of(plan: Plan) -> List<Step> {
     // A needle is waiting just when its thread has stitches left to make.
     invariant every floss: Floss { is_waiting(floss, steps) == (needles[Int(floss)].left > 0) }
     invariant every floss: Floss {
-      (threads, at) = (plan.skeins[Int(floss)].threads, needles[Int(floss)])
+      (threads, at) = (plan.skein(floss).threads, needles[Int(floss)])
       at.started <= threads.size
         and lengths_to_cut(floss, steps)
           == lengths_with_spare(threads[..at.started], plan.habits.spare())
@@ -80,9 +80,9 @@ pub fn steps_of(plan: Plan) -> List<Step> {
     edit needle = needles[Int(stitch.floss)]
     var new_thread: Int? = none
     if needle.left == 0 {
-      thread = plan.skeins[Int(stitch.floss)].threads[needle.started]
+      thread = plan.skein(stitch.floss).threads[needle.started]
       needle = Needle { started: needle.started + 1, left: thread.stitches().size }
-      new_thread = (thread.length + plan.habits.spare()).ceil_div(millimeter)
+      new_thread = thread.length.ceil_div(millimeter)
     }
 
     needle.left -= 1
@@ -90,9 +90,9 @@ pub fn steps_of(plan: Plan) -> List<Step> {
   }
 
   prove every floss: Floss {
-    needles[Int(floss)].started == plan.skeins[Int(floss)].threads.size
+    needles[Int(floss)].started == plan.skein(floss).threads.size
   } by {
-    none_left_over(plan.skeins[Int(floss)].threads, needles[Int(floss)].started)
+    none_left_over(plan.skein(floss).threads, needles[Int(floss)].started)
   }
 
   steps

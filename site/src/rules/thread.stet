@@ -1,5 +1,4 @@
-// One unbroken length of thread, from the tail where it starts to the tail where it's cut. That's
-// what stays on the cloth, so it leaves out the spare for the needle.
+// One unbroken length of thread, as it's cut from the skein.
 import ./cloth { Point, centimeter, distance, millimeter }
 import ./habits { max_spare_cm, min_longest_cm }
 import ./stitch { Stitch }
@@ -7,8 +6,11 @@ import ./stitch { Stitch }
 // This much is left on the back at each end of a thread, to fasten it.
 pub const tail_length = 15 * millimeter
 
+// What every thread takes besides its legs, and so what one more cut costs.
+pub fn ends_length(spare: Int) -> Int { 2 * tail_length + spare }
+
 // This is what the shortest thread has left, after two tails and the most spare for the needle.
-const most_per_stitch = (min_longest_cm - max_spare_cm) * centimeter - 2 * tail_length
+const most_per_stitch = min_longest_cm * centimeter - ends_length(max_spare_cm * centimeter)
 
 pub fn fits_any_thread(stitch: Stitch) -> Bool { stitch.length() <= most_per_stitch }
 
@@ -50,9 +52,10 @@ pub fn Leg.carry(self) -> Carry? {
   if self is :back(carry) { carry } else { none }
 }
 
-pub type Thread { pub readonly legs: List<Leg>, pub readonly length: Int }
-  claim @length == @legs.sum(leg => leg.length()) + 2 * tail_length
-  claim @length >= 2 * tail_length
+// `length` is all that has to be cut: the legs, a tail at each end, and the spare for the needle.
+pub type Thread { pub readonly legs: List<Leg>, pub readonly spare: Size, pub readonly length: Int }
+  claim @length == @legs.sum(leg => leg.length()) + 2 * tail_length + @spare
+  claim @length >= 2 * tail_length + @spare
   // At every hole, the thread passes through the cloth and goes on from there on the other side.
   claim every i in 1..@legs.size {
     @legs[i].start() == @legs[i - 1].end()
@@ -68,8 +71,8 @@ pub type Thread { pub readonly legs: List<Leg>, pub readonly length: Int }
   }
   claim @first_hole() == @stitches()[0].up and @last_hole() == @stitches()[@carries().size].down
 
-pub fn Thread.new(first: Stitch) -> Thread {
-  Thread { legs: [:front(first)], length: first.length() + 2 * tail_length }
+pub fn Thread.new(first: Stitch, spare: Size) -> Thread {
+  Thread { legs: [:front(first)], spare, length: first.length() + ends_length(spare) }
 }
 
 pub fn Thread.first_hole(self) -> Point { @legs[0].start() }
@@ -77,13 +80,19 @@ pub fn Thread.last_hole(self) -> Point { @legs[@legs.size - 1].end() }
 pub fn Thread.stitches(self) -> List<Stitch> { @legs.filter_map(leg => leg.stitch()) }
 pub fn Thread.carries(self) -> List<Carry> { @legs.filter_map(leg => leg.carry()) }
 
-// One thread that did the work of both would have a carry in place of two of their tails.
+// What's measured by following a thread from hole to hole, and adding its two tails and one spare.
+pub spec fn walked_length(thread: Thread, spare: Int) -> Int {
+  thread.legs.sum(leg => leg.length()) + 2 * tail_length + spare
+}
+
+// One thread that did the work of both would have a carry in place of two tails and a spare.
 pub spec fn length_as_one(first: Thread, second: Thread) -> Int {
-  first.length + distance(first.last_hole(), second.first_hole()) + second.length - 2 * tail_length
+  carry = distance(first.last_hole(), second.first_hole())
+  first.length + carry + second.length - 2 * tail_length - second.spare
 }
 
 pub fn Thread.length_with(self, next: Thread) -> Int {
-  @length + distance(@last_hole(), next.first_hole()) + next.length - 2 * tail_length
+  @length + distance(@last_hole(), next.first_hole()) + next.length - ends_length(next.spare)
 }
 
 // Carries the thread across the back to where `next` begins, and sews that one's stitches too.
@@ -93,7 +102,7 @@ pub fn Thread.join(edit self, next: Thread) {
   claim @carries()
     == old @carries() + [Carry { from: old @last_hole(), to: next.first_hole() }] + next.carries()
   claim @first_hole() == old @first_hole() and @last_hole() == next.last_hole()
-  claim @length == length_as_one(old self, next)
+  claim @length == length_as_one(old self, next) and @spare == old @spare
 
   length = @length_with(next)
   @legs.push(:back(Carry { from: @last_hole(), to: next.first_hole() }))
@@ -108,11 +117,13 @@ pub fn Thread.front_length(self) -> Int {
   @stitches().sum(stitch => stitch.length())
 }
 
+// The spare is counted here, though it's snipped off.
 pub fn Thread.back_length(self) -> Int {
-  claim result == @legs.sum(leg => if leg is :back(_) { leg.length() } else { 0 }) + 2 * tail_length
+  spec carried = @legs.sum(leg => if leg is :back(_) { leg.length() } else { 0 })
+  claim result == carried + 2 * tail_length + @spare
 
   proof sides_add_up(@legs)
-  @carries().sum(carry => carry.length()) + 2 * tail_length
+  @carries().sum(carry => carry.length()) + ends_length(@spare)
 }
 
 proof fn sides_add_up(legs: [Leg]) {

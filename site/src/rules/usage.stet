@@ -3,21 +3,16 @@ import fields
 import ./cloth { millimeter }
 import ./floss { Floss }
 import ./plan { Plan, Skein }
-import ./thread { tail_length }
+import ./thread { walked_length }
 
 // Every thread ends in one cut.
 pub data Usage { floss: Floss, front: Int, back: Int, needed: Int, cuts: Int }
 pub Usage is fields.Fields
 
-// What's measured by following each thread from hole to hole, and adding its two tails and one
-// spare.
-spec fn walked_length(skein: Skein, spare: Int) -> Int {
-  skein.threads.sum(thread => thread.legs.sum(leg => leg.length()) + 2 * tail_length + spare)
-}
-
 fn usage_of(skein: Skein) -> Usage {
   // Someone who measures out this much doesn't run short, and has less than a millimeter over.
-  claim 0 <= result.needed * millimeter - walked_length(skein, skein.spare) < millimeter
+  spec walked = skein.threads.sum(thread => walked_length(thread, thread.spare))
+  claim 0 <= result.needed * millimeter - walked < millimeter
   claim result.front + result.back == result.needed == skein.needed()
   claim result.floss == skein.floss and result.cuts == skein.threads.size
 
@@ -31,13 +26,17 @@ pub fn usages(plan: Plan) -> List<Usage> {
   spec used = plan.skeins.filter(skein => skein.threads.size > 0)
   claim result.size == used.size
   claim every i, usage in result {
+    walked = used[i].threads.sum(thread => walked_length(thread, plan.habits.spare()))
     usage.floss == used[i].floss
       and usage.front + usage.back == usage.needed
-      and 0 <= usage.needed * millimeter - walked_length(used[i], plan.habits.spare()) < millimeter
+      and 0 <= usage.needed * millimeter - walked < millimeter
   }
 
-  // No spare is counted under Front.
+  // Front has only the stitches. Back has the carries, tails and spares, to within a millimeter.
   claim every i, usage in result { usage.front == used[i].front_length().ceil_div(millimeter) }
+  claim every i, usage in result {
+    (usage.back * millimeter - used[i].back_length()).abs() < millimeter
+  }
 
   // The rows add up to the total.
   claim result.sum(usage => usage.needed) == plan.needed()

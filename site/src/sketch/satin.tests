@@ -1,6 +1,5 @@
 import ../rules/cloth { Point, distance }
 import ../rules/cover { Cover }
-import ../rules/floss { Floss }
 import ../rules/habits { Habits }
 import ../rules/helpers { at }
 import ../rules/plan { Plan }
@@ -92,6 +91,6 @@ test "satin goes right up to the rim" {
 test "a wide fill is sewn in columns, so its back takes little more thread than its front" {
   points = List.filled_by(10, i => at(if i % 2 == 0 { -300 } else { 300 }, 30 * i))
   runs = satin_runs(Stroke { floss: :sky, nib: :band, width: 12, points })
-  skein = Plan(runs, Habits { allowance: 0, is_tidy: false }).skeins[Int(Floss.sky)]
+  skein = Plan(runs, Habits { allowance: 0, is_tidy: false }).skein(:sky)
   expect skein.back_length() < skein.front_length() * 115 / 100
 }
