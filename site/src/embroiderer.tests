@@ -65,7 +65,7 @@ pub fn Work.threads_of(self, floss: Floss) -> List<List<Stitch>> {
 
 fn Work.length(self) -> Int { @threads.sum(thread => @thread_for(thread)) }
 
-pub fn Work.needed(self) -> Int {
+pub fn Work.needed_mm(self) -> Int {
   Floss.all.sum(floss => @threads_of(floss).sum(thread => @thread_for(thread)).ceil_div(10))
 }
 
@@ -75,8 +75,15 @@ pub fn embroider(runs: [Run], habits: Habits) -> Work {
   if not habits.is_tidy { return untidy }
   var tidy = sew(runs, cover, habits)
   reordered = sew(nearest_first(runs).map(turn => runs[turn]), cover, habits)
-  if reordered.length() < tidy.length() and reordered.needed() <= tidy.needed() { tidy = reordered }
-  if tidy.length() > untidy.length() or tidy.needed() > untidy.needed() { untidy } else { tidy }
+  if reordered.length() < tidy.length() and reordered.needed_mm() <= tidy.needed_mm() {
+    tidy = reordered
+  }
+
+  if tidy.length() > untidy.length() or tidy.needed_mm() > untidy.needed_mm() {
+    untidy
+  } else {
+    tidy
+  }
 }
 
 pub fn Work.steps(self) -> List<Step> {
@@ -89,7 +96,7 @@ pub fn Work.steps(self) -> List<Step> {
     steps.push(Step {
       floss: @threads[thread][0].floss,
       stitches: in_a_row.map(turn => turn.1),
-      new_thread: if is_new { @thread_for(@threads[thread]).ceil_div(10) } else { none },
+      new_thread_mm: if is_new { @thread_for(@threads[thread]).ceil_div(10) } else { none },
       fastens_off: made[thread] == @threads[thread].size,
     })
   }

@@ -246,7 +246,7 @@ fn expect_no_more_thread(
 ) {
   tidy = Plan(runs, Habits { allowance, is_tidy: true, longest_cm, spare_cm })
   untidy = Plan(runs, Habits { allowance, is_tidy: false, longest_cm, spare_cm })
-  expect tidy.length() <= untidy.length() and tidy.needed() <= untidy.needed()
+  expect tidy.length() <= untidy.length() and tidy.needed_mm() <= untidy.needed_mm()
 }
 
 type Nudge = Int where -9 <= it <= 9
@@ -335,7 +335,7 @@ fn expect_as_embroidered(runs: [Run], habits: Habits) {
     expect skein.threads.map(thread => thread.stitches()) == work.threads_of(skein.floss)
   }
 
-  expect plan.needed() == work.needed() and steps_of(plan) == work.steps()
+  expect plan.needed_mm() == work.needed_mm() and steps_of(plan) == work.steps()
 }
 
 test "a sketch has the threads and steps that a slow embroiderer finds" (

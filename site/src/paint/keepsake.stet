@@ -3,8 +3,9 @@ import browser
 import ../rules/floss { Floss }
 import ../rules/plan { Plan }
 import ../rules/stitch { Stitch }
-import ../rules/usage { in_centimeters, usages }
+import ../rules/usage { usages }
 import ../sketch/vector { Vector }
+import ../wording { in_centimeters }
 import ./marks { Mark }
 import ./pen { Pen, fit }
 import ./reverse { marks_by_stitch }
@@ -41,9 +42,9 @@ fn paint_side(pen: Pen, left: F64, marks: [Mark]) {
 }
 
 fn captions(plan: Plan) -> List<(Floss, Text)> {
-  longest_first = usages(plan).sorted_by(usage => -usage.needed)
+  longest_first = usages(plan).sorted_by(usage => -usage.needed_mm)
   longest_first.map(
-    usage => (usage.floss, "{usage.floss.title}, {in_centimeters(usage.needed)} cm")
+    usage => (usage.floss, "{usage.floss.title}, {in_centimeters(usage.needed_mm)} cm")
   )
 }
 

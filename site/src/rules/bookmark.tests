@@ -3,7 +3,7 @@ import ./helpers { at, sewn }
 import ./stitch { Stitch }
 
 fn step(stitches: List<Stitch>, floss: Floss = :ink, fastens_off: Bool = true) -> Step {
-  Step { floss, stitches, new_thread: 50, fastens_off }
+  Step { floss, stitches, new_thread_mm: 50, fastens_off }
 }
 
 test "any change to a hole, a stitch, a color, a cut or the order changes the fingerprint" {

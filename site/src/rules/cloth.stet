@@ -1,9 +1,12 @@
-// Places on the cloth. Every length in the rules is a whole number of tenths of a millimeter, so
-// that they are exact and can be proved.
+// Places on the cloth. Every length in the rules is a whole number, so that it's exact and can be
+// proved. It counts tenths of a millimeter, unless its name ends in _mm or _cm.
 import json { Json }
 
 pub const millimeter = 10
 pub const centimeter = 10 * millimeter
+
+// This rounds up, so that nobody who measures out a length runs short.
+pub fn whole_mm(length: Int) -> Int { length.ceil_div(millimeter) }
 
 // The needle can reach any point that is this near the middle of the hoop.
 pub const sewing_radius = 680

@@ -1,5 +1,5 @@
 // The whole route of every color across both sides of the cloth.
-import ./cloth { Point, millimeter }
+import ./cloth { Point, whole_mm }
 import ./cover { Cover, bare_between }
 import ./floss { Floss }
 import ./habits { Habits }
@@ -22,18 +22,18 @@ pub fn Skein.length(self) -> Int {
   @threads.sum(thread => thread.length)
 }
 
-// In whole millimeters, as it's measured out.
-pub fn Skein.needed(self) -> Int { @length().ceil_div(millimeter) }
+// Each color is rounded up by itself, as it's measured out.
+pub fn Skein.needed_mm(self) -> Int { whole_mm(@length()) }
 
 // `stitches` has those of every color, in the order in which they're sewn. Only this file can make
 // or change a plan, so whatever shows one is showing a route that keeps the rules for its `habits`.
-// `saving` is how many millimeters less it needs than it would untidied.
+// `saving_mm` is how much less it needs than it would untidied.
 pub type Plan {
   pub readonly habits: Habits,
   pub readonly turns: List<Turn>,
   pub readonly stitches: List<Stitch>,
   pub readonly skeins: List<Skein>,
-  pub readonly saving: Int = 0,
+  pub readonly saving_mm: Int = 0,
 }
   // Each color has a skein, whose threads make just that color's stitches.
   claim @skeins.map(skein => skein.floss) == Floss.all
@@ -48,9 +48,14 @@ pub type Plan {
     }
   }
 
-pub fn Plan.skein(self, floss: Floss) -> read Skein { @skeins[Int(floss)] }
+pub fn Plan.skein(self, floss: Floss) -> read Skein {
+  claim result.floss == floss
+
+  @skeins[Int(floss)]
+}
+
 pub fn Plan.length(self) -> Int { @skeins.sum(skein => skein.length()) }
-pub fn Plan.needed(self) -> Int { @skeins.sum(skein => skein.needed()) }
+pub fn Plan.needed_mm(self) -> Int { @skeins.sum(skein => skein.needed_mm()) }
 
 // The plan has exactly the stitches that were drawn, and they lie on one another as they were
 // drawn.
@@ -94,16 +99,16 @@ pub fn Plan.new(runs: [Run], habits: Habits) -> Plan {
 
   // Cutting a carry can move every later cut, and so take a thread more.
   tidy = shorter_way(runs, cover, habits)
-  saving = untidy.needed() - tidy.needed()
-  if saving < 0 or tidy.length() > untidy.length() { return Plan { ..untidy, habits } }
-  Plan { ..tidy, saving }
+  saving_mm = untidy.needed_mm() - tidy.needed_mm()
+  if saving_mm < 0 or tidy.length() > untidy.length() { return Plan { ..untidy, habits } }
+  Plan { ..tidy, saving_mm }
 }
 
 pub proof fn tidying_takes_no_more(runs: [Run], habits: Habits) {
   claim if Plan(runs, habits) returns chosen and Plan(runs, habits.untidied()) returns untidy {
     chosen.length() <= untidy.length()
-      and chosen.needed() <= untidy.needed()
-      and chosen.saving == untidy.needed() - chosen.needed()
+      and chosen.needed_mm() <= untidy.needed_mm()
+      and chosen.saving_mm == untidy.needed_mm() - chosen.needed_mm()
   }
 }
 
@@ -113,13 +118,14 @@ fn shorter_way(runs: [Run], cover: Cover, habits: Habits) -> Plan {
   // Going to the nearest run can strand a needle, so it's now and then the longer way. A way that's
   // only just shorter may also need more, once each color is rounded up.
   reordered = follow(nearest_first(runs), runs, cover, habits)
-  is_better = reordered.length() < as_drawn.length() and reordered.needed() <= as_drawn.needed()
+  is_better =
+    reordered.length() < as_drawn.length() and reordered.needed_mm() <= as_drawn.needed_mm()
   if is_better { reordered } else { as_drawn }
 }
 
 fn follow(turns: [Turn], runs: [Run], cover: Cover, habits: Habits) -> Plan {
   proved require sews_all(turns, runs) and keeps_layers(turns, runs)
-  claim result.habits == habits and result.turns == turns and result.saving == 0
+  claim result.habits == habits and result.turns == turns and result.saving_mm == 0
   claim leaves_front_alone(result, runs)
   claim is_cut_for(result, cover.front, habits)
 

@@ -37,7 +37,7 @@ test "where tidying would take more thread, the route stays as it was untidied" 
   habits = Habits { allowance: 100, is_tidy: true, longest_cm: 20 }
   (tidy, untidy) = (Plan(runs, habits), Plan(runs, habits.untidied()))
   expect shorter_way(runs, Cover(front_of(runs)), habits).length() > untidy.length()
-  expect tidy.skeins == untidy.skeins and tidy.habits.is_tidy and tidy.saving == 0
+  expect tidy.skeins == untidy.skeins and tidy.habits.is_tidy and tidy.saving_mm == 0
 }
 
 // Cutting this carry of 80 mm takes two tails and one more spare.
@@ -45,7 +45,7 @@ test "tidying counts the spare of each thread that it adds" {
   runs = [dash(-400, floss: :sky), dash(420, floss: :sky)]
   for (spare, threads, saving) in [(0, 2, 50), (4, 2, 10), (5, 1, 0), (6, 1, 0)] {
     plan = Plan(runs, Habits { allowance: 0, is_tidy: true, spare_cm: spare })
-    expect plan.skein(:sky).threads.size == threads and plan.saving == saving
+    expect plan.skein(:sky).threads.size == threads and plan.saving_mm == saving
   }
 }
 
@@ -62,5 +62,5 @@ test "tidying never takes more thread" (
   tidy = Plan(runs, Habits { allowance, is_tidy: true, longest_cm, spare_cm })
   untidy = Plan(runs, Habits { allowance, is_tidy: false, longest_cm, spare_cm })
   expect tidy.length() <= untidy.length()
-  expect tidy.saving == untidy.needed() - tidy.needed() and tidy.saving >= 0
+  expect tidy.saving_mm == untidy.needed_mm() - tidy.needed_mm() and tidy.saving_mm >= 0
 }

@@ -1,13 +1,13 @@
 // The route as an order of work.
-import ./cloth { Point, millimeter }
+import ./cloth { Point, millimeter, whole_mm }
 import ./floss { Floss }
 import ./plan { Plan }
 import ./stitch { Stitch }
 import ./thread { Thread, walked_length }
 
-// As many stitches in a row as one thread makes. `new_thread` is the whole length of the one that
-// the step starts, with its spare, in millimeters. It's none if the step picks up a waiting one.
-pub data Step { floss: Floss, stitches: List<Stitch>, new_thread: Int?, fastens_off: Bool }
+// As many stitches in a row as one thread makes. `new_thread_mm` is the length of the one that
+// the step starts. It's none if the step picks up a waiting one.
+pub data Step { floss: Floss, stitches: List<Stitch>, new_thread_mm: Int?, fastens_off: Bool }
 
 pub fn Step.first_hole(self) -> Point { @stitches[0].up }
 
@@ -24,19 +24,19 @@ spec fn is_waiting(floss: Floss, steps: [Step]) -> Bool {
 // A thread is picked up just when one is waiting, so none is dropped half used either.
 spec fn can_be_followed(steps: [Step]) -> Bool {
   every i, step in steps {
-    (step.new_thread is none) == is_waiting(step.floss, steps[..i])
+    (step.new_thread_mm is none) == is_waiting(step.floss, steps[..i])
   }
 }
 
 spec fn asks_for_at_most(steps: [Step], longest: Int) -> Bool {
   every step in steps {
-    if step.new_thread is some(length) { length * millimeter <= longest }
+    if step.new_thread_mm is some(length) { length * millimeter <= longest }
   }
 }
 
 // The lengths that these steps say to cut from a color, in order.
 spec fn lengths_to_cut(floss: Floss, steps: [Step]) -> [Int] {
-  steps.filter_map(step => if step.floss == floss { step.new_thread } else { none })
+  steps.filter_map(step => if step.floss == floss { step.new_thread_mm } else { none })
 }
 
 // In whole millimeters, rounded up.
@@ -78,15 +78,15 @@ pub fn steps_of(plan: Plan) -> List<Step> {
     }
 
     edit needle = needles[Int(stitch.floss)]
-    var new_thread: Int? = none
+    var new_thread_mm: Int? = none
     if needle.left == 0 {
       thread = plan.skein(stitch.floss).threads[needle.started]
       needle = Needle { started: needle.started + 1, left: thread.stitches().size }
-      new_thread = thread.length.ceil_div(millimeter)
+      new_thread_mm = whole_mm(thread.length)
     }
 
     needle.left -= 1
-    add_stitch(edit steps, stitch, new_thread, needle.left == 0)
+    add_stitch(edit steps, stitch, new_thread_mm, needle.left == 0)
   }
 
   prove every floss: Floss {
@@ -107,11 +107,13 @@ proof fn none_left_over(threads: [Thread], started: Int) {
 }
 
 // The stitch joins the last step, if the same thread makes it.
-fn add_stitch(edit steps: List<Step>, stitch: Stitch, new_thread: Int?, fastens_off: Bool) {
-  proved require can_be_followed(steps) and (new_thread is none) == is_waiting(stitch.floss, steps)
+fn add_stitch(edit steps: List<Step>, stitch: Stitch, new_thread_mm: Int?, fastens_off: Bool) {
+  proved require can_be_followed(steps)
+    and (new_thread_mm is none) == is_waiting(stitch.floss, steps)
   claim can_be_followed(steps)
   claim every step in steps {
-    step.new_thread == new_thread or (old steps).any(it => it.new_thread == step.new_thread)
+    step.new_thread_mm == new_thread_mm
+      or (old steps).any(it => it.new_thread_mm == step.new_thread_mm)
   }
 
   claim steps.flat_map(step => step.stitches)
@@ -124,14 +126,14 @@ fn add_stitch(edit steps: List<Step>, stitch: Stitch, new_thread: Int?, fastens_
   claim every floss: Floss {
     lengths_to_cut(floss, steps)
       == lengths_to_cut(floss, old steps)
-        + if floss == stitch.floss and new_thread is some(length) { [length] } else { [] }
+        + if floss == stitch.floss and new_thread_mm is some(length) { [length] } else { [] }
   }
 
-  if new_thread is none and steps.last()?.floss == stitch.floss {
+  if new_thread_mm is none and steps.last()?.floss == stitch.floss {
     edit step = steps[steps.size - 1]
     step.stitches.push(stitch)
     step.fastens_off = fastens_off
   } else {
-    steps.push(Step { floss: stitch.floss, stitches: [stitch], new_thread, fastens_off })
+    steps.push(Step { floss: stitch.floss, stitches: [stitch], new_thread_mm, fastens_off })
   }
 }

@@ -12,7 +12,7 @@ fn steps_for(strokes: [Stroke], habits: Habits) -> List<Step> {
 
 // Each step's count of stitches, its new thread, and whether it fastens off.
 fn outline(strokes: [Stroke], habits: Habits) -> List<(Int, Int?, Bool)> {
-  steps_for(strokes, habits).map(step => (step.stitches.size, step.new_thread, step.fastens_off))
+  steps_for(strokes, habits).map(step => (step.stitches.size, step.new_thread_mm, step.fastens_off))
 }
 
 test "each thread of a piece in one color is a step" {

@@ -6,8 +6,8 @@ import ../commands { perform }
 import ../rules/step { Step }
 import ../state/steps
 import ../state/work
+import ../wording { how_to_end, how_to_start, what_to_sew }
 import ./bobbin { Bobbin }
-import ./wording { how_to_end, how_to_start, what_to_sew }
 
 pub view OfferSteps() {
   <button

@@ -2,10 +2,10 @@
 import extra/data_table
 import ../rules/cloth { millimeter }
 import ../rules/habits { Allowance, max_allowance, max_longest_cm, max_spare_cm, min_longest_cm }
-import ../rules/usage { Usage, in_centimeters, usages }
+import ../rules/usage { Usage, usages }
 import ../state/back
+import ../wording { in_centimeters, what_is_spare }
 import ./bobbin { Bobbin }
-import ./wording { what_is_spare }
 
 pub view Ledger() {
   <div class="ledger">
@@ -20,7 +20,7 @@ fn set_allowance(millimeters: Int) {
 
 view Choices() {
   live allowance = back.habits.allowance / millimeter
-  live saving = back.plan.saving
+  live saving_mm = back.plan.saving_mm
 
   <section>
     <div class="choice">
@@ -78,10 +78,10 @@ view Choices() {
     <p class="muted saving" role="status">
       if not back.habits.is_tidy {
         "Sew neighbors together, and cut long carries."
-      } else if @saving == 0 {
+      } else if @saving_mm == 0 {
         "Tidying found no thread to save. The front is just the same."
       } else {
-        "That saves {in_centimeters(@saving)} cm. The front is just the same."
+        "That saves {in_centimeters(@saving_mm)} cm. The front is just the same."
       }
     </p>
   </section>
@@ -92,16 +92,16 @@ view Lengths() {
   live columns = [
     data_table.column("floss", "Color", sortable: false),
     data_table.column("cuts", "Cuts", sortable: false),
-    data_table.column("front", "Front", sortable: false),
-    data_table.column("back", "Back", sortable: false),
-    data_table.column("needed", "Needed"),
+    data_table.column("front_mm", "Front", sortable: false),
+    data_table.column("back_mm", "Back", sortable: false),
+    data_table.column("needed_mm", "Needed"),
   ]
-  live table = data_table.table(@rows, row => row.floss.name, @columns, default_sort: "-needed")
+  live table = data_table.table(@rows, row => row.floss.name, @columns, default_sort: "-needed_mm")
 
   <section>
     <h2>
       "Thread needed"
-      <small class="total">"{in_centimeters(back.plan.needed())} cm in all"</small>
+      <small class="total">"{in_centimeters(back.plan.needed_mm())} cm in all"</small>
     </h2>
     if @rows.is_empty() {
       <p class="muted">"Nothing is sewn yet. Flip to the front, and sketch something."</p>
@@ -130,8 +130,8 @@ pub view UsageCell(usage: Usage, field: Text) {
       <span class.dark-thread={usage.floss.is_dark()}>{usage.floss.title}</span>
     </button>
     "cuts" => "{usage.cuts}"
-    "front" => "{in_centimeters(usage.front)}"
-    "back" => "{in_centimeters(usage.back)}"
-    else => <strong>{in_centimeters(usage.needed)}</strong>
+    "front_mm" => "{in_centimeters(usage.front_mm)}"
+    "back_mm" => "{in_centimeters(usage.back_mm)}"
+    else => <strong>{in_centimeters(usage.needed_mm)}</strong>
   }
 }

@@ -4,12 +4,12 @@ import ../paint/tracing { rough_shape, stitch_lines }
 import ../rules/cloth { millimeter, sewing_radius }
 import ../rules/step { Step }
 import ../rules/stitch { Stitch }
-import ../rules/usage { Usage, in_centimeters, usages }
+import ../rules/usage { Usage, usages }
 import ../state/back
 import ../state/steps
 import ../state/work
+import ../wording { how_to_end, how_to_start, in_centimeters, what_is_spare, what_to_sew }
 import ./ledger { UsageCell }
-import ./wording { how_to_end, how_to_start, what_is_spare, what_to_sew }
 
 pub view Printout() {
   <article class="printout">
@@ -41,14 +41,14 @@ view Tracing() {
 }
 
 view Lengths() {
-  live rows = usages(back.plan).sorted_by(usage => -usage.needed)
+  live rows = usages(back.plan).sorted_by(usage => -usage.needed_mm)
   live columns = [
-    ("floss", "Color"), ("cuts", "Cuts"), ("front", "Front"), ("back", "Back"),
-    ("needed", "Needed"),
+    ("floss", "Color"), ("cuts", "Cuts"), ("front_mm", "Front"), ("back_mm", "Back"),
+    ("needed_mm", "Needed"),
   ].map(((field, label)) => data_table.column(field, label, sortable: false))
   live table = data_table.table(@rows, row => row.floss.name, @columns)
 
-  <h2>"Thread needed: {in_centimeters(back.plan.needed())} cm in all"</h2>
+  <h2>"Thread needed: {in_centimeters(back.plan.needed_mm())} cm in all"</h2>
   <p>"Lengths are in cm. {what_is_spare(back.habits.spare_cm)}"</p>
   <data_table.Table
     table={@table}

@@ -1,15 +1,14 @@
-// What's said both on the screen and on paper.
-import ../rules/habits { Spare }
-import ../rules/step { Step }
-import ../rules/usage { in_centimeters }
+// What's said in more than one of the screen, the printout and the saved picture.
+import ./rules/habits { Spare }
+import ./rules/step { Step }
 
 pub fn what_to_sew(step: Step) -> Text {
   "{step.floss.title}, {step.stitches.size.with_noun("stitch", "stitches")}"
 }
 
 pub fn how_to_start(step: Step) -> Text {
-  match step.new_thread {
-    some(length) => "Start a new thread of {in_centimeters(length)} cm."
+  match step.new_thread_mm {
+    some(length_mm) => "Start a new thread of {in_centimeters(length_mm)} cm."
     none => "Pick up the waiting thread."
   }
 }
@@ -22,3 +21,12 @@ pub fn what_is_spare(spare_cm: Spare) -> Text {
   if spare_cm == 0 { return "Nothing is added for holding the needle." }
   "Each thread includes {spare_cm} cm for holding the needle."
 }
+
+pub fn in_centimeters(millimeters: Int) -> Text {
+  require millimeters >= 0
+
+  "{(millimeters / 10).with_commas()}.{millimeters % 10}"
+}
+
+expect [0, 7, 120, 12_345].map(length => in_centimeters(length))
+  == ["0.0", "0.7", "12.0", "1,234.5"]
