@@ -1,6 +1,26 @@
 // What's said in more than one of the screen, the printout and the saved picture.
-import ./rules/habits { Spare }
+import ./rules/cloth { millimeter }
+import ./rules/habits { Habits, Spare }
+import ./rules/plan { Plan }
 import ./rules/step { Step }
+
+pub table Choice | label: Str {
+  allowance      | "Bare cloth a dark thread may cross"
+  longest        | "Longest thread"
+  spare          | "Spare for the needle"
+  tidy           | "Tidy the back"
+}
+
+pub fn Choice.setting(self, habits: Habits) -> Text {
+  match self {
+    :allowance => "{habits.allowance / millimeter} mm"
+    :longest => "{habits.longest_cm} cm"
+    :spare => "{habits.spare_cm} cm"
+    :tidy => if habits.is_tidy { "yes" } else { "no" }
+  }
+}
+
+pub fn total_needed(plan: Plan) -> Text { "{in_centimeters(plan.needed_mm())} cm in all" }
 
 pub fn what_to_sew(step: Step) -> Text {
   "{step.floss.title}, {step.stitches.size.with_noun("stitch", "stitches")}"

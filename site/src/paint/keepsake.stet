@@ -3,7 +3,7 @@ import browser
 import ../rules/floss { Floss }
 import ../rules/plan { Plan }
 import ../rules/stitch { Stitch }
-import ../rules/usage { usages }
+import ../rules/usage { longest_first }
 import ../sketch/vector { Vector }
 import ../wording { in_centimeters }
 import ./marks { Mark }
@@ -42,10 +42,8 @@ fn paint_side(pen: Pen, left: F64, marks: [Mark]) {
 }
 
 fn captions(plan: Plan) -> List<(Floss, Text)> {
-  longest_first = usages(plan).sorted_by(usage => -usage.needed_mm)
-  longest_first.map(
-    usage => (usage.floss, "{usage.floss.title}, {in_centimeters(usage.needed_mm)} cm")
-  )
+  longest_first(plan)
+    .map(usage => (usage.floss, "{usage.floss.title}, {in_centimeters(usage.needed_mm)} cm"))
 }
 
 fn paint_caption(pen: Pen, floss: Floss, words: Str, place: Vector) {

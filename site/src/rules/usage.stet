@@ -27,7 +27,7 @@ fn usage_of(skein: Skein) -> Usage {
   }
 }
 
-pub fn usages(plan: Plan) -> List<Usage> {
+fn usages(plan: Plan) -> List<Usage> {
   // There's one row for each color that has any thread, and none for another.
   spec used = plan.skeins.filter(skein => skein.threads.size > 0)
   claim result.size == used.size
@@ -52,6 +52,14 @@ pub fn usages(plan: Plan) -> List<Usage> {
 
   proof unused_need_none(plan.skeins)
   plan.skeins.filter(skein => not skein.threads.is_empty()).map(skein => usage_of(skein))
+}
+
+// The rows of every list of lengths. Colors that tie are in the workbox's order.
+pub fn longest_first(plan: Plan) -> List<Usage> {
+  claim is_permutation(result, usages(plan))
+  claim every i in 1..result.size { result[i - 1].needed_mm >= result[i].needed_mm }
+
+  usages(plan).sorted_by(usage => -usage.needed_mm)
 }
 
 proof fn unused_need_none(skeins: [Skein]) {

@@ -1,21 +1,18 @@
 // The pattern on paper, which is printed in place of the page while the steps are open.
-import extra/data_table
 import ../paint/tracing { rough_shape, stitch_lines }
-import ../rules/cloth { millimeter, sewing_radius }
+import ../rules/cloth { sewing_radius }
 import ../rules/step { Step }
 import ../rules/stitch { Stitch }
-import ../rules/usage { Usage, usages }
 import ../state/back
 import ../state/steps
 import ../state/work
-import ../wording { how_to_end, how_to_start, in_centimeters, what_is_spare, what_to_sew }
-import ./ledger { UsageCell }
+import ../wording { Choice, how_to_end, how_to_start, total_needed, what_is_spare, what_to_sew }
+import ./lengths { LengthsTable }
 
 pub view Printout() {
   <article class="printout">
     <Tracing/>
-    <Lengths/>
-    <Choices/>
+    <Summary/>
     <EveryStep/>
   </article>
 }
@@ -40,35 +37,16 @@ view Tracing() {
   </figure>
 }
 
-view Lengths() {
-  live rows = usages(back.plan).sorted_by(usage => -usage.needed_mm)
-  live columns = [
-    ("floss", "Color"), ("cuts", "Cuts"), ("front_mm", "Front"), ("back_mm", "Back"),
-    ("needed_mm", "Needed"),
-  ].map(((field, label)) => data_table.column(field, label, sortable: false))
-  live table = data_table.table(@rows, row => row.floss.name, @columns)
-
-  <h2>"Thread needed: {in_centimeters(back.plan.needed_mm())} cm in all"</h2>
+view Summary() {
+  <h2>"Thread needed: {total_needed(back.plan)}"</h2>
   <p>"Lengths are in cm. {what_is_spare(back.habits.spare_cm)}"</p>
-  <data_table.Table
-    table={@table}
-    label="Thread needed, in centimeters"
-    cards={false}
-    cell={PlainCell}
-    class="figures"
-  />
-}
-
-view PlainCell(usage: Usage, field: Text) {
-  if field == "floss" { {usage.floss.title} } else { <UsageCell usage={usage} field={field}/> }
-}
-
-view Choices() {
+  <LengthsTable class="figures">
+    view color(floss) { {floss.title} }
+  </LengthsTable>
   <ul class="choices">
-    <li>"Bare cloth a dark thread may cross: {back.habits.allowance / millimeter} mm"</li>
-    <li>"Longest thread: {back.habits.longest_cm} cm"</li>
-    <li>"Spare for the needle: {back.habits.spare_cm} cm"</li>
-    <li>"Tidy the back: {if back.habits.is_tidy { "yes" } else { "no" }}"</li>
+    for choice in Choice.all {
+      <li>"{choice.label}: {choice.setting(back.habits)}"</li>
+    }
   </ul>
 }
 
