@@ -8,7 +8,7 @@ pub const key_prefix = "earlier/"
 const number_size = 10
 
 // `design` is none if what's stored can't be read.
-pub data Piece { key key: Text, design: Design? }
+pub data EarlierPiece { key key: Text, design: Design? }
 
 // Bare linen and the patterns are only ever a click away.
 pub fn is_own_work(design: Design) -> Bool {

@@ -6,10 +6,10 @@ import storage
 import widgets/dialog
 import widgets/toasts
 import ../sketch/design { Design }
-import ../sketch/earlier { Piece, is_own_work, key_for, key_prefix }
+import ../sketch/earlier { EarlierPiece, is_own_work, key_for, key_prefix }
 
 // The newest is first.
-pub var pieces = List<Piece>()
+pub var pieces = List<EarlierPiece>()
 
 live other_tabs = storage.watch(key_prefix, on.outside_change: load())
 
@@ -19,11 +19,11 @@ action load() {
   restart if running
 
   stored = await Storage.files(key_prefix) else return
-  var found = List<Piece>()
+  var found = List<EarlierPiece>()
   for (key, file) in stored {
     // A key names its contents, so a piece that has been read once needn't be read again.
     known = @pieces.first_where(piece => piece.key == key)?.design
-    found.push(Piece { key, design: known else await read_design(file) })
+    found.push(EarlierPiece { key, design: known else await read_design(file) })
   }
 
   @pieces = found.reversed()

@@ -2,7 +2,7 @@
 import icons { Icon }
 import ../commands { perform }
 import ../state/back
-import ../state/saving
+import ../state/picture
 import ../state/sewing
 import ../state/work
 import ./hoop { Hoop }
@@ -36,7 +36,7 @@ pub view Stage() {
         aria-label="Save a picture"
         data-tip="Save a picture of both sides"
         disabled={work.front.is_empty()}
-        on.click={saving.save_picture()}
+        on.click={picture.save()}
       >
         <Icon name={icons.download}/>
       </button>
