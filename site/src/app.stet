@@ -7,7 +7,10 @@ import ./state/back
 import ./state/hand
 import ./state/recovery
 import ./state/shelf
+import ./state/starting_over
 import ./state/steps
+import ./state/stored
+import ./state/unread
 import ./state/work
 import ./views/earlier { EarlierPieces }
 import ./views/instructions { OfferSteps, Steps }
@@ -26,7 +29,7 @@ claim before work.replace_if_unchanged(outgoing, _) {
 }
 
 // There's no other way to change the piece.
-claim never uses work.save except [work.revise]
+claim never uses stored.save except [work.revise]
 
 claim never uses work.revise except [
   work.add,
@@ -38,16 +41,16 @@ claim never uses work.revise except [
 
 // Only starting over adds an earlier piece, and only a yes removes one.
 claim never uses Storage.set_file except [shelf.keep, shelf.erase]
-claim never uses shelf.keep except [work.start_over]
+claim never uses shelf.keep except [starting_over.begin]
 claim before shelf.erase(_) { dialog.confirm returned true }
 
 // Neither the piece nor the step is saved until a crash's losses have been put back.
-claim before work.save(_) { recovery.is_over returned true }
+claim before stored.save(_) { recovery.is_over returned true }
 claim before steps.save(_) { recovery.is_over returned true }
 
 // All else that's saved is an earlier piece or a choice.
 claim never uses Storage.set except [
-  work.save,
+  stored.save,
   steps.save,
   shelf.keep,
   shelf.erase,
@@ -70,10 +73,10 @@ view Page() {
       <p>
         "Sketch on the linen and watch it fill with thread. Then flip the hoop, to see where the thread really went."
       </p>
-      if work.shows_unread_notice {
+      if unread.shows_notice {
         <div class="alert warning" role="alert">
           <span>"Your saved piece couldn't be read."</span>
-          <button class="small" on.click={work.dismiss_unread_notice()}>"Dismiss"</button>
+          <button class="small" on.click={unread.dismiss()}>"Dismiss"</button>
         </div>
       }
     </header>

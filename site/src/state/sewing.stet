@@ -4,6 +4,7 @@ import ../rules/stitch { Stitch }
 import ../sketch/design { Design }
 import ../sketch/stroke { Stroke }
 import ./back
+import ./starting_over
 import ./steps
 import ./work
 
@@ -42,7 +43,7 @@ pub fn add(strokes: [Stroke]) {
 pub action start_over(design: Design) {
   restart if running
 
-  if await work.start_over(design) { catch_up_from(0) }
+  if await starting_over.begin(design) { catch_up_from(0) }
 }
 
 fn catch_up_from(done: Int) {

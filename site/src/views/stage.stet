@@ -2,6 +2,7 @@
 import icons { Icon }
 import ../commands { perform }
 import ../state/back
+import ../state/history
 import ../state/picture
 import ../state/sewing
 import ../state/work
@@ -15,7 +16,7 @@ pub view Stage() {
         class="round"
         aria-label="Undo"
         data-tip="Undo"
-        disabled={not work.can_undo}
+        disabled={not history.can_undo}
         on.click={perform(:undo)}
       >
         <Icon name={icons.undo_2}/>
@@ -24,7 +25,7 @@ pub view Stage() {
         class="round"
         aria-label="Redo"
         data-tip="Redo"
-        disabled={not work.can_redo}
+        disabled={not history.can_redo}
         on.click={perform(:redo)}
       >
         <Icon name={icons.redo_2}/>
