@@ -1,4 +1,5 @@
 // Satin stitch, which fills a shape with a row of parallel threads.
+import ../rules/floss { Floss }
 import ../rules/run { Run }
 import ../rules/stitch { Stitch }
 import ../rules/thread { fits_any_thread }
@@ -25,46 +26,73 @@ table slant_degrees(nib: Nib) -> F64 {
   :band or :line => 65.0
 }
 
+// A stitch, and the stretch of a row that it fills.
+type Strand { stitch: Stitch, span: Span }
+  claim @stitch.is_on_cloth() and fits_any_thread(@stitch)
+
 pub fn satin_runs(stroke: Stroke) -> List<Run> {
   grain = Vector.heading(bearing(stroke) + slant_degrees(stroke.nib))
   discs = discs_along(Curve(stroke.points), stroke.nib, stroke.width)
-  var spans = List<Span>(), stitches = List<Stitch>()
-  for span in spans_inside(discs, grain).flat_map(span => bricks(span)) {
-    if span.length() < shortest_stitch { continue }
-    prove span.length() <= longest_stitch
-    (up, down) = span.ends(grain)
-    stitches.push(stitch_between(up, down, stroke.floss, :satin) else continue)
-    spans.push(span)
-  }
-
-  patches(stitches, spans)
+  spans = spans_inside(discs, grain).flat_map(span => bricks(span))
+  prove every span in spans { span.length() <= longest_stitch }
+  strands = spans.filter_map(span => strand_along(span, grain, stroke.floss))
+  if has_one_to_a_row(strands) { whole_shape(strands) } else { patches(strands) }
 }
 
-// Each run is a patch of threads that lie side by side. A ring or a fork needs several. A shape
-// with one stitch to a row needs only one, even where its stitches are too short to lie side by
-// side, as at a leaf's tip.
-fn patches(stitches: [Stitch], spans: [Span]) -> List<Run> {
-  proved require spans.size == stitches.size
-  proved require every stitch in stitches {
-    stitch.floss == stitches[0].floss and stitch.is_on_cloth() and fits_any_thread(stitch)
-  }
+fn strand_along(span: Span, grain: Vector, floss: Floss) -> Strand? {
+  proved require grain.is_within(1.0) and span.length() <= longest_stitch
+  claim if result is some(strand) { strand.stitch.floss == floss }
 
-  is_one_patch = every i in 1..spans.size { spans[i].row != spans[i - 1].row }
-  var runs = List<Run>(), edges = List<Span>()
-  for i, stitch in stitches {
-    invariant every run in runs { run.first().floss == stitches[0].floss }
+  if span.length() < shortest_stitch { return none }
+  (up, down) = span.ends(grain)
+  Strand { stitch: try stitch_between(up, down, floss, :satin), span }
+}
 
-    found = if is_one_patch and i > 0 { some(0) } else { patch_beside(spans[i], edges) }
-    if found is some(patch) {
-      runs[patch].add(stitch)
-      edges[patch] = spans[i]
+// Strands come row by row.
+fn has_one_to_a_row(strands: [Strand]) -> Bool {
+  every i in 1..strands.size { strands[i].span.row != strands[i - 1].span.row }
+}
+
+spec fn are_one_color(strands: [Strand]) -> Bool {
+  every strand in strands { strand.stitch.floss == strands[0].stitch.floss }
+}
+
+// This is one run even where the stitches are too short to lie side by side, as at a leaf's tip.
+fn whole_shape(strands: [Strand]) -> List<Run> {
+  proved require are_one_color(strands)
+
+  first = strands.first() else return []
+  var run = Run(first.stitch)
+  for strand in strands[1..] { run.add(strand.stitch) }
+  [run]
+}
+
+// Threads that lie side by side. `edge` is the span of the latest.
+data Patch { run: Run, edge: Span }
+
+// A run for each patch. A ring, a fork or a wide fill has several.
+fn patches(strands: [Strand]) -> List<Run> {
+  proved require are_one_color(strands)
+
+  var found = List<Patch>()
+  for strand in strands {
+    invariant every patch in found { patch.run.first().floss == strands[0].stitch.floss }
+
+    if found.find_where(patch => is_beside(strand.span, patch.edge)) is some(i) {
+      found[i].run.add(strand.stitch)
+      found[i].edge = strand.span
     } else {
-      runs.push(Run(stitch))
-      edges.push(spans[i])
+      found.push(Patch { run: Run(strand.stitch), edge: strand.span })
     }
   }
 
-  runs
+  found.map(patch => patch.run)
+}
+
+// A span has to lie mostly beside the edge. If any overlap would do, a column of bricks could drift
+// into the next.
+fn is_beside(span: Span, edge: Span) -> Bool {
+  edge.row == span.row - 1 and 2.0 * edge.overlap(span) > min(edge.length(), span.length())
 }
 
 // The way from the stroke's start to its farthest point, which makes sense even for a loop.
@@ -95,13 +123,4 @@ fn bricks(span: Span) -> List<Span> {
   }
 
   pieces + [span.between(start, span.end)]
-}
-
-// `edges` has the latest span of each patch. A span joins a patch if it lies mostly beside that
-// edge. If any overlap would do, a column of bricks could drift into the next.
-fn patch_beside(span: Span, edges: [Span]) -> Size? {
-  edges.find_where(
-    edge => edge.row == span.row - 1
-      and 2.0 * edge.overlap(span) > min(edge.length(), span.length())
-  )
 }
