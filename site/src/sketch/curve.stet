@@ -1,16 +1,19 @@
 // The smooth line that a hand meant, given the points that the pointer reported.
 import ../rules/cloth { Point }
+import ./proofs/bounds { corner_reach, drift_per_cut, place_reach, point_reach }
 import ./stroke { max_points }
 import ./vector { Vector }
 
 part proofs/curve
 
-// The prover follows rounding only where it knows how large the numbers can be.
+const max_gap = 1000.0
+const max_steps = 1_000_000
+
 pub type Curve { corners: List<Vector>, pub readonly length: F64 }
-  claim 1 <= @corners.size <= 4 * max_points
-  claim every corner in @corners { corner.is_within(1001.0) }
+  claim 1 <= @corners.size <= max_corners
+  claim every corner in @corners { corner.is_within(corner_reach) }
   claim identical(@length, length_to(@corners.size - 1, @corners))
-  claim 0.0 <= @length <= 1.3e7
+  claim 0.0 <= @length <= longest_curve
 
 pub fn Curve.new(points: [Point]) -> Curve {
   require 1 <= points.size <= max_points
@@ -18,7 +21,8 @@ pub fn Curve.new(points: [Point]) -> Curve {
   corners = round_corners(round_corners(points.map(point => Vector.at(point))))
   var length = 0.0
   for i in 1..corners.size {
-    invariant identical(length, length_to(i - 1, corners)) and 0.0 <= length <= 3000.0 * F64(i)
+    invariant identical(length, length_to(i - 1, corners))
+      and 0.0 <= length <= longest_side * F64(i)
 
     length += (corners[i] - corners[i - 1]).length()
   }
@@ -30,8 +34,8 @@ pub fn Curve.new(points: [Point]) -> Curve {
 fn round_corners(corners: [Vector]) -> List<Vector> {
   proved require corners.size > 0
   claim result.size == 2 * corners.size
-  claim if all_within(corners, 1000.0) { all_within(result, 1000.5) }
-  claim if all_within(corners, 1000.5) { all_within(result, 1001.0) }
+  claim if all_within(corners, point_reach) { all_within(result, point_reach + drift_per_cut) }
+  claim if all_within(corners, point_reach + drift_per_cut) { all_within(result, corner_reach) }
 
   var rounded: List<Vector> = [corners[0]]
   for i in 1..corners.size {
@@ -43,20 +47,23 @@ fn round_corners(corners: [Vector]) -> List<Vector> {
   rounded
 }
 
+// This is loose, but it's enough to show that a stem's stitches fit any thread.
+pub fn longest_link(gap: F64) -> F64 { 2.0 * gap + 20.0 }
+
 // Evenly spaced places along the curve, about `gap` apart, including both of its ends.
 pub fn Curve.places(self, gap: F64) -> List<Vector> {
-  require 1.0 <= gap <= 1000.0
+  require 1.0 <= gap <= max_gap
 
-  // This is loose, but it's enough to show that a stem's stitches fit any thread.
-  claim is_chain(result, 2.0 * gap + 20.0)
+  claim is_chain(result, longest_link(gap))
 
-  steps = (@length / gap).round().to_int_clamped(1, 1_000_000)
+  steps = (@length / gap).round().to_int_clamped(1, max_steps)
   step = @length / F64(steps)
-  prove 0.0 <= step <= 2.0 * gap + 14.0 and @length <= F64(steps) * step + 0.001
+  prove 0.0 <= step <= 2.0 * gap + 14.0 and @length <= F64(steps) * step + drift_per_step
   var places: List<Vector> = [@corners[0]], walked = 0.0
   for i in 1..@corners.size {
-    invariant identical(walked, length_to(i - 1, @corners)) and 0.0 <= walked <= 3000.0 * F64(i)
-    invariant 1 <= places.size <= steps and is_chain(places, step + 2.0)
+    invariant identical(walked, length_to(i - 1, @corners))
+      and 0.0 <= walked <= longest_side * F64(i)
+    invariant 1 <= places.size <= steps and is_chain(places, step + link_slack)
     invariant places.size == steps or walked <= F64(places.size) * step
     invariant keeps_up(
       places[places.size - 1],
@@ -70,7 +77,7 @@ pub fn Curve.places(self, gap: F64) -> List<Vector> {
     side = (to - from).length()
     proof side_is_long_enough(from, to)
     while places.size < steps and F64(places.size) * step < walked + side {
-      invariant 1 <= places.size <= steps and is_chain(places, step + 2.0)
+      invariant 1 <= places.size <= steps and is_chain(places, step + link_slack)
       invariant places.size == steps or walked <= F64(places.size) * step
       invariant keeps_up(places[places.size - 1], F64(places.size - 1) * step, from, walked, i)
         or is_on_side(places[places.size - 1], F64(places.size - 1) * step, from, to, walked)
@@ -84,11 +91,12 @@ pub fn Curve.places(self, gap: F64) -> List<Vector> {
   }
 
   proof one_more_step(places.size, step)
-  prove walked <= F64(places.size) * step + 0.001
-  prove walked - F64(places.size - 1) * step + 0.0001 * F64(@corners.size) <= step + 2.0
-  prove @corners[@corners.size - 1].is_near(places[places.size - 1], step + 2.0)
+  prove walked <= F64(places.size) * step + drift_per_step
+  prove walked - F64(places.size - 1) * step + drift_per_corner * F64(@corners.size)
+    <= step + link_slack
+  prove @corners[@corners.size - 1].is_near(places[places.size - 1], step + link_slack)
   places.push(@corners[@corners.size - 1])
-  proof longer_links(places, step + 2.0, 2.0 * gap + 20.0)
+  proof longer_links(places, step + link_slack, longest_link(gap))
   places
 }
 

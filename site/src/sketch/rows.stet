@@ -1,7 +1,10 @@
 // Rules parallel lines across a shape, and finds the stretches of them that are inside it.
 import ../rules/cloth { sewing_radius }
 import ./outline { Disc }
+import ./proofs/bounds { max_apart }
 import ./vector { Vector }
+
+part proofs/rows
 
 // The distance from one satin thread to the next. They're wider than this, so no cloth shows.
 const row_gap = 6.0
@@ -13,13 +16,13 @@ const rim = F64(sewing_radius) - 1.0
 // A stretch of one row. Rows are numbered from the middle of the hoop, and `start` and `end` are
 // measured along the row.
 pub type Span { pub readonly row: Int, pub readonly start: F64, pub readonly end: F64 }
-  claim -200 <= @row <= 200 and -700.0 <= @start <= 700.0 and -700.0 <= @end <= 700.0
+  claim -max_row <= @row <= max_row and is_in_reach(@start) and is_in_reach(@end)
 
 pub fn Span.length(self) -> F64 { @end - @start }
 
 // Another stretch of the same row.
 pub fn Span.between(self, start: F64, end: F64) -> Span {
-  proved require -700.0 <= start <= 700.0 and -700.0 <= end <= 700.0
+  proved require is_in_reach(start) and is_in_reach(end)
 
   Span { ..self, start, end }
 }
@@ -29,8 +32,10 @@ pub fn Span.overlap(self, other: Span) -> F64 { min(@end, other.end) - max(@star
 
 // `grain` is the direction of the rows.
 pub fn Span.ends(self, grain: Vector) -> (Vector, Vector) {
-  claim if grain.is_within(1.0) and 0.0 <= @length() <= 300.0 {
-    result.0.is_within(2000.0) and result.1.is_within(2000.0) and result.0.is_near(result.1, 400.0)
+  claim if grain.is_within(1.0) and 0.0 <= @length() <= longest_span {
+    result.0.is_within(end_reach)
+      and result.1.is_within(end_reach)
+      and result.0.is_near(result.1, max_apart)
   }
 
   origin = grain.turned() * (F64(@row) * row_gap)
@@ -73,11 +78,6 @@ fn chords(disc: Disc, grain: Vector) -> List<Span> {
 
 fn half_chord(radius: F64, offset: F64) -> F64 {
   max(radius * radius - offset * offset, 0.0).sqrt()
-}
-
-proof fn beyond_the_rim(row: Int) {
-  spec limit = half_chord(rim, F64(row) * row_gap)
-  claim 0.0 <= limit <= 700.0 and (limit == 0.0 or -200 <= row <= 200)
 }
 
 // Joins a span to the last one if they touch, and otherwise adds it.

@@ -6,7 +6,7 @@ import ../rules/thread { fits_any_thread }
 import ./curve { Curve }
 import ./needle { stitch_between }
 import ./outline { discs_along }
-import ./rows { Span, spans_inside }
+import ./rows { Span, is_in_reach, spans_inside }
 import ./stroke { Nib, Stroke }
 import ./vector { Vector }
 
@@ -116,7 +116,8 @@ fn bricks(span: Span) -> List<Span> {
   var pieces = List<Span>(), start = span.start
   var join = ((start + stagger - shift) / brick_length).ceil() * brick_length + shift
   while join < span.end - stagger {
-    invariant -700.0 <= start <= 700.0 and 20.0 <= join - start <= 150.0
+    // A join is from one stagger to a brick and a stagger further on, give or take 2 for rounding.
+    invariant is_in_reach(start) and stagger - 2.0 <= join - start <= brick_length + stagger + 2.0
 
     pieces.push(span.between(start, join - join_gap))
     (start, join) = (join, join + brick_length)

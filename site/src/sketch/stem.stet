@@ -2,9 +2,12 @@
 // stitch overlaps half of the one before it.
 import ../rules/floss { Floss }
 import ../rules/run { Run }
-import ./curve { Curve }
+import ./curve { Curve, longest_link }
 import ./needle { stitch_between }
+import ./proofs/bounds { max_apart, place_reach }
 import ./vector { Vector }
+
+part proofs/stem
 
 const step = 19.0
 
@@ -23,9 +26,10 @@ pub fn stem_runs(curve: Curve, floss: Floss) -> List<Run> {
     // Where the line doubles straight back, the stitch goes only as far as the turn.
     from = places[i - stride]
     to = if places[i] == from { places[i - 1] } else { places[i] }
-    prove from.is_within(1002.0) and to.is_within(1002.0) and from.is_near(to, 120.0)
+    prove from.is_within(place_reach) and to.is_within(place_reach)
+    prove from.is_near(to, longest_stride)
     aside = (to - from).unit().turned() * slant
-    prove aside.is_within(10.0)
+    prove aside.is_within(max_aside)
     proof slanted(from, to, aside)
     found = stitch_between(from + aside, to - aside, floss, :stem)
     if found is some(stitch) {
@@ -36,10 +40,4 @@ pub fn stem_runs(curve: Curve, floss: Floss) -> List<Run> {
   }
 
   runs
-}
-
-proof fn slanted(from: Vector, to: Vector, aside: Vector) {
-  require from.is_within(1002.0) and to.is_within(1002.0)
-  require from.is_near(to, 120.0) and aside.is_within(10.0)
-  claim (from + aside).is_near(to - aside, 400.0)
 }

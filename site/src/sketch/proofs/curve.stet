@@ -1,13 +1,39 @@
 // Why places along a curve are never much further apart than was asked for.
 part of curve
 
+// Each of the two cuts doubles the corners.
+const max_corners = 4 * max_points
+
+// The square that holds the corners is 2832 from corner to corner. Adding a side to the way so far
+// is rounded, so each counts as a little more.
+const longest_diagonal = 2900.0
+const longest_side = 3000.0
+
+// 4000 sides of that length make 1.2e7.
+const longest_curve = 1.3e7
+const beyond_any_curve = 2e7
+
+// A step is under two gaps, or at most 13 if it takes `max_steps` of them to cover the curve.
+const longest_step = 2.0 * max_gap + 100.0
+
+// That many of the longest steps make 2.1e9.
+const beyond_any_steps = 3e9
+
+// What rounding can add to the way along a curve, for each corner and for a step. The smaller
+// margins of 1e-5 to 1e-7 below are for the roundings within one side.
+const drift_per_corner = 0.0001
+const drift_per_step = 0.001
+
+// So with every corner's drift, two places are less than this much more than a step apart.
+const link_slack = 2.0
+
 spec fn all_within(places: [Vector], reach: F64) -> Bool {
   every place in places { place.is_within(reach) }
 }
 
 // Each place is within `link` of the one before.
 spec fn is_chain(places: [Vector], link: F64) -> Bool {
-  all_within(places, 1002.0)
+  all_within(places, place_reach)
     and every i in 1..places.size { places[i].is_near(places[i - 1], link) }
 }
 
@@ -20,7 +46,7 @@ spec fn length_to(corner: Int, corners: [Vector]) -> F64 {
 // A place that's `at` along the curve is no further from a later corner than the way between them.
 // Rounding may add a little for each corner.
 spec fn keeps_up(place: Vector, at: F64, corner: Vector, walked: F64, corners: Int) -> Bool {
-  place.is_near(corner, walked - at + 0.0001 * F64(corners))
+  place.is_near(corner, walked - at + drift_per_corner * F64(corners))
 }
 
 // The place is `at` along the curve, on the side that begins when `walked` is behind.
@@ -30,23 +56,24 @@ spec fn is_on_side(place: Vector, at: F64, from: Vector, to: Vector, walked: F64
 }
 
 spec fn is_side(from: Vector, to: Vector, walked: F64, corners: Int) -> Bool {
-  from.is_within(1001.0)
-    and to.is_within(1001.0)
-    and 0.0 <= walked <= 1.3e7
-    and 1 <= corners <= 4000
+  from.is_within(corner_reach)
+    and to.is_within(corner_reach)
+    and 0.0 <= walked <= longest_curve
+    and 1 <= corners <= max_corners
 }
 
 proof fn side_is_long_enough(from: Vector, to: Vector) {
-  require from.is_within(1001.0) and to.is_within(1001.0)
-  claim 0.0 <= (to - from).length() <= 2900.0 and to.is_near(from, (to - from).length() + 1e-6)
+  require from.is_within(corner_reach) and to.is_within(corner_reach)
+  claim 0.0 <= (to - from).length() <= longest_diagonal
+    and to.is_near(from, (to - from).length() + 1e-6)
 
   prove (to - from).is_within((to - from).length() + 1e-7)
 }
 
 proof fn one_more_step(count: Int, step: F64) {
-  require 1 <= count <= 1_000_000 and 0.0 <= step <= 2100.0
-  claim 0.0 <= F64(count - 1) * step <= F64(count) * step <= 3e9
-  claim F64(count) * step - F64(count - 1) * step <= step + 0.001
+  require 1 <= count <= max_steps and 0.0 <= step <= longest_step
+  claim 0.0 <= F64(count - 1) * step <= F64(count) * step <= beyond_any_steps
+  claim F64(count) * step - F64(count - 1) * step <= step + drift_per_step
 }
 
 proof fn next_is_near(
@@ -62,13 +89,13 @@ proof fn next_is_near(
   spec side = (to - from).length()
   spec next = from.toward(to, (at - walked) / side)
 
-  require 1 <= count <= 1_000_000 and 0.0 <= step <= 2100.0
-  require is_side(from, to, walked, corners) and last.is_within(1002.0)
+  require 1 <= count <= max_steps and 0.0 <= step <= longest_step
+  require is_side(from, to, walked, corners) and last.is_within(place_reach)
   require walked <= at < walked + side
   require keeps_up(last, was_at, from, walked, corners)
     or is_on_side(last, was_at, from, to, walked)
 
-  claim next.is_within(1002.0) and next.is_near(last, step + 2.0)
+  claim next.is_within(place_reach) and next.is_near(last, step + link_slack)
 
   one_more_step(count, step)
   side_is_long_enough(from, to)
@@ -80,12 +107,12 @@ proof fn next_is_near(
       from,
       last,
       at - walked + 1e-5,
-      walked - was_at + 0.0001 * F64(corners),
-      step + 2.0,
+      walked - was_at + drift_per_corner * F64(corners),
+      step + link_slack,
     )
   } else {
     along_side(from, to, side, was_at - walked, at - walked)
-    prove (at - walked) - (was_at - walked) + 1e-5 <= step + 2.0
+    prove (at - walked) - (was_at - walked) + 1e-5 <= step + link_slack
   }
 }
 
@@ -99,7 +126,9 @@ proof fn corner_is_near(
 ) {
   spec side = (to - from).length()
 
-  require is_side(from, to, walked, corners) and last.is_within(1002.0) and 0.0 <= at <= 3e9
+  require is_side(from, to, walked, corners)
+    and last.is_within(place_reach)
+    and 0.0 <= at <= beyond_any_steps
   require keeps_up(last, at, from, walked, corners) or is_on_side(last, at, from, to, walked)
 
   claim keeps_up(last, at, to, walked + side, corners + 1)
@@ -108,15 +137,15 @@ proof fn corner_is_near(
   if is_on_side(last, at, from, to, walked) {
     within_side(at, walked, side)
     along_side(from, to, side, 0.0, at - walked)
-    prove side - (at - walked) + 1e-5 <= walked + side - at + 0.0001 * F64(corners + 1)
+    prove side - (at - walked) + 1e-5 <= walked + side - at + drift_per_corner * F64(corners + 1)
   } else {
     by_way_of(
       last,
       from,
       to,
-      walked - at + 0.0001 * F64(corners),
+      walked - at + drift_per_corner * F64(corners),
       side + 1e-6,
-      walked + side - at + 0.0001 * F64(corners + 1),
+      walked + side - at + drift_per_corner * F64(corners + 1),
     )
   }
 }
@@ -127,14 +156,16 @@ proof fn longer_links(places: [Vector], link: F64, longer: F64) {
 }
 
 proof fn within_side(at: F64, walked: F64, side: F64) {
-  require 0.0 <= walked <= at <= 2e7 and 0.0 <= side <= 3000.0 and at < walked + side
+  require 0.0 <= walked <= at <= beyond_any_curve
+    and 0.0 <= side <= longest_side
+    and at < walked + side
   claim 0.0 <= at - walked <= side and side > 0.0
 }
 
 proof fn by_way_of(a: Vector, b: Vector, c: Vector, first: F64, second: F64, both: F64) {
-  require a.is_within(1002.0) and b.is_within(1002.0) and c.is_within(1002.0)
+  require a.is_within(place_reach) and b.is_within(place_reach) and c.is_within(place_reach)
   require a.is_near(b, first) and b.is_near(c, second)
-  require first <= 2e7 and second <= 2e7 and first + second + 1e-6 <= both
+  require first <= beyond_any_curve and second <= beyond_any_curve and first + second + 1e-6 <= both
   claim a.is_near(c, both)
 }
 
@@ -142,10 +173,12 @@ proof fn by_way_of(a: Vector, b: Vector, c: Vector, first: F64, second: F64, bot
 proof fn along_side(from: Vector, to: Vector, side: F64, earlier: F64, later: F64) {
   spec (first, second) = (from.toward(to, earlier / side), from.toward(to, later / side))
 
-  require from.is_within(1001.0) and to.is_within(1001.0) and to.is_near(from, side + 1e-6)
-  require 0.0 < side <= 3000.0 and 0.0 <= earlier <= later <= side
+  require from.is_within(corner_reach)
+    and to.is_within(corner_reach)
+    and to.is_near(from, side + 1e-6)
+  require 0.0 < side <= longest_side and 0.0 <= earlier <= later <= side
 
-  claim second.is_within(1002.0)
+  claim second.is_within(place_reach)
   claim second.is_near(from, later + 1e-5)
   claim second.is_near(first, later - earlier + 1e-5)
   claim second.is_near(to, side - later + 1e-5)
