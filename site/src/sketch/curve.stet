@@ -58,45 +58,28 @@ pub fn Curve.places(self, gap: F64) -> List<Vector> {
 
   steps = (@length / gap).round().to_int_clamped(1, max_steps)
   step = @length / F64(steps)
-  prove 0.0 <= step <= 2.0 * gap + 14.0 and @length <= F64(steps) * step + drift_per_step
+  spec walk = Walk { corners: @corners, steps, step }
+  prove walk.is_paced(gap)
+
   var places: List<Vector> = [@corners[0]], walked = 0.0
   for i in 1..@corners.size {
-    invariant identical(walked, length_to(i - 1, @corners))
-      and 0.0 <= walked <= longest_side * F64(i)
-    invariant 1 <= places.size <= steps and is_chain(places, step + link_slack)
-    invariant places.size == steps or walked <= F64(places.size) * step
-    invariant keeps_up(
-      places[places.size - 1],
-      F64(places.size - 1) * step,
-      @corners[i - 1],
-      walked,
-      i,
-    )
+    invariant walk.is_at_corner(i, walked, places)
 
     (from, to) = (@corners[i - 1], @corners[i])
     side = (to - from).length()
-    proof side_is_long_enough(from, to)
     while places.size < steps and F64(places.size) * step < walked + side {
-      invariant 1 <= places.size <= steps and is_chain(places, step + link_slack)
-      invariant places.size == steps or walked <= F64(places.size) * step
-      invariant keeps_up(places[places.size - 1], F64(places.size - 1) * step, from, walked, i)
-        or is_on_side(places[places.size - 1], F64(places.size - 1) * step, from, to, walked)
+      invariant walk.is_along_side(i, walked, places)
 
-      proof next_is_near(places[places.size - 1], places.size, step, from, to, walked, i)
+      proof takes_a_step(walk, i, walked, places)
       places.push(from.toward(to, (F64(places.size) * step - walked) / side))
     }
 
-    proof corner_is_near(places[places.size - 1], F64(places.size - 1) * step, from, to, walked, i)
+    proof turns_a_corner(walk, i, walked, places)
     walked += side
   }
 
-  proof one_more_step(places.size, step)
-  prove walked <= F64(places.size) * step + drift_per_step
-  prove walked - F64(places.size - 1) * step + drift_per_corner * F64(@corners.size)
-    <= step + link_slack
-  prove @corners[@corners.size - 1].is_near(places[places.size - 1], step + link_slack)
+  proof reaches_the_end(walk, gap, walked, places)
   places.push(@corners[@corners.size - 1])
-  proof longer_links(places, step + link_slack, longest_link(gap))
   places
 }
 

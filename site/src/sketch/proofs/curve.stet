@@ -1,4 +1,5 @@
-// Why places along a curve are never much further apart than was asked for.
+// Why places along a curve are never much further apart than was asked for. The next place is one
+// step further along the curve, and a straight line to it is no longer than the way round.
 part of curve
 
 // Each of the two cuts doubles the corners.
@@ -14,6 +15,7 @@ const longest_curve = 1.3e7
 const beyond_any_curve = 2e7
 
 // A step is under two gaps, or at most 13 if it takes `max_steps` of them to cover the curve.
+const step_slack = 14.0
 const longest_step = 2.0 * max_gap + 100.0
 
 // That many of the longest steps make 2.1e9.
@@ -53,6 +55,90 @@ spec fn keeps_up(place: Vector, at: F64, corner: Vector, walked: F64, corners: I
 spec fn is_on_side(place: Vector, at: F64, from: Vector, to: Vector, walked: F64) -> Bool {
   side = (to - from).length()
   walked <= at < walked + side and identical(place, from.toward(to, (at - walked) / side))
+}
+
+// `Curve.places` walks the curve in `steps` steps that are each `step` long. In what follows, it's
+// heading for corner `i`, and `walked` is the way as far as the corner before that.
+spec data Walk { corners: [Vector], steps: Int, step: F64 }
+
+spec fn Walk.is_in_bounds(self) -> Bool {
+  1 <= @corners.size <= max_corners
+    and all_within(@corners, corner_reach)
+    and 1 <= @steps <= max_steps
+    and 0.0 <= @step <= longest_step
+}
+
+// The steps are short enough for the gap, and reach the end of the curve.
+spec fn Walk.is_paced(self, gap: F64) -> Bool {
+  @is_in_bounds()
+    and 1.0 <= gap <= max_gap
+    and @step <= 2.0 * gap + step_slack
+    and length_to(@corners.size - 1, @corners) <= F64(@steps) * @step + drift_per_step
+}
+
+// The places so far make a chain, and none was missed before the last corner.
+spec fn Walk.is_sound(self, i: Int, walked: F64, places: [Vector]) -> Bool {
+  identical(walked, length_to(i - 1, @corners))
+    and 0.0 <= walked <= longest_side * F64(i)
+    and 1 <= places.size <= @steps
+    and is_chain(places, @step + link_slack)
+    and (places.size == @steps or walked <= F64(places.size) * @step)
+}
+
+spec fn Walk.is_at_corner(self, i: Int, walked: F64, places: [Vector]) -> Bool {
+  1 <= i <= @corners.size
+    and @is_sound(i, walked, places)
+    and keeps_up(places[places.size - 1], F64(places.size - 1) * @step, @corners[i - 1], walked, i)
+}
+
+spec fn Walk.is_along_side(self, i: Int, walked: F64, places: [Vector]) -> Bool {
+  if not (1 <= i < @corners.size and @is_sound(i, walked, places)) { return false }
+  (last, at) = (places[places.size - 1], F64(places.size - 1) * @step)
+  keeps_up(last, at, @corners[i - 1], walked, i)
+    or is_on_side(last, at, @corners[i - 1], @corners[i], walked)
+}
+
+proof fn takes_a_step(walk: Walk, i: Int, walked: F64, places: [Vector]) {
+  require walk.is_in_bounds() and walk.is_along_side(i, walked, places)
+
+  spec (from, to) = (walk.corners[i - 1], walk.corners[i])
+  spec (side, at) = ((to - from).length(), F64(places.size) * walk.step)
+
+  require places.size < walk.steps and at < walked + side
+
+  claim walk.is_along_side(i, walked, places + [from.toward(to, (at - walked) / side)])
+
+  one_more_step(places.size + 1, walk.step)
+  next_is_near(places[places.size - 1], places.size, walk.step, from, to, walked, i)
+}
+
+proof fn turns_a_corner(walk: Walk, i: Int, walked: F64, places: [Vector]) {
+  require walk.is_in_bounds() and walk.is_along_side(i, walked, places)
+
+  spec (from, to) = (walk.corners[i - 1], walk.corners[i])
+  spec side = (to - from).length()
+
+  require not (places.size < walk.steps and F64(places.size) * walk.step < walked + side)
+
+  claim walk.is_at_corner(i + 1, walked + side, places)
+
+  side_is_long_enough(from, to)
+  corner_is_near(places[places.size - 1], F64(places.size - 1) * walk.step, from, to, walked, i)
+}
+
+proof fn reaches_the_end(walk: Walk, gap: F64, walked: F64, places: [Vector]) {
+  require walk.is_paced(gap) and walk.is_at_corner(walk.corners.size, walked, places)
+
+  spec (end, link) = (walk.corners[walk.corners.size - 1], walk.step + link_slack)
+
+  claim is_chain(places + [end], longest_link(gap))
+
+  one_more_step(places.size, walk.step)
+  prove walked <= F64(places.size) * walk.step + drift_per_step
+  prove walked - F64(places.size - 1) * walk.step + drift_per_corner * F64(walk.corners.size)
+    <= link
+  prove end.is_near(places[places.size - 1], link)
+  longer_links(places + [end], link, longest_link(gap))
 }
 
 spec fn is_side(from: Vector, to: Vector, walked: F64, corners: Int) -> Bool {
