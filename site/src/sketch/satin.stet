@@ -31,12 +31,19 @@ type Strand { stitch: Stitch, span: Span }
   claim @stitch.is_on_cloth() and fits_any_thread(@stitch)
 
 pub fn satin_runs(stroke: Stroke) -> List<Run> {
+  strands = strands_of(stroke)
+  if has_one_to_a_row(strands) { whole_shape(strands) } else { patches(strands) }
+}
+
+// They come row by row.
+fn strands_of(stroke: Stroke) -> List<Strand> {
+  claim every strand in result { strand.stitch.floss == stroke.floss }
+
   grain = Vector.heading(bearing(stroke) + slant_degrees(stroke.nib))
   discs = discs_along(Curve(stroke.points), stroke.nib, stroke.width)
   spans = spans_inside(discs, grain).flat_map(span => bricks(span))
   prove every span in spans { span.length() <= longest_stitch }
-  strands = spans.filter_map(span => strand_along(span, grain, stroke.floss))
-  if has_one_to_a_row(strands) { whole_shape(strands) } else { patches(strands) }
+  spans.filter_map(span => strand_along(span, grain, stroke.floss))
 }
 
 fn strand_along(span: Span, grain: Vector, floss: Floss) -> Strand? {
@@ -48,7 +55,6 @@ fn strand_along(span: Span, grain: Vector, floss: Floss) -> Strand? {
   Strand { stitch: try stitch_between(up, down, floss, :satin), span }
 }
 
-// Strands come row by row.
 fn has_one_to_a_row(strands: [Strand]) -> Bool {
   every i in 1..strands.size { strands[i].span.row != strands[i - 1].span.row }
 }

@@ -133,8 +133,6 @@ proof fn reaches_the_end(walk: Walk, gap: F64, walked: F64, places: [Vector]) {
 
   claim is_chain(places + [end], longest_link(gap))
 
-  one_more_step(places.size, walk.step)
-  prove walked <= F64(places.size) * walk.step + drift_per_step
   prove walked - F64(places.size - 1) * walk.step + drift_per_corner * F64(walk.corners.size)
     <= link
   prove end.is_near(places[places.size - 1], link)
