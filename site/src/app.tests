@@ -1,5 +1,7 @@
 import test_tabs { css, open_tab, wait }
-import ./helpers { is_blue, is_clear, is_red, open_with, thread_at }
+import ./helpers {
+  current_step, is_blue, is_clear, is_red, open_with, saving, steps_label, thread_at, total,
+}
 import ./sketch/motifs { at, line }
 
 with test_tabs
@@ -13,6 +15,23 @@ test "on a first visit, a sprig is sewn on the linen" {
   expect is_red(thread_at(tab, "front", 145, -290))
   expect is_clear(thread_at(tab, "front", 200, 550))
   expect tab.color_at(css(".front .frame"), 200.0, 200.0).a == 255
+}
+
+test "the README's example goes as it says" {
+  set_time_limit(120s)
+  tab = open_tab("/")
+  tab.click("Flip to the back")
+  expect total(tab) == "1,575.1 cm in all"
+  tab.click("Tidy the back")
+  expect total(tab) == "1,505.5 cm in all"
+  expect saving(tab) == "That saves 69.6 cm. The front is just the same."
+  tab.click(steps_label)
+  expect tab.texts(css(".current"))
+    == ["Step 1 of 66 Pine, 41 stitches Start a new thread of 27.5 cm. Fasten off."]
+  tab.click("Next")
+  expect current_step(tab) == "Step 2 of 66"
+  tab.click("Done")
+  expect current_step(tab) is none
 }
 
 test "a saved design is shown, with its later strokes on top, at any size" {
