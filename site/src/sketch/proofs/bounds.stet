@@ -2,7 +2,7 @@
 // millimeter, and each limits x and y by itself.
 //
 // 1. A curve's places are at most `longest_link(gap)` apart (proofs/curve.stet).
-// 2. A stem stitch spans two links of 58, and each end is moved at most 10 aside, which makes under
+// 2. A stem stitch spans two links of 58, and each end is moved at most 10 aside, which makes
 //    140 (proofs/stem.stet). A satin stitch is a span of at most 190 (satin.stet and rows.stet),
 //    and a knot's ends are 4 apart. So every stitch's ends are within `max_apart`, which is 400.
 // 3. Rounding the ends to holes makes that 402, and so the holes are at most 570 apart along the
